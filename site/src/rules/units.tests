@@ -1,0 +1,31 @@
+type Ticks = Int where -longest <= it <= longest
+
+test "lengths are written as a tape measure shows them" {
+  expect [0, 50, 1830, 12_000, -1005].map(ticks => Units.metric.long(ticks))
+    == ["0 m", "0.05 m", "1.83 m", "12 m", "-1.005 m"]
+  expect Units.metric.short(1830) == "1830 mm"
+  expect [0, 72, 768, 605].map(ticks => Units.imperial.long(ticks))
+    == [`0'`, `0' 9"`, `8'`, `6' 3⅝"`]
+  expect [0, 4, 28, -768].map(ticks => Units.imperial.short(ticks)) == [`0"`, `½"`, `3½"`, `-96"`]
+}
+
+test "whatever is written reads back exactly" (units: Units, scale: Scale, ticks: Ticks) {
+  expect units.read(units.write(ticks, scale), scale) == ticks
+}
+
+test "a metric length can be typed in any unit" {
+  expect Units.metric.read(each("1.83", "1,83", " 183 CM", "1830mm", "+1.83 m"), :long) == 1830
+  expect Units.metric.read(each("1830", "1.83m"), :short) == 1830
+  expect Units.metric.read("-.4", :long) == -400
+}
+
+test "an imperial length can be typed in the usual ways" {
+  expect Units.imperial.read(each("6.5", "6'6", `6' 6"`, "6 ft 6 in", "78in", "6 1/2"), :long)
+    == 624
+  expect Units.imperial.read(each("3.5", "3 1/2", `3½"`, "7/2 inches"), :short) == 28
+}
+
+test "nonsense isn't a length" (units: Units, scale: Scale) {
+  typed = each("", "-", "tall", "1e3", "nan", "--2", "1/0", "0/0", "1 2", "99999999", "1,830 mm")
+  expect units.read(typed, scale) is none
+}
