@@ -1,0 +1,61 @@
+const usual = Sizes { panel: 1800, post: 100, sliver: 300 }
+
+test "open ground gets the fewest bays, all alike" {
+  expect space(0, 1900, [], usual, :even) == [0, 1900]
+  expect space(0, 1901, [], usual, :even) == [0, 950, 1901]
+  expect space(1000, 7000, [], usual, :even) == [1000, 2500, 4000, 5500, 7000]
+}
+
+test "whole panels leave one to cut, or two in place of a sliver" {
+  expect space(0, 5000, [], usual, :whole_panels) == [0, 1900, 3800, 5000]
+  expect space(0, 4200, [], usual, :whole_panels) == [0, 1900, 3800, 4200]
+  expect space(0, 3900, [], usual, :whole_panels) == [0, 1900, 2900, 3900]
+}
+
+test "a post moves just clear of roots, and the others share the change" {
+  expect space(0, 6000, [Roots { from: 2800, to: 3500 }], usual, :even)
+    == [0, 1400, 2800, 4400, 6000]
+}
+
+test "an extra post is bought to spare the roots" {
+  expect space(0, 3800, [Roots { from: 1000, to: 2800 }], usual, :even) == [0, 1000, 2800, 3800]
+}
+
+test "roots too wide to bridge get one post, as far from the trunk as it can be" {
+  marks = space(0, 5400, [Roots { from: 1500, to: 3900 }], usual, :even)
+  expect marks.filter(mark => 1500 < mark < 3900) is [2000] | [3400]
+}
+
+// The slow model tries every mark, so its fence is a tiny one.
+const tiny = Sizes { panel: 9, post: 1, sliver: 2 }
+
+type TinyLength = Int where 2 <= it <= 60
+type TinyWidth = Int where 1 <= it <= 11
+type Trees = List<(TinyLength, TinyWidth)> where it.size <= 6
+
+// Returns the fewest bays that reach `length` with no post in any roots, if that can be done.
+fn fewest_clear_bays(length: Int, roots: [Roots]) -> Int? {
+  var bays = Map<Int, Int>()
+  bays[0] = 0
+  for mark in 1..=length {
+    if mark < length and roots.any(zone => zone.from < mark < zone.to) { continue }
+    for pitch in 2..=10 {
+      before = bays.get(mark - pitch) else continue
+      bays[mark] = min(before + 1, bays.get(mark) else length)
+    }
+  }
+
+  bays.get(length)
+}
+
+test "roots are missed whenever they can be, with the fewest posts" (
+  length: TinyLength,
+  trees: Trees,
+  style: Style,
+) {
+  roots = trees.map(((from, width)) => Roots { from: from - 5, to: from - 5 + width })
+  fewest = fewest_clear_bays(length, roots) else return
+  marks = space(0, length, roots, tiny, style)
+  expect marks.size - 1 == fewest
+  for mark in marks[1..fewest] { expect not roots.any(zone => zone.from < mark < zone.to) }
+}
