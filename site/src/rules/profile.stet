@@ -1,0 +1,78 @@
+// The ground along one run, which goes straight from each known height to the next.
+
+pub data Reading { mark: Int, height: Int }
+pub data Slope { from: Reading, to: Reading } where from.mark < to.mark
+pub data Profile { slopes: List<Slope> }
+
+pub fn Slope.covers(self, mark: Int) -> Bool { @from.mark <= mark <= @to.mark }
+
+pub fn Slope.height_at(self, mark: Int) -> Int {
+  @from.height + (@to.height - @from.height) * (mark - @from.mark) / (@to.mark - @from.mark)
+}
+
+// If several readings share a mark, the first of them counts.
+pub fn Profile.through(readings: [Reading]) -> Profile {
+  var sorted = readings.sorted_by(reading => reading.mark)
+  sorted.dedup_by(reading => reading.mark)
+  var slopes = List<Slope>()
+  for i in 1..sorted.size { slopes.push(Slope { from: sorted[i - 1], to: sorted[i] }) }
+
+  Profile { slopes }
+}
+
+pub fn Profile.height_at(self, mark: Int) -> Int {
+  require @slopes.any(slope => slope.covers(mark))
+
+  slope = @slopes.first_where(it => it.covers(mark)) else panic("the mark is on the run")
+  slope.height_at(mark)
+}
+
+pub spec fn Profile.stays_within(self, from: Int, to: Int, low: Int, high: Int) -> Bool {
+  every slope in @slopes {
+    every mark in from..=to {
+      if slope.covers(mark) { low <= slope.height_at(mark) <= high }
+    }
+  }
+}
+
+// Returns the lowest and the highest ground between two marks, which may be a dip or a hump that
+// neither end shows.
+pub fn Profile.extremes(self, from: Int, to: Int) -> (Reading, Reading) {
+  require from <= to and @slopes.any(slope => slope.covers(from))
+  claim @stays_within(from, to, result.0.height, result.1.height)
+  claim from <= result.0.mark <= to and @passes_through(result.0)
+  claim from <= result.1.mark <= to and @passes_through(result.1)
+
+  var lowest = Reading { mark: from, height: @height_at(from) }
+  var highest = lowest
+  for slope in @slopes {
+    (first, last) = (max(from, slope.from.mark), min(to, slope.to.mark))
+    if first > last { continue }
+    (low, high) = slope.extremes(first, last)
+    if low.height < lowest.height { lowest = low }
+    if high.height > highest.height { highest = high }
+  }
+
+  (lowest, highest)
+}
+
+pub spec fn Profile.passes_through(self, reading: Reading) -> Bool {
+  any slope in @slopes {
+    slope.covers(reading.mark) and slope.height_at(reading.mark) == reading.height
+  }
+}
+
+fn Slope.extremes(self, from: Int, to: Int) -> (Reading, Reading) {
+  require @from.mark <= from <= to <= @to.mark
+  claim every mark in from..=to { result.0.height <= @height_at(mark) <= result.1.height }
+
+  first = Reading { mark: from, height: @height_at(from) }
+  last = Reading { mark: to, height: @height_at(to) }
+  if first.height <= last.height { (first, last) } else { (last, first) }
+}
+
+// Returns the ground at both marks and at each bend between them.
+pub fn Profile.outline(self, from: Int, to: Int) -> List<Reading> {
+  bends = @slopes.map(slope => slope.from.mark).filter(mark => from < mark < to)
+  ([from] + bends + [to]).map(mark => Reading { mark, height: @height_at(mark) })
+}
