@@ -1,0 +1,24 @@
+// Small plans with round numbers, whose answers can be worked out by hand.
+import ./geometry { Point }
+import ./plan { Corner, Plan, Spot, Tree }
+
+pub fn point(x: Int, y: Int) -> Point { Point { x, y } }
+pub fn spot(x: Int, y: Int, height: Int) -> Spot { Spot { point: point(x, y), height } }
+pub fn tree(x: Int, y: Int, root_radius: Int) -> Tree { Tree { point: point(x, y), root_radius } }
+
+// Each corner is (x, y, height). Panels are 1800 by 1200, on posts 100 wide, and 30 off the ground.
+pub fn line_through(corners: [(Int, Int, Int)]) -> Plan {
+  var draft = Plan.empty(:metric)
+  draft.settings.panel_width = 1800
+  draft.corners = corners.map(((x, y, height)) => Corner { point: point(x, y), height })
+  draft
+}
+
+// One run of three whole panels, which falls by 1 in 10.
+pub fn slope() -> Plan { line_through([(0, 0, 570), (5700, 0, 0)]) }
+
+// A closed pen of three panels by two, which falls by 1 in 10 from left to right.
+pub fn pen() -> Plan {
+  corners = [(0, 0, 570), (5700, 0, 0), (5700, 3800, 0), (0, 3800, 570)]
+  Plan { ..line_through(corners), is_closed: true }
+}
