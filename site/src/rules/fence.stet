@@ -1,0 +1,117 @@
+// The fence that a plan describes: every post, panel and gate, with its place and its height.
+import ./geometry { Place }
+import ./plan { Plan, pin_mark }
+import ./refusal { Refusal }
+import ./run_layout { Opening }
+import ./runs { Run }
+import ./stepping { Level, Upright }
+import ./terrain { Sample, Terrain }
+
+// A panel or a gate. `gate` is its position among the plan's gates.
+pub data Span { run: Int, opening: Opening, level: Level, gate: Int? }
+
+pub data Post { run: Int, mark: Int, upright: Upright }
+
+// Span i hangs between post i and the next. The page only ever shows a Fence, so whatever a handler
+// does, it can't show one that breaks these claims.
+pub type Fence {
+  pub readonly plan: Plan,
+  pub readonly terrain: Terrain,
+  pub readonly runs: List<Run>,
+  pub readonly spans: List<Span>,
+  pub readonly posts: List<Post>,
+}
+  // Each run adds up exactly, has a post at each of its pins, and has no bay wider than a panel.
+  claim @runs.size == @plan.run_count()
+  claim every i in 0..@runs.size { @runs[i].line == @plan.line(i) and @runs[i].keeps_to(@plan) }
+  claim @spans.map(span => span.opening) == @runs.flat_map(run => run.openings)
+  // There's one post where each span starts, and one more if the fence has an end. So a corner's
+  // post is counted once.
+  claim @posts.size == @spans.size + if @plan.is_closed or @spans.is_empty() { 0 } else { 1 }
+  claim every i in 0..@spans.size {
+    @posts[i].run == @spans[i].run and @posts[i].mark == @spans[i].opening.from
+  }
+  // Every post, at a corner or not, is long enough for the spans on both sides of it.
+  claim every i in 0..@spans.size {
+    @posts[i].upright.carries(@spans[i].level)
+      and @posts[(i + 1) % @posts.size].upright.carries(@spans[i].level)
+  }
+
+pub fn Fence.build(take draft: Plan) -> Fence fails Refusal {
+  claim if succeeds { identical(result.plan, draft) }
+
+  refusal.check(draft)
+  samples =
+    draft.heights().map(spot => Sample { place: spot.point.place(), height: F64(spot.height) })
+  yard = Terrain.through(samples)
+  laid_out = List.filled_by(draft.run_count(), index => runs.lay_out(draft, index, yard))
+  spans = hang_spans(draft, laid_out)
+  posts = stand_posts(draft, laid_out, spans)
+  Fence { plan: draft, terrain: yard, runs: laid_out, spans, posts }
+}
+
+fn hang_spans(draft: Plan, laid_out: [Run]) -> List<Span> {
+  claim result.map(span => span.opening) == laid_out.flat_map(run => run.openings)
+
+  var spans = List<Span>()
+  for index, run in laid_out {
+    spans.append(run.openings.map(opening => hang_span(draft, index, run, opening)))
+  }
+
+  spans
+}
+
+fn hang_span(draft: Plan, index: Int, run: Run, opening: Opening) -> Span {
+  chosen = draft.settings
+  face = opening.from + chosen.post_width / 2
+  level =
+    stepping.hang(run.ground, face, face + opening.width, chosen.panel_height, chosen.clearance)
+  gate = draft.gates.find_where(it => it.run == index and it.mark == opening.from)
+  Span { run: index, opening, level, gate }
+}
+
+fn stand_posts(draft: Plan, laid_out: [Run], spans: [Span]) -> List<Post> {
+  last = spans.last() else return []
+  var sites = spans.map(span => (span.run, span.opening.from))
+  if not draft.is_closed { sites.push((last.run, last.opening.to)) }
+  grounds = sites.map(((run, mark)) => laid_out[run].ground.height_at(mark))
+  uprights = stepping.stand_all(grounds, spans.map(span => span.level), draft.settings.post_depth)
+  List.filled_by(sites.size, i => Post { run: sites[i].0, mark: sites[i].1, upright: uprights[i] })
+}
+
+pub fn Fence.place_at(self, run: Int, mark: Int) -> Place { @runs[run].line.place_at(F64(mark)) }
+
+pub fn Fence.length(self) -> Int { @start_of(@runs.size) }
+
+// Returns how far along the unrolled fence a run begins.
+pub fn Fence.start_of(self, run: Int) -> Int { @runs[..run].sum(it => it.length) }
+
+pub fn Fence.corner_at(self, post: Post) -> Int? {
+  if post.mark == 0 { return post.run }
+  if post.mark == @runs[post.run].length { post.run + 1 } else { none }
+}
+
+pub fn Fence.pin_at(self, post: Post) -> Int? {
+  @plan.pins.find_where(pin => pin_mark(pin, @runs[post.run].line) == post.mark)
+}
+
+// Returns a gate that hangs on the post at this position, or latches to it.
+pub fn Fence.gate_at(self, index: Int) -> Int? {
+  before = (index + @posts.size - 1) % @posts.size
+  @spans.get(index)?.gate else @spans.get(before)?.gate
+}
+
+pub fn Fence.is_in_roots(self, post: Post) -> Bool {
+  @runs[post.run].roots.any(zone => zone.depth_at(post.mark) > 0)
+}
+
+// A corner's post has the corner's letter, and those that follow it are numbered, as in B, B1, B2.
+pub fn Fence.post_name(self, index: Int) -> Text {
+  post = @posts[index]
+  if @corner_at(post) is some(corner) { return plan.corner_name(corner) }
+  "{plan.corner_name(post.run)}{@posts[..index].count(other => other.run == post.run)}"
+}
+
+pub fn Fence.span_name(self, index: Int) -> Text {
+  "{@post_name(index)}–{@post_name((index + 1) % @posts.size)}"
+}

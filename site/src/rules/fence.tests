@@ -1,0 +1,51 @@
+import ./plan { Gate }
+import ./sample_plans { line_through, pen, point, slope, spot, tree }
+
+fn names(built: Fence) -> Text {
+  List.filled_by(built.posts.size, i => built.post_name(i)).join(" ")
+}
+
+fn marks(draft: Plan) -> List<Int> { Fence.build(draft).posts.map(post => post.mark) }
+
+test "panels step down an even slope" {
+  built = Fence.build(slope())
+  expect built.spans.map(span => span.level.bottom) == [595, 405, 215]
+  expect built.spans.map(span => span.level.gap()) == [210, 210, 210]
+  expect built.posts.map(post => post.upright.length()) == [1838, 2123, 2123, 2123]
+}
+
+test "a corner has one post, whether the fence is closed or open" {
+  expect names(Fence.build(pen())) == "A A1 A2 B B1 C C1 C2 D D1"
+  expect names(Fence.build(Plan { ..pen(), is_closed: false })) == "A A1 A2 B B1 C C1 C2 D"
+  expect names(Fence.build(line_through([(0, 0, 0)]))) == ""
+}
+
+test "a corner post is as tall as the higher of its two runs' panels" {
+  built = Fence.build(pen())
+  expect built.spans[2..6].map(span => span.level.top) == [1415, 1230, 1230, 1415]
+  expect built.posts[3..6].map(post => post.upright.top) == [1415, 1230, 1415]
+}
+
+test "a tree moves the free posts, with room for their holes, but not a pinned one" {
+  shaded = Plan { ..line_through([(0, 0, 0), (6000, 0, 0)]), trees: [tree(3100, 0, 275)] }
+  expect marks(shaded) == [0, 1350, 2700, 4350, 6000]
+  expect marks(Plan { ..shaded, pins: [point(3000, 0)] }) == [0, 1500, 3000, 4500, 6000]
+}
+
+test "a gate that hangs on a corner shares the corner's post" {
+  built = Fence.build(Plan { ..pen(), gates: [Gate { run: 3, mark: 2700, width: 1000 }] })
+  expect names(built) == "A A1 A2 B B1 C C1 C2 D D1 D2"
+  expect [0, 1, 9, 10].map(post => built.gate_at(post)) == [some(0), none, none, some(0)]
+}
+
+test "a height on the line bends the ground there, and one out in the yard doesn't" {
+  built = Fence.build(Plan { ..slope(), spots: [spot(1000, 200, 170), spot(3000, 900, 2000)] })
+  expect built.runs[0].ground.outline(0, 5700).map(it => it.height) == [570, 170, 0]
+}
+
+test "a corner with no height gets the same estimate on both its runs" {
+  var draft = pen()
+  draft.corners[3].height = none
+  built = Fence.build(draft)
+  expect (built.runs[2].ground.height_at(5700), built.runs[3].ground.height_at(0)) == (570, 570)
+}

@@ -1,0 +1,79 @@
+// Gathers what a plan says about one of its runs, and lays that run out.
+import ./geometry { Line, nearest_int }
+import ./plan { Corner, Plan, Spot, pin_mark }
+import ./profile { Profile, Reading }
+import ./refusal { Refusal }
+import ./run_layout { Gateway, Opening }
+import ./spacing { Roots, Sizes }
+import ./terrain { Terrain }
+
+// A height that's within this many hands of a run counts as measured on it.
+const reach_of_a_height = 3
+
+pub data Run {
+  line: Line,
+  length: Int,
+  ground: Profile,
+  roots: List<Roots>,
+  openings: List<Opening>,
+}
+
+// These are the brief's rules about a run, in terms of the plan that the person made.
+pub spec fn Run.keeps_to(self, draft: Plan) -> Bool {
+  @length == @line.length()
+    and @openings.sum(it => it.width) + @openings.size * draft.settings.post_width == @length
+    and (every it in @openings { it.is_gate or 0 < it.width <= draft.settings.panel_width })
+    and every pin in draft.pins {
+      if pin_mark(pin, @line) is some(mark) { run_layout.has_post(@openings, mark) }
+    }
+}
+
+pub fn lay_out(draft: Plan, index: Int, yard: Terrain) -> Run fails Refusal {
+  claim if succeeds { result.line == draft.line(index) and result.keeps_to(draft) }
+
+  line = draft.line(index)
+  length = line.length()
+  chosen = draft.settings
+  gates = draft.gates.filter(gate => gate.run == index)
+  gateways = gates.map(gate => Gateway { from: gate.mark, to: draft.second_mark(gate) })
+  pins = draft.pins.filter_map(pin => pin_mark(pin, line))
+  roots = roots_along(draft, line)
+  sizes = Sizes { panel: chosen.panel_width, post: chosen.post_width, sliver: 3 * draft.units.hand }
+  openings = run_layout.lay_out(length, gateways, pins, roots, sizes, chosen.style) catch clash {
+    fail Refusal.clash(clash)
+  }
+
+  Run { line, length, ground: ground_along(draft, index, yard), roots, openings }
+}
+
+// The whole of a hole has to miss the roots, and not just the post's center.
+fn roots_along(draft: Plan, line: Line) -> List<Roots> {
+  hole_radius = draft.settings.hole_width.ceil_div(2)
+  draft.trees.filter_map(tree => {
+    (from, to) = try line.crossing(tree.point, tree.root_radius + hole_radius)
+    if to > 0 and from < line.length() { Roots { from, to } } else { none }
+  })
+}
+
+// Returns the mark at which a height shapes a run's ground, if it's near enough to.
+pub fn spot_mark(draft: Plan, spot: Spot, line: Line) -> Int? {
+  mark = line.mark_of(spot.point.place())
+  is_near = line.distance_to(spot.point.place()) <= F64(reach_of_a_height * draft.units.hand)
+  if is_near and 0 < mark < line.length() { mark } else { none }
+}
+
+pub fn corner_height(corner: Corner, yard: Terrain) -> Int {
+  corner.height else nearest_int(yard.height_at(corner.point.place()))
+}
+
+fn ground_along(draft: Plan, index: Int, yard: Terrain) -> Profile {
+  line = draft.line(index)
+  first = Reading { mark: 0, height: corner_height(draft.corners[index], yard) }
+  end = draft.corners[draft.end_of(index)]
+  last = Reading { mark: line.length(), height: corner_height(end, yard) }
+  between = draft.spots.filter_map(spot => {
+    Reading { mark: try spot_mark(draft, spot, line), height: spot.height }
+  })
+
+  Profile.through([first, last] + between)
+}
