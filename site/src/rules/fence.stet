@@ -5,7 +5,7 @@ import ./refusal { Refusal }
 import ./run_layout { Opening }
 import ./runs { Run }
 import ./stepping { Level, Upright }
-import ./terrain { Sample, Terrain }
+import ./terrain { Terrain }
 
 // A panel or a gate. `gate` is its position among the plan's gates.
 pub data Span { run: Int, opening: Opening, level: Level, gate: Int? }
@@ -41,9 +41,7 @@ pub fn Fence.build(take draft: Plan) -> Fence fails Refusal {
   claim if succeeds { identical(result.plan, draft) }
 
   refusal.check(draft)
-  samples =
-    draft.heights().map(spot => Sample { place: spot.point.place(), height: F64(spot.height) })
-  yard = Terrain.through(samples)
+  yard = Terrain.through(draft.samples())
   laid_out = List.filled_by(draft.run_count(), index => runs.lay_out(draft, index, yard))
   spans = hang_spans(draft, laid_out)
   posts = stand_posts(draft, laid_out, spans)
@@ -62,10 +60,7 @@ fn hang_spans(draft: Plan, laid_out: [Run]) -> List<Span> {
 }
 
 fn hang_span(draft: Plan, index: Int, run: Run, opening: Opening) -> Span {
-  chosen = draft.settings
-  face = opening.from + chosen.post_width / 2
-  level =
-    stepping.hang(run.ground, face, face + opening.width, chosen.panel_height, chosen.clearance)
+  level = run.hang(opening.from, opening.to, draft.settings)
   gate = draft.gates.find_where(it => it.run == index and it.mark == opening.from)
   Span { run: index, opening, level, gate }
 }
@@ -99,6 +94,12 @@ pub fn Fence.pin_at(self, post: Post) -> Int? {
 pub fn Fence.gate_at(self, index: Int) -> Int? {
   before = (index + @posts.size - 1) % @posts.size
   @spans.get(index)?.gate else @spans.get(before)?.gate
+}
+
+// A free post is one that the planner placed, and may move.
+pub fn Fence.is_free(self, index: Int) -> Bool {
+  post = @posts[index]
+  @corner_at(post) is none and @pin_at(post) is none and @gate_at(index) is none
 }
 
 pub fn Fence.is_in_roots(self, post: Post) -> Bool {

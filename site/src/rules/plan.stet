@@ -3,6 +3,7 @@
 import json { Json }
 import ./geometry { Line, Place, Point }
 import ./settings { Settings }
+import ./terrain { Sample }
 import ./units { Units }
 
 // A corner with no height takes an estimate from the heights around it.
@@ -19,6 +20,14 @@ pub type Side = left | right
 
 // `mark` is that of the gate's first post, and `width` is the clear width between its posts.
 pub data Gate { run: Int, mark: Int, width: Int, hinge: Hinge = :first_post, swing: Side = :right }
+
+pub fn Gate.with_other_hinge(self) -> Gate {
+  Gate { ..self, hinge: if @hinge == :first_post { :second_post } else { :first_post } }
+}
+
+pub fn Gate.with_other_swing(self) -> Gate {
+  Gate { ..self, swing: if @swing == :left { :right } else { :left } }
+}
 
 // Run i goes from corner i to the next. A pin is a point in the yard, and not a distance along a
 // run, so that reshaping the line can't carry it off.
@@ -68,6 +77,10 @@ pub fn Plan.second_mark(self, gate: Gate) -> Int { gate.mark + @settings.post_wi
 // Returns every height that was typed, whether at a corner or not.
 pub fn Plan.heights(self) -> List<Spot> {
   @corners.filter_map(corner => Spot { point: corner.point, height: try corner.height }) + @spots
+}
+
+pub fn Plan.samples(self) -> List<Sample> {
+  @heights().map(spot => Sample { place: spot.point.place(), height: F64(spot.height) })
 }
 
 // Corners are lettered like a spreadsheet's columns.

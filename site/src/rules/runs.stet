@@ -4,7 +4,9 @@ import ./plan { Corner, Plan, Spot, pin_mark }
 import ./profile { Profile, Reading }
 import ./refusal { Refusal }
 import ./run_layout { Gateway, Opening }
+import ./settings { Settings }
 import ./spacing { Roots, Sizes }
+import ./stepping { Level }
 import ./terrain { Terrain }
 
 // A height that's within this many hands of a run counts as measured on it.
@@ -38,12 +40,22 @@ pub fn lay_out(draft: Plan, index: Int, yard: Terrain) -> Run fails Refusal {
   gateways = gates.map(gate => Gateway { from: gate.mark, to: draft.second_mark(gate) })
   pins = draft.pins.filter_map(pin => pin_mark(pin, line))
   roots = roots_along(draft, line)
-  sizes = Sizes { panel: chosen.panel_width, post: chosen.post_width, sliver: 3 * draft.units.hand }
+  sizes = Sizes { panel: chosen.panel_width, post: chosen.post_width, sliver: sliver(draft) }
   openings = run_layout.lay_out(length, gateways, pins, roots, sizes, chosen.style) catch clash {
     fail Refusal.clash(clash)
   }
 
   Run { line, length, ground: ground_along(draft, index, yard), roots, openings }
+}
+
+// A bay that's narrower than this looks like a mistake.
+pub fn sliver(draft: Plan) -> Int { 3 * draft.units.hand }
+
+// Hangs a panel or a gate between the faces of the posts at two marks.
+pub fn Run.hang(self, from: Int, to: Int, chosen: Settings) -> Level {
+  first_face = from + chosen.post_width / 2
+  second_face = to - chosen.post_width.ceil_div(2)
+  stepping.hang(@ground, first_face, second_face, chosen.panel_height, chosen.clearance)
 }
 
 // The whole of a hole has to miss the roots, and not just the post's center.

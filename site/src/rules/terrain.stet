@@ -15,7 +15,9 @@ const origin = Place { x: 0.0, y: 0.0 }
 pub fn Terrain.through(given: [Sample]) -> Terrain {
   var samples = List<Sample>()
   for sample in given {
-    if not samples.any(other => other.place == sample.place) { samples.push(sample) }
+    if not samples.any(other => other.place.distance_to(sample.place) < 0.5) {
+      samples.push(sample)
+    }
   }
 
   if samples.is_empty() { return Terrain { base: 0.0, tilt: origin, cones: [] } }

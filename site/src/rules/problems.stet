@@ -1,0 +1,106 @@
+// Finds what's wrong with a fence, and a way to mend each thing if there's a simple one.
+import ./fence { Fence, Span }
+import ./plan { Gate, Plan }
+import ./swing { Jam }
+import ./units { inch }
+import ./runs
+
+pub type Problem = gap(span: Int) | jammed_gate(span: Int, jam: Jam) | post_in_roots(post: Int)
+
+pub type Fix = halve_bay(span: Int) | rehang(index: Int, gate: Gate)
+
+pub fn find(built: Fence) -> List<Problem> {
+  // No gap that the dog could get through goes unreported.
+  claim every i in 0..built.spans.size {
+    result.has(:gap(i))
+      or built.spans[i].level.gap() <= built.plan.settings.safe_gap
+      or (built.plan.settings.uses_boards and not built.spans[i].opening.is_gate)
+  }
+
+  var found = List<Problem>()
+  for index, span in built.spans {
+    gate = built.plan.gates[span.gate else continue]
+    if swing.jam(built, span, gate) is some(jam) { found.push(:jammed_gate(index, jam)) }
+  }
+
+  for index, span in built.spans {
+    if lets_dog_out(built.plan, span) { found.push(:gap(index)) }
+  }
+
+  for index, post in built.posts {
+    if built.is_in_roots(post) { found.push(:post_in_roots(index)) }
+  }
+
+  found
+}
+
+pub fn lets_dog_out(draft: Plan, span: Span) -> Bool {
+  span.level.gap() - boards_under(draft, span) * board_height(draft) > draft.settings.safe_gap
+}
+
+pub fn board_height(draft: Plan) -> Int {
+  if draft.units == :metric { 150 } else { 6 * inch }
+}
+
+// Gravel boards are stacked under a panel, and dug into the slope, until they reach its lowest
+// ground. A gate has to swing, so it can't have any.
+pub fn boards_under(draft: Plan, span: Span) -> Int {
+  gap = span.level.gap()
+  if not draft.settings.uses_boards or span.opening.is_gate or gap <= draft.settings.safe_gap {
+    return 0
+  }
+
+  gap.ceil_div(board_height(draft))
+}
+
+// A fix is only offered if it really ends the problem.
+pub fn fix_for(built: Fence, problem: Problem) -> Fix? {
+  match problem {
+    :gap(index) => if halving_helps(built, built.spans[index]) { :halve_bay(index) } else { none }
+    :jammed_gate(index, _) => free_way_to_hang(built, built.spans[index])
+    :post_in_roots(_) => none
+  }
+}
+
+fn halving_helps(built: Fence, span: Span) -> Bool {
+  (run, chosen) = (built.runs[span.run], built.plan.settings)
+  (from, to) = (span.opening.from, span.opening.to)
+  middle = (from + to) / 2
+  if span.opening.is_gate or middle - from - chosen.post_width < runs.sliver(built.plan) {
+    return false
+  }
+
+  if run.roots.any(zone => zone.depth_at(middle) > 0) { return false }
+  [(from, middle), (middle, to)].all(
+    half => run.hang(half.0, half.1, chosen).gap() <= chosen.safe_gap
+  )
+}
+
+fn free_way_to_hang(built: Fence, span: Span) -> Fix? {
+  index = try span.gate
+  gate = built.plan.gates[index]
+  ways = [
+    gate.with_other_swing(),
+    gate.with_other_hinge(),
+    gate.with_other_swing().with_other_hinge(),
+  ]
+  :rehang(index, try ways.first_where(way => swing.jam(built, span, way) is none))
+}
+
+pub fn fixed(built: Fence, fix: Fix) -> Plan {
+  var draft = built.plan
+  match fix {
+    :rehang(index, gate) => draft.gates[index] = gate
+    :halve_bay(index) => {
+      // The bay's own posts are pinned too, or they'd spread out and widen the halves again.
+      span = built.spans[index]
+      line = built.runs[span.run].line
+      (from, to) = (span.opening.from, span.opening.to)
+      if built.is_free(index) { draft.pins.push(line.point_at(from)) }
+      draft.pins.push(line.point_at((from + to) / 2))
+      if built.is_free((index + 1) % built.posts.size) { draft.pins.push(line.point_at(to)) }
+    }
+  }
+
+  draft
+}

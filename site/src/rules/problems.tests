@@ -1,0 +1,61 @@
+import ./sample_plans { line_through, pen, point, slope, spot, tree }
+
+fn found_in(draft: Plan) -> List<Problem> { find(Fence.build(draft)) }
+fn flat() -> Plan { line_through([(0, 0, 0), (5700, 0, 0)]) }
+
+fn after_first_fix(draft: Plan) -> Plan {
+  built = Fence.build(draft)
+  fixed(built, fix_for(built, find(built)[0]) else panic("no fix was offered"))
+}
+
+test "a gap is reported once it's larger than the safe one" {
+  var draft = slope()
+  draft.settings.safe_gap = 210
+  expect found_in(draft) == []
+  draft.settings.safe_gap = 209
+  expect found_in(draft) == [:gap(0), :gap(1), :gap(2)]
+}
+
+test "a dip in the middle of a bay is found" {
+  dip = [spot(2500, 0, 0), spot(2800, 0, -130), spot(3100, 0, 0)]
+  expect found_in(Plan { ..flat(), spots: dip }) == [:gap(1)]
+}
+
+test "halving a bay closes its gap, and leaves the others as they were" {
+  mended = after_first_fix(slope())
+  expect mended.pins == [point(950, 0), point(1900, 0)]
+  expect found_in(mended) == [:gap(2), :gap(3)]
+}
+
+test "halving isn't offered if the gap would still be too large" {
+  var draft = slope()
+  draft.settings.safe_gap = 100
+  expect fix_for(Fence.build(draft), :gap(0)) is none
+}
+
+test "boards close the gaps under panels, but not under a gate" {
+  var draft = Plan { ..slope(), gates: [Gate { run: 0, mark: 1900, width: 1800 }] }
+  draft.settings.uses_boards = true
+  expect found_in(draft) == [:gap(1)]
+  expect Fence.build(draft).spans.map(span => boards_under(draft, span)) == [2, 0, 2]
+}
+
+// The ground inside run B–C rises by 1 in 10, so the latch has used up its 30 at 17.5 degrees.
+test "a gate jams when it opens uphill, and is mended by opening the other way" {
+  uphill = Plan { ..pen(), gates: [Gate { run: 1, mark: 1000, width: 1000, swing: :right }] }
+  expect found_in(uphill)[0] == :jammed_gate(4, Jam { degrees: 15, rise: 70 })
+  mended = after_first_fix(uphill)
+  expect mended.gates[0].swing == :left and found_in(mended).all(it => it is :gap(_))
+}
+
+test "a height typed where the open gate ends counts in full" {
+  gate = Gate { run: 0, mark: 1950, width: 1000 }
+  draft = Plan { ..flat(), gates: [gate], spots: [spot(2000, 1000, 200)] }
+  expect found_in(draft) is [:jammed_gate(_, Jam { rise: 170, .. })]
+}
+
+test "a pinned post in roots is reported, and a free one gets out of them" {
+  shaded = Plan { ..flat(), trees: [tree(1900, 100, 300)] }
+  expect found_in(shaded) == []
+  expect found_in(Plan { ..shaded, pins: [point(1900, 0)] }) == [:post_in_roots(1)]
+}
