@@ -1,0 +1,115 @@
+// What to buy for a fence.
+import math
+import ./fence { Fence, Post }
+import ./geometry { nearest_int }
+import ./plan { Plan }
+import ./problems
+import ./units { Units, foot }
+
+pub data Item { count: Int, name: Text, note: Text = "" }
+
+const metric_stock: List<Int> = [1500, 1800, 2100, 2400, 2700, 3000, 3600]
+const imperial_stock: List<Int> = [6, 8, 10, 12, 14, 16].map(feet => feet * foot)
+
+fn stock(system: Units) -> [Int] {
+  if system == :metric { metric_stock } else { imperial_stock }
+}
+
+// Returns the shortest usual post that's long enough, or else the very length, to order specially.
+pub fn length_to_buy(system: Units, needed: Int) -> Int {
+  claim result >= needed
+
+  stock(system).first_where(length => length >= needed) else needed
+}
+
+// Concrete fills a round hole to the ground, around a square post.
+pub fn milliliters_for(draft: Plan, post: Post) -> Int {
+  (radius, side) = (F64(draft.settings.hole_width) / 2.0, F64(draft.settings.post_width))
+  centimeters_a_tick = if draft.units == :metric { 0.1 } else { 2.54 / F64(units.inch) }
+  area = math.pi * radius * radius - side * side
+  nearest_int(area * F64(post.upright.depth()) * centimeters_a_tick.powi(3))
+}
+
+pub fn concrete_milliliters(built: Fence) -> Int {
+  built.posts.sum(post => milliliters_for(built.plan, post))
+}
+
+pub fn bags(built: Fence) -> Int {
+  spec bag = built.plan.settings.bag.milliliters
+  claim (result - 1) * bag < concrete_milliliters(built) <= result * bag
+
+  concrete_milliliters(built).ceil_div(built.plan.settings.bag.milliliters)
+}
+
+pub fn volume_text(system: Units, milliliters: Int) -> Text {
+  match system {
+    :metric => "{(F64(milliliters) / 1000.0).to_fixed(0)} liters"
+    :imperial => "{(F64(milliliters) / 28_316.8).to_fixed(1)} cu ft"
+  }
+}
+
+pub fn panel_count(built: Fence) -> Int { built.spans.count(span => not span.opening.is_gate) }
+
+pub fn list(built: Fence) -> List<Item> {
+  items = posts(built) + [panels(built)] + gates(built) + [boards(built), concrete(built)]
+  items.filter(item => item.count > 0)
+}
+
+pub fn as_text(items: [Item]) -> Text {
+  items.map(item => "{item.count} × {item.name} ({item.note})").join("\n")
+}
+
+fn posts(built: Fence) -> List<Item> {
+  system = built.plan.units
+  lengths = built.posts.map(post => length_to_buy(system, post.upright.length()))
+  tally(lengths).map(((length, count)) => {
+    positions = List.filled_by(lengths.size, i => i).filter(i => lengths[i] == length)
+    names = positions.map(i => built.post_name(i)).join(", ")
+    note = if stock(system).has(length) { "For {names}" } else { "A special order, for {names}" }
+    width = system.short(built.plan.settings.post_width)
+    Item { count, name: "Post, {system.long(length)} long, {width} square", note }
+  })
+}
+
+fn panels(built: Fence) -> Item {
+  (system, chosen) = (built.plan.units, built.plan.settings)
+  bays = built.spans.map(span => span.opening).filter(opening => not opening.is_gate)
+  widths = bays.map(bay => bay.width).filter(width => width < chosen.panel_width)
+  trims = tally(widths).map(((width, count)) => "{count} to {system.long(width)}")
+  Item {
+    count: panel_count(built),
+    name: "Panel, {system.long(chosen.panel_width)} wide, {system.long(chosen.panel_height)} high",
+    note: if trims.is_empty() { "None to trim" } else { "Trim {trims.join(", ")}" },
+  }
+}
+
+fn gates(built: Fence) -> List<Item> {
+  tally(built.plan.gates.map(gate => gate.width)).map(((width, count)) => {
+    name = "Gate, for an opening of {built.plan.units.long(width)}"
+    Item { count, name, note: "With hinges and a latch" }
+  })
+}
+
+fn boards(built: Fence) -> Item {
+  draft = built.plan
+  length = draft.units.long(draft.settings.panel_width)
+  Item {
+    count: built.spans.sum(span => problems.boards_under(draft, span)),
+    name: "Gravel board, {length} long, {draft.units.short(problems.board_height(draft))} high",
+    note: "To dig in under the panels with gaps",
+  }
+}
+
+fn concrete(built: Fence) -> Item {
+  volume = volume_text(built.plan.units, concrete_milliliters(built))
+  Item {
+    count: bags(built),
+    name: "Concrete, {built.plan.settings.bag.label} bag",
+    note: "{volume} for {built.posts.size.with_noun("hole")}",
+  }
+}
+
+// Returns each different length, shortest first, with how many there are of it.
+fn tally(lengths: [Int]) -> List<(Int, Int)> {
+  lengths.sorted().chunks_by(length => length).map(same => (same[0], same.size))
+}
