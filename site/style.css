@@ -67,3 +67,32 @@ html, body { background: var(--paper) }
 .dog { fill: #fffaf0; stroke: #3b2512; stroke-linejoin: round }
 .dog .patch { fill: #8a4f1f; stroke: none }
 .dog .nose { fill: #2a1a0c; stroke: none }
+
+/* The plan view. */
+
+.map { position: relative }
+.zoom { position: absolute; right: 10px; bottom: 10px; display: grid; gap: 4px }
+#yard { display: block; width: 100%; background: var(--lawn); touch-action: none; user-select: none }
+#yard text { font-size: 12px; text-anchor: middle; fill: var(--foreground) }
+#yard .caption { font-size: 10.5px; text-anchor: start; opacity: 0.8 }
+#yard polyline { fill: none }
+.contour { fill: light-dark(#fffde6, #a4c27a); fill-opacity: 0.085 }
+.grid { fill: url(#grid) }
+.grid-line { fill: none; stroke: var(--foreground); opacity: 0.14 }
+.roots { fill: var(--timber); fill-opacity: 0.13; stroke: var(--timber); stroke-opacity: 0.6; stroke-dasharray: 4 4 }
+.crown { fill: #3f7d3e }
+.treetop { fill: #5b9b50 }
+.target { stroke: transparent; stroke-width: 18; stroke-linecap: round }
+.rails { stroke: light-dark(#a9743a, #b98f58); stroke-width: 4.5 }
+.gateway { stroke: var(--sky); stroke-width: 5 }
+.leak { stroke: var(--alarm); stroke-width: 6 }
+.sweep { fill: var(--gate); fill-opacity: 0.2; stroke: var(--gate); stroke-dasharray: 3 3 }
+.blocked { fill: var(--alarm); opacity: 0.55 }
+.leaf { stroke: var(--gate); stroke-width: 4.5; stroke-linecap: round }
+.halo { fill: transparent }
+.halo.in-roots { fill: var(--alarm) }
+#yard .timber, #yard .pin-head { stroke: var(--card); stroke-width: 1.5 }
+#yard .run text { font-weight: 600 }
+#yard .letter { fill: var(--card); font-weight: 700 }
+.spot > path, .height-tag rect { fill: var(--card); stroke: var(--input); stroke-width: 0.75 }
+#yard .height-tag text { font-size: 11px }

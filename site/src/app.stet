@@ -1,5 +1,6 @@
 import icons { Icon }
 import ./views/side_view { SideView }
+import ./views/yard_view { YardView }
 
 view Page() {
   <div class="planner">
@@ -7,6 +8,7 @@ view Page() {
       <h1><Icon name={icons.fence}/>"Fence Posts on a Slope"</h1>
     </header>
     <main>
+      <YardView/>
       <SideView/>
     </main>
   </div>

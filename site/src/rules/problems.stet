@@ -34,6 +34,14 @@ pub fn find(built: Fence) -> List<Problem> {
   found
 }
 
+pub fn jam_of(built: Fence, found: [Problem], gate: Int) -> Jam? {
+  for problem in found {
+    if problem is :jammed_gate(span, jam) and built.spans[span].gate == gate { return jam }
+  }
+
+  none
+}
+
 pub fn lets_dog_out(draft: Plan, span: Span) -> Bool {
   span.level.gap() - boards_under(draft, span) * board_height(draft) > draft.settings.safe_gap
 }

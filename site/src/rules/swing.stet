@@ -5,7 +5,7 @@ import ./plan { Gate, Plan }
 import ./terrain { Sample, Terrain }
 
 pub const fully_open = 90
-const degrees_a_step = 5
+pub const degrees_a_step = 5
 const points_on_the_leaf = 10
 
 // The gate stops at `degrees`, and the ground that's in its way is up to `rise` above its bottom.

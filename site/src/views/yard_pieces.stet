@@ -1,0 +1,133 @@
+// The things that are drawn on the plan view.
+import ../drawing/camera { Camera }
+import ../drawing/svg
+import ../rules/fence { Fence }
+import ../rules/geometry { Place }
+import ../rules/plan { corner_name }
+import ../rules/problems
+import ../rules/runs
+import ../rules/swing
+import ../state/workspace
+
+pub view YardTree(built: Fence, lens: Camera, index: Int) {
+  tree = built.plan.trees[index]
+  reach = F64(tree.root_radius) * lens.scale
+
+  <g class="tree" transform="translate({svg.pair(lens.pixel(tree.point.place()))})">
+    <circle class="roots" r={reach}/>
+    <g class="crown" transform="scale({(reach / 36.0).clamp(0.6, 1.3)})">
+      for turn in 0..7 {
+        <circle cx="11" r="8" transform="rotate({turn * 51 + index * 20})"/>
+      }
+      <circle class="treetop" cx="-1" cy="-1" r="10"/>
+    </g>
+  </g>
+}
+
+pub view YardRun(built: Fence, lens: Camera, index: Int) {
+  run = built.runs[index]
+  ends = stretch(built, lens, index, 0, run.length)
+  forward = run.line.direction()
+  label = lens.pixel(built.place_at(index, run.length / 2)).plus(forward.turned_right().times(17.0))
+
+  // The label follows the run, but is never upside down.
+  degrees = (forward.y.atan2(forward.x).to_degrees() + 90.0).floor_mod(180.0) - 90.0
+
+  <g class="run">
+    <polyline class="target" points={ends}/>
+    <polyline class="rails" points={ends}/>
+    for i, span in built.spans key i {
+      if span.run != index { continue }
+      points = stretch(built, lens, index, span.opening.from, span.opening.to)
+      if span.opening.is_gate { <polyline class="gateway" points={points}/> }
+      if problems.lets_dog_out(built.plan, span) { <polyline class="leak" points={points}/> }
+    }
+    if F64(run.length) * lens.scale > 50.0 {
+      <text y="4" transform="translate({svg.pair(label)}) rotate({degrees})">
+        {built.plan.units.long(run.length)}
+      </text>
+    }
+  </g>
+}
+
+fn stretch(built: Fence, lens: Camera, run: Int, from: Int, to: Int) -> Text {
+  svg.points([from, to].map(mark => lens.pixel(built.place_at(run, mark))))
+}
+
+// The leaf is drawn as far open as it will go, and the rest of its sweep is marked.
+pub view YardGate(built: Fence, lens: Camera, index: Int) {
+  opens_to = problems.jam_of(built, workspace.found, index)?.degrees else swing.fully_open
+
+  <g class="gate">
+    <polygon class="sweep" points={sweep(built, lens, index, 0, swing.fully_open)}/>
+    if opens_to < swing.fully_open {
+      <polygon class="blocked" points={sweep(built, lens, index, opens_to, swing.fully_open)}/>
+    }
+    <polyline class="leaf" points={sweep(built, lens, index, opens_to, opens_to)}/>
+    <polyline class="target" points={sweep(built, lens, index, 0, 0)}/>
+  </g>
+}
+
+fn sweep(built: Fence, lens: Camera, index: Int, from: Int, to: Int) -> Text {
+  gate = built.plan.gates[index]
+  var places: List<Place> = [swing.leaf_at(built.plan, gate, 0, part: 0.0)]
+  for degrees in from..=to by swing.degrees_a_step {
+    places.push(swing.leaf_at(built.plan, gate, degrees))
+  }
+
+  svg.points(places.map(place => lens.pixel(place)))
+}
+
+pub view YardSpot(built: Fence, lens: Camera, index: Int) {
+  spot = built.plan.spots[index]
+
+  <g class="spot" transform="translate({svg.pair(lens.pixel(spot.point.place()))})">
+    <path d="M0 0L-6 15H6Z"/>
+    <HeightTag y={23.0} text={built.plan.units.long(spot.height)}/>
+  </g>
+}
+
+pub view YardPost(built: Fence, lens: Camera, index: Int) {
+  post = built.posts[index]
+
+  if built.corner_at(post) is not none { return }
+  <g
+    class="post"
+    transform="translate({svg.pair(lens.pixel(built.place_at(post.run, post.mark)))})"
+  >
+    <circle class="halo" class.in-roots={built.is_in_roots(post)} r="10"/>
+    if built.pin_at(post) is none {
+      <rect class="timber" x="-4.5" y="-4.5" width="9" height="9" rx="1.5"/>
+    } else {
+      <circle class="pin-head" r="6.5"/>
+    }
+  </g>
+}
+
+pub view YardCorner(built: Fence, lens: Camera, index: Int) {
+  corner = built.plan.corners[index]
+  height = built.plan.units.long(runs.corner_height(corner, built.terrain))
+  is_in_roots = built.posts.any(post => built.corner_at(post) == index and built.is_in_roots(post))
+
+  // The tag goes on the side that's away from the middle of the yard.
+  is_high_up = corner.point.y * built.plan.corners.size <= built.plan.corners.sum(it => it.point.y)
+
+  <g class="corner" transform="translate({svg.pair(lens.pixel(corner.point.place()))})">
+    <circle class="halo" class.in-roots={is_in_roots} r="15"/>
+    <circle class="timber" r="10.5"/>
+    <text class="letter" y="4">{corner_name(index)}</text>
+    <HeightTag
+      y={if is_high_up { -25.0 } else { 25.0 }}
+      text={if corner.height is none { "≈ {height}" } else { height }}
+    />
+  </g>
+}
+
+view HeightTag(y: F64, text: Str) {
+  width = 6.2 * F64(text.char_count()) + 10.0
+
+  <g class="height-tag">
+    <rect x={-width / 2.0} y={y - 9.0} width={width} height="18" rx="5"/>
+    <text y={y + 4.0}>{text}</text>
+  </g>
+}

@@ -1,0 +1,80 @@
+// The yard from above, where the plan is drawn.
+import icons { Icon }
+import ../drawing/camera { Camera, round_step }
+import ../drawing/contours
+import ../rules/fence { Fence }
+import ../rules/units { foot }
+import ../state/screen
+import ../state/viewport
+import ../state/workspace
+import ./yard_pieces { YardCorner, YardGate, YardPost, YardRun, YardSpot, YardTree }
+
+pub view YardView() {
+  <section class="sheet yard-view" aria-label="Plan view">
+    <header>
+      <h2>"From above"</h2>
+    </header>
+    <div class="map">
+      <Drawing built={workspace.built} lens={viewport.lens}/>
+      <div class="zoom">
+        <button class="icon small" aria-label="Zoom in" on.click={viewport.zoom(1.5)}>
+          <Icon name={icons.plus}/>
+        </button>
+        <button class="icon small" aria-label="Zoom out" on.click={viewport.zoom(1.0 / 1.5)}>
+          <Icon name={icons.minus}/>
+        </button>
+        <button class="icon small" aria-label="Fit the yard" on.click={viewport.fit()}>
+          <Icon name={icons.maximize}/>
+        </button>
+      </div>
+    </div>
+  </section>
+}
+
+view Drawing(built: Fence, lens: Camera) {
+  <svg
+    id="yard"
+    viewBox="0 0 {screen.yard.width} {screen.yard.height}"
+    role="group"
+    aria-label="The yard"
+  >
+    <Lawn lens={lens}/>
+    for index in 0..built.plan.trees.size { <YardTree built={built} lens={lens} index={index}/> }
+    for index in 0..built.runs.size { <YardRun built={built} lens={lens} index={index}/> }
+    for index in 0..built.plan.gates.size { <YardGate built={built} lens={lens} index={index}/> }
+    for index in 0..built.plan.spots.size { <YardSpot built={built} lens={lens} index={index}/> }
+    for index in 0..built.posts.size { <YardPost built={built} lens={lens} index={index}/> }
+    for index in 0..built.plan.corners.size {
+      <YardCorner built={built} lens={lens} index={index}/>
+    }
+  </svg>
+}
+
+view Lawn(lens: Camera) {
+  live yard = workspace.built.terrain
+  live shading =
+    contours.draw(@yard, lens, screen.yard.width, screen.yard.height, workspace.system.hand)
+
+  system = workspace.system
+  square = round_step(if system == :metric { 100 } else { foot }, 24.0 / lens.scale)
+  side = F64(square) * lens.scale
+
+  <pattern
+    id="grid"
+    x={lens.origin.x}
+    y={lens.origin.y}
+    width={side}
+    height={side}
+    patternUnits="userSpaceOnUse"
+  >
+    <path class="grid-line" d="M{side} 0H0V{side}"/>
+  </pattern>
+  for i, layer in @shading.layers key i { <path class="contour" d={layer}/> }
+  <rect class="grid" width="100%" height="100%"/>
+  <text class="caption" x="10" y={screen.yard.height - 9.0}>
+    "Squares are {system.long(square)}."
+    if not @shading.layers.is_empty() {
+      " Each lighter band is {system.short(@shading.step)} higher."
+    }
+  </text>
+}
