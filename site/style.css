@@ -96,3 +96,17 @@ html, body { background: var(--paper) }
 #yard .letter { fill: var(--card); font-weight: 700 }
 .spot > path, .height-tag rect { fill: var(--card); stroke: var(--input); stroke-width: 0.75 }
 #yard .height-tag text { font-size: 11px }
+
+/* The sidebar, which takes its height from the plan view beside it. */
+
+.sidebar { contain: size; display: flex; flex-direction: column; overflow-y: auto }
+.sidebar > section { display: grid; gap: 10px; align-content: start; padding: 12px 14px; outline: none }
+.sidebar p { margin: 0; font-size: 0.875rem; color: var(--muted-foreground) }
+.checkup h2 { display: flex; gap: 8px; font-size: 1.1rem; white-space: normal; overflow-wrap: anywhere }
+.checkup h2 svg { flex: none }
+.checkup > button { justify-self: start }
+.problems { display: grid; gap: 6px; margin: 0; padding: 0; list-style: none }
+.problems:empty { display: none }
+.problems li { display: grid; grid-template-columns: 1fr auto; gap: 2px 8px; align-items: center; margin: 0; padding: 8px 10px; border-radius: 8px; background: var(--destructive-soft) }
+.problems li > :first-child { grid-column: 1 / -1; justify-self: start }
+.problems .small { background: var(--card) }

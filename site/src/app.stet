@@ -1,15 +1,27 @@
-import icons { Icon }
+import widgets/toasts
+import widgets/tooltips
+import ./state/workspace
+import ./views/checkup { Checkup }
 import ./views/side_view { SideView }
+import ./views/top_bar { TopBar }
 import ./views/yard_view { YardView }
 
 view Page() {
   <div class="planner">
-    <header class="top-bar">
-      <h1><Icon name={icons.fence}/>"Fence Posts on a Slope"</h1>
-    </header>
+    <TopBar/>
+    if workspace.is_saved_plan_unreadable {
+      <p class="alert warning" role="alert">
+        "Your saved plan couldn't be read, so this is the example."
+      </p>
+    }
     <main>
       <YardView/>
+      <aside class="sheet sidebar">
+        <Checkup built={workspace.built} found={workspace.found}/>
+      </aside>
       <SideView/>
     </main>
+    <toasts.ToastList/>
+    <tooltips.Tooltips/>
   </div>
 }

@@ -1,4 +1,5 @@
 // The fence that a plan describes: every post, panel and gate, with its place and its height.
+import json
 import ./geometry { Place }
 import ./plan { Plan, pin_mark }
 import ./refusal { Refusal }
@@ -115,4 +116,10 @@ pub fn Fence.post_name(self, index: Int) -> Text {
 
 pub fn Fence.span_name(self, index: Int) -> Text {
   "{@post_name(index)}–{@post_name((index + 1) % @posts.size)}"
+}
+
+// Reads a saved plan, and returns none unless it can be built.
+pub fn read_plan(text: Str) -> Plan? {
+  built = Fence.build(try json.try_decode<Plan>(text)) catch _ { return none }
+  built.plan
 }

@@ -1,0 +1,101 @@
+// Says whether the fence will do its job, and offers to mend what's wrong.
+import icons { Icon }
+import ../rules/fence { Fence }
+import ../rules/problems { Fix, Problem }
+import ../state/workspace
+
+pub view Checkup(built: Fence, found: [Problem]) {
+  gaps = built.spans.filter(span => problems.lets_dog_out(built.plan, span))
+  is_measured = built.plan.heights().size >= 2
+
+  <section class="checkup" aria-label="Checkup" tabindex="-1">
+    <h2
+      role="status"
+      class.danger={not gaps.is_empty()}
+      class.success={gaps.is_empty() and is_measured}
+    >
+      <Icon name={icons.dog}/>
+      {verdict(built, gaps.size, is_measured)}
+    </h2>
+    if built.runs.is_empty() {
+      <p>"Click the lawn at each corner of the fence. You can type exact lengths afterward."</p>
+    } else if not is_measured {
+      <p>"Select each corner and type its ground height, measured from any level you like."</p>
+    } else if found.is_empty() {
+      <p>{all_clear(built)}</p>
+    }
+    <ul class="problems">
+      for i, problem in found key i { <Finding built={built} problem={problem}/> }
+    </ul>
+    if gaps.any(span => not span.opening.is_gate) {
+      <button class="small" on.click={workspace.change(it => it.settings.uses_boards = true)}>
+        "Close gaps with gravel boards"
+      </button>
+    }
+    if not built.runs.is_empty() and not built.plan.is_closed {
+      <p>"The line is open, so its two ends have to meet a wall or another fence."</p>
+    }
+  </section>
+}
+
+view Finding(built: Fence, problem: Problem) {
+  fix = problems.fix_for(built, problem)
+
+  <li>
+    <strong>{title(built, problem)}</strong>
+    <small>{detail(built, problem)}</small>
+    if fix is some(offered) {
+      <button class="small" on.click={workspace.change(it => it = problems.fixed(built, offered))}>
+        {label(built, offered)}
+      </button>
+    }
+  </li>
+}
+
+fn verdict(built: Fence, gaps: Int, is_measured: Bool) -> Text {
+  name = built.plan.settings.dog_name.trim()
+  dog = if name.is_empty() { "Your dog" } else { name }
+  if built.runs.is_empty() { return "Draw the fence line" }
+  if gaps > 0 { return "{dog} could slip under in {gaps.with_noun("place")}" }
+  if is_measured { "{dog} can't slip under" } else { "The yard is flat so far" }
+}
+
+fn all_clear(built: Fence) -> Text {
+  gates = if built.plan.gates.is_empty() { "" } else { " Every gate swings clear." }
+  roots = if built.plan.trees.is_empty() { "" } else { " Every hole misses the roots." }
+  "No gap is over {built.plan.units.short(built.plan.settings.safe_gap)}.{gates}{roots}"
+}
+
+fn title(built: Fence, problem: Problem) -> Text {
+  match problem {
+    :gap(index) => {
+      span = built.spans[index]
+      kind = if span.opening.is_gate { "gate" } else { "panel" }
+      "{built.plan.units.short(span.level.gap())} gap under {kind} {built.span_name(index)}"
+    }
+    :jammed_gate(index, jam) => "Gate {built.span_name(index)} jams at {jam.degrees}°"
+    :post_in_roots(index) => "Post {built.post_name(index)} is in tree roots"
+  }
+}
+
+fn detail(built: Fence, problem: Problem) -> Text {
+  system = built.plan.units
+  match problem {
+    :gap(index) if built.spans[index].opening.is_gate =>
+      "Move it to flatter ground, or make it narrower."
+    :gap(_) => "Up to {system.short(built.plan.settings.safe_gap)} is safe."
+    :jammed_gate(_, jam) => "The ground in its way is {system.short(jam.rise)} too high."
+    :post_in_roots(index) if built.is_free(index) =>
+      "No panel can bridge them. Dig by hand, or move the line."
+    :post_in_roots(_) => "It stays where you put it. Move it, or dig by hand."
+  }
+}
+
+fn label(built: Fence, fix: Fix) -> Str {
+  match fix {
+    :halve_bay(_) => "Add a post"
+    :rehang(index, gate) if gate.hinge == built.plan.gates[index].hinge => "Flip swing"
+    :rehang(index, gate) if gate.swing == built.plan.gates[index].swing => "Swap hinge"
+    :rehang(_, _) => "Flip and swap"
+  }
+}

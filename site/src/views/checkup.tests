@@ -1,0 +1,37 @@
+import test_tabs { css, open_tab }
+import ../pages { findings, open_with }
+import ../rules/plan { Plan }
+import ../rules/sample_plans { line_through, point, slope, tree }
+
+with test_tabs
+
+// The bank falls 380 in 3300, which is 211 under a whole panel, and the clearance adds 30.
+test "the example's problems are each mended by their button" {
+  tab = open_tab("/")
+  expect findings(tab) == [
+    "Biscuit could slip under in 1 place",
+    "Gate D6–D7 jams at 40°",
+    "241 mm gap under panel D3–D4",
+  ]
+  expect tab.texts(css("#side .flag")) == ["Jams", "241 mm"]
+  expect tab.count(css("#yard .leak, #yard .blocked, #side .unsafe")) == 3
+  tab.click("Flip swing")
+  tab.click("Add a post")
+  expect findings(tab) == ["Biscuit can't slip under"]
+  expect tab.count(css("#yard .leak, #yard .blocked, #side .unsafe")) == 0
+}
+
+test "gravel boards close every panel's gap" {
+  tab = open_with(slope())
+  expect findings(tab)[..2]
+    == ["Your dog could slip under in 3 places", "210 mm gap under panel A–A1"]
+  tab.click("Close gaps with gravel boards")
+  expect findings(tab) == ["Your dog can't slip under"]
+  expect tab.count(css("#side .boarded")) == 3
+}
+
+test "a pinned post stays in the roots, and is reported" {
+  flat = line_through([(0, 0, 0), (5700, 0, 0)])
+  tab = open_with(Plan { ..flat, trees: [tree(1900, 0, 400)], pins: [point(1900, 0)] })
+  expect findings(tab) == ["Your dog can't slip under", "Post A1 is in tree roots"]
+}
