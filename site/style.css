@@ -110,3 +110,18 @@ html, body { background: var(--paper) }
 .problems li { display: grid; grid-template-columns: 1fr auto; gap: 2px 8px; align-items: center; margin: 0; padding: 8px 10px; border-radius: 8px; background: var(--destructive-soft) }
 .problems li > :first-child { grid-column: 1 / -1; justify-self: start }
 .problems .small { background: var(--card) }
+.totals { display: flex; justify-content: space-between; gap: 8px; margin: auto 0 0; padding: 8px 14px; border-top: 1px solid var(--border); background: var(--muted) }
+.totals > div { display: block }
+.totals dt { font-size: 0.75rem; color: var(--muted-foreground) }
+.totals dd { margin: 0; font-weight: 600; font-variant-numeric: tabular-nums }
+
+/* The lists. */
+
+.lists > [role=tablist] { margin: 0 14px }
+.lists > [role=tabpanel] { margin: 0; padding: 8px 14px 14px }
+.topic > p { margin: 10px 0 0; font-size: 0.875rem; color: var(--muted-foreground) }
+.topic td:first-child { font-weight: 600 }
+
+@media screen {
+  .print-only { display: none }
+}

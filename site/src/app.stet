@@ -2,6 +2,7 @@ import widgets/toasts
 import widgets/tooltips
 import ./state/workspace
 import ./views/checkup { Checkup }
+import ./views/lists { Lists, Totals }
 import ./views/side_view { SideView }
 import ./views/top_bar { TopBar }
 import ./views/yard_view { YardView }
@@ -18,8 +19,10 @@ view Page() {
       <YardView/>
       <aside class="sheet sidebar">
         <Checkup built={workspace.built} found={workspace.found}/>
+        <Totals built={workspace.built}/>
       </aside>
       <SideView/>
+      <Lists built={workspace.built}/>
     </main>
     <toasts.ToastList/>
     <tooltips.Tooltips/>

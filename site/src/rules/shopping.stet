@@ -1,4 +1,5 @@
 // What to buy for a fence.
+import fields { Fields }
 import math
 import ./fence { Fence, Post }
 import ./geometry { nearest_int }
@@ -6,7 +7,9 @@ import ./plan { Plan }
 import ./problems
 import ./units { Units, foot }
 
-pub data Item { count: Int, name: Text, note: Text = "" }
+pub data Item { count: Int, name: Text, note: Text }
+
+pub Item is Fields
 
 const metric_stock: List<Int> = [1500, 1800, 2100, 2400, 2700, 3000, 3600]
 const imperial_stock: List<Int> = [6, 8, 10, 12, 14, 16].map(feet => feet * foot)

@@ -1,0 +1,89 @@
+// The shopping list, and the tables to build from.
+import icons { Icon }
+import extra/data_table { Table, column }
+import widgets/tabs
+import widgets/toasts
+import ../rules/fence { Fence }
+import ../rules/shopping
+import ./schedule_tables { PanelTable, PostTable, RunTable }
+
+table Topic | label: Str {
+  shopping  | "Shopping list"
+  posts     | "Posts"
+  panels    | "Panels"
+  runs      | "Runs"
+}
+
+pub view Lists(built: Fence) {
+  var topic = Topic.shopping
+
+  <section class="sheet lists" aria-label="What to buy and build">
+    <header>
+      <h2>"What to buy and build"</h2>
+      <button
+        class="ghost small"
+        disabled={built.runs.is_empty()}
+        on.click={copy_list(shopping.as_text(shopping.list(built)))}
+      >
+        <Icon name={icons.clipboard}/>"Copy list"
+      </button>
+    </header>
+    <tabs.Tabs
+      id="lists"
+      aria-label="Lists"
+      items={Topic.all}
+      selected={@topic}
+      on.select={@topic = value}
+    >
+      view label(item) { {item.label} }
+    </tabs.Tabs>
+    <tabs.Panel id="lists">
+      // They're all drawn, so that a printout has them all.
+      for item in Topic.all {
+        <div class="topic topic-{item.name}" class.print-only={item != @topic}>
+          <h3 class="print-only">{item.label}</h3>
+          match item {
+            :shopping => <ShoppingTable built={built}/>
+            :posts => <PostTable built={built}/>
+            :panels => <PanelTable built={built}/>
+            :runs => <RunTable built={built}/>
+          }
+        </div>
+      }
+    </tabs.Panel>
+  </section>
+}
+
+view ShoppingTable(built: Fence) {
+  live columns = [
+    column("name", "Item", sortable: false),
+    column("count", "How many", sortable: false),
+    column("note", "Notes", sortable: false, cell_class: "wrap"),
+  ]
+  live items = data_table.table(shopping.list(built), item => item.name, @columns, is_paged: false)
+
+  <Table
+    table={@items}
+    label="Things to buy"
+    empty="There's nothing to buy until you draw a fence."
+  />
+}
+
+action copy_list(text: Text) {
+  skip if running
+
+  if await Clipboard.write(text) {
+    toasts.show("The shopping list is copied.", kind: :success)
+  } else {
+    toasts.show("This browser wouldn't copy the list.", kind: :error)
+  }
+}
+
+pub view Totals(built: Fence) {
+  <dl class="totals">
+    <div><dt>"Fence"</dt><dd>{built.plan.units.long(built.length())}</dd></div>
+    <div><dt>"Posts"</dt><dd>"{built.posts.size}"</dd></div>
+    <div><dt>"Panels"</dt><dd>"{shopping.panel_count(built)}"</dd></div>
+    <div><dt>"Concrete"</dt><dd>{shopping.bags(built).with_noun("bag")}</dd></div>
+  </dl>
+}

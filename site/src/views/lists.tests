@@ -1,0 +1,63 @@
+import test_tabs { BrowserTab, css }
+import ../pages { open_with }
+import ../rules/plan { Gate, Plan }
+import ../rules/sample_plans { slope }
+
+with test_tabs
+
+// The posts are at 0, 1000, 2100, 3900 and 5700, where the ground is 570, 470, 360, 180 and 0.
+fn open_gated_slope() -> BrowserTab {
+  open_with(Plan { ..slope(), gates: [Gate { run: 0, mark: 1000, width: 1000 }] })
+}
+
+fn rows(tab: BrowserTab, columns: Int) -> List<Text> {
+  tab.texts(css(".lists tbody :is(th, td)")).chunks(columns).list().map(cells => cells.join(" | "))
+}
+
+test "the shopping list and the totals agree, and the list can be copied" {
+  tab = open_gated_slope()
+  expect rows(tab, 3) == [
+    "Post, 2.1 m long, 100 mm square | 3 | For A, A1, A2",
+    "Post, 2.4 m long, 100 mm square | 2 | For A3, B",
+    "Panel, 1.8 m wide, 1.2 m high | 3 | Trim 1 to 0.9 m, 2 to 1.7 m",
+    "Gate, for an opening of 1 m | 1 | With hinges and a latch",
+    "Concrete, 25 kg bag | 12 | 131 liters for 5 holes",
+  ]
+  expect tab.texts(css(".totals dd")) == ["5.7 m", "5", "3", "12 bags"]
+  tab.click("Copy list")
+  expect tab.copied()?.ends_with("12 × Concrete, 25 kg bag (131 liters for 5 holes)") == true
+}
+
+test "each post has its place and its length" {
+  tab = open_gated_slope()
+  tab.click("Posts")
+  expect rows(tab, 7) == [
+    "A | Corner | – | 1.838 m | 0.613 m | 1.225 m | 2.1 m",
+    "A1 | Gate | 1 m from A | 1.988 m | 0.663 m | 1.325 m | 2.1 m",
+    "A2 | Gate | 2.1 m from A | 2.003 m | 0.668 m | 1.335 m | 2.1 m",
+    "A3 | Line | 3.9 m from A | 2.108 m | 0.703 m | 1.405 m | 2.4 m",
+    "B | Corner | 5.7 m from A | 2.108 m | 0.703 m | 1.405 m | 2.4 m",
+  ]
+}
+
+test "each panel has its trim, its step and its gap" {
+  tab = open_gated_slope()
+  tab.click("Panels")
+  expect rows(tab, 6) == [
+    "A–A1 | 0.9 m | 900 mm | – | 120 mm | –",
+    "A2–A3 | 1.7 m | 100 mm | 110 mm down | 200 mm | –",
+    "A3–B | 1.7 m | 100 mm | 180 mm down | 200 mm | –",
+  ]
+}
+
+test "each run is shown adding up" {
+  tab = open_gated_slope()
+  tab.click("Runs")
+  expect rows(tab, 5) == ["A–B | 4.3 m | 0.4 m | 1 m | 5.7 m"]
+}
+
+test "an empty yard has nothing to buy or copy" {
+  tab = open_with(Plan.empty(:metric))
+  expect tab.is_visible("There's nothing to buy until you draw a fence.")
+  expect tab.is_disabled("Copy list")
+}
