@@ -125,3 +125,14 @@ html, body { background: var(--paper) }
 @media screen {
   .print-only { display: none }
 }
+
+/* Forms. */
+
+.settings, .lists { align-self: start }
+.settings .fields { padding: 0 14px 14px }
+.fields { display: grid; grid-template-columns: 1fr 1fr; gap: 10px }
+.fields label { min-width: 0; gap: 3px; font-size: 0.8125rem }
+.fields > :is(.segmented, small, p, .whole-row) { grid-column: 1 / -1 }
+.fields .whole-row { gap: 8px }
+.fields .segmented { width: 100% }
+.fields .segmented button { flex: 1 }

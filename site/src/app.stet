@@ -3,6 +3,7 @@ import widgets/tooltips
 import ./state/workspace
 import ./views/checkup { Checkup }
 import ./views/lists { Lists, Totals }
+import ./views/settings_form { SettingsForm }
 import ./views/side_view { SideView }
 import ./views/top_bar { TopBar }
 import ./views/yard_view { YardView }
@@ -23,6 +24,7 @@ view Page() {
       </aside>
       <SideView/>
       <Lists built={workspace.built}/>
+      <SettingsForm chosen={workspace.built.plan.settings}/>
     </main>
     <toasts.ToastList/>
     <tooltips.Tooltips/>

@@ -15,3 +15,8 @@ pub fn saved_plan(tab: BrowserTab) -> Plan {
 }
 
 pub fn findings(tab: BrowserTab) -> List<Text> { tab.texts(css(".checkup h2, .problems strong")) }
+
+pub fn enter(tab: BrowserTab, label: Str, text: Str) {
+  tab.type(label, text)
+  tab.press("enter")
+}

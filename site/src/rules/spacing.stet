@@ -4,7 +4,7 @@ import json { Json }
 
 pub table Style | label: Str {
   even          | "Even bays"
-  whole_panels  | "Fewest cuts"
+  whole_panels  | "Whole panels"
 }
 
 pub Style is Json

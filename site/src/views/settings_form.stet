@@ -1,0 +1,94 @@
+// The dog's size, and what the fence is built from.
+import ../rules/settings { Bag, Dimension, Settings }
+import ../rules/spacing { Style }
+import ../rules/units { Units, inch }
+import ../state/workspace
+import ./length_field { LengthField }
+
+table DogSize | label: Str | inches: Int {
+  toy         | "Toy"      | 2
+  small       | "Small"    | 3
+  medium      | "Medium"   | 4
+  large       | "Large"    | 6
+}
+
+fn DogSize.safe_gap(self, system: Units) -> Int {
+  @inches * if system == :metric { 25 } else { inch }
+}
+
+pub view SettingsForm(chosen: Settings) {
+  <section class="sheet settings" aria-label="Settings">
+    <header><h2>"Your dog"</h2></header>
+    <div class="fields">
+      <label>
+        "Dog's name"
+        <input
+          maxlength="30"
+          value={chosen.dog_name}
+          on.change={workspace.change(it => it.settings.dog_name = value)}
+        />
+      </label>
+      <DimensionField chosen={chosen} dimension={:safe_gap}/>
+      <div class="segmented" role="group" aria-label="Dog's size">
+        for size in DogSize.all {
+          gap = size.safe_gap(workspace.system)
+          <button
+            aria-pressed={chosen.safe_gap == gap}
+            on.click={workspace.change(it => it.settings.safe_gap = gap)}
+          >
+            {size.label}
+          </button>
+        }
+      </div>
+      <small>
+        "The sizes are rough guides. Stay under the width of your dog's head, and go smaller for a digger."
+      </small>
+    </div>
+    <header><h2>"Your fence"</h2></header>
+    <Materials chosen={chosen}/>
+  </section>
+}
+
+view Materials(chosen: Settings) {
+  <div class="fields">
+    <div class="segmented" role="group" aria-label="Spacing">
+      for style in Style.all {
+        <button
+          aria-pressed={chosen.style == style}
+          on.click={workspace.change(it => it.settings.style = style)}
+        >
+          {style.label}
+        </button>
+      }
+    </div>
+    for dimension in Dimension.all {
+      if dimension != :safe_gap { <DimensionField chosen={chosen} dimension={dimension}/> }
+    }
+    <label>
+      "Concrete bag"
+      <select value={chosen.bag} on.change={workspace.change(it => it.settings.bag = value)}>
+        for bag in Bag.all {
+          if bag.units == workspace.system { <option value={bag.name}>{bag.label}</option> }
+        }
+      </select>
+    </label>
+    <label class="whole-row">
+      <input
+        type="checkbox"
+        role="switch"
+        checked={chosen.uses_boards}
+        on.change={workspace.change(it => it.settings.uses_boards = checked)}
+      />
+      "Gravel boards under unsafe gaps"
+    </label>
+  </div>
+}
+
+view DimensionField(chosen: Settings, dimension: Dimension) {
+  <LengthField
+    label={dimension.label}
+    length={chosen.at(dimension)}
+    scale={dimension.scale}
+    on.enter={workspace.change(it => it.settings.at(dimension) = value)}
+  />
+}

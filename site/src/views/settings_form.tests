@@ -1,0 +1,55 @@
+import test_tabs { css }
+import ../pages { enter, findings, open_with, saved_plan }
+import ../rules/sample_plans { slope }
+
+with test_tabs
+
+test "narrower panels are respaced, evenly or whole" {
+  tab = open_with(slope())
+  enter(tab, "Panel width", "150 cm")
+  expect tab.value("Panel width") == "1.5 m"
+  expect tab.texts(css("#side .panel text")) == ["1.325 m", "1.325 m", "1.325 m", "1.325 m"]
+  tab.click("Whole panels")
+  expect tab.texts(css("#side .panel text")) == ["1.5 m", "1.5 m", "1.5 m", "0.8 m"]
+}
+
+test "the dog's name and size change the verdict" {
+  tab = open_with(slope())
+  enter(tab, "Dog's name", "Moose")
+  enter(tab, "Largest safe gap", "210")
+  expect findings(tab) == ["Moose can't slip under"]
+  tab.click("Small")
+  expect tab.value("Largest safe gap") == "75 mm"
+  expect findings(tab)[0] == "Moose could slip under in 3 places"
+}
+
+test "each field sets its own setting" {
+  tab = open_with(slope())
+  typed = [
+    ("Panel height", "1.5"), ("Post width", "75"), ("Least hole depth", "700"),
+    ("Hole width", "300"), ("Ground clearance", "10"),
+  ]
+  for (label, text) in typed { enter(tab, label, text) }
+  tab.type("Concrete bag", "20 kg")
+  tab.click("Gravel boards under unsafe gaps")
+  expect saved_plan(tab).settings == Settings {
+    ..slope().settings,
+    panel_height: 1500,
+    post_width: 75,
+    post_depth: 700,
+    hole_width: 300,
+    clearance: 10,
+    bag: :kg_20,
+    uses_boards: true,
+  }
+}
+
+test "a mistake is explained, and the field goes back to what it was" {
+  tab = open_with(slope())
+  enter(tab, "Panel width", "wide")
+  expect tab.is_visible("“wide” isn't a length. Try something like 1.8 m or 150 mm.")
+  enter(tab, "Panel width", "18")
+  expect tab.is_visible("Panel width has to be from 0.6 m to 3.7 m.")
+  enter(tab, "Panel width", "")
+  expect tab.value("Panel width") == "1.8 m" and tab.is_disabled("Undo")
+}
