@@ -1,0 +1,52 @@
+import ./fence { Fence }
+import ./refusal { Refusal }
+import ./sample_plans { line_through, pen, point, slope }
+
+fn lengths(draft: Plan) -> List<Int> { draft.lines().map(line => line.length()) }
+fn gate_sites(draft: Plan) -> List<(Int, Int)> { draft.gates.map(it => (it.run, it.mark)) }
+
+fn with_gates(draft: Plan, sites: [(Int, Int)]) -> Plan {
+  Plan { ..draft, gates: sites.map(((run, mark)) => Gate { run, mark, width: 1000 }) }
+}
+
+test "typing a length keeps a rectangle square, and an open line's shape" {
+  var closed = pen()
+  set_length(edit closed, each(1, 3), 5000)
+  expect lengths(closed) == [5700, 5000, 5700, 5000]
+
+  var open = line_through([(0, 0, 0), (3000, 1700, 0), (3000, 6000, 0)])
+  set_length(edit open, 0, 7777)
+  expect lengths(open) == [7777, 4300]
+}
+
+test "a corner can slide along a pinned run, but can't pull it aside" {
+  var draft = Plan { ..slope(), pins: [point(2500, 0)] }
+  move_corner(edit draft, 0, point(-700, 0))
+  built = Fence.build(draft)
+  expect built.posts.any(post => built.place_at(post.run, post.mark).snapped(1) == point(2500, 0))
+  move_corner(edit draft, 0, point(-700, 100))
+  expect Fence.build(draft) fails Refusal.moves_a_pin
+}
+
+test "gates stay put as a corner moves, unless they hang on it" {
+  var draft = with_gates(slope(), [(0, 0), (0, 2000), (0, 4600)])
+  move_corner(edit draft, 0, point(-1000, 0))
+  expect gate_sites(draft) == [(0, 0), (0, 3000), (0, 5600)]
+  move_corner(edit draft, 1, point(6000, 0))
+  expect gate_sites(draft) == [(0, 0), (0, 3000), (0, 5900)]
+}
+
+test "adding a corner and removing it again leaves the gates where they were" {
+  start = with_gates(pen(), [(0, 500), (0, 4000), (2, 1000)])
+  var draft = copy start
+  split_run(edit draft, 0, 3000)
+  expect gate_sites(draft) == [(0, 500), (1, 1000), (3, 1000)]
+  remove_corner(edit draft, 1)
+  expect draft == start
+}
+
+test "opening a fence drops just that run and its gate" {
+  var draft = with_gates(pen(), [(0, 500), (1, 1000)])
+  open_at(edit draft, 1)
+  expect lengths(draft) == [5700, 3800, 5700] and gate_sites(draft) == [(2, 500)]
+}
