@@ -97,11 +97,27 @@ html, body { background: var(--paper) }
 .spot > path, .height-tag rect { fill: var(--card); stroke: var(--input); stroke-width: 0.75 }
 #yard .height-tag text { font-size: 11px }
 
+/* What can be selected, in either drawing. */
+
+g[role=button] { cursor: grab; outline: none }
+g[role=button]:is(.run, .panel), #side g.corner { cursor: pointer }
+g[role=button]:hover .halo:not(.in-roots) { fill: color-mix(in srgb, var(--chosen) 25%, transparent) }
+g[role=button]:hover .target { stroke: color-mix(in srgb, var(--chosen) 15%, transparent) }
+:is(#yard, #side) g:is([aria-pressed=true], :focus-visible) {
+  & :is(.halo, .roots), &.spot rect, &:is(.panel, .gate, .post) > rect { stroke: var(--chosen); stroke-width: 2.5; stroke-opacity: 1 }
+  & .target { stroke: color-mix(in srgb, var(--chosen) 35%, transparent) }
+}
+
 /* The sidebar, which takes its height from the plan view beside it. */
 
 .sidebar { contain: size; display: flex; flex-direction: column; overflow-y: auto }
 .sidebar > section { display: grid; gap: 10px; align-content: start; padding: 12px 14px; outline: none }
 .sidebar p { margin: 0; font-size: 0.875rem; color: var(--muted-foreground) }
+.inspector { border-bottom: 1px solid var(--border); box-shadow: inset 3px 0 var(--chosen) }
+.inspector > header { display: flex; align-items: center; margin: -4px -6px -4px 0 }
+.inspector h2 { margin-right: auto }
+.inspector .fields > button { align-self: end }
+.checkup { min-height: 90px; overflow-y: auto }
 .checkup h2 { display: flex; gap: 8px; font-size: 1.1rem; white-space: normal; overflow-wrap: anywhere }
 .checkup h2 svg { flex: none }
 .checkup > button { justify-self: start }

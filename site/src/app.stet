@@ -2,6 +2,7 @@ import widgets/toasts
 import widgets/tooltips
 import ./state/workspace
 import ./views/checkup { Checkup }
+import ./views/inspector { Inspector }
 import ./views/lists { Lists, Totals }
 import ./views/settings_form { SettingsForm }
 import ./views/side_view { SideView }
@@ -19,6 +20,9 @@ view Page() {
     <main>
       <YardView/>
       <aside class="sheet sidebar">
+        if workspace.selected is some(piece) {
+          <Inspector key={piece} built={workspace.built} piece={piece}/>
+        }
         <Checkup built={workspace.built} found={workspace.found}/>
         <Totals built={workspace.built}/>
       </aside>

@@ -20,3 +20,8 @@ pub fn enter(tab: BrowserTab, label: Str, text: Str) {
   tab.type(label, text)
   tab.press("enter")
 }
+
+pub fn in_yard(name: Str) -> Text { css("#yard [aria-label='{name}']") }
+
+// Selects a piece by the keyboard, which works even if another is drawn over its middle.
+pub fn pick(tab: BrowserTab, name: Str) { tab.press_in(in_yard(name), "space") }

@@ -4,6 +4,7 @@ import extra/undo as history
 import widgets/toasts
 import ../rules/example
 import ../rules/fence { Fence }
+import ../rules/pieces { Piece }
 import ../rules/plan { Plan }
 import ../rules/problems
 
@@ -15,6 +16,7 @@ live saved = storage.slot(
 )
 
 pub var built = rebuild(@saved.value)
+pub var selected: Piece? = none
 var steps = history.History<Plan>.new(max_steps: 200)
 
 pub live system = @built.plan.units
@@ -35,17 +37,38 @@ pub fn change(make_change: fn(edit Plan)) -> ignorable Bool {
 
   @steps.record(@built.plan)
   keep(next)
+  if @selected is some(:free_post(_) | :panel(_)) { @selected = none }
   true
+}
+
+// A press also commits a half-typed field, which may do away with the very piece that was pressed.
+pub fn select(piece: Piece?) {
+  @selected = if piece?.is_in(@built) == true { piece } else { none }
+}
+
+pub fn select_to_type(piece: Piece) {
+  select(piece)
+  Window.focus("first-field")
+}
+
+pub fn remove_selected() {
+  piece = @selected else return
+  if change(it => pieces.remove(edit it, piece)) { @selected = none }
 }
 
 pub fn undo() {
   var draft = copy @built.plan
-  if @steps.undo(edit draft) { keep(rebuild(draft)) }
+  if @steps.undo(edit draft) { go_to(draft) }
 }
 
 pub fn redo() {
   var draft = copy @built.plan
-  if @steps.redo(edit draft) { keep(rebuild(draft)) }
+  if @steps.redo(edit draft) { go_to(draft) }
+}
+
+fn go_to(draft: Plan) {
+  @selected = none
+  keep(rebuild(draft))
 }
 
 fn keep(take next: Fence) {
@@ -56,6 +79,7 @@ fn keep(take next: Fence) {
 // The history goes, since Undo would otherwise erase the other tab's work.
 fn follow_other_tab() {
   @built = rebuild(@saved.value)
+  @selected = none
   @steps.clear()
 }
 

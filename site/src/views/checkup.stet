@@ -1,6 +1,7 @@
 // Says whether the fence will do its job, and offers to mend what's wrong.
 import icons { Icon }
 import ../rules/fence { Fence }
+import ../rules/pieces { Piece }
 import ../rules/problems { Fix, Problem }
 import ../state/workspace
 
@@ -42,7 +43,9 @@ view Finding(built: Fence, problem: Problem) {
   fix = problems.fix_for(built, problem)
 
   <li>
-    <strong>{title(built, problem)}</strong>
+    <button class="plain" on.click={workspace.select(culprit(built, problem))}>
+      <strong>{title(built, problem)}</strong>
+    </button>
     <small>{detail(built, problem)}</small>
     if fix is some(offered) {
       <button class="small" on.click={workspace.change(it => it = problems.fixed(built, offered))}>
@@ -50,6 +53,13 @@ view Finding(built: Fence, problem: Problem) {
       </button>
     }
   </li>
+}
+
+fn culprit(built: Fence, problem: Problem) -> Piece {
+  match problem {
+    :gap(span) | :jammed_gate(span, _) => pieces.of_span(built, span)
+    :post_in_roots(post) => pieces.of_post(built, post)
+  }
 }
 
 fn verdict(built: Fence, gaps: Int, is_measured: Bool) -> Text {

@@ -2,7 +2,9 @@
 import ../drawing/svg
 import ../drawing/unrolled { Sheet, Site }
 import ../rules/fence { Fence }
+import ../rules/pieces
 import ../rules/problems { Problem }
+import ./handle { Handle }
 
 pub view SideSpan(built: Fence, sheet: Sheet, index: Int) {
   span = built.spans[index]
@@ -17,7 +19,11 @@ pub view SideSpan(built: Fence, sheet: Sheet, index: Int) {
     class.boarded={problems.boards_under(built.plan, span) > 0}
     points={svg.points(sheet.gap(built, span))}
   />
-  <g class={if span.opening.is_gate { "gate" } else { "panel" }}>
+  <Handle
+    built={built}
+    piece={pieces.of_span(built, index)}
+    class={if span.opening.is_gate { "gate" } else { "panel" }}
+  >
     <rect x={left} y={top} width={width} height={bottom - top}/>
     if span.gate is some(gate) {
       // A gate's brace rises from its lower hinge.
@@ -27,7 +33,7 @@ pub view SideSpan(built: Fence, sheet: Sheet, index: Int) {
     } else if width > 6.0 * F64(label.char_count()) {
       <text x={left + width / 2.0} y={top + 16.0}>{label}</text>
     }
-  </g>
+  </Handle>
 }
 
 pub view SidePost(built: Fence, sheet: Sheet, site: Site) {
@@ -38,7 +44,9 @@ pub view SidePost(built: Fence, sheet: Sheet, site: Site) {
   (top, ground, foot) =
     (sheet.y(post.upright.top), sheet.y(post.upright.ground), sheet.y(post.upright.foot))
 
-  <g
+  <Handle
+    built={built}
+    piece={pieces.of_post(built, site.post)}
     class="post"
     class.corner={built.corner_at(post) is not none}
     class.in-roots={built.is_in_roots(post)}
@@ -47,7 +55,7 @@ pub view SidePost(built: Fence, sheet: Sheet, site: Site) {
     <rect class="timber" x={x - width / 2.0} y={top} width={width} height={foot - top}/>
     if built.pin_at(post) is not none { <circle class="pin-head" cx={x} cy={top - 4.0} r="4"/> }
     <text x={x} y={foot + 13.0}>{built.post_name(site.post)}</text>
-  </g>
+  </Handle>
 }
 
 pub view Warning(built: Fence, sheet: Sheet, problem: Problem) {

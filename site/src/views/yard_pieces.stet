@@ -3,17 +3,24 @@ import ../drawing/camera { Camera }
 import ../drawing/svg
 import ../rules/fence { Fence }
 import ../rules/geometry { Place }
+import ../rules/pieces
 import ../rules/plan { corner_name }
 import ../rules/problems
 import ../rules/runs
 import ../rules/swing
 import ../state/workspace
+import ./handle { Handle }
 
 pub view YardTree(built: Fence, lens: Camera, index: Int) {
   tree = built.plan.trees[index]
   reach = F64(tree.root_radius) * lens.scale
 
-  <g class="tree" transform="translate({svg.pair(lens.pixel(tree.point.place()))})">
+  <Handle
+    built={built}
+    piece={:tree(index)}
+    class="tree"
+    transform="translate({svg.pair(lens.pixel(tree.point.place()))})"
+  >
     <circle class="roots" r={reach}/>
     <g class="crown" transform="scale({(reach / 36.0).clamp(0.6, 1.3)})">
       for turn in 0..7 {
@@ -21,7 +28,7 @@ pub view YardTree(built: Fence, lens: Camera, index: Int) {
       }
       <circle class="treetop" cx="-1" cy="-1" r="10"/>
     </g>
-  </g>
+  </Handle>
 }
 
 pub view YardRun(built: Fence, lens: Camera, index: Int) {
@@ -33,7 +40,7 @@ pub view YardRun(built: Fence, lens: Camera, index: Int) {
   // The label follows the run, but is never upside down.
   degrees = (forward.y.atan2(forward.x).to_degrees() + 90.0).floor_mod(180.0) - 90.0
 
-  <g class="run">
+  <Handle built={built} piece={:run(index)} class="run">
     <polyline class="target" points={ends}/>
     <polyline class="rails" points={ends}/>
     for i, span in built.spans key i {
@@ -47,7 +54,7 @@ pub view YardRun(built: Fence, lens: Camera, index: Int) {
         {built.plan.units.long(run.length)}
       </text>
     }
-  </g>
+  </Handle>
 }
 
 fn stretch(built: Fence, lens: Camera, run: Int, from: Int, to: Int) -> Text {
@@ -58,14 +65,19 @@ fn stretch(built: Fence, lens: Camera, run: Int, from: Int, to: Int) -> Text {
 pub view YardGate(built: Fence, lens: Camera, index: Int) {
   opens_to = problems.jam_of(built, workspace.found, index)?.degrees else swing.fully_open
 
-  <g class="gate">
+  <Handle built={built} piece={:gate(index)} class="gate">
     <polygon class="sweep" points={sweep(built, lens, index, 0, swing.fully_open)}/>
     if opens_to < swing.fully_open {
       <polygon class="blocked" points={sweep(built, lens, index, opens_to, swing.fully_open)}/>
     }
     <polyline class="leaf" points={sweep(built, lens, index, opens_to, opens_to)}/>
     <polyline class="target" points={sweep(built, lens, index, 0, 0)}/>
-  </g>
+    for post in 0..built.posts.size {
+      if pieces.of_post(built, post) == :gate(index) {
+        <PostTop built={built} lens={lens} index={post}/>
+      }
+    }
+  </Handle>
 }
 
 fn sweep(built: Fence, lens: Camera, index: Int, from: Int, to: Int) -> Text {
@@ -81,20 +93,31 @@ fn sweep(built: Fence, lens: Camera, index: Int, from: Int, to: Int) -> Text {
 pub view YardSpot(built: Fence, lens: Camera, index: Int) {
   spot = built.plan.spots[index]
 
-  <g class="spot" transform="translate({svg.pair(lens.pixel(spot.point.place()))})">
+  <Handle
+    built={built}
+    piece={:spot(index)}
+    class="spot"
+    transform="translate({svg.pair(lens.pixel(spot.point.place()))})"
+  >
     <path d="M0 0L-6 15H6Z"/>
     <HeightTag y={23.0} text={built.plan.units.long(spot.height)}/>
-  </g>
+  </Handle>
 }
 
 pub view YardPost(built: Fence, lens: Camera, index: Int) {
+  piece = pieces.of_post(built, index)
+
+  // Corners and gates draw their own posts.
+  if piece is :corner(_) | :gate(_) { return }
+  <Handle built={built} piece={piece} class="post">
+    <PostTop built={built} lens={lens} index={index}/>
+  </Handle>
+}
+
+view PostTop(built: Fence, lens: Camera, index: Int) {
   post = built.posts[index]
 
-  if built.corner_at(post) is not none { return }
-  <g
-    class="post"
-    transform="translate({svg.pair(lens.pixel(built.place_at(post.run, post.mark)))})"
-  >
+  <g transform="translate({svg.pair(lens.pixel(built.place_at(post.run, post.mark)))})">
     <circle class="halo" class.in-roots={built.is_in_roots(post)} r="10"/>
     if built.pin_at(post) is none {
       <rect class="timber" x="-4.5" y="-4.5" width="9" height="9" rx="1.5"/>
@@ -112,7 +135,12 @@ pub view YardCorner(built: Fence, lens: Camera, index: Int) {
   // The tag goes on the side that's away from the middle of the yard.
   is_high_up = corner.point.y * built.plan.corners.size <= built.plan.corners.sum(it => it.point.y)
 
-  <g class="corner" transform="translate({svg.pair(lens.pixel(corner.point.place()))})">
+  <Handle
+    built={built}
+    piece={:corner(index)}
+    class="corner"
+    transform="translate({svg.pair(lens.pixel(corner.point.place()))})"
+  >
     <circle class="halo" class.in-roots={is_in_roots} r="15"/>
     <circle class="timber" r="10.5"/>
     <text class="letter" y="4">{corner_name(index)}</text>
@@ -120,7 +148,7 @@ pub view YardCorner(built: Fence, lens: Camera, index: Int) {
       y={if is_high_up { -25.0 } else { 25.0 }}
       text={if corner.height is none { "≈ {height}" } else { height }}
     />
-  </g>
+  </Handle>
 }
 
 view HeightTag(y: F64, text: Str) {

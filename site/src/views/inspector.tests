@@ -1,0 +1,69 @@
+import test_tabs { css }
+import ../pages { enter, findings, in_yard, open_with, pick, saved_plan }
+import ../rules/plan { Gate, Plan }
+import ../rules/sample_plans { pen, point, slope, spot, tree }
+
+with test_tabs
+
+test "heights are typed corner by corner, and a blank one is estimated" {
+  tab = open_with(slope())
+  tab.click(in_yard("Corner A"))
+  expect tab.is_visible("This post is 1.838 m long, with 0.613 m buried.")
+  tab.type("Ground height", "2")
+  tab.click("Next corner")
+  expect tab.is_focused("Ground height") and tab.value("Ground height") == "0 m"
+  enter(tab, "Ground height", "")
+  expect tab.texts(css("#yard .height-tag")) == ["2 m", "≈ 2 m"]
+  expect findings(tab) == ["The yard is flat so far"]
+}
+
+test "a half-typed height goes to its own corner when another is clicked" {
+  tab = open_with(slope())
+  tab.click(in_yard("Corner A"))
+  tab.type("Ground height", "0.3")
+  tab.click(in_yard("Corner B"))
+  expect tab.texts(css("#yard .height-tag")) == ["0.3 m", "0 m"]
+}
+
+test "a pinned post holds still while its run grows, and won't be cut off" {
+  tab = open_with(slope())
+  pick(tab, "Post A2")
+  tab.click("Pin it here")
+  pick(tab, "Run A–B")
+  enter(tab, "Run length", "6")
+  expect tab.texts(css("#side .panel text")) == ["1.8 m", "1.8 m", "1 m", "1 m"]
+  expect tab.is_visible("Bays 5.6 m + posts 0.4 m + gates 0 m = 6 m")
+  enter(tab, "Run length", "3")
+  expect tab.value("Run length") == "6 m" and saved_plan(tab).pins == [point(3800, 0)]
+  pick(tab, "Pinned post A2")
+  tab.click("Unpin")
+  expect tab.texts(css("#side .panel text")) == ["1.4 m", "1.4 m", "1.4 m", "1.4 m"]
+}
+
+test "a gate is resized, moved and rehung, but not off its run" {
+  tab = open_with(Plan { ..pen(), gates: [Gate { run: 1, mark: 1000, width: 1000 }] })
+  pick(tab, "Gate B1–B2")
+  enter(tab, "Opening", "1.5")
+  enter(tab, "First post from B", "3")
+  expect tab.is_visible("That wouldn't fit between the corners of its run.")
+  enter(tab, "First post from B", "0")
+  tab.click("Open other way")
+  tab.click("Hinge on other post")
+  expect saved_plan(tab).gates
+    == [Gate { run: 1, mark: 0, width: 1500, hinge: :second_post, swing: :left }]
+}
+
+test "a tree and a height are changed and removed" {
+  tab = open_with(Plan { ..slope(), trees: [tree(2850, 0, 300)], spots: [spot(1000, 0, 470)] })
+  pick(tab, "Tree 1")
+  enter(tab, "Roots reach", "1.2")
+  expect findings(tab).has("Post A2 is in tree roots")
+  tab.click("Remove")
+  pick(tab, "Height 1")
+  expect tab.is_visible("It's on the fence line, 1 m from A.")
+  enter(tab, "Ground height", "0.17")
+
+  // The panel hangs at 580, and the ground goes on falling to 140 at its far end.
+  tab.click("440 mm gap under panel A–A1")
+  expect tab.is_visible("It's a whole panel. The gap beneath it reaches 440 mm, at 1.85 m from A.")
+}

@@ -1,0 +1,143 @@
+// The inspector's fields for each kind of piece.
+import ../rules/fence { Fence }
+import ../rules/geometry { Point }
+import ../rules/pieces { Piece }
+import ../rules/plan { corner_name }
+import ../rules/reshaping
+import ../rules/runs
+import ../rules/schedules
+import ../state/workspace { change }
+import ./length_field { LengthField }
+
+pub view CornerForm(built: Fence, index: Int) {
+  corner = built.plan.corners[index]
+
+  <LengthField
+    id="first-field"
+    label="Ground height"
+    length={corner.height}
+    placeholder="≈ {built.plan.units.long(runs.corner_height(corner, built.terrain))}"
+    on.enter={change(it => it.corners[index].height = value)}
+    on.clear={change(it => it.corners[index].height = none)}
+  />
+  <button on.click={workspace.select_to_type(:corner(built.plan.end_of(index)))}>
+    "Next corner"
+  </button>
+}
+
+pub view RunForm(built: Fence, index: Int) {
+  system = built.plan.units
+  sum = schedules.runs(built)[index]
+
+  <LengthField
+    id="first-field"
+    label="Run length"
+    length={sum.length}
+    on.enter={change(it => reshaping.set_length(edit it, index, max(value, 0)))}
+  />
+  <button on.click={workspace.select_to_type(:run((index + 1) % built.runs.size))}>
+    "Next run"
+  </button>
+  <p>
+    "Bays {system.long(sum.bays)} + posts {system.long(sum.posts)} + gates {system.long(sum.gates)} = {system.long(sum.length)}"
+  </p>
+}
+
+pub view GateForm(built: Fence, index: Int) {
+  gate = built.plan.gates[index]
+
+  <LengthField
+    id="first-field"
+    label="Opening"
+    length={gate.width}
+    on.enter={change(it => it.gates[index].width = value)}
+  />
+  <LengthField
+    label="First post from {corner_name(gate.run)}"
+    length={gate.mark}
+    on.enter={change(it => it.gates[index].mark = value)}
+  />
+  <div class="row whole-row">
+    <button
+      class="small"
+      on.click={change(it => it.gates[index] = it.gates[index].with_other_swing())}
+    >
+      "Open other way"
+    </button>
+    <button
+      class="small"
+      on.click={change(it => it.gates[index] = it.gates[index].with_other_hinge())}
+    >
+      "Hinge on other post"
+    </button>
+  </div>
+}
+
+pub view PinForm(built: Fence, index: Int) {
+  post = built.posts[Piece.pin(index).post(built) else return]
+
+  <LengthField
+    label="Distance from {corner_name(post.run)}"
+    length={post.mark}
+    on.enter={change(it => it.pins[index] = it.line(post.run).point_at(value))}
+  />
+  <p>"The other posts are spaced around this one."</p>
+}
+
+pub view FreePostForm(built: Fence, index: Int) {
+  fn pin(point: Point) {
+    if change(it => it.pins.push(point)) { workspace.select(:pin(built.plan.pins.size)) }
+  }
+
+  post = built.posts[index]
+
+  <p>
+    "It's {built.plan.units.long(post.mark)} from {corner_name(post.run)}, and may move as the plan changes."
+  </p>
+  <button on.click={pin(built.runs[post.run].line.point_at(post.mark))}>"Pin it here"</button>
+}
+
+pub view TreeForm(built: Fence, index: Int) {
+  <LengthField
+    id="first-field"
+    label="Roots reach"
+    length={built.plan.trees[index].root_radius}
+    on.enter={change(it => it.trees[index].root_radius = value)}
+  />
+  <p>"Holes are kept this far from the trunk's center, wherever a panel can bridge the roots."</p>
+}
+
+pub view SpotForm(built: Fence, index: Int) {
+  spot = built.plan.spots[index]
+
+  <LengthField
+    id="first-field"
+    label="Ground height"
+    length={spot.height}
+    on.enter={change(it => it.spots[index].height = value)}
+  />
+  <p>{whereabouts(built, index)}</p>
+}
+
+fn whereabouts(built: Fence, spot: Int) -> Text {
+  for index, run in built.runs {
+    mark = runs.spot_mark(built.plan, built.plan.spots[spot], run.line) else continue
+    return "It's on the fence line, {built.plan.units.long(mark)} from {corner_name(index)}."
+  }
+
+  "It's off the fence line, so it counts for gate swings and for corners that have no height."
+}
+
+pub view PanelFacts(built: Fence, index: Int) {
+  (span, system) = (built.spans[index], built.plan.units)
+  spare = built.plan.settings.panel_width - span.opening.width
+
+  <p>
+    if spare == 0 {
+      "It's a whole panel. "
+    } else {
+      "Trim {system.short(spare)} off, to leave {system.long(span.opening.width)}. "
+    }
+    "The gap beneath it reaches {system.short(span.level.gap())}, at {system.long(span.level.lowest.mark)} from {corner_name(span.run)}."
+  </p>
+}
