@@ -71,6 +71,8 @@ html, body { background: var(--paper) }
 /* The plan view. */
 
 .map { position: relative }
+.hint { position: absolute; top: 8px; left: 8px; max-width: calc(100% - 16px); margin: 0; padding: 3px 10px; border-radius: 12px; font-size: 0.8125rem; background: color-mix(in srgb, var(--card) 85%, transparent); pointer-events: none }
+.hint.refused { background: var(--alarm); color: white }
 .zoom { position: absolute; right: 10px; bottom: 10px; display: grid; gap: 4px }
 #yard { display: block; width: 100%; background: var(--lawn); touch-action: none; user-select: none }
 #yard text { font-size: 12px; text-anchor: middle; fill: var(--foreground) }
@@ -101,6 +103,7 @@ html, body { background: var(--paper) }
 
 g[role=button] { cursor: grab; outline: none }
 g[role=button]:is(.run, .panel), #side g.corner { cursor: pointer }
+#side :is(.gate, .post) { touch-action: none }
 g[role=button]:hover .halo:not(.in-roots) { fill: color-mix(in srgb, var(--chosen) 25%, transparent) }
 g[role=button]:hover .target { stroke: color-mix(in srgb, var(--chosen) 15%, transparent) }
 :is(#yard, #side) g:is([aria-pressed=true], :focus-visible) {

@@ -1,5 +1,6 @@
 import widgets/toasts
 import widgets/tooltips
+import ./state/commands
 import ./state/workspace
 import ./views/checkup { Checkup }
 import ./views/inspector { Inspector }
@@ -10,7 +11,7 @@ import ./views/top_bar { TopBar }
 import ./views/yard_view { YardView }
 
 view Page() {
-  <div class="planner">
+  <div class="planner" on.keydown={commands.press_anywhere(event)}>
     <TopBar/>
     if workspace.is_saved_plan_unreadable {
       <p class="alert warning" role="alert">

@@ -1,6 +1,8 @@
 // Helpers for the page tests.
 import json
 import test_tabs { BrowserTab, css, open_tab }
+import ./drawing/camera { Camera }
+import ./rules/geometry { Place }
 import ./rules/plan { Plan }
 
 pub fn open_with(draft: Plan) -> BrowserTab {
@@ -25,3 +27,14 @@ pub fn in_yard(name: Str) -> Text { css("#yard [aria-label='{name}']") }
 
 // Selects a piece by the keyboard, which works even if another is drawn over its middle.
 pub fn pick(tab: BrowserTab, name: Str) { tab.press_in(in_yard(name), "space") }
+
+// `framed` is the plan that the view was fitted to.
+pub fn point_at_yard(tab: BrowserTab, framed: Plan, x: Int, y: Int) {
+  pixel = yard_pixel(tab, framed, x, y)
+  tab.point_at(css("#yard"), pixel.x, pixel.y)
+}
+
+pub fn yard_pixel(tab: BrowserTab, framed: Plan, x: Int, y: Int) -> Place {
+  box = tab.bounding_box(css("#yard"))
+  Camera.framing(framed, box.width, box.height).pixel(Place { x: F64(x), y: F64(y) })
+}

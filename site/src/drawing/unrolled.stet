@@ -86,6 +86,12 @@ pub fn Sheet.place(self, run: Int, reading: Reading) -> Place {
   Place { x: @x(run, reading.mark), y: @y(reading.height) }
 }
 
+// Returns the run and the mark that are drawn at `x`, or nearest to it.
+pub fn Sheet.site_at(self, built: Fence, x: F64) -> (Int, Int) {
+  run = @runs.last_where(it => @starts[it] <= x) else @runs[0]
+  (run, ((x - @starts[run]) / @across).to_int_clamped(0, built.runs[run].length))
+}
+
 // The ground is carried on level to both edges of the sheet.
 pub fn Sheet.ground(self, built: Fence) -> List<Place> {
   places = @runs.flat_map(run => {

@@ -42,6 +42,7 @@ pub fn check(draft: Plan) fails Refusal {
   check_settings(draft)
   check_size(draft)
   check_line(draft)
+  check_pins(draft)
   check_gates(draft)
   check_ground(draft)
 }
@@ -95,9 +96,18 @@ fn check_line(draft: Plan) {
       if line.distance_to(corner.point.place()) <= F64(post) { fail Refusal.crosses_itself }
     }
   }
+}
 
+fn check_pins(draft: Plan) {
+  lines = draft.lines()
+  var taken = draft.corners.map(corner => corner.point.place())
   for pin in draft.pins {
     if lines.all(line => pin_mark(pin, line) is none) { fail Refusal.moves_a_pin }
+    if taken.any(post => post.distance_to(pin.place()) < F64(draft.settings.post_width)) {
+      fail Refusal.clash(:posts_overlap)
+    }
+
+    taken.push(pin.place())
   }
 }
 

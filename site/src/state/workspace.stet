@@ -4,9 +4,16 @@ import extra/undo as history
 import widgets/toasts
 import ../rules/example
 import ../rules/fence { Fence }
+import ../rules/geometry { Place }
+import ../rules/moving
 import ../rules/pieces { Piece }
 import ../rules/plan { Plan }
 import ../rules/problems
+
+// While a piece is held, `built` shows where it would land, and `start` is what's saved. Each move
+// is worked out afresh from `start`. `refusal` says why the piece has stopped following the
+// pointer.
+pub data Drag { start: Fence, piece: Piece, refusal: Text? = none }
 
 live saved = storage.slot(
   "plan",
@@ -17,6 +24,7 @@ live saved = storage.slot(
 
 pub var built = rebuild(@saved.value)
 pub var selected: Piece? = none
+pub var drag: Drag? = none
 var steps = history.History<Plan>.new(max_steps: 200)
 
 pub live system = @built.plan.units
@@ -27,6 +35,7 @@ pub live is_saved_plan_unreadable = @saved.is_unreadable
 
 // Makes a change as one step. If the plan can't be built, this says why and returns false.
 pub fn change(make_change: fn(edit Plan)) -> ignorable Bool {
+  if cancel_drag() { return false }
   var draft = copy @built.plan
   make_change(edit draft)
   if draft == @built.plan { return true }
@@ -56,12 +65,62 @@ pub fn remove_selected() {
   if change(it => pieces.remove(edit it, piece)) { @selected = none }
 }
 
+pub fn grab(piece: Piece) {
+  cancel_drag()
+  select(piece)
+  if @selected == piece { @drag = Drag { start: @built, piece } }
+}
+
+pub fn drag_to(place: Place, reach: F64) {
+  edit held = @drag else return
+  var draft = copy held.start.plan
+  piece = moving.move(edit draft, held.piece, place, reach)
+  @built = Fence.build(draft) catch refusal {
+    held.refusal = refusal.reason(@system)
+    return
+  }
+
+  held.refusal = none
+  @selected = piece
+}
+
+// Returns true if the piece has moved.
+pub fn drop() -> ignorable Bool {
+  held = @drag.take() else return false
+  if held.start.plan == @built.plan { return false }
+  @steps.record(held.start.plan)
+  @saved.set(@built.plan)
+  true
+}
+
+// Returns false if nothing was held.
+pub fn cancel_drag() -> ignorable Bool {
+  held = @drag.take() else return false
+  @built = held.start
+  @selected = held.piece
+  true
+}
+
+// Moves by a hand, or by a few if it takes that to get clear of another post.
+pub fn nudge_selected(direction: Place) {
+  if cancel_drag() { return }
+  piece = @selected else return
+  from = moving.place_of(@built, piece) else return
+  for hands in 1..=6 {
+    grab(piece)
+    drag_to(from.plus(direction.times(F64(hands * @system.hand))), 0.0)
+    if drop() { return }
+  }
+}
+
 pub fn undo() {
+  if cancel_drag() { return }
   var draft = copy @built.plan
   if @steps.undo(edit draft) { go_to(draft) }
 }
 
 pub fn redo() {
+  if cancel_drag() { return }
   var draft = copy @built.plan
   if @steps.redo(edit draft) { go_to(draft) }
 }
@@ -80,6 +139,7 @@ fn keep(take next: Fence) {
 fn follow_other_tab() {
   @built = rebuild(@saved.value)
   @selected = none
+  @drag = none
   @steps.clear()
 }
 

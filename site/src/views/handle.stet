@@ -2,14 +2,15 @@ import ../rules/fence { Fence }
 import ../rules/pieces { Piece }
 import ../state/workspace
 
-// Makes some shapes in a drawing stand for a piece, so that a press or a key selects it.
+// Makes some shapes in a drawing stand for a piece, so that a press or a key selects it. The
+// drawing itself follows the drag.
 pub view Handle(built: Fence, piece: Piece, children: view(), ...g) {
   <g
     role="button"
     tabindex="0"
     aria-label={piece.name(built)}
     aria-pressed={workspace.selected == piece}
-    on.pointerdown={workspace.select(piece)}
+    on.pointerdown={if event.button == 0 { workspace.grab(piece) }}
     on.keydown.enter.prevent={workspace.select_to_type(piece)}
     on.keydown.space.prevent={workspace.select(piece)}
     ...

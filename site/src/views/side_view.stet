@@ -1,7 +1,9 @@
 // The fence unrolled, as it looks from the side.
+import extra/gestures
 import ../drawing/svg
 import ../drawing/unrolled { Sheet }
 import ../rules/fence { Fence }
+import ../state/commands
 import ../state/screen
 import ../state/workspace
 import ./side_pieces { SidePost, SideSpan, Warning }
@@ -34,6 +36,15 @@ pub view SideView() {
 }
 
 view Drawing(built: Fence, sheet: Sheet) {
+  var pointers = gestures.Pointers.new()
+
+  fn follow(pointer: PointerEvent) {
+    if @pointers.move(pointer) is none { return }
+    if workspace.drag?.piece is not some(:gate(_) | :pin(_) | :free_post(_)) { return }
+    (run, mark) = sheet.site_at(built, pointer.x * sheet.width / pointer.width)
+    workspace.drag_to(built.place_at(run, mark), 0.0)
+  }
+
   <div class="scroller">
     <svg
       id="side"
@@ -41,6 +52,17 @@ view Drawing(built: Fence, sheet: Sheet) {
       style.width="{100.0 * sheet.width / screen.side.width}%"
       role="group"
       aria-label="The fence, unrolled"
+      on.pointerdown={@pointers.press(event)}
+      on.pointermove={follow(event)}
+      on.pointerup={
+        @pointers.lift(event)
+        workspace.drop()
+      }
+      on.pointercancel={
+        @pointers.cancel(event)
+        workspace.cancel_drag()
+      }
+      on.keydown={commands.press_in_drawing(event)}
     >
       <Ground built={built} sheet={sheet}/>
       for run in sheet.runs { <RunHeading built={built} sheet={sheet} run={run}/> }

@@ -8,6 +8,7 @@ import ../state/screen
 import ../state/viewport
 import ../state/workspace
 import ./yard_pieces { YardCorner, YardGate, YardPost, YardRun, YardSpot, YardTree }
+import ./yard_surface { YardSurface }
 
 pub view YardView() {
   <section class="sheet yard-view" aria-label="Plan view">
@@ -16,6 +17,9 @@ pub view YardView() {
     </header>
     <div class="map">
       <Drawing built={workspace.built} lens={viewport.lens}/>
+      if workspace.drag?.refusal is some(reason) {
+        <p class="hint refused" role="alert">{reason}</p>
+      }
       <div class="zoom">
         <button class="icon small" aria-label="Zoom in" on.click={viewport.zoom(1.5)}>
           <Icon name={icons.plus}/>
@@ -32,12 +36,7 @@ pub view YardView() {
 }
 
 view Drawing(built: Fence, lens: Camera) {
-  <svg
-    id="yard"
-    viewBox="0 0 {screen.yard.width} {screen.yard.height}"
-    role="group"
-    aria-label="The yard"
-  >
+  <YardSurface>
     <Lawn lens={lens}/>
     for index in 0..built.plan.trees.size { <YardTree built={built} lens={lens} index={index}/> }
     for index in 0..built.runs.size { <YardRun built={built} lens={lens} index={index}/> }
@@ -47,7 +46,7 @@ view Drawing(built: Fence, lens: Camera) {
     for index in 0..built.plan.corners.size {
       <YardCorner built={built} lens={lens} index={index}/>
     }
-  </svg>
+  </YardSurface>
 }
 
 view Lawn(lens: Camera) {

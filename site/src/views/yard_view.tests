@@ -1,0 +1,80 @@
+import test_tabs { BrowserTab, css }
+import ../pages { in_yard, open_with, pick, point_at_yard, saved_plan }
+import ../rules/plan { Gate, Plan }
+import ../rules/sample_plans { pen, point }
+
+with test_tabs
+
+fn gated_pen() -> Plan {
+  Plan { ..pen(), gates: [Gate { run: 0, mark: 1000, width: 1100 }] }
+}
+
+fn run_lengths(tab: BrowserTab) -> List<Text> { tab.texts(css("#yard .run text")) }
+
+fn pull(tab: BrowserTab, from: (Int, Int), to: (Int, Int)) {
+  point_at_yard(tab, gated_pen(), from.0, from.1)
+  tab.pointer_down()
+  point_at_yard(tab, gated_pen(), (from.0 + to.0) / 2, (from.1 + to.1) / 2)
+  point_at_yard(tab, gated_pen(), to.0, to.1)
+}
+
+test "a gate is dragged round a corner, as one step" {
+  tab = open_with(gated_pen())
+  pull(tab, (1600, 0), (5800, 2000))
+  tab.pointer_up()
+  expect saved_plan(tab).gates == [Gate { run: 1, mark: 1400, width: 1100 }]
+  tab.click("Undo")
+  expect saved_plan(tab) == gated_pen() and tab.is_disabled("Undo")
+}
+
+test "dragging a post pins it, but clicking it doesn't" {
+  tab = open_with(gated_pen())
+  tab.click(in_yard("Post B1"))
+  expect tab.is_disabled("Undo") and tab.texts(css(".inspector h2")) == ["Post B1"]
+  pull(tab, (5700, 1900), (5400, 2500))
+  tab.pointer_up()
+  expect saved_plan(tab).pins == [point(5700, 2500)]
+  expect tab.texts(css(".inspector h2")) == ["Pinned post B2"]
+}
+
+test "a corner that would pull a pinned post aside stays put, and says why" {
+  tab = open_with(Plan { ..gated_pen(), pins: [point(5700, 2500)] })
+  pull(tab, (5700, 3800), (7000, 3800))
+  expect tab.is_visible("That would take the fence away from a pinned post. Unpin it first.")
+  tab.pointer_up()
+  expect tab.is_disabled("Undo")
+}
+
+test "Escape or Undo abandons a drag, and the rest of it does nothing" {
+  tab = open_with(gated_pen())
+  before = tab.attribute(in_yard("Corner C"), "transform")
+  pull(tab, (5700, 3800), (7000, 3800))
+  expect run_lengths(tab) == ["5.7 m", "4.016 m", "7 m", "3.8 m"]
+  tab.press(each("escape", "ctrl+z"))
+  point_at_yard(tab, gated_pen(), 7500, 3000)
+  tab.pointer_up()
+  expect tab.attribute(in_yard("Corner C"), "transform") == before and tab.is_disabled("Undo")
+}
+
+test "dragging the lawn pans the view, and Fit brings it back" {
+  tab = open_with(gated_pen())
+  before = tab.attribute(in_yard("Corner A"), "transform")
+  pull(tab, (3000, 2000), (4000, 2000))
+  tab.pointer_up()
+  expect tab.attribute(in_yard("Corner A"), "transform") != before and tab.is_disabled("Undo")
+  tab.click("Fit the yard")
+  expect tab.attribute(in_yard("Corner A"), "transform") == before
+}
+
+test "the arrow keys move a piece, even off the corner that it has snapped to" {
+  tab = open_with(Plan { ..pen(), gates: [Gate { run: 0, mark: 0, width: 1100 }] })
+  pick(tab, "Gate A–A1")
+  tab.press("right")
+  tab.press("right")
+  expect saved_plan(tab).gates[0].mark == 400
+  tab.press_in("Opening", "backspace")
+  expect saved_plan(tab).gates.size == 1
+  pick(tab, "Gate A1–A2")
+  tab.press("delete")
+  expect saved_plan(tab).gates.is_empty()
+}
