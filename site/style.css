@@ -78,6 +78,12 @@ html, body { background: var(--paper) }
 #yard text { font-size: 12px; text-anchor: middle; fill: var(--foreground) }
 #yard .caption { font-size: 10.5px; text-anchor: start; opacity: 0.8 }
 #yard polyline { fill: none }
+#yard.placing { cursor: crosshair }
+#yard.placing g { pointer-events: none }
+#yard:focus-visible { outline-offset: -2px }
+.crosshair { display: none; stroke: var(--chosen); stroke-width: 2 }
+.placing:focus-visible .crosshair { display: inline }
+.next-run polyline { stroke: var(--chosen); stroke-width: 2.5; stroke-dasharray: 6 5 }
 .contour { fill: light-dark(#fffde6, #a4c27a); fill-opacity: 0.085 }
 .grid { fill: url(#grid) }
 .grid-line { fill: none; stroke: var(--foreground); opacity: 0.14 }

@@ -1,12 +1,14 @@
 // Helpers for the page tests.
 import json
-import test_tabs { BrowserTab, css, open_tab }
+import test_tabs { BrowserTab, css, open_blank_tab }
 import ./drawing/camera { Camera }
 import ./rules/geometry { Place }
 import ./rules/plan { Plan }
 
-pub fn open_with(draft: Plan) -> BrowserTab {
-  tab = open_tab("/")
+pub fn open_with(draft: Plan, has_touch: Bool = false) -> BrowserTab {
+  tab = open_blank_tab()
+  if has_touch { tab.add_touch_screen() }
+  tab.visit("/")
   tab.store(:local, "plan", json.encode(draft))
   tab.reload()
   tab

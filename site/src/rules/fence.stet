@@ -1,6 +1,6 @@
 // The fence that a plan describes: every post, panel and gate, with its place and its height.
 import json
-import ./geometry { Place }
+import ./geometry { Place, Point, nearest_int }
 import ./plan { Plan, pin_mark }
 import ./refusal { Refusal }
 import ./run_layout { Opening }
@@ -76,6 +76,16 @@ fn stand_posts(draft: Plan, laid_out: [Run], spans: [Span]) -> List<Post> {
 }
 
 pub fn Fence.place_at(self, run: Int, mark: Int) -> Place { @runs[run].line.place_at(F64(mark)) }
+
+// Returns the ground that the fence was stepped over, or away from the line, the estimate.
+pub fn Fence.ground_at(self, point: Point) -> Int {
+  for run in @runs {
+    mark = pin_mark(point, run.line) else continue
+    return run.ground.height_at(mark.clamp(0, run.length))
+  }
+
+  nearest_int(@terrain.height_at(point.place()))
+}
 
 pub fn Fence.length(self) -> Int { @start_of(@runs.size) }
 

@@ -1,6 +1,7 @@
 // The keyboard's shortcuts.
 import widgets/shortcuts { Command }
 import ../rules/geometry { Place }
+import ./tools
 import ./workspace
 
 pub type Action = undo | redo | back_out | remove | nudge(x: Int, y: Int)
@@ -34,7 +35,7 @@ fn run(chosen: Action) {
   match chosen {
     :undo => workspace.undo()
     :redo => workspace.redo()
-    :back_out => if not workspace.cancel_drag() { workspace.select(none) }
+    :back_out => if not workspace.cancel_drag() { tools.choose(:select) }
     :remove => workspace.remove_selected()
     :nudge(x, y) => workspace.nudge_selected(Place { x: F64(x), y: F64(y) })
   }

@@ -6,6 +6,8 @@ import ../rules/plan { corner_name }
 import ../rules/reshaping
 import ../rules/runs
 import ../rules/schedules
+import ../rules/swing
+import ../state/tools
 import ../state/workspace { change }
 import ./length_field { LengthField }
 
@@ -45,6 +47,7 @@ pub view RunForm(built: Fence, index: Int) {
 
 pub view GateForm(built: Fence, index: Int) {
   gate = built.plan.gates[index]
+  open_latch = swing.leaf_at(built.plan, gate, swing.fully_open).snapped(1)
 
   <LengthField
     id="first-field"
@@ -69,6 +72,9 @@ pub view GateForm(built: Fence, index: Int) {
       on.click={change(it => it.gates[index] = it.gates[index].with_other_hinge())}
     >
       "Hinge on other post"
+    </button>
+    <button class="link" on.click={tools.ask_height_at(open_latch, 0.0)}>
+      "Add a height where it opens to"
     </button>
   </div>
 }

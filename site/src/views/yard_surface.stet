@@ -1,16 +1,22 @@
 // The plan view's <svg>, which turns pointers and keys into drags, pans and zooms.
 import extra/gestures { Motion }
-import ../rules/geometry { Place }
+import ../drawing/svg
+import ../rules/geometry { Line, Place }
 import ../rules/moving
 import ../state/commands
 import ../state/screen
+import ../state/tools
 import ../state/viewport
 import ../state/workspace
 
 const snap_pixels = 9.0
 
+live reach = snap_pixels / viewport.lens.scale
+live middle = Place { x: screen.yard.width / 2.0, y: screen.yard.height / 2.0 }
+
 pub view YardSurface(children: view()) {
   var pointers = gestures.Pointers.new()
+  var hovered: Place? = none
 
   // This is from the pointer to the middle of the piece that was pressed. It outlasts a canceled
   // drag, so that the rest of the gesture doesn't pan the view.
@@ -26,9 +32,10 @@ pub view YardSurface(children: view()) {
   }
 
   fn follow(pointer: PointerEvent) {
+    @hovered = place_under(pointer)
     motion = @pointers.move(pointer) else return
     if @grip is some(grip) {
-      workspace.drag_to(place_under(pointer).plus(grip), snap_pixels / viewport.lens.scale)
+      workspace.drag_to(place_under(pointer).plus(grip), @reach)
     } else {
       viewport.follow(in_view_box(motion, pointer))
     }
@@ -36,7 +43,11 @@ pub view YardSurface(children: view()) {
 
   fn lift(pointer: PointerEvent) {
     is_tap = @pointers.lift(pointer)
-    if workspace.drag is not none { workspace.drop() } else if is_tap { workspace.select(none) }
+    if workspace.drag is not none {
+      workspace.drop()
+    } else if is_tap {
+      tools.use_at(place_under(pointer), @reach)
+    }
   }
 
   <svg
@@ -45,6 +56,8 @@ pub view YardSurface(children: view()) {
     role="group"
     aria-label="The yard"
     tabindex="0"
+    class.placing={tools.current != :select}
+    on.pointerleave={@hovered = none}
     on.pointerdown={press(event)}
     on.pointermove={follow(event)}
     on.pointerup={lift(event)}
@@ -56,7 +69,24 @@ pub view YardSurface(children: view()) {
     on.keydown={press_key(event)}
   >
     children()
+    if tools.current == :line and @hovered is some(place) { <NextRun to={place}/> }
+    <path class="crosshair" d="M{svg.pair(@middle)}m-12 0h24m-12-12v24"/>
   </svg>
+}
+
+view NextRun(to: Place) {
+  draft = workspace.built.plan
+  last = draft.corners.last() else return
+  line = Line { from: last.point, to: tools.next_corner(to, @reach) }
+
+  if draft.is_closed or line.length() == 0 { return }
+
+  (start, end) = (viewport.lens.pixel(line.from.place()), viewport.lens.pixel(line.to.place()))
+
+  <g class="next-run">
+    <polyline points={svg.points([start, end])}/>
+    <text x={end.x} y={end.y - 14.0}>{draft.units.long(line.length())}</text>
+  </g>
 }
 
 // A plain wheel is left to scroll the page.
@@ -66,8 +96,16 @@ fn turn_wheel(wheel: PointerEvent) {
   viewport.follow(in_view_box(gestures.wheel(wheel), wheel))
 }
 
+// Without a pointer, the arrows pan the yard under a crosshair, and Enter uses the tool there.
 fn press_key(key: KeyEvent) {
-  if workspace.selected is not none { return commands.press_in_drawing(key) }
+  if key.key == "Enter" and key.target_is_self {
+    return tools.use_at(viewport.lens.place(@middle), @reach)
+  }
+
+  if workspace.selected is not none and tools.current == :select {
+    return commands.press_in_drawing(key)
+  }
+
   motion = gestures.key(key, screen.yard.width, screen.yard.height) else return
   key.prevent_default()
   viewport.follow(motion)

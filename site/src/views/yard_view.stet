@@ -5,8 +5,10 @@ import ../drawing/contours
 import ../rules/fence { Fence }
 import ../rules/units { foot }
 import ../state/screen
+import ../state/tools
 import ../state/viewport
 import ../state/workspace
+import ./toolbar { Toolbar }
 import ./yard_pieces { YardCorner, YardGate, YardPost, YardRun, YardSpot, YardTree }
 import ./yard_surface { YardSurface }
 
@@ -14,11 +16,14 @@ pub view YardView() {
   <section class="sheet yard-view" aria-label="Plan view">
     <header>
       <h2>"From above"</h2>
+      <Toolbar/>
     </header>
     <div class="map">
       <Drawing built={workspace.built} lens={viewport.lens}/>
       if workspace.drag?.refusal is some(reason) {
         <p class="hint refused" role="alert">{reason}</p>
+      } else {
+        <p class="hint">{tools.hint}</p>
       }
       <div class="zoom">
         <button class="icon small" aria-label="Zoom in" on.click={viewport.zoom(1.5)}>

@@ -78,3 +78,27 @@ test "the arrow keys move a piece, even off the corner that it has snapped to" {
   tab.press("delete")
   expect saved_plan(tab).gates.is_empty()
 }
+
+test "a finger on another corner keeps the height that was being typed" {
+  tab = open_with(gated_pen(), has_touch: true)
+  tab.tap(in_yard("Corner A"))
+  tab.type("Ground height", "0.3")
+  tab.tap(in_yard("Corner B"))
+  expect tab.texts(css("#yard .height-tag"))[..2] == ["0.3 m", "0 m"]
+  expect tab.texts(css(".inspector h2")) == ["Corner B"]
+}
+
+test "a second finger or a canceled touch puts a dragged corner back" {
+  tab = open_with(gated_pen(), has_touch: true)
+  corner = pages.yard_pixel(tab, gated_pen(), 5700, 3800)
+  tab.finger_down(css("#yard"), corner.x, corner.y)
+  tab.finger_move(css("#yard"), corner.x + 80.0, corner.y)
+  expect run_lengths(tab)[2] != "5.7 m"
+  if each(true, false) {
+    tab.cancel_touch()
+  } else {
+    tab.finger_down(css("#yard"), 60.0, 200.0, finger: 2)
+  }
+
+  expect run_lengths(tab)[2] == "5.7 m" and tab.is_disabled("Undo")
+}
