@@ -161,3 +161,32 @@ g[role=button]:hover .target { stroke: color-mix(in srgb, var(--chosen) 15%, tra
 .fields .whole-row { gap: 8px }
 .fields .segmented { width: 100% }
 .fields .segmented button { flex: 1 }
+
+.help li { margin-bottom: 8px }
+
+@media screen and (max-width: 899px) {
+  .planner > main { grid-template-columns: minmax(0, 1fr) }
+  .sidebar { contain: none }
+}
+
+@media screen and (max-width: 680px) {
+  .top-bar { flex-wrap: wrap; padding: 10px 0 }
+  .top-bar h1 { width: 100% }
+  .top-bar [aria-label=Redo] { margin-right: auto }
+  .yard-view > header { padding: 5px }
+  .yard-view h2 { display: none }
+  .tools { flex: 1 }
+  .tools button { flex: 1; flex-direction: column; gap: 0; height: auto; padding: 4px 0; font-size: 0.7rem }
+  .hint { font-size: 0.75rem }
+}
+
+@media print {
+  html, body { background: white }
+  .planner { padding: 0 }
+  .planner > main { display: block }
+  .sheet { margin-bottom: 12px; break-inside: avoid; print-color-adjust: exact }
+  .lists { break-inside: auto; overflow: visible; border: none }
+  .sidebar { contain: none }
+  #side { width: 100% !important }
+  .planner button:not(.plain, th button), .segmented, .hint, [role=tablist], .inspector, .settings, .toasts { display: none }
+}

@@ -44,3 +44,18 @@ test "a saved plan that can't be built is set aside, and not lost" {
   tab.click("Flip swing")
   expect tab.stored(:local, "plan.unread") is not none
 }
+
+test "the page fits a phone" {
+  tab = open_tab("/")
+  tab.resize(360, 740)
+  tab.click("Posts")
+  expect not tab.overflows_horizontally(css("html"))
+}
+
+test "a printout has every post and panel, whichever list is open" {
+  tab = open_tab("/")
+  tab.set_printing(true)
+  expect tab.texts(css(".topic-posts tbody td:first-child")).count(name => not name.is_empty())
+    == 23
+  expect tab.is_visible("E3–A")
+}

@@ -8,7 +8,7 @@ pub type Action = undo | redo | back_out | remove | nudge(x: Int, y: Int)
 
 var listener = shortcuts.Listener()
 
-const general: List<Command<Action>> = [
+pub const general: List<Command<Action>> = [
   Command { id: :undo, label: "Undo", keys: "mod+z" },
   Command { id: :redo, label: "Redo", keys: "mod+shift+z" },
   Command { id: :back_out, label: "Cancel or deselect", keys: "escape" },

@@ -17,6 +17,13 @@ pub live lens = Camera {
   scale: @fitted.scale * @moved.scale,
 }
 
+// A tick is another size in other units, as when Undo brings back another yard.
+task follow_units {
+  restart on workspace.system
+
+  fit()
+}
+
 pub fn fit() {
   @framed = workspace.built.plan
   @moved = gestures.Placement {}

@@ -1,7 +1,16 @@
 import icons { Icon }
+import uploads
+import widgets/menus
+import ../rules/example
+import ../rules/plan { Plan }
+import ../rules/units { Units }
 import ../state/workspace
+import ../state/yards
+import ./help { Help }
 
 pub view TopBar() {
+  var shows_help = false
+
   <header class="top-bar">
     <h1><Icon name={icons.fence}/>"Fence Posts on a Slope"</h1>
     <button
@@ -22,5 +31,35 @@ pub view TopBar() {
     >
       <Icon name={icons.redo_2}/>
     </button>
+    <button class="ghost" on.click={@shows_help = true}>"Help"</button>
+    <uploads.FileButton
+      class="ghost"
+      accept=".json"
+      multiple={false}
+      on.files={for file in value { yards.open(file) }}
+    >
+      "Open"
+    </uploads.FileButton>
+    <YardMenu/>
   </header>
+  if @shows_help { <Help on.close={@shows_help = false}/> }
+}
+
+view YardMenu() {
+  <menus.Menu class="primary">
+    view label() { "Yard" <Icon name={icons.chevron_down}/> }
+    for system in Units.all {
+      <menus.MenuItem on.click={yards.start(Plan.empty(system))}>
+        "Empty yard in {system.label}"
+      </menus.MenuItem>
+    }
+    for system in Units.all {
+      <menus.MenuItem on.click={yards.start(example.yard(system))}>
+        "Example in {system.label}"
+      </menus.MenuItem>
+    }
+    <hr/>
+    <menus.MenuItem on.click={yards.download()}>"Save to a file"</menus.MenuItem>
+    <menus.MenuItem on.click={Window.print()}>"Print"</menus.MenuItem>
+  </menus.Menu>
 }

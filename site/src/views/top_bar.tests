@@ -1,0 +1,47 @@
+import test_tabs { css, open_tab }
+import ../pages { enter, findings, open_with, pick, saved_plan }
+import ../rules/sample_plans { pen }
+
+with test_tabs
+
+test "a new yard starts with the line tool, and Undo brings back the old one" {
+  tab = open_with(pen())
+  pick(tab, "Corner C")
+  tab.click("Yard")
+  tab.click("Empty yard in meters")
+  expect tab.is_visible("Click where the fence begins.")
+  tab.click("Undo")
+  expect saved_plan(tab) == pen()
+}
+
+test "a yard in feet is shown and typed in feet" {
+  tab = open_tab("/")
+  tab.click("Yard")
+  tab.click("Example in feet and inches")
+  pick(tab, "Run E–A")
+  expect tab.is_visible(`Bays 18' 10" + posts 1' 2" + gates 0' = 20'`)
+  enter(tab, "Run length", "21 ft 3 1/2")
+  expect tab.value("Run length") == `21' 3½"`
+}
+
+test "a saved file opens again, and any other file changes nothing" {
+  tab = open_with(pen())
+  tab.click("Yard")
+  tab.click("Save to a file")
+  tab.add_file("mine.json", "application/json", tab.downloads()[0].body)
+  tab.add_file("other.json", "application/json", "[1, 2]".bytes)
+  tab.click("Yard")
+  tab.click("Empty yard in feet and inches")
+  tab.type(css("input[type=file]"), "mine.json")
+  tab.type(css("input[type=file]"), "other.json")
+  expect tab.is_visible("That file isn't a fence plan that this page can build.")
+  expect saved_plan(tab) == pen()
+}
+
+test "the help opens and closes" {
+  tab = open_tab("/")
+  tab.click("Help")
+  expect tab.is_visible("Draw the line.")
+  tab.click("Got it")
+  expect not tab.is_visible("Draw the line.")
+}
