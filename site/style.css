@@ -6,7 +6,7 @@
   --font-heading: "Iowan Old Style", "Palatino Linotype", Palatino, Georgia, serif;
   --paper: light-dark(#f4f0e6, #171613);
   --sky: light-dark(#e9f3f6, #1c2630);
-  --lawn: light-dark(#a9c78c, #22341f);
+  --lawn: light-dark(#8fb872, #22341f);
   --turf: light-dark(#5d9444, #5f9a4a);
   --soil: light-dark(#dcc7a6, #3a2e22);
   --wood: light-dark(#ecc68c, #a9824f);
@@ -84,7 +84,8 @@ html, body { background: var(--paper) }
 .crosshair { display: none; stroke: var(--chosen); stroke-width: 2 }
 .placing:focus-visible .crosshair { display: inline }
 .next-run polyline { stroke: var(--chosen); stroke-width: 2.5; stroke-dasharray: 6 5 }
-.contour { fill: light-dark(#fffde6, #a4c27a); fill-opacity: 0.085 }
+.contour { fill: light-dark(#fffde6, #a4c27a); fill-opacity: 0.11 }
+.contour.level { fill-opacity: 0.45 }
 .grid { fill: url(#grid) }
 .grid-line { fill: none; stroke: var(--foreground); opacity: 0.14 }
 .roots { fill: var(--timber); fill-opacity: 0.13; stroke: var(--timber); stroke-opacity: 0.6; stroke-dasharray: 4 4 }
@@ -145,6 +146,8 @@ g[role=button]:hover .target { stroke: color-mix(in srgb, var(--chosen) 15%, tra
 .lists > [role=tablist] { margin: 0 14px }
 .lists > [role=tabpanel] { margin: 0; padding: 8px 14px 14px }
 .topic > p { margin: 10px 0 0; font-size: 0.875rem; color: var(--muted-foreground) }
+.topic :is(tr, th) { --row-background: var(--card); background: var(--card) }
+.topic td.wrap { padding-block: 8px }
 .topic td:first-child { font-weight: 600 }
 
 @media screen {
@@ -178,6 +181,9 @@ g[role=button]:hover .target { stroke: color-mix(in srgb, var(--chosen) 15%, tra
   .tools { flex: 1 }
   .tools button { flex: 1; flex-direction: column; gap: 0; height: auto; padding: 4px 0; font-size: 0.7rem }
   .hint { font-size: 0.75rem }
+  .zoom { grid-auto-flow: column; bottom: 26px }
+  .side-view > header { flex-wrap: wrap; gap: 6px; padding-block: 8px }
+  .topic td.wrap { grid-column: 1 / -1; padding-block: 0 }
 }
 
 @media print {
@@ -188,5 +194,8 @@ g[role=button]:hover .target { stroke: color-mix(in srgb, var(--chosen) 15%, tra
   .lists { break-inside: auto; overflow: visible; border: none }
   .sidebar { contain: none }
   #side { width: 100% !important }
-  .planner button:not(.plain, th button), .segmented, .hint, [role=tablist], .inspector, .settings, .toasts { display: none }
+  #yard { max-height: 11cm }
+  .topic h3 { margin-top: 20px; break-after: avoid }
+  .topic :is(tr, td) { height: auto; padding-block: 2px }
+  .planner button:not(.plain, th button), .segmented, .hint, .welcome, [role=tablist], .inspector, .settings, .toasts { display: none }
 }

@@ -2,7 +2,8 @@
 import ../rules/geometry { Place }
 import ../rules/plan { Plan }
 
-const margin = 44.0
+// This many pixels are kept around the plan, for its corners' tags.
+const margin = Place { x: 70.0, y: 44.0 }
 
 // A small or empty plan is given this many paces to grow into.
 const least_paces = Place { x: 9.0, y: 6.0 }
@@ -27,8 +28,8 @@ pub fn Camera.framing(draft: Plan, width: F64, height: F64) -> Camera {
   first = Place { x: xs[0], y: ys[0] }
   size = Place { x: xs[xs.size - 1], y: ys[ys.size - 1] }.minus(first)
   scale = min(
-    (width - 2.0 * margin) / max(size.x, least_paces.x * pace),
-    (height - 2.0 * margin) / max(size.y, least_paces.y * pace),
+    (width - 2.0 * margin.x) / max(size.x, least_paces.x * pace),
+    (height - 2.0 * margin.y) / max(size.y, least_paces.y * pace),
   )
 
   middle = first.plus(size.times(0.5))

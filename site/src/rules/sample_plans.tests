@@ -10,6 +10,7 @@ pub fn tree(x: Int, y: Int, root_radius: Int) -> Tree { Tree { point: point(x, y
 pub fn line_through(corners: [(Int, Int, Int)]) -> Plan {
   var draft = Plan.empty(:metric)
   draft.settings.panel_width = 1800
+  draft.settings.safe_gap = 150
   draft.corners = corners.map(((x, y, height)) => Corner { point: point(x, y), height })
   draft
 }

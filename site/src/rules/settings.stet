@@ -65,7 +65,7 @@ pub fn Settings.usual(system: Units) -> Settings {
       post_depth: 600,
       hole_width: 250,
       clearance: 30,
-      safe_gap: 150,
+      safe_gap: 100,
       bag: :kg_25,
     }
     :imperial => Settings {
@@ -75,7 +75,7 @@ pub fn Settings.usual(system: Units) -> Settings {
       post_depth: 2 * foot,
       hole_width: 10 * inch,
       clearance: inch,
-      safe_gap: 6 * inch,
+      safe_gap: 4 * inch,
       bag: :lb_60,
     }
   }

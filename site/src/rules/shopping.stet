@@ -59,7 +59,7 @@ pub fn list(built: Fence) -> List<Item> {
 }
 
 pub fn as_text(items: [Item]) -> Text {
-  items.map(item => "{item.count} × {item.name} ({item.note})").join("\n")
+  items.map(item => "{item.count} × {item.name}. {item.note}.").join("\n")
 }
 
 fn posts(built: Fence) -> List<Item> {
@@ -78,11 +78,20 @@ fn panels(built: Fence) -> Item {
   (system, chosen) = (built.plan.units, built.plan.settings)
   bays = built.spans.map(span => span.opening).filter(opening => not opening.is_gate)
   widths = bays.map(bay => bay.width).filter(width => width < chosen.panel_width)
-  trims = tally(widths).map(((width, count)) => "{count} to {system.long(width)}")
+  trims = tally(widths).map(((width, count)) => if count == 1 {
+    system.long(width)
+  } else {
+    "{system.long(width)} (×{count})"
+  })
+
   Item {
     count: panel_count(built),
     name: "Panel, {system.long(chosen.panel_width)} wide, {system.long(chosen.panel_height)} high",
-    note: if trims.is_empty() { "None to trim" } else { "Trim {trims.join(", ")}" },
+    note: if trims.is_empty() {
+      "None to trim"
+    } else {
+      "Trim {widths.size} of them, to {trims.join(", ")}"
+    },
   }
 }
 

@@ -8,10 +8,10 @@ fn lines_for(draft: Plan) -> List<Text> {
 // The holes are 613 + 3 × 708 deep in all, and each has 49,087 - 10,000 square millimeters to fill.
 test "the list for three whole panels on a slope" {
   expect lines_for(slope()) == [
-    "1 × Post, 2.1 m long, 100 mm square (For A)",
-    "3 × Post, 2.4 m long, 100 mm square (For A1, A2, B)",
-    "3 × Panel, 1.8 m wide, 1.2 m high (None to trim)",
-    "10 × Concrete, 25 kg bag (107 liters for 4 holes)",
+    "1 × Post, 2.1 m long, 100 mm square. For A.",
+    "3 × Post, 2.4 m long, 100 mm square. For A1, A2, B.",
+    "3 × Panel, 1.8 m wide, 1.2 m high. None to trim.",
+    "10 × Concrete, 25 kg bag. 107 liters for 4 holes.",
   ]
 }
 
@@ -19,9 +19,9 @@ test "a gate takes a panel's place, and leaves others to trim" {
   var draft = Plan { ..pen(), gates: [Gate { run: 1, mark: 1000, width: 1000 }] }
   draft.settings.uses_boards = true
   expect lines_for(draft)[2..5] == [
-    "10 × Panel, 1.8 m wide, 1.2 m high (Trim 1 to 0.9 m, 1 to 1.6 m)",
-    "1 × Gate, for an opening of 1 m (With hinges and a latch)",
-    "12 × Gravel board, 1.8 m long, 150 mm high (To dig in under the panels with gaps)",
+    "10 × Panel, 1.8 m wide, 1.2 m high. Trim 2 of them, to 0.9 m, 1.6 m.",
+    "1 × Gate, for an opening of 1 m. With hinges and a latch.",
+    "12 × Gravel board, 1.8 m long, 150 mm high. To dig in under the panels with gaps.",
   ]
 }
 
@@ -30,15 +30,15 @@ test "a gate takes a panel's place, and leaves others to trim" {
 test "an imperial fence is bought in imperial sizes" {
   corners: List<Corner> = [Corner { point: point(0, 0) }, Corner { point: point(10 * foot, 0) }]
   expect lines_for(Plan { ..Plan.empty(:imperial), corners }) == [
-    `3 × Post, 8' long, 3½" square (For A, A1, B)`,
-    `2 × Panel, 6' wide, 4' high (Trim 2 to 4' 8½")`,
-    "7 × Concrete, 60 lb bag (2.8 cu ft for 3 holes)",
+    `3 × Post, 8' long, 3½" square. For A, A1, B.`,
+    `2 × Panel, 6' wide, 4' high. Trim 2 of them, to 4' 8½" (×2).`,
+    "7 × Concrete, 60 lb bag. 2.8 cu ft for 3 holes.",
   ]
 }
 
 test "a post that's longer than any in stock is a special order" {
   expect lines_for(line_through([(0, 0, 1900), (1900, 0, 0)]))[1]
-    == "1 × Post, 4.62 m long, 100 mm square (A special order, for B)"
+    == "1 × Post, 4.62 m long, 100 mm square. A special order, for B."
 }
 
 test "no fence needs nothing" { expect lines_for(Plan.empty(:metric)).is_empty() }

@@ -1,9 +1,12 @@
 // Says whether the fence will do its job, and offers to mend what's wrong.
 import icons { Icon }
+import ../rules/example
 import ../rules/fence { Fence }
 import ../rules/pieces { Piece }
+import ../rules/plan { Plan }
 import ../rules/problems { Fix, Problem }
 import ../state/workspace
+import ../state/yards
 
 pub view Checkup(built: Fence, found: [Problem]) {
   gaps = built.spans.filter(span => problems.lets_dog_out(built.plan, span))
@@ -36,7 +39,18 @@ pub view Checkup(built: Fence, found: [Problem]) {
     if not built.runs.is_empty() and not built.plan.is_closed {
       <p>"The line is open, so its two ends have to meet a wall or another fence."</p>
     }
+    if built.plan == example.yard(built.plan.units) { <Welcome/> }
   </section>
+}
+
+view Welcome() {
+  <p class="welcome">
+    "This yard is an example. Draw your own in "
+    <button class="link" on.click={yards.start(Plan.empty(:metric))}>"meters"</button>
+    " or in "
+    <button class="link" on.click={yards.start(Plan.empty(:imperial))}>"feet"</button>
+    "."
+  </p>
 }
 
 view Finding(built: Fence, problem: Problem) {
@@ -71,7 +85,12 @@ fn verdict(built: Fence, gaps: Int, is_measured: Bool) -> Text {
 }
 
 fn all_clear(built: Fence) -> Text {
-  gates = if built.plan.gates.is_empty() { "" } else { " Every gate swings clear." }
+  gates = if built.plan.gates.is_empty() {
+    ""
+  } else {
+    " Every gate swings clear, going by these heights."
+  }
+
   roots = if built.plan.trees.is_empty() { "" } else { " Every hole misses the roots." }
   "No gap is over {built.plan.units.short(built.plan.settings.safe_gap)}.{gates}{roots}"
 }

@@ -10,7 +10,7 @@ test "the example's problems are each mended by their button" {
   tab = open_tab("/")
   expect findings(tab) == [
     "Biscuit could slip under in 1 place",
-    "Gate D6–D7 jams at 40°",
+    "Gate D6–D7 jams at 10°",
     "241 mm gap under panel D3–D4",
   ]
   expect tab.texts(css("#side .flag")) == ["Jams", "241 mm"]
@@ -34,4 +34,10 @@ test "a pinned post stays in the roots, and is reported" {
   flat = line_through([(0, 0, 0), (5700, 0, 0)])
   tab = open_with(Plan { ..flat, trees: [tree(1900, 0, 400)], pins: [point(1900, 0)] })
   expect findings(tab) == ["Your dog can't slip under", "Post A1 is in tree roots"]
+}
+
+test "the example offers a yard of one's own" {
+  tab = open_tab("/")
+  tab.click("feet")
+  expect findings(tab) == ["Draw the fence line"] and tab.value("Panel width") == "6'"
 }

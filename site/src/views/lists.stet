@@ -56,8 +56,8 @@ pub view Lists(built: Fence) {
 
 view ShoppingTable(built: Fence) {
   live columns = [
-    column("name", "Item", sortable: false),
-    column("count", "How many", sortable: false),
+    column("name", "Item", sortable: false, width: 310),
+    column("count", "How many", sortable: false, width: 120, cell_class: "card-top"),
     column("note", "Notes", sortable: false, cell_class: "wrap"),
   ]
   live items = data_table.table(shopping.list(built), item => item.name, @columns, is_paged: false)

@@ -19,13 +19,13 @@ test "the shopping list and the totals agree, and the list can be copied" {
   expect rows(tab, 3) == [
     "Post, 2.1 m long, 100 mm square | 3 | For A, A1, A2",
     "Post, 2.4 m long, 100 mm square | 2 | For A3, B",
-    "Panel, 1.8 m wide, 1.2 m high | 3 | Trim 1 to 0.9 m, 2 to 1.7 m",
+    "Panel, 1.8 m wide, 1.2 m high | 3 | Trim 3 of them, to 0.9 m, 1.7 m (×2)",
     "Gate, for an opening of 1 m | 1 | With hinges and a latch",
     "Concrete, 25 kg bag | 12 | 131 liters for 5 holes",
   ]
   expect tab.texts(css(".totals dd")) == ["5.7 m", "5", "3", "12 bags"]
   tab.click("Copy list")
-  expect tab.copied()?.ends_with("12 × Concrete, 25 kg bag (131 liters for 5 holes)") == true
+  expect tab.copied()?.ends_with("12 × Concrete, 25 kg bag. 131 liters for 5 holes.") == true
 }
 
 test "each post has its place and its length" {

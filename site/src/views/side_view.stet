@@ -100,10 +100,10 @@ view Ground(built: Fence, sheet: Sheet) {
         (from, to) = (max(zone.from, 0), min(zone.to, run.length))
         x = sheet.x(index, (from + to) / 2)
         y = sheet.y(run.ground.height_at((from + to) / 2))
-        <g
-          class="root-ball"
-          transform="translate({x} {y}) scale({F64(to - from) * sheet.across / 100.0} 1)"
-        >
+
+        // A zone has room for half a hole at each end, beyond the roots themselves.
+        width = F64(max(0, to - from - built.plan.settings.hole_width)) * sheet.across
+        <g class="root-ball" transform="translate({x} {y}) scale({width / 100.0} 1)">
           <ellipse rx="50" ry="30"/>
           <path d="M0-9V27M0 0Q-15 12-46 7M0 0Q15 12 46 6M0 4Q-8 18-28 22M0 4Q10 17 27 23M-24 9L-37 17M24 8L38 16"/>
         </g>

@@ -4,7 +4,7 @@ import ../drawing/svg
 import ../rules/fence { Fence }
 import ../rules/geometry { Place }
 import ../rules/pieces
-import ../rules/plan { corner_name }
+import ../rules/plan { Plan, corner_name }
 import ../rules/problems
 import ../rules/runs
 import ../rules/swing
@@ -100,7 +100,7 @@ pub view YardSpot(built: Fence, lens: Camera, index: Int) {
     transform="translate({svg.pair(lens.pixel(spot.point.place()))})"
   >
     <path d="M0 0L-6 15H6Z"/>
-    <HeightTag y={23.0} text={built.plan.units.long(spot.height)}/>
+    <HeightTag at={Place { x: 0.0, y: 23.0 }} text={built.plan.units.long(spot.height)}/>
   </Handle>
 }
 
@@ -132,9 +132,6 @@ pub view YardCorner(built: Fence, lens: Camera, index: Int) {
   height = built.plan.units.long(runs.corner_height(corner, built.terrain))
   is_in_roots = built.posts.any(post => built.corner_at(post) == index and built.is_in_roots(post))
 
-  // The tag goes on the side that's away from the middle of the yard.
-  is_high_up = corner.point.y * built.plan.corners.size <= built.plan.corners.sum(it => it.point.y)
-
   <Handle
     built={built}
     piece={:corner(index)}
@@ -145,17 +142,30 @@ pub view YardCorner(built: Fence, lens: Camera, index: Int) {
     <circle class="timber" r="10.5"/>
     <text class="letter" y="4">{corner_name(index)}</text>
     <HeightTag
-      y={if is_high_up { -25.0 } else { 25.0 }}
+      at={tag_offset(built.plan, index)}
       text={if corner.height is none { "≈ {height}" } else { height }}
     />
   </Handle>
 }
 
-view HeightTag(y: F64, text: Str) {
+// A corner's tag goes in the wider of the two angles between its runs.
+fn tag_offset(draft: Plan, index: Int) -> Place {
+  var away = Place { x: 0.0, y: 0.0 }
+  for run, line in draft.lines() {
+    if run == index { away = away.minus(line.direction()) }
+    if draft.end_of(run) == index { away = away.plus(line.direction()) }
+  }
+
+  size = away.dot(away).sqrt()
+  if size < 0.01 { return Place { x: 0.0, y: -26.0 } }
+  Place { x: 42.0 * away.x / size, y: 28.0 * away.y / size }
+}
+
+view HeightTag(at: Place, text: Str) {
   width = 6.2 * F64(text.char_count()) + 10.0
 
-  <g class="height-tag">
-    <rect x={-width / 2.0} y={y - 9.0} width={width} height="18" rx="5"/>
-    <text y={y + 4.0}>{text}</text>
+  <g class="height-tag" transform="translate({svg.pair(at)})">
+    <rect x={-width / 2.0} y="-9" width={width} height="18" rx="5"/>
+    <text y="4">{text}</text>
   </g>
 }

@@ -74,6 +74,7 @@ view Lawn(lens: Camera) {
     <path class="grid-line" d="M{side} 0H0V{side}"/>
   </pattern>
   for i, layer in @shading.layers key i { <path class="contour" d={layer}/> }
+  if @shading.layers.is_empty() { <rect class="contour level" width="100%" height="100%"/> }
   <rect class="grid" width="100%" height="100%"/>
   <text class="caption" x="10" y={screen.yard.height - 9.0}>
     "Squares are {system.long(square)}."
