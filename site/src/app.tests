@@ -59,3 +59,8 @@ test "a printout has every post and panel, whichever list is open" {
     == 23
   expect tab.is_visible("E3–A")
 }
+
+test "random use never panics" {
+  set_time_limit(120s)
+  open_tab("/").run_random_steps(80)
+}
