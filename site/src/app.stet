@@ -28,7 +28,7 @@ view Page() {
         <Totals built={workspace.built}/>
       </aside>
       <SideView/>
-      <Lists built={workspace.built}/>
+      <Lists built={workspace.settled}/>
       <SettingsForm chosen={workspace.built.plan.settings}/>
     </main>
     <toasts.ToastList/>

@@ -41,6 +41,19 @@ data Cost {
 
 Cost is Ordered
 
+fn Cost.plus(self, other: Cost) -> Cost {
+  Cost {
+    posts_in_roots: @posts_in_roots + other.posts_in_roots,
+    bays: @bays + other.bays,
+    slivers: @slivers + other.slivers,
+    depth_in_roots: @depth_in_roots + other.depth_in_roots,
+    cuts: @cuts + other.cuts,
+    unevenness: @unevenness + other.unevenness,
+  }
+}
+
+data Route { marks: List<Int>, cost: Cost }
+
 // Returns the marks of all the posts from `from` to `to`, with those two included.
 //
 // The best spacing is like a taut string: it's regular except where it rests against the edge of
@@ -49,15 +62,15 @@ pub fn space(from: Int, to: Int, roots: [Roots], sizes: Sizes, style: Style) -> 
   require to - from > sizes.post
   claim is_spaced(result, from, to, sizes)
 
-  nearby = roots.filter(zone => zone.from < to and from < zone.to)
-  var routes = List<List<Int>>()
+  nearby = between(roots, from, to)
+  var routes: List<Route> = [Route { marks: [from], cost: Cost {} }]
   for stop in stops(nearby, sizes) {
     if stop - from > sizes.post and stop < to {
       routes.push(best_route(routes, from, stop, nearby, sizes, style))
     }
   }
 
-  best_route(routes, from, to, nearby, sizes, style)
+  best_route(routes, from, to, nearby, sizes, style).marks
 }
 
 // Roots that are too wide to bridge need a post in them, which does least harm a whole panel in
@@ -75,51 +88,56 @@ fn stops(roots: [Roots], sizes: Sizes) -> List<Int> {
 
 // Carries each of the routes on to `to`, and returns the cheapest.
 fn best_route(
-  routes: [List<Int>],
+  routes: [Route],
   from: Int,
   to: Int,
   roots: [Roots],
   sizes: Sizes,
   style: Style,
-) -> List<Int> {
+) -> Route {
   require to - from > sizes.post
-  proved require every route in routes { leads_from(route, from, sizes) }
-  claim is_spaced(result, from, to, sizes)
+  proved require every route in routes { leads_from(route.marks, from, sizes) }
+  claim is_spaced(result.marks, from, to, sizes)
 
-  var best = best_stretch(from, to, roots, sizes, style)
-  var least = cost_of(best, roots, sizes, style)
-  for route in routes {
-    stop = route[route.size - 1]
+  var best = priced(evenly(from, to, fewest_bays(to - from, sizes), sizes), roots, sizes, style)
+
+  // The nearest stops are the quickest to try, and what they find rules out most of the rest.
+  for route in reverse routes {
+    invariant is_spaced(best.marks, from, to, sizes)
+
+    stop = route.marks[route.marks.size - 1]
     if to - stop <= sizes.post { continue }
-    marks = route + best_stretch(stop, to, roots, sizes, style)[1..]
-    cost = cost_of(marks, roots, sizes, style)
-    if cost < least { (best, least) = (marks, cost) }
+    ahead = between(roots, stop, to)
+    fewest = fewest_bays(to - stop, sizes)
+
+    // It can take an extra bay for each tree to step over them all.
+    for bays in fewest..=fewest + ahead.size {
+      invariant is_spaced(best.marks, from, to, sizes)
+
+      is_hopeless = best.cost < route.cost.plus(Cost { bays })
+      if is_hopeless or (to - stop) / bays <= sizes.post { break }
+      best = cheaper(best, route, priced(evenly(stop, to, bays, sizes), ahead, sizes, style))
+    }
+
+    if style == :whole_panels {
+      best = cheaper(best, route, priced(with_whole_panels(stop, to, sizes), ahead, sizes, style))
+    }
   }
 
   best
 }
 
-// Returns the cheapest regular spacing.
-fn best_stretch(from: Int, to: Int, roots: [Roots], sizes: Sizes, style: Style) -> List<Int> {
-  require to - from > sizes.post
-  claim is_spaced(result, from, to, sizes)
-
-  fewest = (to - from).ceil_div(sizes.panel + sizes.post)
-  var best = evenly(from, to, fewest, sizes)
-  var least = cost_of(best, roots, sizes, style)
-
-  // It can take an extra bay for each tree to step over them all.
-  for bays in fewest + 1..=fewest + roots.size {
-    if least.depth_in_roots == 0 or (to - from) / bays <= sizes.post { break }
-    marks = evenly(from, to, bays, sizes)
-    cost = cost_of(marks, roots, sizes, style)
-    if cost < least { (best, least) = (marks, cost) }
-  }
-
-  if style == :even { return best }
-  packed = with_whole_panels(from, to, sizes)
-  if cost_of(packed, roots, sizes, style) < least { packed } else { best }
+// Returns the two routes joined, if that's cheaper than the best so far.
+fn cheaper(take best: Route, first: Route, second: Route) -> Route {
+  cost = first.cost.plus(second.cost)
+  if cost < best.cost { Route { marks: first.marks + second.marks[1..], cost } } else { best }
 }
+
+fn between(roots: [Roots], from: Int, to: Int) -> List<Roots> {
+  roots.filter(zone => zone.from < to and from < zone.to)
+}
+
+fn fewest_bays(length: Int, sizes: Sizes) -> Int { length.ceil_div(sizes.panel + sizes.post) }
 
 // The bays differ by a tick at most, which shares out what division leaves over.
 fn evenly(from: Int, to: Int, bays: Int, sizes: Sizes) -> List<Int> {
@@ -149,20 +167,21 @@ fn with_whole_panels(from: Int, to: Int, sizes: Sizes) -> List<Int> {
   marks
 }
 
-fn cost_of(marks: [Int], roots: [Roots], sizes: Sizes, style: Style) -> Cost {
+// Each bay is priced with the post that ends it, so that the costs of joined routes add up.
+fn priced(take marks: List<Int>, roots: [Roots], sizes: Sizes, style: Style) -> Route {
+  claim result.marks == marks
+
   var cost = Cost { bays: marks.size - 1 }
   for i in 1..marks.size {
     width = marks[i] - marks[i - 1] - sizes.post
     if width < sizes.sliver { cost.slivers += 1 }
     if style == :whole_panels and width < sizes.panel { cost.cuts += 1 }
     cost.unevenness += width * width
-  }
 
-  for mark in marks[1..marks.size - 1] {
-    depth = roots.sum(zone => zone.depth_at(mark))
+    depth = roots.sum(zone => zone.depth_at(marks[i]))
     if depth > 0 { cost.posts_in_roots += 1 }
     cost.depth_in_roots += depth
   }
 
-  cost
+  Route { marks, cost }
 }

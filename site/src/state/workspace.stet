@@ -27,6 +27,9 @@ pub var selected: Piece? = none
 pub var drag: Drag? = none
 var steps = history.History<Plan>.new(max_steps: 200)
 
+// What's slow to draw follows this, which waits for a drag to end.
+pub live settled = @drag?.start else @built
+
 pub live system = @built.plan.units
 pub live found = problems.find(@built)
 pub live can_undo = @steps.can_undo()

@@ -55,7 +55,7 @@ view Drawing(built: Fence, lens: Camera) {
 }
 
 view Lawn(lens: Camera) {
-  live yard = workspace.built.terrain
+  live yard = workspace.settled.terrain
   live shading =
     contours.draw(@yard, lens, screen.yard.width, screen.yard.height, workspace.system.hand)
 
