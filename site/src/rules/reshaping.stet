@@ -47,6 +47,20 @@ fn carried(gate: Gate, before: Plan, after: Plan) -> Gate {
   Gate { ..gate, mark: gate.mark + now.length() - was.length() }
 }
 
+// Makes a change to the width of a gate or of the posts. A gate grows away from its first post,
+// unless its second one is a corner or a pin, which can't move.
+pub fn resize(edit draft: Plan, make_change: fn(edit Plan)) {
+  before = copy draft
+  make_change(edit draft)
+  for index, gate in before.gates {
+    (line, end) = (before.line(gate.run), before.second_mark(gate))
+    is_held = end == line.length() or before.pins.any(pin => plan.pin_mark(pin, line) == end)
+    if is_held and gate.mark > 0 {
+      draft.gates[index].mark += end - draft.second_mark(draft.gates[index])
+    }
+  }
+}
+
 pub fn split_run(edit draft: Plan, run: Int, mark: Int) {
   claim identical(draft.pins, old draft.pins)
 

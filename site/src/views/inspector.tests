@@ -67,3 +67,11 @@ test "a tree and a height are changed and removed" {
   tab.click("440 mm gap under panel A–A1")
   expect tab.is_visible("It's a whole panel. The gap beneath it reaches 440 mm, at 1.85 m from A.")
 }
+
+test "a gate stays on the far corner's post when it or the posts are widened" {
+  tab = open_with(Plan { ..slope(), gates: [Gate { run: 0, mark: 4600, width: 1000 }] })
+  pick(tab, "Gate A3–B")
+  enter(tab, "Opening", "1.2")
+  enter(tab, "Post width", "150")
+  expect saved_plan(tab).gates == [Gate { run: 0, mark: 4350, width: 1200 }]
+}

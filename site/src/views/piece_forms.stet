@@ -53,7 +53,7 @@ pub view GateForm(built: Fence, index: Int) {
     id="first-field"
     label="Opening"
     length={gate.width}
-    on.enter={change(it => it.gates[index].width = value)}
+    on.enter={change(draft => reshaping.resize(edit draft, it => it.gates[index].width = value))}
   />
   <LengthField
     label="First post from {corner_name(gate.run)}"

@@ -1,4 +1,5 @@
 // The dog's size, and what the fence is built from.
+import ../rules/reshaping
 import ../rules/settings { Bag, Dimension, Settings }
 import ../rules/spacing { Style }
 import ../rules/units { Units, inch }
@@ -89,6 +90,8 @@ view DimensionField(chosen: Settings, dimension: Dimension) {
     label={dimension.label}
     length={chosen.at(dimension)}
     scale={dimension.scale}
-    on.enter={workspace.change(it => it.settings.at(dimension) = value)}
+    on.enter={workspace.change(
+      draft => reshaping.resize(edit draft, it => it.settings.at(dimension) = value)
+    )}
   />
 }
