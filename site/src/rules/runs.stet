@@ -33,6 +33,15 @@ pub spec fn Run.keeps_to(self, draft: Plan) -> Bool {
 pub fn lay_out(draft: Plan, index: Int, yard: Terrain) -> Run fails Refusal {
   claim if succeeds { result.line == draft.line(index) and result.keeps_to(draft) }
 
+  // A wide bay can't pass for a gate, since each gate is one that the person put there.
+  claim if succeeds {
+    every it in result.openings {
+      not it.is_gate or any gate in draft.gates {
+        gate.run == index and gate.mark == it.from and gate.width == it.width
+      }
+    }
+  }
+
   line = draft.line(index)
   length = line.length()
   chosen = draft.settings

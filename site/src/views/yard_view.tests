@@ -1,7 +1,8 @@
 import test_tabs { BrowserTab, css }
 import ../pages { in_yard, open_with, pick, point_at_yard, saved_plan }
+import ../rules/geometry { nearest_multiple }
 import ../rules/plan { Gate, Plan }
-import ../rules/sample_plans { pen, point }
+import ../rules/sample_plans { pen, point, slope }
 
 with test_tabs
 
@@ -101,4 +102,25 @@ test "a second finger or a canceled touch puts a dragged corner back" {
   }
 
   expect run_lengths(tab)[2] == "5.7 m" and tab.is_disabled("Undo")
+}
+
+// Returns the middle of each shape, from corner A, to the nearest 10 millimeters.
+fn middles(tab: BrowserTab, selector: Str) -> List<(Int, Int)> {
+  corners = tab.bounding_boxes(css("#yard .corner .timber"))
+  scale = 5700.0 / (corners[1].x - corners[0].x)
+  tab.bounding_boxes(css(selector)).map(box => {
+    x = box.x + box.width / 2.0 - corners[0].x - corners[0].width / 2.0
+    y = box.y + box.height / 2.0 - corners[0].y - corners[0].height / 2.0
+    (nearest_multiple(x * scale, 10), nearest_multiple(y * scale, 10))
+  })
+}
+
+// The two wide bays on the slope have gaps of 200, and the gate's is 130.
+test "posts, gaps and a gate's swing are drawn where they are" {
+  gate = Gate { run: 0, mark: 1000, width: 1000, swing: :left }
+  tab = open_with(Plan { ..slope(), gates: [gate] })
+  expect middles(tab, "#yard .post .timber") == [(3900, 0)]
+  expect middles(tab, "#yard .gate .timber") == [(1000, 0), (2100, 0)]
+  expect middles(tab, "#yard .leaf") == [(1050, -500)]
+  expect middles(tab, "#yard .leak") == [(3000, 0), (4800, 0)]
 }
