@@ -6,11 +6,11 @@
   --font-heading: "Iowan Old Style", "Palatino Linotype", Palatino, Georgia, serif;
   --paper: light-dark(#f4f0e6, #171613);
   --sky: light-dark(#e9f3f6, #1c2630);
-  --lawn: light-dark(#8fb872, #22341f);
+  --lawn: light-dark(#8fb872, #16240f);
   --turf: light-dark(#5d9444, #5f9a4a);
   --soil: light-dark(#dcc7a6, #3a2e22);
-  --wood: light-dark(#ecc68c, #a9824f);
-  --grain: light-dark(#d6a866, #8c683a);
+  --wood: light-dark(#ecc68c, #c19a63);
+  --grain: light-dark(#d6a866, #a57e49);
   --timber: light-dark(#6e4623, #e0b57e);
   --concrete: light-dark(#b4b1a9, #6c6a65);
   --gate: light-dark(#24707f, #58b3c4);
@@ -84,7 +84,7 @@ html, body { background: var(--paper) }
 .crosshair { display: none; stroke: var(--chosen); stroke-width: 2 }
 .placing:focus-visible .crosshair { display: inline }
 .next-run polyline { stroke: var(--chosen); stroke-width: 2.5; stroke-dasharray: 6 5 }
-.contour { fill: light-dark(#fffde6, #a4c27a); fill-opacity: 0.11 }
+.contour { fill: light-dark(#fffde6, #5c7a42); fill-opacity: 0.11 }
 .contour.level { fill-opacity: 0.45 }
 .grid { fill: url(#grid) }
 .grid-line { fill: none; stroke: var(--foreground); opacity: 0.14 }
@@ -149,6 +149,7 @@ g[role=button]:hover .target { stroke: color-mix(in srgb, var(--chosen) 15%, tra
 .topic :is(tr, th) { --row-background: var(--card); background: var(--card) }
 .topic td.wrap { padding-block: 8px }
 .topic td:first-child { font-weight: 600 }
+.topic :is(th, td):first-child { text-align: start }
 
 @media screen {
   .print-only { display: none }

@@ -5,7 +5,7 @@ import ./units { Units, inch }
 
 // Each is x and y in decimeters, and then a height or a reach in centimeters.
 const corners = [(0, 0, 115), (95, 0, 55), (125, 25, 32), (125, 60, 10), (0, 60, 78)]
-const spots = [(45, 60, 60), (78, 60, 22), (30, 35, 105)]
+const spots = [(45, 60, 60), (78, 60, 22), (30, 22, 120)]
 const trees = [(38, -6, 85), (102, 67, 90)]
 
 pub fn yard(system: Units) -> Plan {

@@ -58,7 +58,7 @@ pub fn lay_out(draft: Plan, index: Int, yard: Terrain) -> Run fails Refusal {
 }
 
 // A bay that's narrower than this looks like a mistake.
-pub fn sliver(draft: Plan) -> Int { 3 * draft.units.hand }
+pub fn sliver(draft: Plan) -> Int { 4 * draft.units.hand }
 
 // Hangs a panel or a gate between the faces of the posts at two marks.
 pub fn Run.hang(self, from: Int, to: Int, chosen: Settings) -> Level {
