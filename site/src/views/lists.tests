@@ -1,7 +1,7 @@
 import test_tabs { BrowserTab, css }
 import ../pages { open_with }
 import ../rules/plan { Gate, Plan }
-import ../rules/sample_plans { slope }
+import ../rules/sample_plans { pen, slope }
 
 with test_tabs
 
@@ -60,4 +60,13 @@ test "an empty yard has nothing to buy or copy" {
   tab = open_with(Plan.empty(:metric))
   expect tab.is_visible("There's nothing to buy until you draw a fence.")
   expect tab.is_disabled("Copy list")
+}
+
+test "a closed fence's tables go round its corners" {
+  tab = open_with(pen())
+  tab.click("Close gaps with gravel boards")
+  tab.click("Panels")
+  expect rows(tab, 6)[0] == "A–A1 | 1.8 m | – | 5 mm down | 210 mm | 2"
+  tab.click("Posts")
+  expect rows(tab, 7)[4] == "B1 | Line | 1.9 m from B | 1.845 m | 0.615 m | 1.23 m | 2.1 m"
 }

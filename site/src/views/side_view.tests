@@ -25,3 +25,8 @@ test "a gate is dragged along the unrolled fence to another run" {
   tab.drag(css("#side .gate"), css("#side [aria-label='Panel C1–C2']"))
   expect saved_plan(tab).gates == [Gate { run: 2, mark: 2300, width: 1000 }]
 }
+
+test "each run is headed by its own length" {
+  expect open_with(pen()).texts(css(".run-heading"))
+    == ["A–B · 5.7 m", "B–C · 3.8 m", "C–D · 5.7 m", "D–A · 3.8 m"]
+}
