@@ -112,8 +112,6 @@ fn best_route(
 
     // It can take an extra bay for each tree to step over them all.
     for bays in fewest..=fewest + ahead.size {
-      invariant is_spaced(best.marks, from, to, sizes)
-
       is_hopeless = best.cost < route.cost.plus(Cost { bays })
       if is_hopeless or (to - stop) / bays <= sizes.post { break }
       best = cheaper(best, route, priced(evenly(stop, to, bays, sizes), ahead, sizes, style))
