@@ -5,7 +5,7 @@ import ./run_layout { Clash }
 import ./settings { Dimension }
 import ./units { Scale, Units }
 
-// These limits keep the page quick enough to follow a drag. The distances are in paces.
+// These limits stop a slip or a damaged file from hanging the page. The distances are in paces.
 const most_of_a_kind = 100
 const farthest = 500
 const longest_fence = 1000
