@@ -1,3 +1,4 @@
+import ./plan { Spot }
 import ./sample_plans { line_through, pen, point, slope, spot, tree }
 
 fn found_in(draft: Plan) -> List<Problem> { find(Fence.build(draft)) }
@@ -58,4 +59,14 @@ test "a pinned post in roots is reported, and a free one gets out of them" {
   shaded = Plan { ..flat(), trees: [tree(1900, 100, 300)] }
   expect found_in(shaded) == []
   expect found_in(Plan { ..shaded, pins: [point(1900, 0)] }) == [:post_in_roots(1)]
+}
+
+test "a height beside the line doesn't hide a dip that's on it, or as near to it" {
+  (beside, dip) = (spot(2800, 300, 0), spot(2800, each(0, -300), -600))
+  spots: List<Spot> = if each(true, false) { [beside, dip] } else { [dip, beside] }
+  expect found_in(Plan { ..flat(), spots }) == [:gap(0), :gap(1), :gap(2)]
+}
+
+test "a dip beside the line doesn't count where the line has a height of its own" {
+  expect found_in(Plan { ..flat(), spots: [spot(2800, 300, -600), spot(2800, 0, 0)] }) == []
 }

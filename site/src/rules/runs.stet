@@ -92,7 +92,10 @@ fn ground_along(draft: Plan, index: Int, yard: Terrain) -> Profile {
   first = Reading { mark: 0, height: corner_height(draft.corners[index], yard) }
   end = draft.corners[draft.end_of(index)]
   last = Reading { mark: line.length(), height: corner_height(end, yard) }
-  between = draft.spots.filter_map(spot => {
+
+  // Of the heights that share a mark, the one nearest the line counts, or in a tie the lowest.
+  nearest_first = draft.spots.sorted_by(spot => (line.distance_to(spot.point.place()), spot.height))
+  between = nearest_first.filter_map(spot => {
     Reading { mark: try spot_mark(draft, spot, line), height: spot.height }
   })
 

@@ -75,3 +75,11 @@ test "a gate stays on the far corner's post when it or the posts are widened" {
   enter(tab, "Post width", "150")
   expect saved_plan(tab).gates == [Gate { run: 0, mark: 4350, width: 1200 }]
 }
+
+test "of two heights at one mark, only the one that counts is said to be on the line" {
+  tab = open_with(Plan { ..slope(), spots: [spot(1000, 300, 470), spot(1000, 0, 170)] })
+  pick(tab, "Height 1")
+  expect tab.texts(css(".inspector p"))[0].starts_with("It's off the fence line")
+  pick(tab, "Height 2")
+  expect tab.is_visible("It's on the fence line, 1 m from A.")
+}
