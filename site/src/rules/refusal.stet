@@ -103,6 +103,9 @@ fn check_pins(draft: Plan) {
   var taken = draft.corners.map(corner => corner.point.place())
   for pin in draft.pins {
     if lines.all(line => pin_mark(pin, line) is none) { fail Refusal.moves_a_pin }
+
+    // Near a very sharp corner, a pin could be on both runs, and would get a post from each.
+    if lines.count(line => pin_mark(pin, line) is not none) > 1 { fail Refusal.crosses_itself }
     if taken.any(post => post.distance_to(pin.place()) < F64(draft.settings.post_width)) {
       fail Refusal.clash(:posts_overlap)
     }

@@ -1,5 +1,5 @@
 import ./plan { Gate }
-import ./sample_plans { line_through, pen, point, slope, spot }
+import ./sample_plans { line_through, pen, point, slope, spot, tree }
 
 test "ordinary plans pass, and so do empty ones" {
   check(pen())
@@ -28,4 +28,16 @@ test "a setting that's out of range is told its limits in the plan's units" {
   draft.settings.panel_width = 0
   check(draft) catch refusal { reason = refusal.reason(:imperial) }
   expect reason == "Panel width has to be from 2' to 12'."
+}
+
+test "a pin can't be on two runs at once" {
+  hairpin = line_through([(0, 0, 0), (30_000, 0, 0), (0, 200, 0)])
+  check(Plan { ..hairpin, pins: [point(1000, 0)] })
+  expect check(Plan { ..hairpin, pins: [point(29_800, 0)] }) fails Refusal.crosses_itself
+}
+
+test "a pin may be two ticks off the line, but not on a corner or another pin" {
+  check(Plan { ..slope(), pins: [point(1000, 2)] })
+  pins: List<Point> = [point(1000, 0), point(each(0, 1000, 5700), 0)]
+  expect check(Plan { ..slope(), pins }) fails Refusal.clash(:posts_overlap)
 }
