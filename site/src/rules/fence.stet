@@ -25,7 +25,10 @@ pub type Fence {
   // Each run adds up exactly, has a post at each of its pins, and has no bay wider than a panel.
   claim @runs.size == @plan.run_count()
   claim every i in 0..@runs.size { @runs[i].line == @plan.line(i) and @runs[i].keeps_to(@plan) }
+  claim every i in 0..@runs.size { @runs[i].has_just_its_gates(@plan, i) }
   claim @spans.map(span => span.opening) == @runs.flat_map(run => run.openings)
+  // No pin or gate is left out by being on no run, or by sharing another gate's opening.
+  claim @plan.has_pins_on_runs() and @plan.has_gates_on_runs() and @plan.has_gates_apart()
   // There's one post where each span starts, and one more if the fence has an end. So a corner's
   // post is counted once.
   claim @posts.size == @spans.size + if @plan.is_closed or @spans.is_empty() { 0 } else { 1 }

@@ -72,6 +72,24 @@ pub fn pin_mark(pin: Point, line: Line) -> Int? {
   if line.distance_to(pin.place()) <= pin_tolerance { line.mark_of(pin.place()) } else { none }
 }
 
+pub spec fn Plan.has_pins_on_runs(self) -> Bool {
+  every pin in @pins {
+    any run in 0..@run_count() { pin_mark(pin, @line(run)) is not none }
+  }
+}
+
+pub spec fn Plan.has_gates_on_runs(self) -> Bool {
+  every gate in @gates { 0 <= gate.run < @run_count() }
+}
+
+pub spec fn Plan.has_gates_apart(self) -> Bool {
+  every later, gate in @gates {
+    every earlier in 0..later {
+      @gates[earlier].run != gate.run or @gates[earlier].mark != gate.mark
+    }
+  }
+}
+
 pub fn Plan.second_mark(self, gate: Gate) -> Int { gate.mark + @settings.post_width + gate.width }
 
 // Returns every height that was typed, whether at a corner or not.

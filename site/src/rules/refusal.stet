@@ -39,6 +39,10 @@ pub fn Refusal.reason(self, system: Units) -> Text {
 
 // This leaves the clashes between a run's posts to be found as the run is laid out.
 pub fn check(draft: Plan) fails Refusal {
+  claim if succeeds {
+    draft.has_pins_on_runs() and draft.has_gates_on_runs() and draft.has_gates_apart()
+  }
+
   check_settings(draft)
   check_size(draft)
   check_line(draft)
@@ -99,6 +103,8 @@ fn check_line(draft: Plan) {
 }
 
 fn check_pins(draft: Plan) {
+  claim if succeeds { draft.has_pins_on_runs() }
+
   lines = draft.lines()
   var taken = draft.corners.map(corner => corner.point.place())
   for pin in draft.pins {
@@ -123,6 +129,8 @@ fn side(point: Point, line: Line) -> Int {
 }
 
 fn check_gates(draft: Plan) {
+  claim if succeeds { draft.has_gates_on_runs() and draft.has_gates_apart() }
+
   for index, gate in draft.gates {
     check_range("A gate's width", gate.width, draft.units.pace / 2, 5 * draft.units.pace)
     if not (0 <= gate.run < draft.run_count() and 0 <= gate.mark < draft.line(gate.run).length()) {

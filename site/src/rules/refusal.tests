@@ -1,5 +1,5 @@
 import ./plan { Gate }
-import ./sample_plans { line_through, pen, point, slope, spot, tree }
+import ./sample_plans { line_through, pen, point, slope, spot }
 
 test "ordinary plans pass, and so do empty ones" {
   check(pen())

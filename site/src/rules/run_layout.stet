@@ -23,6 +23,11 @@ pub fn lay_out(
 
   // The openings follow each other from corner to corner, with one post between each two.
   claim if succeeds { reaches(result, length, sizes) }
+  claim if succeeds {
+    every opening in result {
+      0 <= opening.from and opening.width > 0 and opening.to <= length
+    }
+  }
 
   // Bays, posts and gates add up to the run. Half of each corner post is in it, which makes as many
   // posts as there are openings.
@@ -54,6 +59,7 @@ pub fn lay_out(
   var openings = List<Opening>()
   for i in 1..fixed.size {
     invariant reaches(openings, fixed[i - 1], sizes)
+    invariant every it in openings { 0 <= it.from and it.width > 0 and it.to <= fixed[i - 1] }
     invariant every done in 0..i { has_post(openings, fixed[done]) }
     invariant every gateway in gateways { gateway.to > fixed[i - 1] or has_gate(openings, gateway) }
 
@@ -106,6 +112,10 @@ fn fixed_marks(length: Int, gateways: [Gateway], pins: [Int], sizes: Sizes) -> L
   }
 
   claim if succeeds { result.is_sorted() }
+  claim if succeeds {
+    every i in 1..result.size { result[i] - result[i - 1] > sizes.post }
+  }
+
   claim if succeeds {
     every pin in pins { result.has(pin) }
   }

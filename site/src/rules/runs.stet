@@ -1,6 +1,6 @@
 // Gathers what a plan says about one of its runs, and lays that run out.
 import ./geometry { Line, nearest_int }
-import ./plan { Corner, Plan, Spot, pin_mark }
+import ./plan { Corner, Gate, Plan, Spot, pin_mark }
 import ./profile { Profile, Reading }
 import ./refusal { Refusal }
 import ./run_layout { Gateway, Opening }
@@ -23,6 +23,7 @@ pub data Run {
 // These are the brief's rules about a run, in terms of the plan that the person made.
 pub spec fn Run.keeps_to(self, draft: Plan) -> Bool {
   @length == @line.length()
+    and @is_unbroken(draft.settings.post_width)
     and @openings.sum(it => it.width) + @openings.size * draft.settings.post_width == @length
     and (every it in @openings { it.is_gate or 0 < it.width <= draft.settings.panel_width })
     and every pin in draft.pins {
@@ -30,17 +31,34 @@ pub spec fn Run.keeps_to(self, draft: Plan) -> Bool {
     }
 }
 
+// The openings lead from one corner to the other, with one post between each two.
+pub spec fn Run.is_unbroken(self, post_width: Int) -> Bool {
+  @openings.size > 0
+    and @openings[0].from == 0
+    and @openings[@openings.size - 1].to == @length
+    and (every i in 1..@openings.size { @openings[i].from == @openings[i - 1].to })
+    and every it in @openings {
+      0 <= it.from < it.to <= @length and it.width > 0 and it.to == it.from + post_width + it.width
+    }
+}
+
+// Each gate that the person put on this run is there, and a wide bay can't pass for another.
+pub spec fn Run.has_just_its_gates(self, draft: Plan, index: Int) -> Bool {
+  (every gate in draft.gates {
+    gate.run != index or any it in @openings { holds(it, gate) }
+  })
+    and every it in @openings {
+      not it.is_gate or any gate in draft.gates { gate.run == index and holds(it, gate) }
+    }
+}
+
+pub spec fn holds(opening: Opening, gate: Gate) -> Bool {
+  opening.is_gate and opening.from == gate.mark and opening.width == gate.width
+}
+
 pub fn lay_out(draft: Plan, index: Int, yard: Terrain) -> Run fails Refusal {
   claim if succeeds { result.line == draft.line(index) and result.keeps_to(draft) }
-
-  // A wide bay can't pass for a gate, since each gate is one that the person put there.
-  claim if succeeds {
-    every it in result.openings {
-      not it.is_gate or any gate in draft.gates {
-        gate.run == index and gate.mark == it.from and gate.width == it.width
-      }
-    }
-  }
+  claim if succeeds { result.has_just_its_gates(draft, index) }
 
   line = draft.line(index)
   length = line.length()
