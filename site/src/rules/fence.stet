@@ -29,6 +29,8 @@ pub type Fence {
   claim @spans.map(span => span.opening) == @runs.flat_map(run => run.openings)
   // No pin or gate is left out by being on no run, or by sharing another gate's opening.
   claim @plan.has_pins_on_runs() and @plan.has_gates_on_runs() and @plan.has_gates_apart()
+  // Each panel and gate hangs over all of the ground between its own posts.
+  claim every span in @spans { span.hangs_in(@plan, @runs) }
   // There's one post where each span starts, and one more if the fence has an end. So a corner's
   // post is counted once.
   claim @posts.size == @spans.size + if @plan.is_closed or @spans.is_empty() { 0 } else { 1 }
@@ -40,6 +42,18 @@ pub type Fence {
     @posts[i].upright.carries(@spans[i].level)
       and @posts[(i + 1) % @posts.size].upright.carries(@spans[i].level)
   }
+
+pub spec fn Span.hangs_in(self, draft: Plan, laid_out: [Run]) -> Bool {
+  0 <= @run < laid_out.size
+    and laid_out[@run].openings.has(@opening)
+    and laid_out[@run].is_under(@level, @opening.from, @opening.to, draft.settings)
+    and match @gate {
+      none => not @opening.is_gate
+      some(gate) => 0 <= gate < draft.gates.size
+        and draft.gates[gate].run == @run
+        and runs.holds(@opening, draft.gates[gate])
+    }
+}
 
 pub fn Fence.build(take draft: Plan) -> Fence fails Refusal {
   claim if succeeds { identical(result.plan, draft) }
@@ -53,7 +67,12 @@ pub fn Fence.build(take draft: Plan) -> Fence fails Refusal {
 }
 
 fn hang_spans(draft: Plan, laid_out: [Run]) -> List<Span> {
+  proved require every i, run in laid_out {
+    run.keeps_to(draft) and run.has_just_its_gates(draft, i)
+  }
+
   claim result.map(span => span.opening) == laid_out.flat_map(run => run.openings)
+  claim every span in result { span.hangs_in(draft, laid_out) }
 
   var spans = List<Span>()
   for index, run in laid_out {

@@ -62,6 +62,12 @@ pub spec fn Profile.passes_through(self, reading: Reading) -> Bool {
   }
 }
 
+pub spec fn Profile.rises_to(self, from: Int, to: Int, height: Int) -> Bool {
+  any reading: Reading {
+    from <= reading.mark <= to and reading.height == height and @passes_through(reading)
+  }
+}
+
 fn Slope.extremes(self, from: Int, to: Int) -> (Reading, Reading) {
   require @from.mark <= from <= to <= @to.mark
   claim every mark in from..=to { result.0.height <= @height_at(mark) <= result.1.height }

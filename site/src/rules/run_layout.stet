@@ -29,6 +29,12 @@ pub fn lay_out(
     }
   }
 
+  claim if succeeds {
+    every i in 0..result.size {
+      every j in 0..i { result[j].to <= result[i].from }
+    }
+  }
+
   // Bays, posts and gates add up to the run. Half of each corner post is in it, which makes as many
   // posts as there are openings.
   claim if succeeds {
@@ -72,6 +78,7 @@ pub fn lay_out(
   }
 
   proof adds_up(openings, length, sizes)
+  proof never_overlap(openings, length, sizes)
   openings
 }
 
@@ -80,6 +87,18 @@ proof fn adds_up(openings: [Opening], end: Int, sizes: Sizes) {
   claim openings.sum(opening => opening.width) + openings.size * sizes.post == end
 
   if openings.last() is some(last) { adds_up(openings[..openings.size - 1], last.from, sizes) }
+}
+
+proof fn never_overlap(openings: [Opening], end: Int, sizes: Sizes) {
+  require reaches(openings, end, sizes) and every it in openings { it.width > 0 }
+  claim every it in openings { it.to <= end }
+  claim every i in 0..openings.size {
+    every j in 0..i { openings[j].to <= openings[i].from }
+  }
+
+  if openings.last() is some(last) {
+    never_overlap(openings[..openings.size - 1], last.from, sizes)
+  }
 }
 
 pub spec fn reaches(openings: [Opening], end: Int, sizes: Sizes) -> Bool {

@@ -37,6 +37,9 @@ pub spec fn Run.is_unbroken(self, post_width: Int) -> Bool {
     and @openings[0].from == 0
     and @openings[@openings.size - 1].to == @length
     and (every i in 1..@openings.size { @openings[i].from == @openings[i - 1].to })
+    and (every i in 0..@openings.size {
+      every j in 0..i { @openings[j].to <= @openings[i].from }
+    })
     and every it in @openings {
       0 <= it.from < it.to <= @length and it.width > 0 and it.to == it.from + post_width + it.width
     }
@@ -78,8 +81,24 @@ pub fn lay_out(draft: Plan, index: Int, yard: Terrain) -> Run fails Refusal {
 // A bay that's narrower than this looks like a mistake.
 pub fn sliver(draft: Plan) -> Int { 4 * draft.units.hand }
 
+// Between the faces of the posts at two marks, a panel of the chosen height is just the clearance
+// above this run's highest ground, and its gap is measured to the lowest.
+pub spec fn Run.is_under(self, level: Level, from: Int, to: Int, chosen: Settings) -> Bool {
+  first_face = from + chosen.post_width / 2
+  second_face = first_face + (to - from - chosen.post_width)
+  highest = level.bottom - chosen.clearance
+  level.top == level.bottom + chosen.panel_height
+    and 0 <= first_face <= level.lowest.mark <= second_face <= @length
+    and @ground.stays_within(first_face, second_face, level.lowest.height, highest)
+    and @ground.rises_to(first_face, second_face, highest)
+    and @ground.passes_through(level.lowest)
+}
+
 // Hangs a panel or a gate between the faces of the posts at two marks.
 pub fn Run.hang(self, from: Int, to: Int, chosen: Settings) -> Level {
+  require 0 <= from and to <= @length and chosen.post_width > 0
+  claim @is_under(result, from, to, chosen)
+
   first_face = from + chosen.post_width / 2
   second_face = to - chosen.post_width.ceil_div(2)
   stepping.hang(@ground, first_face, second_face, chosen.panel_height, chosen.clearance)

@@ -14,6 +14,7 @@ pub fn hang(ground: Profile, from: Int, to: Int, height: Int, clearance: Int) ->
   // The panel clears the ground everywhere, and no gap beneath it is larger than the one reported.
   claim ground.stays_within(from, to, result.bottom - result.gap(), result.bottom - clearance)
   claim from <= result.lowest.mark <= to and ground.passes_through(result.lowest)
+  claim ground.rises_to(from, to, result.bottom - clearance)
 
   (lowest, highest) = ground.extremes(from, to)
   bottom = highest.height + clearance
