@@ -2,6 +2,7 @@
 import json
 import ./geometry { Place, Point, nearest_int }
 import ./plan { Plan, pin_mark }
+import ./profile { Reading }
 import ./refusal { Refusal }
 import ./run_layout { Opening }
 import ./runs { Run }
@@ -42,6 +43,14 @@ pub type Fence {
     @posts[i].upright.carries(@spans[i].level)
       and @posts[(i + 1) % @posts.size].upright.carries(@spans[i].level)
   }
+  // Each post's hole is measured from the ground at its own mark, and is deep enough.
+  claim every post in @posts { post.stands_in(@plan, @runs) }
+
+pub spec fn Post.stands_in(self, draft: Plan, laid_out: [Run]) -> Bool {
+  0 <= @run < laid_out.size
+    and laid_out[@run].ground.passes_through(Reading { mark: @mark, height: @upright.ground })
+    and @upright.is_firm(draft.settings.post_depth)
+}
 
 pub spec fn Span.hangs_in(self, draft: Plan, laid_out: [Run]) -> Bool {
   0 <= @run < laid_out.size

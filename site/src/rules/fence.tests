@@ -49,3 +49,12 @@ test "a corner with no height gets the same estimate on both its runs" {
   built = Fence.build(draft)
   expect (built.runs[2].ground.height_at(5700), built.runs[3].ground.height_at(0)) == (570, 570)
 }
+
+// A third of each post would be 613 for the first, and 708 for the others.
+test "each hole is the least depth, or a third of its post if that's more" {
+  var draft = slope()
+  draft.settings.post_depth = 650
+  expect Fence.build(draft).posts.map(post => post.upright.depth()) == [650, 708, 708, 708]
+  draft.settings.post_depth = 1000
+  expect Fence.build(draft).posts.map(post => post.upright.length()) == [2225, 2415, 2415, 2415]
+}

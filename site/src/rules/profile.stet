@@ -22,6 +22,7 @@ pub fn Profile.through(readings: [Reading]) -> Profile {
 
 pub fn Profile.height_at(self, mark: Int) -> Int {
   require @slopes.any(slope => slope.covers(mark))
+  claim @passes_through(Reading { mark, height: result })
 
   slope = @slopes.first_where(it => it.covers(mark)) else panic("the mark is on the run")
   slope.height_at(mark)

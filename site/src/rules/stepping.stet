@@ -31,14 +31,16 @@ pub spec fn Upright.carries(self, level: Level) -> Bool {
   @foot <= level.bottom and level.top <= @top
 }
 
+// A post that's tall because of a step needs a deeper hole, so a third of it is always buried.
+pub spec fn Upright.is_firm(self, least_depth: Int) -> Bool {
+  @ground - @foot >= least_depth and 3 * (@ground - @foot) >= @top - @foot
+}
+
 // Sizes the post between two panels. For a post at the end of a fence, pass its one panel twice.
 pub fn stand(ground: Int, before: Level, after: Level, least_depth: Int) -> Upright {
   claim result.carries(before) and result.carries(after)
   claim result.top == before.top or result.top == after.top
-
-  // A post that's tall because of a step needs a deeper hole, so a third of it is always buried.
-  claim result.ground == ground and result.depth() >= least_depth
-  claim 3 * result.depth() >= result.length()
+  claim result.ground == ground and result.is_firm(least_depth)
 
   top = max(before.top, after.top)
   depth = max(least_depth, (top - ground).ceil_div(2))
@@ -51,6 +53,7 @@ pub fn stand(ground: Int, before: Level, after: Level, least_depth: Int) -> Upri
 pub fn stand_all(grounds: [Int], levels: [Level], least_depth: Int) -> List<Upright> {
   require levels.size > 0 and levels.size <= grounds.size <= levels.size + 1
   claim result.size == grounds.size
+  claim every i, it in result { it.ground == grounds[i] and it.is_firm(least_depth) }
   claim every i in 0..levels.size {
     result[i].carries(levels[i]) and result[(i + 1) % result.size].carries(levels[i])
   }
