@@ -32,11 +32,16 @@ pub type Fence {
   claim @plan.has_pins_on_runs() and @plan.has_gates_on_runs() and @plan.has_gates_apart()
   // Each panel and gate hangs over all of the ground between its own posts.
   claim every span in @spans { span.hangs_in(@plan, @runs) }
+  // The spans go once along the whole line.
+  claim go_along(@spans, @runs, @runs.size)
   // There's one post where each span starts, and one more if the fence has an end. So a corner's
   // post is counted once.
   claim @posts.size == @spans.size + if @plan.is_closed or @spans.is_empty() { 0 } else { 1 }
   claim every i in 0..@spans.size {
     @posts[i].run == @spans[i].run and @posts[i].mark == @spans[i].opening.from
+  }
+  claim if not @plan.is_closed and @spans.last() is some(span) and @posts.last() is some(post) {
+    post.run == span.run and post.mark == span.opening.to
   }
   // Every post, at a corner or not, is long enough for the spans on both sides of it.
   claim every i in 0..@spans.size {
@@ -64,6 +69,25 @@ pub spec fn Span.hangs_in(self, draft: Plan, laid_out: [Run]) -> Bool {
     }
 }
 
+// The spans lead from the first corner to the end of the first `count` runs.
+pub spec fn go_along(spans: [Span], laid_out: [Run], count: Int) -> Bool {
+  last = spans.last() else return count == 0
+  spans[0].run == 0
+    and spans[0].opening.from == 0
+    and last.run == count - 1
+    and last.ends_its_run(laid_out)
+    and every i in 1..spans.size { spans[i].follows(spans[i - 1], laid_out) }
+}
+
+pub spec fn Span.follows(self, before: Span, laid_out: [Run]) -> Bool {
+  (@run == before.run and @opening.from == before.opening.to)
+    or (@run == before.run + 1 and @opening.from == 0 and before.ends_its_run(laid_out))
+}
+
+pub spec fn Span.ends_its_run(self, laid_out: [Run]) -> Bool {
+  0 <= @run < laid_out.size and @opening.to == laid_out[@run].length
+}
+
 pub fn Fence.build(take draft: Plan) -> Fence fails Refusal {
   claim if succeeds { identical(result.plan, draft) }
 
@@ -82,9 +106,12 @@ fn hang_spans(draft: Plan, laid_out: [Run]) -> List<Span> {
 
   claim result.map(span => span.opening) == laid_out.flat_map(run => run.openings)
   claim every span in result { span.hangs_in(draft, laid_out) }
+  claim go_along(result, laid_out, laid_out.size)
 
   var spans = List<Span>()
   for index, run in laid_out {
+    invariant go_along(spans, laid_out, index)
+
     spans.append(run.openings.map(opening => hang_span(draft, index, run, opening)))
   }
 
