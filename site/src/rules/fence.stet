@@ -34,6 +34,7 @@ pub type Fence {
   claim every span in @spans { span.hangs_in(@plan, @runs) }
   // The spans go once along the whole line.
   claim go_along(@spans, @runs, @runs.size)
+  claim every i, run in @runs { fill(@spans, i, run) }
   // There's one post where each span starts, and one more if the fence has an end. So a corner's
   // post is counted once.
   claim @posts.size == @spans.size + if @plan.is_closed or @spans.is_empty() { 0 } else { 1 }
@@ -79,6 +80,12 @@ pub spec fn go_along(spans: [Span], laid_out: [Run], count: Int) -> Bool {
     and every i in 1..spans.size { spans[i].follows(spans[i - 1], laid_out) }
 }
 
+pub spec fn fill(spans: [Span], index: Int, run: Run) -> Bool {
+  every opening in run.openings {
+    any span in spans { span.run == index and span.opening == opening }
+  }
+}
+
 pub spec fn Span.follows(self, before: Span, laid_out: [Run]) -> Bool {
   (@run == before.run and @opening.from == before.opening.to)
     or (@run == before.run + 1 and @opening.from == 0 and before.ends_its_run(laid_out))
@@ -107,6 +114,7 @@ fn hang_spans(draft: Plan, laid_out: [Run]) -> List<Span> {
   claim result.map(span => span.opening) == laid_out.flat_map(run => run.openings)
   claim every span in result { span.hangs_in(draft, laid_out) }
   claim go_along(result, laid_out, laid_out.size)
+  claim every i, run in laid_out { fill(result, i, run) }
 
   var spans = List<Span>()
   for index, run in laid_out {
