@@ -30,7 +30,9 @@ pub type Fence {
   claim @spans.map(span => span.opening) == @runs.flat_map(run => run.openings)
   // No pin or gate is left out by being on no run, or by sharing another gate's opening.
   claim @plan.has_pins_on_runs() and @plan.has_gates_on_runs() and @plan.has_gates_apart()
-  // Each panel and gate hangs over all of the ground between its own posts.
+  // Each run's ground is what the person typed, and each panel and gate hangs over all of it that's
+  // between its own posts.
+  claim every i in 0..@runs.size { runs.is_ground_of(@runs[i].ground, @plan, i, @terrain) }
   claim every span in @spans { span.hangs_in(@plan, @runs) }
   // The spans go once along the whole line.
   claim go_along(@spans, @runs, @runs.size)

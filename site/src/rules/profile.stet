@@ -12,12 +12,35 @@ pub fn Slope.height_at(self, mark: Int) -> Int {
 
 // If several readings share a mark, the first of them counts.
 pub fn Profile.through(readings: [Reading]) -> Profile {
+  claim result.is_unbroken()
+  claim every slope in result.slopes {
+    is_first_at_its_mark(slope.from, readings) and is_first_at_its_mark(slope.to, readings)
+  }
+
+  claim every a in readings {
+    every b in readings { a.mark == b.mark or result.bends_at(a.mark) }
+  }
+
   var sorted = readings.sorted_by(reading => reading.mark)
   sorted.dedup_by(reading => reading.mark)
   var slopes = List<Slope>()
   for i in 1..sorted.size { slopes.push(Slope { from: sorted[i - 1], to: sorted[i] }) }
 
   Profile { slopes }
+}
+
+pub spec fn is_first_at_its_mark(reading: Reading, readings: [Reading]) -> Bool {
+  any i, it in readings {
+    it == reading and every j in 0..i { readings[j].mark != reading.mark }
+  }
+}
+
+pub spec fn Profile.is_unbroken(self) -> Bool {
+  every i in 1..@slopes.size { @slopes[i].from == @slopes[i - 1].to }
+}
+
+pub spec fn Profile.bends_at(self, mark: Int) -> Bool {
+  any slope in @slopes { slope.from.mark == mark or slope.to.mark == mark }
 }
 
 pub fn Profile.height_at(self, mark: Int) -> Int {

@@ -62,6 +62,7 @@ pub spec fn holds(opening: Opening, gate: Gate) -> Bool {
 pub fn lay_out(draft: Plan, index: Int, yard: Terrain) -> Run fails Refusal {
   claim if succeeds { result.line == draft.line(index) and result.keeps_to(draft) }
   claim if succeeds { result.has_just_its_gates(draft, index) }
+  claim if succeeds { is_ground_of(result.ground, draft, index, yard) }
 
   line = draft.line(index)
   length = line.length()
@@ -121,20 +122,96 @@ pub fn spot_mark(draft: Plan, spot: Spot, line: Line) -> Int? {
 }
 
 pub fn corner_height(corner: Corner, yard: Terrain) -> Int {
+  claim if corner.height is some(typed) { result == typed }
+
   corner.height else nearest_int(yard.height_at(corner.point.place()))
 }
 
+pub fn offset(spot: Spot, line: Line) -> Int { nearest_int(line.distance_to(spot.point.place())) }
+
+// The ground goes from one corner's height to the other's, and bends at just the heights that were
+// measured along the run.
+pub spec fn is_ground_of(ground: Profile, draft: Plan, index: Int, yard: Terrain) -> Bool {
+  if ground.slopes.is_empty() or not (0 <= index < draft.corners.size) { return false }
+  line = draft.line(index)
+  (first, last) = (ground.slopes[0].from, ground.slopes[ground.slopes.size - 1].to)
+  ground.is_unbroken()
+    and first.mark == 0
+    and first.height == corner_height(draft.corners[index], yard)
+    and last.mark == line.length()
+    and last.height == corner_height(draft.corners[(index + 1) % draft.corners.size], yard)
+    and (every i in 1..ground.slopes.size { was_measured(ground.slopes[i].from, draft, line) })
+    and every spot in draft.spots {
+      if spot_mark(draft, spot, line) is some(mark) { ground.bends_at(mark) }
+    }
+}
+
+// Of the heights that share a mark, the one nearest the line counts, or in a tie the lowest.
+pub spec fn was_measured(reading: Reading, draft: Plan, line: Line) -> Bool {
+  any spot in draft.spots {
+    spot_mark(draft, spot, line) == reading.mark
+      and spot.height == reading.height
+      and every other in draft.spots {
+        if spot_mark(draft, other, line) == reading.mark {
+          (offset(spot, line), spot.height) <= (offset(other, line), other.height)
+        }
+      }
+  }
+}
+
 fn ground_along(draft: Plan, index: Int, yard: Terrain) -> Profile {
+  proved require draft.line(index).length() > 0
+  claim is_ground_of(result, draft, index, yard)
+
   line = draft.line(index)
   first = Reading { mark: 0, height: corner_height(draft.corners[index], yard) }
   end = draft.corners[draft.end_of(index)]
   last = Reading { mark: line.length(), height: corner_height(end, yard) }
+  between = readings_along(draft, line)
+  spec measured = between
+  ground = Profile.through([first, last] + between)
+  prove ground.bends_at(first.mark) and ground.bends_at(last.mark)
+  prove every it in ground.slopes { 0 <= it.from.mark and it.to.mark <= last.mark }
+  prove ground.slopes[0].from == first
+  prove ground.slopes[ground.slopes.size - 1].to == last
+  prove every i in 1..ground.slopes.size { 0 < ground.slopes[i].from.mark < last.mark }
+  prove every i in 1..ground.slopes.size {
+    profile.is_first_at_its_mark(ground.slopes[i].from, measured)
+  }
 
-  // Of the heights that share a mark, the one nearest the line counts, or in a tie the lowest.
-  nearest_first = draft.spots.sorted_by(spot => (line.distance_to(spot.point.place()), spot.height))
-  between = nearest_first.filter_map(spot => {
-    Reading { mark: try spot_mark(draft, spot, line), height: spot.height }
-  })
+  prove every i in 1..ground.slopes.size { was_measured(ground.slopes[i].from, draft, line) }
+  prove every it in measured { ground.bends_at(it.mark) }
+  ground
+}
 
-  Profile.through([first, last] + between)
+fn readings_along(draft: Plan, line: Line) -> List<Reading> {
+  claim every it in result { 0 < it.mark < line.length() }
+  claim every it in result {
+    if profile.is_first_at_its_mark(it, result) { was_measured(it, draft, line) }
+  }
+
+  claim every spot in draft.spots {
+    if spot_mark(draft, spot, line) is some(mark) {
+      any it in result { it.mark == mark }
+    }
+  }
+
+  nearest_first = draft.spots.sorted_by(spot => (offset(spot, line), spot.height))
+  var readings = List<Reading>()
+  for at, spot in nearest_first {
+    invariant every done in 0..at {
+      if spot_mark(draft, nearest_first[done], line) is some(mark) {
+        any it in readings { it.mark == mark }
+      }
+    }
+
+    invariant every i, it in readings {
+      was_measured(it, draft, line) or any j in 0..i { readings[j].mark == it.mark }
+    }
+
+    mark = spot_mark(draft, spot, line) else continue
+    readings.push(Reading { mark, height: spot.height })
+  }
+
+  readings
 }
