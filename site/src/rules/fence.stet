@@ -23,6 +23,7 @@ pub type Fence {
   pub readonly spans: List<Span>,
   pub readonly posts: List<Post>,
 }
+  claim @plan.settings.safe_gap > 0
   // Each run adds up exactly, has a post at each of its pins, and has no bay wider than a panel.
   claim @runs.size == @plan.run_count()
   claim every i in 0..@runs.size { @runs[i].line == @plan.line(i) and @runs[i].keeps_to(@plan) }
@@ -182,6 +183,8 @@ pub fn Fence.is_free(self, index: Int) -> Bool {
 }
 
 pub fn Fence.is_in_roots(self, post: Post) -> Bool {
+  claim result == any zone in @runs[post.run].roots { zone.from < post.mark < zone.to }
+
   @runs[post.run].roots.any(zone => zone.depth_at(post.mark) > 0)
 }
 

@@ -9,12 +9,26 @@ pub type Problem = gap(span: Int) | jammed_gate(span: Int, jam: Jam) | post_in_r
 
 pub type Fix = halve_bay(span: Int) | rehang(index: Int, gate: Gate)
 
+pub spec fn is_unsafe(draft: Plan, span: Span) -> Bool {
+  span.level.bottom - span.level.lowest.height > draft.settings.safe_gap
+    and (span.opening.is_gate or not draft.settings.uses_boards)
+}
+
 pub fn find(built: Fence) -> List<Problem> {
-  // No gap that the dog could get through goes unreported.
-  claim every i in 0..built.spans.size {
-    result.has(:gap(i))
-      or built.spans[i].level.gap() <= built.plan.settings.safe_gap
-      or (built.plan.settings.uses_boards and not built.spans[i].opening.is_gate)
+  // No gap that the dog could get through goes unreported, and no other is reported.
+  claim every i, span in built.spans { result.has(:gap(i)) == is_unsafe(built.plan, span) }
+
+  // The same goes for the gates that jam, and the posts that stand in roots.
+  claim every i, span in built.spans {
+    if span.gate is some(gate) {
+      (any it in result { it is :jammed_gate(at, _) and at == i })
+        == not swing.is_clear(built, span, built.plan.gates[gate])
+    }
+  }
+
+  claim every i, post in built.posts {
+    result.has(:post_in_roots(i))
+      == any zone in built.runs[post.run].roots { zone.from < post.mark < zone.to }
   }
 
   var found = List<Problem>()
@@ -43,6 +57,9 @@ pub fn jam_of(built: Fence, found: [Problem], gate: Int) -> Jam? {
 }
 
 pub fn lets_dog_out(draft: Plan, span: Span) -> Bool {
+  require draft.settings.safe_gap > 0
+  claim result == is_unsafe(draft, span)
+
   span.level.gap() - boards_under(draft, span) * board_height(draft) > draft.settings.safe_gap
 }
 
@@ -53,6 +70,15 @@ pub fn board_height(draft: Plan) -> Int {
 // Gravel boards are stacked under a panel, and dug into the slope, until they reach its lowest
 // ground. A gate has to swing, so it can't have any.
 pub fn boards_under(draft: Plan, span: Span) -> Int {
+  spec daylight = span.level.bottom - span.level.lowest.height
+  claim if draft.settings.uses_boards
+      and not span.opening.is_gate
+      and daylight > draft.settings.safe_gap {
+    (result - 1) * board_height(draft) < daylight <= result * board_height(draft)
+  } else {
+    result == 0
+  }
+
   gap = span.level.gap()
   if not draft.settings.uses_boards or span.opening.is_gate or gap <= draft.settings.safe_gap {
     return 0

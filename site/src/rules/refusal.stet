@@ -39,6 +39,7 @@ pub fn Refusal.reason(self, system: Units) -> Text {
 
 // This leaves the clashes between a run's posts to be found as the run is laid out.
 pub fn check(draft: Plan) fails Refusal {
+  claim if succeeds { draft.settings.safe_gap > 0 }
   claim if succeeds {
     draft.has_pins_on_runs() and draft.has_gates_on_runs() and draft.has_gates_apart()
   }

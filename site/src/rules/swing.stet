@@ -1,12 +1,11 @@
 // Follows a gate through a quarter turn, to see whether it meets the ground.
 import ./fence { Fence, Span }
 import ./geometry { Line, Place, Point, nearest_int }
-import ./plan { Gate, Plan }
+import ./plan { Gate, Plan, Spot }
 import ./terrain { Sample, Terrain }
 
 pub const fully_open = 90
 pub const degrees_a_step = 5
-const points_on_the_leaf = 10
 
 // The gate stops at `degrees`, and the ground that's in its way is up to `rise` above its bottom.
 pub data Jam { degrees: Int, rise: Int }
@@ -33,24 +32,66 @@ fn degrees_over(draft: Plan, gate: Gate, point: Point) -> Int? {
   degrees.clamp(1, fully_open).ceil_div(degrees_a_step) * degrees_a_step
 }
 
+// No ground is above the gate's bottom at any tenth of its leaf, every five degrees, and nor is any
+// height that was measured inside its sweep.
+pub spec fn is_clear(built: Fence, span: Span, gate: Gate) -> Bool {
+  (ground, bottom) = (ground_around(built, span), span.level.bottom)
+  clears_all(built.plan.heights(), built.plan, gate, bottom)
+    and every turn in 1..=18 { is_clear_at(ground, built.plan, gate, 5 * turn, bottom) }
+}
+
+spec fn is_clear_at(ground: Terrain, draft: Plan, gate: Gate, degrees: Int, bottom: Int) -> Bool {
+  every tenth in 1..=10 { height_under(ground, draft, gate, degrees, tenth) <= bottom }
+}
+
+spec fn clears_all(spots: [Spot], draft: Plan, gate: Gate, bottom: Int) -> Bool {
+  every spot in spots {
+    degrees_over(draft, gate, spot.point) is none or spot.height <= bottom
+  }
+}
+
 // Returns none if the gate opens fully when it's hung in this span.
 pub fn jam(built: Fence, span: Span, gate: Gate) -> Jam? {
-  ground = ground_around(built, span)
+  claim (result is none) == is_clear(built, span, gate)
+
+  (ground, bottom) = (ground_around(built, span), span.level.bottom)
+  draft = built.plan
   var found: Jam? = none
-  for degrees in degrees_a_step..=fully_open by degrees_a_step {
-    for step in 1..=points_on_the_leaf {
-      place = leaf_at(built.plan, gate, degrees, part: F64(step) / F64(points_on_the_leaf))
-      found = with_ground(found, degrees, nearest_int(ground.height_at(place)) - span.level.bottom)
-    }
+  for turn in 1..fully_open / degrees_a_step + 1 {
+    invariant (found is none)
+      == every done in 1..turn { is_clear_at(ground, draft, gate, 5 * done, bottom) }
+
+    degrees = turn * degrees_a_step
+    found = with_ground(found, degrees, highest_under(ground, draft, gate, degrees) - bottom)
   }
 
   // The top of a hump that was measured may lie between those places.
-  for spot in built.plan.heights() {
-    degrees = degrees_over(built.plan, gate, spot.point) else continue
-    found = with_ground(found, degrees, spot.height - span.level.bottom)
+  spec was_clear = found is none
+  spots = draft.heights()
+  for at, spot in spots {
+    invariant (found is none) == (was_clear and clears_all(spots[..at], draft, gate, bottom))
+
+    degrees = degrees_over(draft, gate, spot.point) else continue
+    found = with_ground(found, degrees, spot.height - bottom)
   }
 
   found
+}
+
+fn highest_under(ground: Terrain, draft: Plan, gate: Gate, degrees: Int) -> Int {
+  claim is_clear_at(ground, draft, gate, degrees, result)
+  claim any tenth in 1..=10 { height_under(ground, draft, gate, degrees, tenth) == result }
+
+  var highest = height_under(ground, draft, gate, degrees, 10)
+  for tenth in 1..10 {
+    highest = max(highest, height_under(ground, draft, gate, degrees, tenth))
+  }
+
+  highest
+}
+
+fn height_under(ground: Terrain, draft: Plan, gate: Gate, degrees: Int, tenth: Int) -> Int {
+  nearest_int(ground.height_at(leaf_at(draft, gate, degrees, part: F64(tenth) / 10.0)))
 }
 
 // Ground that's above the gate's bottom at `degrees` stops it a step earlier.

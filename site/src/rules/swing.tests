@@ -1,4 +1,4 @@
-import ./plan { Hinge, Side, Spot }
+import ./plan { Hinge, Side }
 import ./sample_plans { line_through, point, slope, spot }
 
 test "a leaf swings from the face of whichever post it's hinged on" {
