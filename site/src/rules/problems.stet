@@ -89,6 +89,13 @@ pub fn boards_under(draft: Plan, span: Span) -> Int {
 
 // A fix is only offered if it really ends the problem.
 pub fn fix_for(built: Fence, problem: Problem) -> Fix? {
+  claim if problem is :jammed_gate(at, _) and result is some(fix) {
+    fix is :rehang(index, gate)
+      and built.spans[at].gate == index
+      and gate == Gate { ..built.plan.gates[index], hinge: gate.hinge, swing: gate.swing }
+      and swing.is_clear(built, built.spans[at], gate)
+  }
+
   match problem {
     :gap(index) => if halving_helps(built, built.spans[index]) { :halve_bay(index) } else { none }
     :jammed_gate(index, _) => free_way_to_hang(built, built.spans[index])
@@ -122,6 +129,17 @@ fn free_way_to_hang(built: Fence, span: Span) -> Fix? {
 }
 
 pub fn fixed(built: Fence, fix: Fix) -> Plan {
+  // No fix moves a pinned post, or changes more than it says.
+  claim every i, pin in built.plan.pins { result.pins.get(i) == pin }
+  claim if fix is :halve_bay(_) { identical(result, Plan { ..built.plan, pins: result.pins }) }
+  claim if fix is :rehang(index, gate) {
+    identical(result, Plan { ..built.plan, gates: result.gates })
+      and result.gates.size == built.plan.gates.size
+      and every i, it in result.gates {
+        it == if i == index { gate } else { built.plan.gates[i] }
+      }
+  }
+
   var draft = built.plan
   match fix {
     :rehang(index, gate) => draft.gates[index] = gate

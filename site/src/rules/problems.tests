@@ -70,3 +70,33 @@ test "a height beside the line doesn't hide a dip that's on it, or as near to it
 test "a dip beside the line doesn't count where the line has a height of its own" {
   expect found_in(Plan { ..flat(), spots: [spot(2800, 300, -600), spot(2800, 0, 0)] }) == []
 }
+
+test "rehanging a gate leaves the pins and the other gate alone" {
+  gates: List<Gate> = [
+    Gate { run: 3, mark: 1000, width: 900 },
+    Gate { run: 1, mark: 1000, width: 1000 },
+  ]
+  var draft = Plan { ..pen(), gates, pins: [point(2500, 0), point(5700, 3000)] }
+  mended = after_first_fix(draft)
+  draft.gates[1].swing = :left
+  expect mended == draft
+}
+
+test "halving a bay pins those of its posts that are free, and keeps the other pins" {
+  built = Fence.build(Plan { ..slope(), pins: [point(3800, 0)] })
+  expect fixed(built, :halve_bay(1)).pins == [point(3800, 0), point(1900, 0), point(2850, 0)]
+}
+
+test "halving isn't offered for a gate, into roots, or if it would leave slivers" {
+  gated = Plan { ..slope(), gates: [Gate { run: 0, mark: 0, width: 1800 }] }
+  shaded = Plan { ..slope(), trees: [tree(950, 0, 100)] }
+  short = line_through([(0, 0, 200), (998, 0, 0)])
+  built = Fence.build(each(gated, shaded, short))
+  expect find(built).has(:gap(0)) and fix_for(built, :gap(0)) is none
+}
+
+test "halving isn't offered if it would only mend one half" {
+  bank = line_through([(0, 0, 200), (1900, 0, 0)])
+  built = Fence.build(Plan { ..bank, spots: [spot(950, 0, each(0, 200))] })
+  expect find(built) == [:gap(0)] and fix_for(built, :gap(0)) is none
+}
