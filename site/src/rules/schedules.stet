@@ -1,7 +1,7 @@
 // The rows of the tables that someone takes into the yard to build the fence. Each row's `index` is
 // its position along the fence.
 import fields { Fields }
-import ./fence { Fence }
+import ./fence { Fence, Post }
 import ./problems
 import ./shopping
 
@@ -22,7 +22,19 @@ pub PostRow is Fields
 pub PanelRow is Fields
 pub RunRow is Fields
 
+pub spec fn PostRow.is_for(self, post: Post) -> Bool {
+  @mark == post.mark
+    and @depth == post.upright.ground - post.upright.foot
+    and @above_ground == post.upright.top - post.upright.ground
+    and @length == @depth + @above_ground
+    and @length <= @to_buy
+}
+
 pub fn posts(built: Fence) -> List<PostRow> {
+  // Each post has one row, and is cut from stock that's long enough.
+  claim result.size == built.posts.size
+  claim every i, post in built.posts { result[i].index == i and result[i].is_for(post) }
+
   List.filled_by(built.posts.size, index => {
     upright = built.posts[index].upright
     PostRow {
@@ -45,9 +57,18 @@ fn role(built: Fence, index: Int) -> Str {
 }
 
 pub fn panels(built: Fence) -> List<PanelRow> {
+  // Each bay has one row, and a panel that's trimmed as the row says just fills it.
+  claim result.map(row => row.width)
+    == built.spans.filter(span => not span.opening.is_gate).map(span => span.opening.width)
+  claim every row in result {
+    row.cut_off >= 0 and row.width + row.cut_off == built.plan.settings.panel_width
+  }
+
   var rows = List<PanelRow>()
   for index, span in built.spans {
     if span.opening.is_gate { continue }
+    prove span.hangs_in(built.plan, built.runs) and built.runs[span.run].keeps_to(built.plan)
+    prove span.opening.width <= built.plan.settings.panel_width
     rows.push(PanelRow {
       index,
       width: span.opening.width,

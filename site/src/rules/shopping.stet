@@ -21,6 +21,11 @@ fn stock(system: Units) -> [Int] {
 // Returns the shortest usual post that's long enough, or else the very length, to order specially.
 pub fn length_to_buy(system: Units, needed: Int) -> Int {
   claim result >= needed
+  claim every length in stock(system) {
+    length < needed or (stock(system).has(result) and result <= length)
+  }
+
+  claim stock(system).has(result) or result == needed
 
   stock(system).first_where(length => length >= needed) else needed
 }
@@ -54,6 +59,10 @@ pub fn volume_text(system: Units, milliliters: Int) -> Text {
 pub fn panel_count(built: Fence) -> Int { built.spans.count(span => not span.opening.is_gate) }
 
 pub fn list(built: Fence) -> List<Item> {
+  claim every post in built.posts {
+    any item in result { is_bought_by(built, post, item) }
+  }
+
   items = posts(built) + [panels(built)] + gates(built) + [boards(built), concrete(built)]
   items.filter(item => item.count > 0)
 }
@@ -62,16 +71,59 @@ pub fn as_text(items: [Item]) -> Text {
   items.map(item => "{item.count} × {item.name}. {item.note}.").join("\n")
 }
 
+// The item is for posts that are long enough for this one, and has one for each that needs that
+// length.
+pub spec fn is_bought_by(built: Fence, post: Post, item: Item) -> Bool {
+  length = length_to_buy(built.plan.units, post.upright.length())
+  length >= post.upright.top - post.upright.foot
+    and item.name == post_title(built.plan, length)
+    and item.count
+      == built.posts.count(it => length_to_buy(built.plan.units, it.upright.length()) == length)
+}
+
+fn post_title(draft: Plan, length: Int) -> Text {
+  "Post, {draft.units.long(length)} long, {draft.units.short(draft.settings.post_width)} square"
+}
+
 fn posts(built: Fence) -> List<Item> {
+  claim every post in built.posts {
+    any item in result { item.count > 0 and is_bought_by(built, post, item) }
+  }
+
+  claim result.sum(item => item.count) == built.posts.size
+
   system = built.plan.units
   lengths = built.posts.map(post => length_to_buy(system, post.upright.length()))
-  tally(lengths).map(((length, count)) => {
-    positions = List.filled_by(lengths.size, i => i).filter(i => lengths[i] == length)
-    names = positions.map(i => built.post_name(i)).join(", ")
-    note = if stock(system).has(length) { "For {names}" } else { "A special order, for {names}" }
-    width = system.short(built.plan.settings.post_width)
-    Item { count, name: "Post, {system.long(length)} long, {width} square", note }
+  counts = tally(lengths)
+  items = counts.map(((length, count)) => {
+    Item { count, name: post_title(built.plan, length), note: post_note(built, lengths, length) }
   })
+
+  prove every length in lengths {
+    any item in items {
+      item.count > 0
+        and item.name == post_title(built.plan, length)
+        and item.count == lengths.count(it => it == length)
+    }
+  }
+
+  prove every i, post in built.posts {
+    lengths[i] == length_to_buy(system, post.upright.length())
+      and lengths[i] >= post.upright.top - post.upright.foot
+  }
+
+  prove every length in lengths {
+    lengths.count(it => it == length)
+      == built.posts.count(it => length_to_buy(built.plan.units, it.upright.length()) == length)
+  }
+
+  items
+}
+
+fn post_note(built: Fence, lengths: [Int], length: Int) -> Text {
+  positions = List.filled_by(lengths.size, i => i).filter(i => lengths[i] == length)
+  names = positions.map(i => built.post_name(i)).join(", ")
+  if stock(built.plan.units).has(length) { "For {names}" } else { "A special order, for {names}" }
 }
 
 fn panels(built: Fence) -> Item {
@@ -96,6 +148,8 @@ fn panels(built: Fence) -> Item {
 }
 
 fn gates(built: Fence) -> List<Item> {
+  claim result.sum(item => item.count) == built.plan.gates.size
+
   tally(built.plan.gates.map(gate => gate.width)).map(((width, count)) => {
     name = "Gate, for an opening of {built.plan.units.long(width)}"
     Item { count, name, note: "With hinges and a latch" }
@@ -123,5 +177,29 @@ fn concrete(built: Fence) -> Item {
 
 // Returns each different length, shortest first, with how many there are of it.
 fn tally(lengths: [Int]) -> List<(Int, Int)> {
-  lengths.sorted().chunks_by(length => length).map(same => (same[0], same.size))
+  claim every length in lengths {
+    any it in result { it.0 == length }
+  }
+
+  claim every it in result { 0 < it.1 == lengths.count(length => length == it.0) }
+  claim result.sum(it => it.1) == lengths.size
+
+  var counts = Map<Int, Int>()
+  for at, length in lengths {
+    invariant every other: Int {
+      (counts.get(other) else 0) == lengths[..at].count(it => it == other)
+    }
+
+    invariant every done in 0..at { counts.has(lengths[done]) }
+    invariant every _, count in counts { count > 0 }
+    invariant counts.values().sum() == at
+
+    counts.get_or_insert(length, 0) += 1
+  }
+
+  pairs = counts.map((length, count) => (length, count))
+  prove every it in pairs { counts.get(it.0) == it.1 }
+  prove pairs.map(it => it.1) == counts.values()
+  prove pairs.sum(it => it.1) == lengths.size
+  pairs.sorted()
 }
