@@ -1,0 +1,113 @@
+// Measures fences as someone in the yard would, without the planner's own geometry. Marks and
+// heights are rounded to a tick, so the two may differ by a tick or two.
+import json
+import math
+import ./fence { Fence, Span }
+import ./geometry { Point }
+import ./plan { Spot }
+import ./problems
+import ./random_yards { Yard, part_way, point_part_way, random_yard }
+import ./shopping
+
+fn spot_at(built: Fence, run: Int, mark: F64) -> (F64, F64) {
+  part_way(built.plan, run, mark / F64(built.runs[run].length))
+}
+
+fn distance(built: Fence, run: Int, mark: Int, point: Point) -> F64 {
+  (x, y) = spot_at(built, run, F64(mark))
+  ((x - F64(point.x)).powi(2) + (y - F64(point.y)).powi(2)).sqrt()
+}
+
+test "a sensible plan is accepted, and reads back from its file" (seed: u64) {
+  draft = random_yard(seed).draft
+  expect fence.read_plan(json.encode(draft)) == draft
+}
+
+test "a run is as long as the distance between its corners, to the nearest tick" (seed: u64) {
+  built = Fence.build(random_yard(seed).draft)
+  corners = built.plan.corners
+  expect built.runs.size == if built.plan.is_closed { corners.size } else { corners.size - 1 }
+  for i, run in built.runs {
+    expect distance(built, i, 0, corners[(i + 1) % corners.size].point)
+      .is_near(F64(run.length), 0.5)
+  }
+}
+
+test "one post stands at each pin and each corner" (seed: u64) {
+  built = Fence.build(random_yard(seed).draft)
+  for point in built.plan.pins + built.plan.corners.map(corner => corner.point) {
+    expect built.posts.count(post => distance(built, post.run, post.mark, point) <= 2.0) == 1
+  }
+}
+
+test "a post is reported just when its hole cuts into a tree's roots" (seed: u64) {
+  built = Fence.build(random_yard(seed).draft)
+  found = problems.find(built)
+  for i, post in built.posts {
+    room = built.plan.trees.map(tree => {
+      reach = F64(tree.root_radius) + F64(built.plan.settings.hole_width) / 2.0
+      distance(built, post.run, post.mark, tree.point) - reach
+    })
+
+    expect if found.has(:post_in_roots(i)) {
+      room.any(it => it < 2.0)
+    } else {
+      room.all(it => it > -1.0)
+    }
+  }
+}
+
+test "a pit anywhere on the line shows in the gap above it" (seed: u64, percent: u8) {
+  var draft = random_yard(seed).draft
+  pit = Spot {
+    point: point_part_way(draft, 1, 20 + Int(percent) % 60),
+    height: -50 * draft.units.pace,
+  }
+
+  draft.spots.push(pit)
+  built = Fence.build(draft)
+  for i, span in built.spans {
+    middle = (span.opening.from + span.opening.to) / 2
+    if distance(built, span.run, middle, pit.point) < F64(span.opening.width) / 2.0 - 2.0 {
+      expect span.level.lowest.height == pit.height and problems.find(built).has(:gap(i))
+    }
+  }
+}
+
+// On an even slope, the highest ground in a gate's way is under its latch, if it's not at the
+// hinge.
+fn rise_in_the_way(yard: Yard, built: Fence, span: Span, index: Int) -> F64 {
+  gate = yard.draft.gates[index]
+  face = F64(gate.mark) + F64(yard.draft.settings.post_width) / 2.0
+  (first, second) =
+    (spot_at(built, gate.run, face), spot_at(built, gate.run, face + F64(gate.width)))
+  (x, y) = (second.0 - first.0, second.1 - first.1)
+  (hinge, forward) = if gate.hinge == :first_post { (first, 1.0) } else { (second, -1.0) }
+  shut = forward * (yard.east * x + yard.south * y)
+  open = (yard.south * x - yard.east * y) * if gate.swing == :right { 1.0 } else { -1.0 }
+  climb = (max(shut, 0.0).powi(2) + max(open, 0.0).powi(2)).sqrt()
+  yard.east * hinge.0 + yard.south * hinge.1 + climb - F64(span.level.bottom)
+}
+
+test "a gate on an even slope jams by as much as the ground rises in its way" (seed: u64) {
+  yard = random_yard(seed)
+  built = Fence.build(yard.draft)
+  found = problems.find(built)
+  for span in built.spans {
+    gate = span.gate else continue
+    reported = problems.jam_of(built, found, gate)?.rise else 0
+
+    // Between two steps of the swing, the ground can be up to two more ticks higher.
+    expect F64(reported).is_near(max(rise_in_the_way(yard, built, span, gate), 0.0), 4.0)
+  }
+}
+
+test "the concrete fills each hole around its post" (seed: u64) {
+  built = Fence.build(random_yard(seed).draft)
+  chosen = built.plan.settings
+  millimeters = if built.plan.units == :metric { 1.0 } else { 3.175 }
+  (hole, side) = (F64(chosen.hole_width) * millimeters, F64(chosen.post_width) * millimeters)
+  depth = F64(built.posts.sum(post => post.upright.ground - post.upright.foot)) * millimeters
+  milliliters = (math.pi * hole * hole / 4.0 - side * side) * depth / 1000.0
+  expect F64(shopping.concrete_milliliters(built)).is_near(milliliters, F64(built.posts.size) / 2.0)
+}
