@@ -58,3 +58,31 @@ test "each hole is the least depth, or a third of its post if that's more" {
   draft.settings.post_depth = 1000
   expect Fence.build(draft).posts.map(post => post.upright.length()) == [2225, 2415, 2415, 2415]
 }
+
+test "a file with a wild number anywhere in it is refused" {
+  wild = each(Int.min_value(), -2_000_000, 2_000_000, Int.max_value())
+  gate = Gate { run: 0, mark: 1000, width: 1000 }
+  for draft in [
+    line_through([(0, 0, 0), (wild, 0, 0)]),
+    line_through([(0, 0, 0), (5000, 0, wild)]),
+    Plan { ..slope(), gates: [Gate { ..gate, run: wild }] },
+    Plan { ..slope(), gates: [Gate { ..gate, mark: wild }] },
+    Plan { ..slope(), gates: [Gate { ..gate, width: wild }] },
+    Plan { ..slope(), pins: [point(wild, 0)] },
+    Plan { ..slope(), trees: [tree(0, wild, 500)] },
+    Plan { ..slope(), trees: [tree(0, 0, wild)] },
+    Plan { ..slope(), spots: [spot(wild, 0, 0)] },
+    Plan { ..slope(), spots: [spot(1000, 0, wild)] },
+  ] {
+    expect read_plan(json.encode(draft)) is none
+  }
+}
+
+test "a height shapes a run's ground from up to 300 mm away" {
+  built = Fence.build(Plan { ..slope(), spots: [spot(1000, -300, 170), spot(3000, 301, 2000)] })
+  expect built.runs[0].ground.outline(0, 5700).map(it => it.height) == [570, 170, 0]
+}
+
+test "an open fence ends with a post at its last corner" {
+  expect marks(slope()) == [0, 1900, 3800, 5700]
+}

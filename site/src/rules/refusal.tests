@@ -1,5 +1,5 @@
 import ./plan { Gate }
-import ./sample_plans { line_through, pen, point, slope, spot }
+import ./sample_plans { line_through, pen, point, slope, spot, tree }
 
 test "ordinary plans pass, and so do empty ones" {
   check(pen())
@@ -40,4 +40,52 @@ test "a pin may be two ticks off the line, but not on a corner or another pin" {
   check(Plan { ..slope(), pins: [point(1000, 2)] })
   pins: List<Point> = [point(1000, 0), point(each(0, 1000, 5700), 0)]
   expect check(Plan { ..slope(), pins }) fails Refusal.clash(:posts_overlap)
+}
+
+test "a corner has to be more than a post's width from any other run" {
+  check(line_through([(0, 0, 0), (4000, 0, 0), (4000, 4000, 0), (2000, 101, 0)]))
+  touching = line_through([(0, 0, 0), (4000, 0, 0), (4000, 4000, 0), (2000, 100, 0)])
+  expect check(touching) fails Refusal.crosses_itself
+}
+
+test "each setting can be at either of its limits, and no further" (
+  system: Units,
+  dimension: Dimension,
+) {
+  var draft = Plan.empty(system)
+  draft.settings.post_width = Dimension.post_width.limits(system).0
+  draft.settings.hole_width = Dimension.hole_width.limits(system).1
+  (least, most) = dimension.limits(system)
+  for (allowed, refused) in [(least, least - 1), (most, most + 1)] {
+    draft.settings.at(dimension) = allowed
+    check(draft)
+    draft.settings.at(dimension) = refused
+    expect check(draft) fails Refusal.out_of_range(_, _, _, _)
+  }
+}
+
+test "a hole needs room for concrete around its post" {
+  var draft = slope()
+  draft.settings.hole_width = 150
+  check(draft)
+  draft.settings.hole_width = 149
+  expect check(draft) fails Refusal.hole_too_narrow
+}
+
+test "a plan holds a kilometer of fence and a hundred of each thing" {
+  longest = line_through([(-500_000, 0, 0), (500_000, 0, 0)])
+  trees = List.filled_by(101, i => tree(1000 * i, 5000, 500))
+  spots = List.filled_by(101, i => spot(1000 * i, 5000, 0))
+  gates = List.filled_by(101, i => Gate { run: 0, mark: 2000 * i, width: 1000 })
+  check(Plan { ..longest, trees: trees[..100], spots: spots[..100], gates: gates[..100] })
+  for draft in [
+    Plan { ..longest, trees },
+    Plan { ..longest, spots },
+    Plan { ..longest, gates },
+    line_through(List.filled_by(101, i => (1000 * i, 0, 0))),
+    line_through([(-500_000, 0, 0), (500_000, 0, 0), (500_000, 1000, 0)]),
+    line_through([(0, 0, 0), (0, 500_001, 0)]),
+  ] {
+    expect check(draft) fails Refusal.too_large
+  }
 }
