@@ -2,6 +2,7 @@ import ./example
 import ./geometry { Place }
 import ./moving
 import ./problems
+import ./random_yards { random_yard }
 import ./schedules
 import ./shopping
 import ./units { Units }
@@ -21,6 +22,19 @@ fn place(draft: Plan, x: i8, y: i8) -> Place {
   Place { x: F64(x), y: F64(y) }.times(F64(draft.units.hand))
 }
 
+fn has_worked(fix: problems.Fix, built: Fence, mended: Fence) -> Bool {
+  match fix {
+    :rehang(gate, _) => problems.jam_of(mended, problems.find(mended), gate) is none
+    :halve_bay(index) => {
+      bay = built.spans[index]
+      halves = mended.spans.filter(
+        it => it.run == bay.run and bay.opening.from <= it.opening.from < bay.opening.to
+      )
+      halves.size == 2 and halves.all(it => it.level.gap() <= built.plan.settings.safe_gap)
+    }
+  }
+}
+
 fn after(built: Fence, step: Step) -> Plan {
   var draft = built.plan
   all = all_pieces(built)
@@ -38,7 +52,10 @@ fn after(built: Fence, step: Step) -> Plan {
 
       // A fix that's offered is never refused.
       if not fixes.is_empty() {
-        return Fence.build(problems.fixed(built, fixes[Int(n) % fixes.size])).plan
+        fix = fixes[Int(n) % fixes.size]
+        mended = Fence.build(problems.fixed(built, fix))
+        expect has_worked(fix, built, mended)
+        return mended.plan
       }
     }
   }
@@ -75,4 +92,8 @@ test "after any edits, each pin and corner has just one post, and all can be lis
       shopping.list(built).filter(item => item.name.starts_with("Post")).sum(item => item.count)
     expect bought == schedules.posts(built).size
   }
+}
+
+test "in any yard, a fix that's offered can be built, and ends its problem" (seed: u64, n: u8) {
+  _ = after(Fence.build(random_yard(seed).draft), :fix(n))
 }

@@ -1,4 +1,5 @@
-// Sensible yards of every size and slant, in both units, for checking the geometry that isn't proved.
+// Sensible yards of every size and slant, in both units, for checking the geometry that isn't
+// proved.
 import math
 import random
 import ./geometry { Point }

@@ -52,6 +52,12 @@ fn carried(gate: Gate, before: Plan, after: Plan) -> Gate {
 pub fn resize(edit draft: Plan, make_change: fn(edit Plan)) {
   before = copy draft
   make_change(edit draft)
+  keep_gates_held(edit draft, before)
+}
+
+fn keep_gates_held(edit draft: Plan, before: Plan) {
+  claim identical(draft.pins, old draft.pins)
+
   for index, gate in before.gates {
     (line, end) = (before.line(gate.run), before.second_mark(gate))
     is_held = end == line.length() or before.pins.any(pin => plan.pin_mark(pin, line) == end)

@@ -50,3 +50,9 @@ test "opening a fence drops just that run and its gate" {
   open_at(edit draft, 1)
   expect lengths(draft) == [5700, 3800, 5700] and gate_sites(draft) == [(2, 500)]
 }
+
+test "a wider gate grows away from a pin that it latches to, or else from its first post" {
+  var draft = Plan { ..with_gates(slope(), [(0, 500), (0, 3000)]), pins: [point(4100, 0)] }
+  resize(edit draft, it => for edit gate in it.gates { gate.width = 1200 })
+  expect gate_sites(draft) == [(0, 500), (0, 2800)] and draft.pins == [point(4100, 0)]
+}
