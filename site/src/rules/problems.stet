@@ -1,8 +1,10 @@
 // Finds what's wrong with a fence, and a way to mend each thing if there's a simple one.
 import ./fence { Fence, Span }
+import ./geometry { Point }
 import ./plan { Gate, Plan }
 import ./swing { Jam }
 import ./units { inch }
+import ./refusal
 import ./runs
 
 pub type Problem = gap(span: Int) | jammed_gate(span: Int, jam: Jam) | post_in_roots(post: Int)
@@ -97,13 +99,14 @@ pub fn fix_for(built: Fence, problem: Problem) -> Fix? {
   }
 
   match problem {
-    :gap(index) => if halving_helps(built, built.spans[index]) { :halve_bay(index) } else { none }
+    :gap(index) => if halving_helps(built, index) { :halve_bay(index) } else { none }
     :jammed_gate(index, _) => free_way_to_hang(built, built.spans[index])
     :post_in_roots(_) => none
   }
 }
 
-fn halving_helps(built: Fence, span: Span) -> Bool {
+fn halving_helps(built: Fence, index: Int) -> Bool {
+  span = built.spans[index]
   (run, chosen) = (built.runs[span.run], built.plan.settings)
   (from, to) = (span.opening.from, span.opening.to)
   middle = (from + to) / 2
@@ -112,9 +115,11 @@ fn halving_helps(built: Fence, span: Span) -> Bool {
   }
 
   if run.roots.any(zone => zone.depth_at(middle) > 0) { return false }
-  [(from, middle), (middle, to)].all(
-    half => run.hang(half.0, half.1, chosen).gap() <= chosen.safe_gap
-  )
+  halves = [run.hang(from, middle, chosen), run.hang(middle, to, chosen)]
+  if halves.any(half => half.gap() > chosen.safe_gap) { return false }
+
+  // Near a sharp corner, a pin on the other run may be in the way.
+  pins_to_halve(built, index).all(pin => refusal.has_room_for_pin(built.plan, pin))
 }
 
 fn free_way_to_hang(built: Fence, span: Span) -> Fix? {
@@ -143,16 +148,19 @@ pub fn fixed(built: Fence, fix: Fix) -> Plan {
   var draft = built.plan
   match fix {
     :rehang(index, gate) => draft.gates[index] = gate
-    :halve_bay(index) => {
-      // The bay's own posts are pinned too, or they'd spread out and widen the halves again.
-      span = built.spans[index]
-      line = built.runs[span.run].line
-      (from, to) = (span.opening.from, span.opening.to)
-      if built.is_free(index) { draft.pins.push(line.point_at(from)) }
-      draft.pins.push(line.point_at((from + to) / 2))
-      if built.is_free((index + 1) % built.posts.size) { draft.pins.push(line.point_at(to)) }
-    }
+    :halve_bay(index) => draft.pins.extend(pins_to_halve(built, index))
   }
 
   draft
+}
+
+// The bay's own posts are pinned too, or they'd spread out and widen the halves again.
+fn pins_to_halve(built: Fence, index: Int) -> List<Point> {
+  span = built.spans[index]
+  (from, to) = (span.opening.from, span.opening.to)
+  var marks = List<Int>()
+  if built.is_free(index) { marks.push(from) }
+  marks.push((from + to) / 2)
+  if built.is_free((index + 1) % built.posts.size) { marks.push(to) }
+  marks.map(mark => built.runs[span.run].line.point_at(mark))
 }

@@ -100,3 +100,9 @@ test "halving isn't offered if it would only mend one half" {
   built = Fence.build(Plan { ..bank, spots: [spot(950, 0, each(0, 200))] })
   expect find(built) == [:gap(0)] and fix_for(built, :gap(0)) is none
 }
+
+test "halving isn't offered if a pin on the far side of a sharp corner is in the way" {
+  hairpin = line_through([(0, 0, 570), (5700, 0, 0), (0, 480, 570)])
+  expect fix_for(Fence.build(hairpin), :gap(2)) == :halve_bay(2)
+  expect fix_for(Fence.build(Plan { ..hairpin, pins: [point(4750, 80)] }), :gap(2)) is none
+}

@@ -107,18 +107,27 @@ fn check_pins(draft: Plan) {
   claim if succeeds { draft.has_pins_on_runs() }
 
   lines = draft.lines()
-  var taken = draft.corners.map(corner => corner.point.place())
-  for pin in draft.pins {
-    if lines.all(line => pin_mark(pin, line) is none) { fail Refusal.moves_a_pin }
+  for index, pin in draft.pins { check_pin(draft, lines, pin, draft.pins[..index]) }
+}
 
-    // Near a very sharp corner, a pin could be on both runs, and would get a post from each.
-    if lines.count(line => pin_mark(pin, line) is not none) > 1 { fail Refusal.crosses_itself }
-    if taken.any(post => post.distance_to(pin.place()) < F64(draft.settings.post_width)) {
-      fail Refusal.clash(:posts_overlap)
-    }
+pub fn has_room_for_pin(draft: Plan, pin: Point) -> Bool {
+  check_pin(draft, draft.lines(), pin, draft.pins) catch _ { return false }
+  true
+}
 
-    taken.push(pin.place())
+fn check_pin(draft: Plan, lines: [Line], pin: Point, others: [Point]) {
+  if lines.all(line => pin_mark(pin, line) is none) { fail Refusal.moves_a_pin }
+
+  // Near a very sharp corner, a pin could be on both runs, and would get a post from each.
+  if lines.count(line => pin_mark(pin, line) is not none) > 1 { fail Refusal.crosses_itself }
+  if draft.corners.any(it => overlap(draft, it.point, pin))
+      or others.any(it => overlap(draft, it, pin)) {
+    fail Refusal.clash(:posts_overlap)
   }
+}
+
+fn overlap(draft: Plan, post: Point, other: Point) -> Bool {
+  post.place().distance_to(other.place()) < F64(draft.settings.post_width)
 }
 
 // Returns true if the ends of `line` are on opposite sides of `other`.
