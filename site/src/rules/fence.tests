@@ -86,3 +86,29 @@ test "a height shapes a run's ground from up to 300 mm away" {
 test "an open fence ends with a post at its last corner" {
   expect marks(slope()) == [0, 1900, 3800, 5700]
 }
+
+test "a dip counts right beside either corner" {
+  built = Fence.build(Plan { ..slope(), spots: [spot(1, 0, -50), spot(5699, 0, -70)] })
+  expect built.runs[0].ground.outline(0, 5700).map(it => it.height) == [570, -50, -70, 0]
+}
+
+test "the yard's estimate goes through every height that was typed" {
+  spots = List.filled_by(30, i => spot(500 + i % 6 * 900, 500 + i / 6 * 700, i * 37 % 400))
+  built = Fence.build(Plan { ..pen(), spots })
+  for it in spots { expect built.ground_at(it.point) == it.height }
+}
+
+test "posts are spaced around every tree on a run" {
+  built = Fence.build(Plan { ..slope(), trees: [tree(1900, 0, 200), tree(4200, 0, 500)] })
+  expect built.posts.all(
+    post => (post.mark - 1900).abs() >= 325 and (post.mark - 4200).abs() >= 625
+  )
+}
+
+test "whole panels never leave a bay under 400 mm" {
+  var draft = line_through([(0, 0, 0), (2400, 0, 0)])
+  draft.settings.style = :whole_panels
+  expect marks(draft) == [0, 1900, 2400]
+  draft.corners[1].point.x = 2398
+  expect marks(draft) == [0, 1199, 2398]
+}

@@ -1,4 +1,4 @@
-import ./plan { Spot }
+import ./plan { Hinge, Spot }
 import ./sample_plans { line_through, pen, point, slope, spot, tree }
 
 fn found_in(draft: Plan) -> List<Problem> { find(Fence.build(draft)) }
@@ -105,4 +105,27 @@ test "halving isn't offered if a pin on the far side of a sharp corner is in the
   hairpin = line_through([(0, 0, 570), (5700, 0, 0), (0, 480, 570)])
   expect fix_for(Fence.build(hairpin), :gap(2)) == :halve_bay(2)
   expect fix_for(Fence.build(Plan { ..hairpin, pins: [point(4750, 80)] }), :gap(2)) is none
+}
+
+// A gate from x = 1000 to 4000, with a bump that's just too high at each of these places.
+fn gate_among(bumps: [(Int, Int)], hinge: Hinge) -> Plan {
+  var draft = Plan { ..flat(), gates: [Gate { run: 0, mark: 950, width: 3000, hinge }] }
+  for x in [1100, 2500, 3900] {
+    for y in [-3000, -2000, 2000, 3000] {
+      draft.spots.push(spot(x, y, if bumps.has((x, y)) { 31 } else { 0 }))
+    }
+  }
+
+  draft
+}
+
+test "a jammed gate is offered whichever way is free, if any is" (hinge: Hinge) {
+  (near, far) = if hinge == :first_post { (1100, 3900) } else { (3900, 1100) }
+  bumps = [(near, 2000), (near, -2000), (far, 2000), (far, -2000)]
+  swapped = after_first_fix(gate_among(bumps[..2], hinge)).gates[0]
+  expect swapped.hinge != hinge and swapped.swing == :right
+  turned = after_first_fix(gate_among(bumps[..3], hinge)).gates[0]
+  expect turned.hinge != hinge and turned.swing == :left
+  stuck = Fence.build(gate_among(bumps, hinge))
+  expect fix_for(stuck, find(stuck)[0]) is none
 }

@@ -1,5 +1,6 @@
 import ./plan { Corner, Gate }
 import ./sample_plans { line_through, pen, point, slope }
+import ./settings { Bag }
 
 fn lines_for(draft: Plan) -> List<Text> {
   as_text(list(Fence.build(draft))).lines().map(it => "{it}")
@@ -42,3 +43,32 @@ test "a post that's longer than any in stock is a special order" {
 }
 
 test "no fence needs nothing" { expect lines_for(Plan.empty(:metric)).is_empty() }
+
+test "gates are bought by their widths, and a panel that's a tick too wide is trimmed" {
+  sites = [(0, 0, 1000), (0, 1100, 1000), (1, 0, 1801)]
+  draft = Plan { ..pen(), gates: sites.map(((run, mark, width)) => Gate { run, mark, width }) }
+  expect lines_for(draft)[2..5] == [
+    "8 × Panel, 1.8 m wide, 1.2 m high. Trim 3 of them, to 1.65 m (×2), 1.799 m.",
+    "2 × Gate, for an opening of 1 m. With hinges and a latch.",
+    "1 × Gate, for an opening of 1.801 m. With hinges and a latch.",
+  ]
+}
+
+// The ground falls by nearly 5 inches under the one panel, which hangs an inch above it.
+test "one six-inch board is bought for a gap that it covers" {
+  corners: List<Corner> = [
+    Corner { point: point(0, 0), height: 5 * units.inch },
+    Corner { point: point(6 * foot, 0), height: 0 },
+  ]
+  var draft = Plan { ..Plan.empty(:imperial), corners }
+  draft.settings.uses_boards = true
+  expect lines_for(draft)
+    .has(`1 × Gravel board, 6' long, 6" high. To dig in under the panels with gaps.`)
+}
+
+test "every bag makes about 470 milliliters for each kilogram on its label" (bag: Bag) {
+  (number, unit) = bag.label.cut(' ')
+  weight = number.to_float() else panic("a label begins with a number")
+  kilograms = if unit == "kg" { weight } else { weight * 0.4536 }
+  expect (F64(bag.milliliters) / kilograms).is_near(470.0, 5.0)
+}

@@ -53,3 +53,8 @@ test "a hump only jams a gate that sweeps over it" (hinge: Hinge, side: Side) {
 
   expect jam_among(hump(900, 2000, 31), hinge: hinge, side: side) is none
 }
+
+test "the sweep reaches as far as the latch, and no farther" {
+  expect jam_among(hump(2800, 2400, 31)) == Jam { degrees: 50, rise: 1 }
+  expect jam_among(hump(2803, 2404, 31)) is none
+}
