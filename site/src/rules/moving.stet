@@ -30,6 +30,9 @@ pub fn move(edit draft: Plan, piece: Piece, place: Place, reach: F64) -> Piece {
     piece == :pin(i) or draft.pins.get(i) == old draft.pins[i]
   }
 
+  claim every i, tree in old draft.trees { piece == :tree(i) or draft.trees.get(i) == tree }
+  claim every i, spot in old draft.spots { piece == :spot(i) or draft.spots.get(i) == spot }
+
   match piece {
     :corner(index) =>
       reshaping.move_corner(edit draft, index, squared_up(draft, index, place, reach))

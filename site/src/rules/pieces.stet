@@ -75,8 +75,18 @@ pub fn Piece.removal(self, draft: Plan) -> Str? {
   }
 }
 
+pub spec fn is_without<T: Exact>(after: [T], before: [T], index: Int) -> Bool {
+  0 <= index < before.size and identical(after, before[..index] + before[index + 1..])
+}
+
 pub fn remove(edit draft: Plan, piece: Piece) {
   claim piece is :pin(_) or identical(draft.pins, old draft.pins)
+
+  // Just the chosen piece goes.
+  claim if piece is :pin(index) { is_without(draft.pins, old draft.pins, index) }
+  claim if piece is :gate(index) { is_without(draft.gates, old draft.gates, index) }
+  claim if piece is :tree(index) { is_without(draft.trees, old draft.trees, index) }
+  claim if piece is :spot(index) { is_without(draft.spots, old draft.spots, index) }
 
   match piece {
     :corner(index) => reshaping.remove_corner(edit draft, index)

@@ -56,3 +56,17 @@ test "a wider gate grows away from a pin that it latches to, or else from its fi
   resize(edit draft, it => for edit gate in it.gates { gate.width = 1200 })
   expect gate_sites(draft) == [(0, 500), (0, 2800)] and draft.pins == [point(4100, 0)]
 }
+
+test "a fence stays closed while it has three corners" {
+  var draft = pen()
+  remove_corner(edit draft, 0)
+  expect draft.is_closed
+  remove_corner(edit draft, 0)
+  expect not draft.is_closed
+}
+
+test "a corner can be added at a gate's first post" {
+  var draft = with_gates(slope(), [(0, 2000)])
+  split_run(edit draft, 0, 2000)
+  expect gate_sites(Fence.build(draft).plan) == [(1, 0)]
+}

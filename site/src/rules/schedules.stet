@@ -64,6 +64,10 @@ pub fn panels(built: Fence) -> List<PanelRow> {
     row.cut_off >= 0 and row.width + row.cut_off == built.plan.settings.panel_width
   }
 
+  claim every row in result {
+    built.spans.get(row.index) is some(span) and row.gap == span.level.gap()
+  }
+
   var rows = List<PanelRow>()
   for index, span in built.spans {
     if span.opening.is_gate { continue }
