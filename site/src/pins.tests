@@ -1,5 +1,5 @@
 // The proofs stop at the rules, so this goes through the page's own controls with two posts pinned.
-import test_tabs { BrowserTab, css }
+import test_tabs { BrowserTab, css, open_tab }
 import ./pages { enter, open_with, pick, point_at_yard, saved_plan }
 import ./rules/geometry { Point }
 import ./rules/plan { Gate, Plan }
@@ -108,4 +108,17 @@ test "a pin that's typed, nudged, dragged or unpinned leaves the other where it 
   expect saved_plan(tab).pins == [pins[0], point(0, 1000)]
   tab.click("Unpin")
   expect saved_plan(tab).pins == [pins[0]]
+}
+
+test "a drag in one tab can't erase a pin that another tab adds meanwhile" {
+  (first, second) = (open_with(pinned_pen()), open_tab("/"))
+  point_at_yard(first, pinned_pen(), 2000, 2000)
+  first.pointer_down()
+  point_at_yard(first, pinned_pen(), 2400, 2400)
+  expect first.texts(css(".inspector h2")) == ["Tree 1"]
+  pick(second, "Post A2")
+  second.click("Pin it here")
+  point_at_yard(first, pinned_pen(), 2600, 2600)
+  first.pointer_up()
+  expect saved_plan(first) == Plan { ..pinned_pen(), pins: pins + [point(3800, 0)] }
 }

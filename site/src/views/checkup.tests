@@ -1,7 +1,7 @@
 import test_tabs { css, open_tab }
 import ../pages { findings, open_with }
-import ../rules/plan { Plan }
-import ../rules/sample_plans { line_through, point, slope, tree }
+import ../rules/plan { Gate, Plan }
+import ../rules/sample_plans { line_through, pen, point, slope, tree }
 
 with test_tabs
 
@@ -40,4 +40,21 @@ test "the example offers a yard of one's own" {
   tab = open_tab("/")
   tab.click("feet")
   expect findings(tab) == ["Draw the fence line"] and tab.value("Panel width") == "6'"
+}
+
+test "the dog isn't called safe while there's a gap under a gate" {
+  tab = open_with(Plan { ..slope(), gates: [Gate { run: 0, mark: 1900, width: 1800 }] })
+  tab.click("Close gaps with gravel boards")
+  expect findings(tab) == ["Your dog could slip under in 1 place", "210 mm gap under gate A1–A2"]
+  expect not tab.is_visible("Close gaps with gravel boards")
+}
+
+test "the gates aren't called clear while one jams" {
+  var draft = Plan { ..pen(), gates: [Gate { run: 1, mark: 1000, width: 1000 }] }
+  draft.settings.safe_gap = 210
+  tab = open_with(draft)
+  words = "No gap is over 210 mm. Every gate swings clear, going by these heights."
+  expect not tab.is_visible(words)
+  tab.click("Flip swing")
+  expect tab.is_visible(words)
 }

@@ -83,3 +83,19 @@ test "of two heights at one mark, only the one that counts is said to be on the 
   pick(tab, "Height 2")
   expect tab.is_visible("It's on the fence line, 1 m from A.")
 }
+
+test "a narrow bay says how much to trim" {
+  tab = open_with(Plan { ..slope(), pins: [point(1600, 0)] })
+  tab.click("180 mm gap under panel A–A1")
+  expect tab.is_visible(
+    "Trim 300 mm off, to leave 1.5 m. The gap beneath it reaches 180 mm, at 1.55 m from A."
+  )
+}
+
+test "Undo lets go of a piece that it takes away" {
+  tab = open_with(slope())
+  pick(tab, "Post A1")
+  tab.click("Pin it here")
+  tab.click("Undo")
+  expect saved_plan(tab) == slope() and tab.count(css(".inspector")) == 0
+}

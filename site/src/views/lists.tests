@@ -1,7 +1,7 @@
 import test_tabs { BrowserTab, css }
-import ../pages { open_with }
+import ../pages { enter, open_with }
 import ../rules/plan { Gate, Plan }
-import ../rules/sample_plans { pen, slope }
+import ../rules/sample_plans { pen, point, slope }
 
 with test_tabs
 
@@ -69,4 +69,11 @@ test "a closed fence's tables go round its corners" {
   expect rows(tab, 6)[0] == "A–A1 | 1.8 m | – | 5 mm down | 210 mm | 2"
   tab.click("Posts")
   expect rows(tab, 7)[4] == "B1 | Line | 1.9 m from B | 1.845 m | 0.615 m | 1.23 m | 2.1 m"
+}
+
+test "a pinned post is listed at its pin, in a hole of the chosen depth" {
+  tab = open_with(Plan { ..slope(), pins: [point(1600, 0)] })
+  enter(tab, "Least hole depth", "1100")
+  tab.click("Posts")
+  expect rows(tab, 7)[1] == "A1 | Pinned | 1.6 m from A | 2.485 m | 1.1 m | 1.385 m | 2.7 m"
 }
