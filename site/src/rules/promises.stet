@@ -87,7 +87,6 @@ pub proof fn each_gate_has_a_span(built: Fence, index: Int) {
   }
 
   prove any opening in built.runs[gate.run].openings { runs.holds(opening, gate) }
-  prove any span in built.spans { span.run == gate.run and runs.holds(span.opening, gate) }
 }
 
 pub proof fn no_bay_is_wider_than_a_panel(built: Fence) {

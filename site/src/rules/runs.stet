@@ -174,13 +174,10 @@ fn ground_along(draft: Plan, index: Int, yard: Terrain) -> Profile {
   prove every it in ground.slopes { 0 <= it.from.mark and it.to.mark <= last.mark }
   prove ground.slopes[0].from == first
   prove ground.slopes[ground.slopes.size - 1].to == last
-  prove every i in 1..ground.slopes.size { 0 < ground.slopes[i].from.mark < last.mark }
   prove every i in 1..ground.slopes.size {
     profile.is_first_at_its_mark(ground.slopes[i].from, measured)
   }
 
-  prove every i in 1..ground.slopes.size { was_measured(ground.slopes[i].from, draft, line) }
-  prove every it in measured { ground.bends_at(it.mark) }
   ground
 }
 

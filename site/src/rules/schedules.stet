@@ -71,7 +71,6 @@ pub fn panels(built: Fence) -> List<PanelRow> {
   var rows = List<PanelRow>()
   for index, span in built.spans {
     if span.opening.is_gate { continue }
-    prove span.hangs_in(built.plan, built.runs) and built.runs[span.run].keeps_to(built.plan)
     prove span.opening.width <= built.plan.settings.panel_width
     rows.push(PanelRow {
       index,

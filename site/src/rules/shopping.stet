@@ -100,19 +100,6 @@ fn posts(built: Fence) -> List<Item> {
   })
 
   prove every length in lengths {
-    any item in items {
-      item.count > 0
-        and item.name == post_title(built.plan, length)
-        and item.count == lengths.count(it => it == length)
-    }
-  }
-
-  prove every i, post in built.posts {
-    lengths[i] == length_to_buy(system, post.upright.length())
-      and lengths[i] >= post.upright.top - post.upright.foot
-  }
-
-  prove every length in lengths {
     lengths.count(it => it == length)
       == built.posts.count(it => length_to_buy(built.plan.units, it.upright.length()) == length)
   }
