@@ -23,6 +23,7 @@ pub type Fence {
   pub readonly spans: List<Span>,
   pub readonly posts: List<Post>,
 }
+  // Some gap is safe, so boards that reach the ground are enough.
   claim @plan.settings.safe_gap > 0
   // Each run adds up exactly, has a post at each of its pins, and has no bay wider than a panel.
   claim @runs.size == @plan.run_count()
@@ -83,6 +84,7 @@ pub spec fn go_along(spans: [Span], laid_out: [Run], count: Int) -> Bool {
     and every i in 1..spans.size { spans[i].follows(spans[i - 1], laid_out) }
 }
 
+// Each of the run's openings has its span.
 pub spec fn fill(spans: [Span], index: Int, run: Run) -> Bool {
   every opening in run.openings {
     any span in spans { span.run == index and span.opening == opening }

@@ -35,6 +35,13 @@ pub fn find(built: Fence) -> List<Problem> {
 
   var found = List<Problem>()
   for index, span in built.spans {
+    invariant every it in found {
+      it is :jammed_gate(at, _)
+        and 0 <= at < index
+        and built.spans[at].gate is some(which)
+        and not swing.is_clear(built, built.spans[at], built.plan.gates[which])
+    }
+
     gate = built.plan.gates[span.gate else continue]
     if swing.jam(built, span, gate) is some(jam) { found.push(:jammed_gate(index, jam)) }
   }

@@ -7,6 +7,11 @@ pub data Profile { slopes: List<Slope> }
 pub fn Slope.covers(self, mark: Int) -> Bool { @from.mark <= mark <= @to.mark }
 
 pub fn Slope.height_at(self, mark: Int) -> Int {
+  // It's less than a tick from the straight line, and so is exact at both ends.
+  spec length = @to.mark - @from.mark
+  spec weighted = @from.height * (@to.mark - mark) + @to.height * (mark - @from.mark)
+  claim -length < result * length - weighted < length
+
   @from.height + (@to.height - @from.height) * (mark - @from.mark) / (@to.mark - @from.mark)
 }
 

@@ -127,7 +127,7 @@ pub fn corner_height(corner: Corner, yard: Terrain) -> Int {
   corner.height else nearest_int(yard.height_at(corner.point.place()))
 }
 
-pub fn offset(spot: Spot, line: Line) -> Int { nearest_int(line.distance_to(spot.point.place())) }
+fn offset(spot: Spot, line: Line) -> Int { nearest_int(line.distance_to(spot.point.place())) }
 
 // The ground goes from one corner's height to the other's, and bends at just the heights that were
 // measured along the run.
@@ -170,6 +170,8 @@ fn ground_along(draft: Plan, index: Int, yard: Terrain) -> Profile {
   between = readings_along(draft, line)
   spec measured = between
   ground = Profile.through([first, last] + between)
+
+  // The corners come first, so they are the ends, and each other bend is a measured height.
   prove ground.bends_at(first.mark) and ground.bends_at(last.mark)
   prove every it in ground.slopes { 0 <= it.from.mark and it.to.mark <= last.mark }
   prove ground.slopes[0].from == first
@@ -193,7 +195,8 @@ fn readings_along(draft: Plan, line: Line) -> List<Reading> {
     }
   }
 
-  nearest_first = draft.spots.sorted_by(spot => (offset(spot, line), spot.height))
+  nearby = draft.spots.filter(spot => spot_mark(draft, spot, line) is not none)
+  nearest_first = nearby.sorted_by(spot => (offset(spot, line), spot.height))
   var readings = List<Reading>()
   for at, spot in nearest_first {
     invariant every done in 0..at {
