@@ -26,20 +26,30 @@ The plan is kept in the browser, and can be saved to a file. Undo lasts until th
 ## The rules, and what's proved
 
 Lengths are whole millimeters, or whole eighths of an inch, so sums are exact. The page only ever
-shows a `Fence` (site/src/rules/fence.stet), whose type carries the first four rules. The proofs are
-about plans that are accepted, and calls that return. That a sensible plan is accepted, and that
-nothing panics, is only tested.
+shows a `Fence` (site/src/rules/fence.stet), whose type carries the rules about its posts, panels and
+gates. promises.stet, beside it, proves what those come to for corners, pins, gates and bays.
 
 | Rule | Proved | Only tested |
 |-|-|-|
-| Pinned posts never move | A run has a post at the mark of each pin that's on it. Reshaping the line, or moving or removing another piece, leaves each pin as it was. | Finding a pin's run and mark, and refusing a line that leaves a pin behind. |
-| No bay is wider than a panel | Every opening is at most a panel wide, or is one of the plan's gates. | That the spacing misses roots whenever it can, with the fewest posts. It's compared with a search of every mark. |
-| Bays, posts and gates add up to each run | They do so exactly, and so do the figures for the Runs table. | Measuring a run from its corners, and writing the figures out. |
-| A corner post is counted once, and is long enough | There's one post to each panel or gate, and one more if the line is open. Each reaches the top and the bottom of what hangs on both sides of it. | Refusing a line that touches itself, and grouping the posts in the shopping list. |
-| No gap is missed | No ground between a panel's ends is lower than its reported gap says. Each gap over the safe size is reported, unless it's under a panel and gravel boards are on. | Getting the ground and the panel's ends from the plan, and counting the boards. |
-| You don't buy short | A stock length is never less than the length that it's chosen for. The bags are the fewest that hold the concrete. | The concrete's volume. |
+| Pinned posts never move | Each pin is on a run, and has a post at its mark. Reshaping the line, making a fix, or moving or removing another piece leaves each pin as it was. | Finding a pin's mark, and that the page's controls do nothing else to the pins. |
+| No bay is wider than a panel | Every opening is at most a panel wide, or is one of the plan's gates. Each of those gates has an opening of its own, at its mark and of its width. | Where a dragged or carried gate lands. |
+| Bays, posts and gates add up to each run | They do so exactly, in an unbroken row from corner to corner. So do the figures for the Runs table. | Measuring a run from its corners. |
+| A corner post is counted once, and is long enough | Each corner has just one post, and so does each end of an open fence. Every post reaches the top and the bottom of what hangs on both sides of it. | Refusing a line that touches itself. |
+| Posts are deep enough | Each goes at least the least hole depth into the ground at its own mark, and at least a third of it is buried. | |
+| No gap is missed | A run's ground goes straight between its corners' heights and those that count as on it. Each panel and gate hangs just the clearance above the highest ground between its posts, and its gap goes down to the lowest. A gap is reported just when it's over the safe size and has no gravel boards. Boards reach the lowest ground. | Which heights are near a run, and at what mark. The estimate for a corner that has no height. |
+| No jammed gate is missed | A gate is reported just when its bottom is below the estimated ground at some tenth of its leaf, tried every 5°, or below a height that was typed inside its sweep. A rehanging that's offered passes the same check, and changes only that gate's hinge and swing. | Where the leaf is, what's inside its sweep, the estimate, and the angle and height that are reported. That a rehanging is offered if one would work. |
+| Holes miss the roots | A post is reported just when it's in a stretch of its run that has roots. | Finding those stretches. That the spacing misses them whenever it can, with the fewest posts, which is compared with a search of every mark. |
+| You don't buy short | The shopping list has an item for each post, of a length that's enough, which counts all the posts that need that length. The Posts table has each post once, cut from stock that's long enough. The Panels table has each bay, with the trim that makes a panel fit. The bags are the fewest that hold the concrete. | The concrete's volume, and the list's other items. |
 
-Gate swings, the fixes, both drawings, dragging, saving and Undo are only tested.
+The proofs stop in three places, past which there are only tests:
+
+- **Geometry.** The claims use the code's own floating-point functions to turn points into marks and
+  back. So tape_measure.tests measures random yards with other arithmetic.
+- **Plans that are accepted, and calls that return.** Random yards and edits test that a sensible plan
+  is accepted, that nothing panics, and that **Add a post** can be built and closes its gap.
+- **The page.** No claim covers how figures are written, the drawings, dragging, saving or Undo.
+
+The limits on a plan's size and settings are checked at run time, for every edit and every file.
 
 ## What it decides for you
 
@@ -47,8 +57,11 @@ Gate swings, the fixes, both drawings, dragging, saving and Undo are only tested
 - A pin is a point in the yard. A corner can slide along a pinned run, but a move that takes the line
   more than 2 mm (¼") from the pin is refused. That slack is for rounding on slanted runs.
 - Along a run, the ground goes straight between the heights that are within 300 mm (9") of it.
-  Elsewhere it's estimated from all the heights, so measure beside a gate to be sure of its swing.
-- A gate is checked every 5° through a quarter turn, against the ground and nothing else.
+  If two are abreast, the one nearer the line counts, or in a tie the lower. Elsewhere it's
+  estimated from all the heights, so measure beside a gate to be sure of its swing.
+- A gate is checked through a quarter turn, against the ground and nothing else.
+- Each run is spaced by itself, so at a corner of only a few degrees, two runs' posts may overlap.
+  A pin that would be on both runs is refused.
 - If no panel can bridge some roots, the panel's width wins, and the post in them is reported.
 - At least a third of each post is buried. Concrete fills each hole, with nothing added for waste.
 - Each bay takes one panel, and offcuts aren't reused.
