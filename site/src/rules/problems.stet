@@ -50,6 +50,8 @@ pub fn find(built: Fence) -> List<Problem> {
     if lets_dog_out(built.plan, span) { found.push(:gap(index)) }
   }
 
+  // This step keeps the proof quick.
+  prove every i, span in built.spans { found.has(:gap(i)) == is_unsafe(built.plan, span) }
   for index, post in built.posts {
     if built.is_in_roots(post) { found.push(:post_in_roots(index)) }
   }

@@ -46,6 +46,21 @@ pub proof fn each_corner_has_one_post(built: Fence, corner: Int) {
     }
   }
 
+  // Only the last post of an open fence is at the end of its own run.
+  prove every i in 0..built.spans.size {
+    built.posts[i].mark < built.runs[built.posts[i].run].length
+  }
+
+  prove every i, post in built.posts {
+    if is_corner(built, post.run, post.mark, corner) {
+      if corner < built.runs.size {
+        post.run == corner and post.mark == 0
+      } else {
+        i == built.spans.size
+      }
+    }
+  }
+
   no_post_is_doubled(built)
   if corner < built.runs.size { each_run_has_a_start(built, corner, built.spans.size - 1) }
 }
