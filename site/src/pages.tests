@@ -36,6 +36,12 @@ pub fn point_at_yard(tab: BrowserTab, framed: Plan, x: Int, y: Int) {
   tab.point_at(css("#yard"), pixel.x, pixel.y)
 }
 
+pub fn tap_yard(tab: BrowserTab, framed: Plan, x: Int, y: Int) {
+  pixel = yard_pixel(tab, framed, x, y)
+  tab.finger_down(css("#yard"), pixel.x, pixel.y)
+  tab.finger_up()
+}
+
 pub fn yard_pixel(tab: BrowserTab, framed: Plan, x: Int, y: Int) -> Place {
   box = tab.bounding_box(css("#yard"))
   Camera.framing(framed, box.width, box.height).pixel(Place { x: F64(x), y: F64(y) })

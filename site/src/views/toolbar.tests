@@ -1,5 +1,5 @@
 import test_tabs { BrowserTab, css }
-import ../pages { enter, findings, open_with, pick, point_at_yard, saved_plan }
+import ../pages { enter, findings, open_with, pick, point_at_yard, saved_plan, tap_yard }
 import ../rules/plan { Gate, Plan }
 import ../rules/sample_plans { line_through, pen, point, spot, tree }
 
@@ -76,4 +76,13 @@ test "a line can be drawn with the keyboard alone" {
   }
 
   expect saved_plan(tab).corners.size == 3
+}
+
+test "a finger that adds the next height keeps the one that was being typed" {
+  tab = open_with(pen(), has_touch: true)
+  tab.tap("Height")
+  tap_yard(tab, pen(), 3000, 0)
+  tab.type("Ground height", "-0.3")
+  tap_yard(tab, pen(), 3000, 3800)
+  expect saved_plan(tab).spots == [spot(3000, 0, -300), spot(3000, 3800, 270)]
 }
