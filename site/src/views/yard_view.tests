@@ -1,5 +1,5 @@
 import test_tabs { BrowserTab, css }
-import ../pages { in_yard, open_with, pick, point_at_yard, saved_plan }
+import ../pages { in_yard, open_with, pick, point_at_yard, saved_plan, tap_yard }
 import ../rules/geometry { nearest_multiple }
 import ../rules/plan { Gate, Plan }
 import ../rules/sample_plans { pen, point, slope }
@@ -87,6 +87,37 @@ test "a finger on another corner keeps the height that was being typed" {
   tab.tap(in_yard("Corner B"))
   expect tab.texts(css("#yard .height-tag"))[..2] == ["0.3 m", "0 m"]
   expect tab.texts(css(".inspector h2")) == ["Corner B"]
+}
+
+test "what's being typed is kept wherever a finger lands in either drawing" {
+  set_time_limit(120s)
+  tab = open_with(gated_pen(), has_touch: true)
+  var height = 0, losses = List<Text>()
+  for tool in ["Select", "Height"] {
+    tab.tap(tool)
+
+    // These are the lawn, a run, a gate, a post and a corner.
+    for (x, y) in [(4000, 2000), (2800, 3800), (1600, 0), (5700, 1900), (5700, 0)] {
+      height += 10
+      if not is_kept(tab, height, () => tap_yard(tab, gated_pen(), x, y)) {
+        losses.push("{tool} at {x}, {y}")
+      }
+    }
+
+    for target in ["#side .caption", "#side .gate", "#side [aria-label='Post B1']"] {
+      height += 10
+      if not is_kept(tab, height, () => tab.tap(css(target))) { losses.push("{tool} on {target}") }
+    }
+  }
+
+  expect losses == []
+}
+
+fn is_kept(tab: BrowserTab, height: Int, touch: fn()) -> Bool {
+  tap_yard(tab, gated_pen(), 0, 0)
+  tab.type("Ground height", "{height} mm")
+  touch()
+  saved_plan(tab).corners[0].height == height
 }
 
 test "a second finger or a canceled touch puts a dragged corner back" {
