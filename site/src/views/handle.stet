@@ -1,4 +1,3 @@
-import browser
 import ../rules/fence { Fence }
 import ../rules/pieces { Piece }
 import ../state/workspace
@@ -11,7 +10,6 @@ pub view Handle(built: Fence, piece: Piece, children: view(), ...g) {
     tabindex="0"
     aria-label={piece.name(built)}
     aria-pressed={workspace.selected == piece}
-    on.pointerenter={if event.touch { leave_field() }}
     on.pointerdown={if event.button == 0 { workspace.grab(piece) }}
     on.keydown.enter.prevent={workspace.select_to_type(piece)}
     on.keydown.space.prevent={workspace.select(piece)}
@@ -19,10 +17,4 @@ pub view Handle(built: Fence, piece: Piece, children: view(), ...g) {
   >
     children()
   </g>
-}
-
-// Unlike a mouse, a finger presses before the focus moves. Selecting another piece would take the
-// field away with its entry unsent, so the field is left as the finger arrives.
-fn leave_field() {
-  if document.active_element?.as<HTMLInputElement>() is some(field) { field.blur() }
 }

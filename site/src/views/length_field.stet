@@ -1,3 +1,4 @@
+import browser
 import widgets/toasts
 import ../rules/units { Scale }
 import ../state/workspace
@@ -28,4 +29,11 @@ pub view LengthField(
     {label}
     <input autocomplete="off" spellcheck="false" value={text} on.change={enter(value)} .../>
   </label>
+}
+
+// Unlike a mouse, a finger presses and lifts before the focus moves. A tap that changes the
+// selection would take the field away with its entry unsent, so each drawing calls this as a finger
+// arrives.
+pub fn leave_field() {
+  if document.active_element?.as<HTMLInputElement>() is some(field) { field.blur() }
 }

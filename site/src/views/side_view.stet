@@ -6,6 +6,7 @@ import ../rules/fence { Fence }
 import ../state/commands
 import ../state/screen
 import ../state/workspace
+import ./length_field { leave_field }
 import ./side_pieces { SidePost, SideSpan, Warning }
 
 pub view SideView() {
@@ -52,6 +53,7 @@ view Drawing(built: Fence, sheet: Sheet) {
       style.width="{100.0 * sheet.width / screen.side.width}%"
       role="group"
       aria-label="The fence, unrolled"
+      on.pointerenter={if event.touch { leave_field() }}
       on.pointerdown={@pointers.press(event)}
       on.pointermove={follow(event)}
       on.pointerup={

@@ -8,6 +8,7 @@ import ../state/screen
 import ../state/tools
 import ../state/viewport
 import ../state/workspace
+import ./length_field { leave_field }
 
 const snap_pixels = 9.0
 
@@ -57,6 +58,7 @@ pub view YardSurface(children: view()) {
     aria-label="The yard"
     tabindex="0"
     class.placing={tools.current != :select}
+    on.pointerenter={if event.touch { leave_field() }}
     on.pointerleave={@hovered = none}
     on.pointerdown={press(event)}
     on.pointermove={follow(event)}
