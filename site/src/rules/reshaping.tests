@@ -70,3 +70,19 @@ test "a corner can be added at a gate's first post" {
   split_run(edit draft, 0, 2000)
   expect gate_sites(Fence.build(draft).plan) == [(1, 0)]
 }
+
+test "a gate stays where it is when a triangle loses the corner across from it" {
+  triangle = Plan { ..line_through([(0, 0, 0), (3000, 4000, 0), (6000, 0, 0)]), is_closed: true }
+  var draft = with_gates(triangle, [(2, 2000)])
+  remove_corner(edit draft, 1)
+  expect draft.gates
+    == [Gate { run: 0, mark: 2900, width: 1000, hinge: :second_post, swing: :left }]
+}
+
+test "a corner can be added to a slanted run that has a gate at its far end" {
+  for hands in 5..45 {
+    var draft = with_gates(line_through([(0, 0, 0), (7300, 3100, 0)]), [(0, 6831)])
+    split_run(edit draft, 0, 100 * hands)
+    expect Fence.build(draft).spans.last()?.gate == 0
+  }
+}
