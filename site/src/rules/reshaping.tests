@@ -1,6 +1,8 @@
 import ./fence { Fence }
+import ./random_yards { random_yard }
 import ./refusal { Refusal }
 import ./sample_plans { line_through, pen, point, slope }
+import ./swing
 
 fn lengths(draft: Plan) -> List<Int> { draft.lines().map(line => line.length()) }
 fn gate_sites(draft: Plan) -> List<(Int, Int)> { draft.gates.map(it => (it.run, it.mark)) }
@@ -85,4 +87,43 @@ test "a corner can be added to a slanted run that has a gate at its far end" {
     split_run(edit draft, 0, 100 * hands)
     expect Fence.build(draft).spans.last()?.gate == 0
   }
+}
+
+// The leaf is in the same place in the yard, both shut and open.
+fn still_has(after: Plan, before: Plan, gate: Gate) -> Bool {
+  after.gates.any(it => [0, 90].all(degrees => {
+    swing.leaf_at(after, it, degrees).distance_to(swing.leaf_at(before, gate, degrees)) <= 4.0
+  }))
+}
+
+// The first run's gate hangs on its far corner.
+fn unpinned_yard(seed: u64) -> Plan {
+  var draft = Plan { ..random_yard(seed).draft, pins: [], trees: [] }
+  draft.gates[0].mark += draft.line(0).length() - draft.second_mark(draft.gates[0])
+  draft
+}
+
+test "taking out a corner or a side leaves the other runs' gates as they were" (seed: u64) {
+  before = unpinned_yard(seed)
+  for index in 0..before.corners.size {
+    var cut = copy before, opened = copy before
+    remove_corner(edit cut, index)
+    if before.is_closed { open_at(edit opened, index) }
+    for gate in before.gates {
+      if gate.run == index { continue }
+      expect still_has(Fence.build(opened).plan, before, gate)
+      expect before.end_of(gate.run) == index or still_has(Fence.build(cut).plan, before, gate)
+    }
+  }
+}
+
+test "a corner can be added clear of any gate, and removed, and no gate moves" (seed: u64, n: u8) {
+  before = unpinned_yard(seed)
+  var draft = copy before
+  split_run(edit draft, 0, draft.units.pace + Int(n))
+  expect before.gates.all(gate => still_has(draft, before, gate))
+  expect Fence.build(draft).runs[1].openings.last()?.is_gate == true
+  remove_corner(edit draft, 1)
+  expect before.gates.all(gate => still_has(draft, before, gate))
+  expect Fence.build(draft).runs[0].openings.last()?.is_gate == true
 }
