@@ -59,23 +59,28 @@ fn keep_gates_held(edit draft: Plan, before: Plan) {
   claim identical(draft.pins, old draft.pins)
 
   for index, gate in before.gates {
-    (line, end) = (before.line(gate.run), before.second_mark(gate))
-    is_held = end == line.length() or before.pins.any(pin => plan.pin_mark(pin, line) == end)
-    if is_held and gate.mark > 0 {
+    end = before.second_mark(gate)
+    if is_corner_or_pin(before, gate.run, end) and gate.mark > 0 {
       draft.gates[index].mark += end - draft.second_mark(draft.gates[index])
     }
   }
 }
 
+fn is_corner_or_pin(draft: Plan, run: Int, mark: Int) -> Bool {
+  line = draft.line(run)
+  mark == 0 or mark == line.length() or draft.pins.any(pin => plan.pin_mark(pin, line) == mark)
+}
+
 pub fn split_run(edit draft: Plan, run: Int, mark: Int) {
   claim identical(draft.pins, old draft.pins)
 
+  before = copy draft
   draft.corners.insert(run + 1, Corner { point: draft.line(run).point_at(mark) })
-  for edit gate in draft.gates {
+  for index, gate in before.gates {
     if gate.run > run {
-      gate.run += 1
+      draft.gates[index].run += 1
     } else if gate.run == run and gate.mark >= mark {
-      (gate.run, gate.mark) = (run + 1, gate.mark - mark)
+      draft.gates[index] = measured_along(run + 1, gate, before, draft)
     }
   }
 }
@@ -101,8 +106,23 @@ pub fn open_at(edit draft: Plan, run: Int) {
 }
 
 fn found_again(gate: Gate, before: Plan, after: Plan) -> Gate? {
-  line = before.line(gate.run)
-  posts = [gate.mark, before.second_mark(gate)].map(mark => line.point_at(mark))
+  posts = posts_of(gate, before)
   run = try after.lines().find_where(it => posts.all(post => plan.pin_mark(post, it) is not none))
-  Gate { ..gate, run, mark: after.line(run).mark_of(posts[0].place()) }
+  measured_along(run, gate, before, after)
+}
+
+// Describes the same gate in terms of another run through it, which may go the opposite way.
+fn measured_along(run: Int, gate: Gate, before: Plan, after: Plan) -> Gate {
+  marks = posts_of(gate, before).map(post => after.line(run).mark_of(post.place()))
+  facing = if marks[0] < marks[1] { gate } else { gate.with_other_hinge().with_other_swing() }
+  (first, second) = (min(marks[0], marks[1]), max(marks[0], marks[1]))
+
+  // Rounding may leave the marks a tick too near or far, so a post that can't move decides.
+  pitch = before.second_mark(gate) - gate.mark
+  mark = if is_corner_or_pin(after, run, second) { second - pitch } else { first }
+  Gate { ..facing, run, mark }
+}
+
+fn posts_of(gate: Gate, draft: Plan) -> List<Point> {
+  [gate.mark, draft.second_mark(gate)].map(mark => draft.line(gate.run).point_at(mark))
 }
