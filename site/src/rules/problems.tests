@@ -129,3 +129,12 @@ test "a jammed gate is offered whichever way is free, if any is" (hinge: Hinge) 
   stuck = Fence.build(gate_among(bumps, hinge))
   expect fix_for(stuck, find(stuck)[0]) is none
 }
+
+// The ground rises by 1 in 5 across the pen, so the open latch is over ground 200 high.
+test "a gate jams on the slope across a dog run, however long that is" {
+  length = each(20_000, 40_000, 200_000)
+  corners = [(0, 0, 0), (length, 0, 0), (length, 2000, 400), (0, 2000, 400)]
+  gate = Gate { run: 0, mark: length / 2, width: 1000 }
+  built = Fence.build(Plan { ..line_through(corners), is_closed: true, gates: [gate] })
+  expect jam_of(built, find(built), 0) == Jam { degrees: 5, rise: 170 }
+}
