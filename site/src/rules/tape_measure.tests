@@ -6,7 +6,7 @@ import ./fence { Fence, Span }
 import ./geometry { Point }
 import ./plan { Spot }
 import ./problems
-import ./random_yards { Yard, part_way, point_part_way, random_yard }
+import ./random_yards { Yard, narrow_yard, part_way, point_part_way, random_yard }
 import ./shopping
 
 fn spot_at(built: Fence, run: Int, mark: F64) -> (F64, F64) {
@@ -90,7 +90,7 @@ fn rise_in_the_way(yard: Yard, built: Fence, span: Span, index: Int) -> F64 {
 }
 
 test "a gate on an even slope jams by as much as the ground rises in its way" (seed: u64) {
-  yard = random_yard(seed)
+  yard = each(random_yard(seed), narrow_yard(seed))
   built = Fence.build(yard.draft)
   found = problems.find(built)
   for span in built.spans {
