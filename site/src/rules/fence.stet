@@ -104,7 +104,7 @@ pub fn Fence.build(take draft: Plan) -> Fence fails Refusal {
   claim if succeeds { identical(result.plan, draft) }
 
   refusal.check(draft)
-  yard = Terrain.through(draft.samples())
+  yard = Terrain.through(draft.samples(), draft.units)
   laid_out = List.filled_by(draft.run_count(), index => runs.lay_out(draft, index, yard))
   spans = hang_spans(draft, laid_out)
   posts = stand_posts(draft, laid_out, spans)

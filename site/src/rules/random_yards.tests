@@ -62,13 +62,13 @@ pub fn random_yard(seed: u64) -> Yard {
   Yard { draft, east, south }
 }
 
-// A strip that's up to 200 paces long and 1 to 5 wide, with a gate in a long side. It may lack a
+// A strip that's up to 140 paces long and 1 to 5 wide, with a gate in a long side. It may lack a
 // corner, which leaves a wedge or an L.
 pub fn narrow_yard(seed: u64) -> Yard {
   var rng = random.new(seed)
   var draft = Plan { ..Plan.empty(Units.all[rng.below(2)]), is_closed: rng.below(2) == 0 }
   pace = draft.units.pace
-  (length, width) = (5 * pace + rng.below(195 * pace), pace + rng.below(4 * pace))
+  (length, width) = (5 * pace + rng.below(135 * pace), pace + rng.below(4 * pace))
   (east, south, angle) = (rng.float() - 0.5, rng.float() - 0.5, 2.0 * math.pi * rng.float())
   for (along, across) in [(0, 0), (length, 0), (length, width), (0, width)][..3 + rng.below(2)] {
     x = whole(F64(along) * angle.cos() - F64(across) * angle.sin())

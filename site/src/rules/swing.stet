@@ -107,5 +107,5 @@ fn ground_around(built: Fence, span: Span) -> Terrain {
   readings = built.runs[span.run].ground.outline(span.opening.from, span.opening.to)
   gateway =
     readings.map(it => Sample { place: built.place_at(span.run, it.mark), height: F64(it.height) })
-  Terrain.through(built.plan.samples() + gateway)
+  Terrain.through(built.plan.samples() + gateway, built.plan.units)
 }

@@ -2,6 +2,7 @@
 // tilt, plus a cone about each height that makes the surface pass through it. So an even slope
 // comes out exactly, and a hump or a dip stays near where it was measured.
 import ./geometry { Place }
+import ./units { Units }
 
 pub data Sample { place: Place, height: F64 }
 
@@ -12,7 +13,7 @@ pub type Terrain { base: F64, tilt: Place, cones: List<Cone> }
 const origin = Place { x: 0.0, y: 0.0 }
 
 // If several samples share a place, the first of them counts. With none, the yard is flat.
-pub fn Terrain.through(given: [Sample]) -> Terrain {
+pub fn Terrain.through(given: [Sample], system: Units) -> Terrain {
   var samples = List<Sample>()
   for sample in given {
     if not samples.any(other => other.place.distance_to(sample.place) < 0.5) {
@@ -21,7 +22,7 @@ pub fn Terrain.through(given: [Sample]) -> Terrain {
   }
 
   if samples.is_empty() { return Terrain { base: 0.0, tilt: origin, cones: [] } }
-  tilt = tilt_of(samples)
+  tilt = tilt_of(samples, system)
 
   // Each sample gives an equation in the cones' steepnesses and the base. One more makes the
   // steepnesses add up to nothing, so that the cones cancel out far away.
@@ -43,7 +44,7 @@ pub fn Terrain.height_at(self, place: Place) -> F64 {
 
 // Fits a plane by least squares, along the direction that the samples are most spread in and then
 // across it.
-fn tilt_of(samples: [Sample]) -> Place {
+fn tilt_of(samples: [Sample], system: Units) -> Place {
   if samples.size < 2 { return origin }
   total = Place { x: samples.sum(it => it.place.x), y: samples.sum(it => it.place.y) }
   middle = total.times(1.0 / F64(samples.size))
@@ -53,12 +54,28 @@ fn tilt_of(samples: [Sample]) -> Place {
   along = Place { x: angle.cos(), y: angle.sin() }
   across = along.turned_right()
 
-  // Samples that are nearly in a row say nothing about the tilt across it.
+  lengthwise = tilt_along(centered, along)
   if spread(centered, across) < spread(centered, along) / 200.0 {
-    return tilt_along(centered, along)
+    return lengthwise.plus(tilt_across_strip(centered, across, lengthwise, system))
   }
 
-  tilt_along(centered, along).plus(tilt_along(centered, across))
+  lengthwise.plus(tilt_along(centered, across))
+}
+
+// In a narrow strip, a plane would take a hump that's a little to one side for a cliff. So only
+// samples that are abreast of each other, and at least half a pace apart, tell its tilt.
+fn tilt_across_strip(samples: [Sample], across: Place, lengthwise: Place, system: Units) -> Place {
+  var steps = List<Sample>()
+  for from in samples {
+    for to in samples {
+      step = to.place.minus(from.place)
+      if step.dot(across) >= max(step.dot(across.turned_right()).abs(), F64(system.pace / 2)) {
+        steps.push(Sample { place: step, height: to.height - from.height - lengthwise.dot(step) })
+      }
+    }
+  }
+
+  if steps.is_empty() { origin } else { tilt_along(steps, across) }
 }
 
 fn spread(centered: [Sample], axis: Place) -> F64 { centered.sum(it => it.place.dot(axis).powi(2)) }

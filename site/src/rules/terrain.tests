@@ -3,7 +3,7 @@ import ./geometry { nearest_int }
 fn estimate(heights: [(Int, Int, Int)], x: Int, y: Int) -> Int {
   samples =
     heights.map(it => Sample { place: Place { x: F64(it.0), y: F64(it.1) }, height: F64(it.2) })
-  nearest_int(Terrain.through(samples).height_at(Place { x: F64(x), y: F64(y) }))
+  nearest_int(Terrain.through(samples, :metric).height_at(Place { x: F64(x), y: F64(y) }))
 }
 
 test "a yard with one height or none is flat" {
@@ -20,6 +20,12 @@ test "three heights give an even slope, even outside them" {
 test "heights that are nearly in a row don't invent a cliff beside it" {
   expect estimate([(0, 0, 0), (8000, 6000, 1000)], 1000, 7000) == 500
   expect 0 < estimate([(0, 0, 0), (5000, 50, 400), (10_000, 0, 0)], 5000, 1000) <= 400
+}
+
+test "nor does a hump at a slight bend, or a ditch beside the row" {
+  expect 0 < estimate([(0, 0, 0), (20_000, 1000, 500), (40_000, 0, 0)], 20_000, 3000) <= 500
+  ditch = [(0, 0, 0), (5000, 0, 0), (5000, 300, -300), (20_000, 0, 0), (40_000, 0, 0)]
+  expect estimate(ditch, 20_000, -1000).abs() < 30
 }
 
 test "the surface passes through every height" (typed: Map<(u8, u8), i16>) {
