@@ -122,3 +122,11 @@ test "a drag in one tab can't erase a pin that another tab adds meanwhile" {
   first.pointer_up()
   expect saved_plan(first) == Plan { ..pinned_pen(), pins: pins + [point(3800, 0)] }
 }
+
+test "an arrow key across its run doesn't move a pin" {
+  draft = Plan { ..pen(), pins: [point(1830, 0)] }
+  tab = open_with(draft)
+  pick(tab, "Pinned post A1")
+  tab.press("up")
+  expect saved_plan(tab).pins == draft.pins
+}
