@@ -1,8 +1,11 @@
 import test_tabs { BrowserTab, css }
 import ../pages { in_yard, open_with, pick, point_at_yard, saved_plan, tap_yard }
+import ../rules/fence { Fence }
 import ../rules/geometry { nearest_multiple }
+import ../rules/moving
+import ../rules/pieces { Piece }
 import ../rules/plan { Gate, Plan }
-import ../rules/sample_plans { pen, point, slope }
+import ../rules/sample_plans { pen, point, slope, spot, tree }
 
 with test_tabs
 
@@ -78,6 +81,37 @@ test "the arrow keys move a piece, even off the corner that it has snapped to" {
   pick(tab, "Gate A1–A2")
   tab.press("delete")
   expect saved_plan(tab).gates.is_empty()
+}
+
+test "an arrow key moves a piece the way that it points, or changes nothing" {
+  set_time_limit(120s)
+  draft = Plan {
+    ..pen(),
+    gates: [Gate { run: 0, mark: 120, width: 1000 }, Gate { run: 1, mark: 1340, width: 915 }],
+    pins: [point(2830, 0)],
+    trees: [tree(2040, 2060, 300)],
+    spots: [spot(3960, 1940, 170)],
+  }
+
+  (tab, before) = (open_with(draft), Fence.build(draft))
+  var moves = List<Text>()
+  for piece in [Piece.gate(0), :gate(1), :pin(0), :tree(0), :spot(0), :corner(3)] {
+    var keys = List<Text>()
+    for (key, x, y) in [("left", -1, 0), ("right", 1, 0), ("up", 0, -1), ("down", 0, 1)] {
+      pick(tab, piece.name(before))
+      tab.press(key)
+      if saved_plan(tab) == draft { continue }
+      from = moving.place_of(before, piece) else panic("it can be moved")
+      to = moving.place_of(Fence.build(saved_plan(tab)), piece) else panic("it can be moved")
+      keys.push(if to.minus(from).dot(point(x, y).place()) > 0.0 { key } else { "{key} (astray)" })
+      tab.click("Undo")
+    }
+
+    moves.push(keys.join(" "))
+  }
+
+  expect moves[..3] == ["left right", "up down", "left right"]
+  expect moves[3..].all(keys => keys == "left right up down")
 }
 
 test "a finger on another corner keeps the height that was being typed" {
