@@ -112,7 +112,11 @@ pub fn nudge_selected(direction: Place) {
   for hands in 1..=6 {
     grab(piece)
     drag_to(from.plus(direction.times(F64(hands * @system.hand))), 0.0)
-    if drop() { return }
+    to = moving.place_of(@built, @selected else piece) else panic("it has just been moved")
+
+    // Snapping can take a piece sideways or back, which isn't what was asked for.
+    if to.minus(from).dot(direction) >= 1.0 and drop() { return }
+    cancel_drag()
   }
 }
 
