@@ -99,3 +99,9 @@ test "Undo lets go of a piece that it takes away" {
   tab.click("Undo")
   expect saved_plan(tab) == slope() and tab.count(css(".inspector")) == 0
 }
+
+test "Enter on a pinned post goes to its distance" {
+  tab = open_with(Plan { ..slope(), pins: [point(1600, 0)] })
+  tab.press_in(in_yard("Pinned post A1"), "enter")
+  expect tab.is_focused("Distance from A")
+}

@@ -1,5 +1,5 @@
 import test_tabs { BrowserTab, css }
-import ../pages { enter, findings, open_with, pick, point_at_yard, saved_plan, tap_yard }
+import ../pages { enter, findings, in_yard, open_with, pick, point_at_yard, saved_plan, tap_yard }
 import ../rules/plan { Gate, Plan }
 import ../rules/sample_plans { line_through, pen, point, spot, tree }
 
@@ -85,4 +85,11 @@ test "a finger that adds the next height keeps the one that was being typed" {
   tab.type("Ground height", "-0.3")
   tap_yard(tab, pen(), 3000, 3800)
   expect saved_plan(tab).spots == [spot(3000, 0, -300), spot(3000, 3800, 270)]
+}
+
+test "a fence can be closed with the keyboard alone" {
+  tab = open_with(Plan { ..pen(), is_closed: false })
+  tab.press_in("Line", "enter")
+  tab.press_in(in_yard("Corner A"), "enter")
+  expect saved_plan(tab) == pen()
 }
