@@ -105,3 +105,23 @@ test "Enter on a pinned post goes to its distance" {
   tab.press_in(in_yard("Pinned post A1"), "enter")
   expect tab.is_focused("Distance from A")
 }
+
+test "Enter on any piece in the yard goes to its first control" {
+  gates: List<Gate> = [Gate { run: 0, mark: 0, width: 1000 }]
+  tab = open_with(Plan {
+    ..slope(),
+    gates,
+    pins: [point(2800, 0)],
+    trees: [tree(0, 2000, 300)],
+    spots: [spot(3000, 2000, 0)],
+  })
+
+  for name in [
+    "Corner A", "Run A–B", "Gate A–A1", "Tree 1", "Height 1", "Post A3", "Pinned post A2",
+  ] {
+    tab.press_in(in_yard(name), "enter")
+    expect tab.texts(css(".inspector h2")) == [name] and tab.count(css(".inspector :focus")) == 1
+  }
+
+  expect tab.is_disabled("Undo")
+}

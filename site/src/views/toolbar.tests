@@ -93,3 +93,20 @@ test "a fence can be closed with the keyboard alone" {
   tab.press_in(in_yard("Corner A"), "enter")
   expect saved_plan(tab) == pen()
 }
+
+test "with each tool, Enter on a piece does what a click on its middle does" {
+  set_time_limit(120s)
+  tab = open_with(pen())
+  for tool in ["Line", "Height", "Gate", "Tree", "Pin"] {
+    for (name, x, y) in [("Run B–C", 5700, 1900), ("Post A1", 1900, 0)] {
+      tab.click(tool)
+      click_at(tab, pen(), [(x, y)])
+      clicked = saved_plan(tab)
+      tab.click("Undo")
+      tab.click(tool)
+      tab.press_in(in_yard(name), "enter")
+      expect saved_plan(tab) == clicked
+      tab.click("Undo")
+    }
+  }
+}
