@@ -62,6 +62,21 @@ pub fn use_at(place: Place, reach: F64) {
   }
 }
 
+// The keyboard's crosshair moves in steps that are too long to land on a piece, so Enter on one
+// stands for a click on its middle.
+pub fn use_on(piece: Piece, reach: F64) {
+  middle = match piece {
+    :run(index) => some(workspace.built.place_at(index, @draft.line(index).length() / 2))
+    else => moving.place_of(workspace.built, piece)
+  }
+
+  if @current != :select and middle is some(place) {
+    use_at(place, reach)
+  } else {
+    workspace.select_to_type(piece)
+  }
+}
+
 fn finish_with(piece: Piece) {
   @chosen = :select
   workspace.select(piece)

@@ -5,6 +5,8 @@ import ../rules/geometry { Place }
 import ./screen
 import ./workspace
 
+const snap_pixels = 9.0
+
 // The view frames the plan as it was when it was last fitted, so that it holds still during an
 // edit.
 var framed = workspace.built.plan
@@ -16,6 +18,8 @@ pub live lens = Camera {
   origin: @fitted.origin.times(@moved.scale).plus(Place { x: @moved.x, y: @moved.y }),
   scale: @fitted.scale * @moved.scale,
 }
+
+pub live reach = snap_pixels / @lens.scale
 
 // A tick is another size in other units, as when Undo brings back another yard.
 task follow_units {

@@ -27,6 +27,7 @@ pub view Help(on.close) {
     </ol>
     <p>
       "In a drawing, the arrow keys move what's selected, and Delete removes it. "
+      "Tab to a piece and press Enter to type its measurements, or to use the chosen tool on it. "
       "Drag the lawn to pan, and pinch to zoom."
     </p>
     <shortcuts.Sheet commands={commands.general}/>

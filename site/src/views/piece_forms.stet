@@ -83,6 +83,7 @@ pub view PinForm(built: Fence, index: Int) {
   post = built.posts[Piece.pin(index).post(built) else return]
 
   <LengthField
+    id="first-field"
     label="Distance from {corner_name(post.run)}"
     length={post.mark}
     on.enter={change(it => it.pins[index] = it.line(post.run).point_at(value))}
@@ -100,7 +101,7 @@ pub view FreePostForm(built: Fence, index: Int) {
   <p>
     "It's {built.plan.units.long(post.mark)} from {corner_name(post.run)}, and may move as the plan changes."
   </p>
-  <button on.click={pin(built.runs[post.run].line.point_at(post.mark))}>"Pin it here"</button>
+  <button id="first-field" on.click={pin(built.runs[post.run].line.point_at(post.mark))}>"Pin it here"</button>
 }
 
 pub view TreeForm(built: Fence, index: Int) {

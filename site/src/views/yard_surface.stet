@@ -10,9 +10,6 @@ import ../state/viewport
 import ../state/workspace
 import ./length_field { leave_field }
 
-const snap_pixels = 9.0
-
-live reach = snap_pixels / viewport.lens.scale
 live middle = Place { x: screen.yard.width / 2.0, y: screen.yard.height / 2.0 }
 
 pub view YardSurface(children: view()) {
@@ -36,7 +33,7 @@ pub view YardSurface(children: view()) {
     @hovered = place_under(pointer)
     motion = @pointers.move(pointer) else return
     if @grip is some(grip) {
-      workspace.drag_to(place_under(pointer).plus(grip), @reach)
+      workspace.drag_to(place_under(pointer).plus(grip), viewport.reach)
     } else {
       viewport.follow(in_view_box(motion, pointer))
     }
@@ -47,7 +44,7 @@ pub view YardSurface(children: view()) {
     if workspace.drag is not none {
       workspace.drop()
     } else if is_tap {
-      tools.use_at(place_under(pointer), @reach)
+      tools.use_at(place_under(pointer), viewport.reach)
     }
   }
 
@@ -79,7 +76,7 @@ pub view YardSurface(children: view()) {
 view NextRun(to: Place) {
   draft = workspace.built.plan
   last = draft.corners.last() else return
-  line = Line { from: last.point, to: tools.next_corner(to, @reach) }
+  line = Line { from: last.point, to: tools.next_corner(to, viewport.reach) }
 
   if draft.is_closed or line.length() == 0 { return }
 
@@ -101,7 +98,7 @@ fn turn_wheel(wheel: PointerEvent) {
 // Without a pointer, the arrows pan the yard under a crosshair, and Enter uses the tool there.
 fn press_key(key: KeyEvent) {
   if key.key == "Enter" and key.target_is_self {
-    return tools.use_at(viewport.lens.place(@middle), @reach)
+    return tools.use_at(viewport.lens.place(@middle), viewport.reach)
   }
 
   if workspace.selected is not none and tools.current == :select {
