@@ -101,7 +101,9 @@ pub view FreePostForm(built: Fence, index: Int) {
   <p>
     "It's {built.plan.units.long(post.mark)} from {corner_name(post.run)}, and may move as the plan changes."
   </p>
-  <button id="first-field" on.click={pin(built.runs[post.run].line.point_at(post.mark))}>"Pin it here"</button>
+  <button id="first-field" on.click={pin(built.runs[post.run].line.point_at(post.mark))}>
+    "Pin it here"
+  </button>
 }
 
 pub view TreeForm(built: Fence, index: Int) {

@@ -1,4 +1,4 @@
-import test_tabs { css, open_tab }
+import test_tabs { BrowserTab, css, open_tab }
 import ../pages { enter, findings, open_with, pick, saved_plan }
 import ../rules/sample_plans { pen }
 
@@ -44,4 +44,17 @@ test "the help opens and closes" {
   expect tab.is_visible("Draw the line.")
   tab.click("Got it")
   expect not tab.is_visible("Draw the line.")
+}
+
+fn choose(tab: BrowserTab, item: Str) {
+  tab.click("Yard")
+  tab.click(item)
+}
+
+test "a look at the example and a reload don't lose one's own yard" {
+  tab = open_with(pen())
+  choose(tab, "Example in meters")
+  tab.reload()
+  choose(tab, "Back to the 19 m fence")
+  expect saved_plan(tab) == pen()
 }
