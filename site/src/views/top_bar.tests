@@ -1,6 +1,7 @@
+import json
 import test_tabs { BrowserTab, css, open_tab }
 import ../pages { enter, findings, open_with, pick, saved_plan }
-import ../rules/sample_plans { pen }
+import ../rules/sample_plans { line_through, pen, slope }
 
 with test_tabs
 
@@ -57,4 +58,42 @@ test "a look at the example and a reload don't lose one's own yard" {
   tab.reload()
   choose(tab, "Back to the 19 m fence")
   expect saved_plan(tab) == pen()
+}
+
+fn open_file(tab: BrowserTab, draft: Plan) {
+  name = "{draft.line(0).length()}.json"
+  tab.add_file(name, "application/json", json.encode(draft).bytes)
+  tab.type(css("input[type=file]"), name)
+}
+
+fn ways_back(tab: BrowserTab) -> List<Text> {
+  tab.click("Yard")
+  items = tab.texts(css("[role=menuitem]")).filter(item => item.starts_with("Back"))
+  tab.press("escape")
+  items
+}
+
+test "however a yard is replaced, another tab can still go back to it" {
+  set_time_limit(120s)
+  (first, second) = (open_with(pen()), open_tab("/"))
+  for item in [some("Empty yard in meters"), some("Example in feet and inches"), none] {
+    if item is some(label) { choose(second, label) } else { open_file(second, slope()) }
+    second.click("Toy")
+    second.reload()
+    expect saved_plan(first) != pen()
+    choose(first, "Back to the 19 m fence")
+    expect saved_plan(first) == pen()
+  }
+}
+
+test "the last ten yards are kept, newest first, but not an untouched example or empty one" {
+  set_time_limit(120s)
+  tab = open_tab("/")
+  choose(tab, "Empty yard in feet and inches")
+  for meters in 1..=12 {
+    open_file(tab, line_through([(0, 0, 0), (1000 * meters, 0, 0)]))
+    if meters == 1 { expect ways_back(tab) == [] }
+  }
+
+  expect ways_back(tab) == List.filled_by(10, i => "Back to the {11 - i} m fence")
 }
