@@ -58,6 +58,12 @@ view YardMenu() {
         "Example in {system.label}"
       </menus.MenuItem>
     }
+    if not yards.earlier.is_empty() { <hr/> }
+    for i, draft in yards.earlier key i {
+      <menus.MenuItem on.click={yards.start(draft)}>
+        "Back to the {draft.units.long(draft.lines().sum(line => line.length()))} fence"
+      </menus.MenuItem>
+    }
     <hr/>
     <menus.MenuItem on.click={yards.download()}>"Save to a file"</menus.MenuItem>
     <menus.MenuItem on.click={Window.print()}>"Print"</menus.MenuItem>
