@@ -138,3 +138,9 @@ test "a gate jams on the slope across a dog run, however long that is" {
   built = Fence.build(Plan { ..line_through(corners), is_closed: true, gates: [gate] })
   expect jam_of(built, find(built), 0) == Jam { degrees: 5, rise: 170 }
 }
+
+// The pin is at (3800, 0), and the way back has a post at (3800, 67).
+test "a fence isn't called sound if another run's post overlaps a pinned one" {
+  hairpin = line_through([(-1900, 0, 0), (5700, 0, 0), (4, 200, 0)])
+  expect found_in(Plan { ..hairpin, pins: [point(3800, 0)] }).size == 2
+}
