@@ -2,7 +2,7 @@
 // heights are rounded to a tick, so the two may differ by a tick or two.
 import json
 import math
-import ./fence { Fence, Span }
+import ./fence { Fence, Post, Span }
 import ./geometry { Point }
 import ./plan { Spot }
 import ./problems
@@ -110,4 +110,29 @@ test "the concrete fills each hole around its post" (seed: u64) {
   depth = F64(built.posts.sum(post => post.upright.ground - post.upright.foot)) * millimeters
   milliliters = (math.pi * hole * hole / 4.0 - side * side) * depth / 1000.0
   expect F64(shopping.concrete_milliliters(built)).is_near(milliliters, F64(built.posts.size) / 2.0)
+}
+
+test "a post is reported just when it's within its own width of another run" (seed: u64) {
+  var draft = narrow_yard(seed).draft
+  draft.settings.post_width = 2 * draft.units.hand
+  draft.settings.hole_width = 3 * draft.units.hand
+  built = Fence.build(draft)
+  reported = problems.find(built).count(it => it is not :gap(_) | :jammed_gate(_, _))
+  rooms = built.posts.map(post => room_around(built, post) - F64(draft.settings.post_width))
+  expect rooms.count(room => room < -1.0) <= reported <= rooms.count(room => room < 1.0)
+}
+
+// Returns the distance to the nearest run that the post isn't part of.
+fn room_around(built: Fence, post: Post) -> F64 {
+  (x, y) = spot_at(built, post.run, F64(post.mark))
+  var least = 1.0e9
+  for i, run in built.runs {
+    if i == post.run or (post.mark == 0 and built.plan.end_of(i) == post.run) { continue }
+    (from, to) = (part_way(built.plan, i, 0.0), part_way(built.plan, i, 1.0))
+    along = (x - from.0) * (to.0 - from.0) + (y - from.1) * (to.1 - from.1)
+    near = part_way(built.plan, i, (along / F64(run.length).powi(2)).clamp(0.0, 1.0))
+    least = min(least, ((x - near.0).powi(2) + (y - near.1).powi(2)).sqrt())
+  }
+
+  least
 }
