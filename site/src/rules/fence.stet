@@ -190,6 +190,16 @@ pub fn Fence.is_in_roots(self, post: Post) -> Bool {
   @runs[post.run].roots.any(zone => zone.depth_at(post.mark) > 0)
 }
 
+// Each run is spaced by itself, so near a sharp corner, a post may meet the other run's posts or
+// panels. A plan with a corner's own post that near is refused.
+pub fn Fence.is_crowded(self, post: Post) -> Bool {
+  if @corner_at(post) is not none { return false }
+  (place, width) = (@place_at(post.run, post.mark), F64(@plan.settings.post_width))
+
+  // Its own run is one of these.
+  @runs.count(run => run.line.distance_to(place) < width) > 1
+}
+
 // A corner's post has the corner's letter, and those that follow it are numbered, as in B, B1, B2.
 pub fn Fence.post_name(self, index: Int) -> Text {
   post = @posts[index]

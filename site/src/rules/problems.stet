@@ -7,7 +7,11 @@ import ./units { inch }
 import ./refusal
 import ./runs
 
-pub type Problem = gap(span: Int) | jammed_gate(span: Int, jam: Jam) | post_in_roots(post: Int)
+pub type Problem =
+  | gap(span: Int)
+  | jammed_gate(span: Int, jam: Jam)
+  | post_in_roots(post: Int)
+  | crowded_post(post: Int)
 
 pub type Fix = halve_bay(span: Int) | rehang(index: Int, gate: Gate)
 
@@ -16,22 +20,34 @@ pub spec fn is_unsafe(draft: Plan, span: Span) -> Bool {
     and (span.opening.is_gate or not draft.settings.uses_boards)
 }
 
+pub spec fn has_just_the_jams(found: [Problem], built: Fence) -> Bool {
+  every i, span in built.spans {
+    if span.gate is some(gate) {
+      (any it in found { it is :jammed_gate(at, _) and at == i })
+        == not swing.is_clear(built, span, built.plan.gates[gate])
+    }
+  }
+}
+
 pub fn find(built: Fence) -> List<Problem> {
   // No gap that the dog could get through goes unreported, and no other is reported.
   claim every i, span in built.spans { result.has(:gap(i)) == is_unsafe(built.plan, span) }
 
-  // The same goes for the gates that jam, and the posts that stand in roots.
-  claim every i, span in built.spans {
-    if span.gate is some(gate) {
-      (any it in result { it is :jammed_gate(at, _) and at == i })
-        == not swing.is_clear(built, span, built.plan.gates[gate])
-    }
-  }
-
+  // The same goes for the gates that jam, and the posts that stand in roots or are crowded.
+  claim has_just_the_jams(result, built)
   claim every i, post in built.posts {
     result.has(:post_in_roots(i))
       == any zone in built.runs[post.run].roots { zone.from < post.mark < zone.to }
   }
+
+  claim every i, post in built.posts { result.has(:crowded_post(i)) == built.is_crowded(post) }
+
+  find_jams(built) + find_gaps(built) + find_at_posts(built)
+}
+
+fn find_jams(built: Fence) -> List<Problem> {
+  claim every it in result { it is :jammed_gate(_, _) }
+  claim has_just_the_jams(result, built)
 
   var found = List<Problem>()
   for index, span in built.spans {
@@ -46,14 +62,34 @@ pub fn find(built: Fence) -> List<Problem> {
     if swing.jam(built, span, gate) is some(jam) { found.push(:jammed_gate(index, jam)) }
   }
 
+  found
+}
+
+fn find_gaps(built: Fence) -> List<Problem> {
+  claim every it in result { it is :gap(_) }
+  claim every i, span in built.spans { result.has(:gap(i)) == is_unsafe(built.plan, span) }
+
+  var found = List<Problem>()
   for index, span in built.spans {
     if lets_dog_out(built.plan, span) { found.push(:gap(index)) }
   }
 
-  // This step keeps the proof quick.
-  prove every i, span in built.spans { found.has(:gap(i)) == is_unsafe(built.plan, span) }
+  found
+}
+
+fn find_at_posts(built: Fence) -> List<Problem> {
+  claim every it in result { it is :post_in_roots(_) | :crowded_post(_) }
+  claim every i, post in built.posts {
+    result.has(:post_in_roots(i))
+      == any zone in built.runs[post.run].roots { zone.from < post.mark < zone.to }
+  }
+
+  claim every i, post in built.posts { result.has(:crowded_post(i)) == built.is_crowded(post) }
+
+  var found = List<Problem>()
   for index, post in built.posts {
     if built.is_in_roots(post) { found.push(:post_in_roots(index)) }
+    if built.is_crowded(post) { found.push(:crowded_post(index)) }
   }
 
   found
@@ -110,7 +146,7 @@ pub fn fix_for(built: Fence, problem: Problem) -> Fix? {
   match problem {
     :gap(index) => if halving_helps(built, index) { :halve_bay(index) } else { none }
     :jammed_gate(index, _) => free_way_to_hang(built, built.spans[index])
-    :post_in_roots(_) => none
+    :post_in_roots(_) | :crowded_post(_) => none
   }
 }
 

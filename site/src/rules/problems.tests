@@ -142,5 +142,6 @@ test "a gate jams on the slope across a dog run, however long that is" {
 // The pin is at (3800, 0), and the way back has a post at (3800, 67).
 test "a fence isn't called sound if another run's post overlaps a pinned one" {
   hairpin = line_through([(-1900, 0, 0), (5700, 0, 0), (4, 200, 0)])
-  expect found_in(Plan { ..hairpin, pins: [point(3800, 0)] }).size == 2
+  expect found_in(Plan { ..hairpin, pins: [point(3800, 0)] })
+    == [:crowded_post(3), :crowded_post(5)]
 }

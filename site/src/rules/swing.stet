@@ -35,6 +35,8 @@ fn degrees_over(draft: Plan, gate: Gate, point: Point) -> Int? {
 // No ground is above the gate's bottom at any tenth of its leaf, every five degrees, and nor is any
 // height that was measured inside its sweep.
 pub spec fn is_clear(built: Fence, span: Span, gate: Gate) -> Bool {
+  opaque
+
   (ground, bottom) = (ground_around(built, span), span.level.bottom)
   clears_all(built.plan.heights(), built.plan, gate, bottom)
     and every turn in 1..=18 { is_clear_at(ground, built.plan, gate, 5 * turn, bottom) }

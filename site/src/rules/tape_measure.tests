@@ -117,7 +117,7 @@ test "a post is reported just when it's within its own width of another run" (se
   draft.settings.post_width = 2 * draft.units.hand
   draft.settings.hole_width = 3 * draft.units.hand
   built = Fence.build(draft)
-  reported = problems.find(built).count(it => it is not :gap(_) | :jammed_gate(_, _))
+  reported = problems.find(built).count(it => it is :crowded_post(_))
   rooms = built.posts.map(post => room_around(built, post) - F64(draft.settings.post_width))
   expect rooms.count(room => room < -1.0) <= reported <= rooms.count(room => room < 1.0)
 }

@@ -72,7 +72,7 @@ view Finding(built: Fence, problem: Problem) {
 fn culprit(built: Fence, problem: Problem) -> Piece {
   match problem {
     :gap(span) | :jammed_gate(span, _) => pieces.of_span(built, span)
-    :post_in_roots(post) => pieces.of_post(built, post)
+    :post_in_roots(post) | :crowded_post(post) => pieces.of_post(built, post)
   }
 }
 
@@ -104,6 +104,7 @@ fn title(built: Fence, problem: Problem) -> Text {
     }
     :jammed_gate(index, jam) => "Gate {built.span_name(index)} jams at {jam.degrees}°"
     :post_in_roots(index) => "Post {built.post_name(index)} is in tree roots"
+    :crowded_post(index) => "Post {built.post_name(index)} is too near another run"
   }
 }
 
@@ -117,6 +118,7 @@ fn detail(built: Fence, problem: Problem) -> Text {
     :post_in_roots(index) if built.is_free(index) =>
       "No panel can bridge them. Dig by hand, or move the line."
     :post_in_roots(_) => "It stays where you put it. Move it, or dig by hand."
+    :crowded_post(_) => "Move it away from the corner, or make the corner less sharp."
   }
 }
 

@@ -58,3 +58,9 @@ test "the gates aren't called clear while one jams" {
   tab.click("Flip swing")
   expect tab.is_visible(words)
 }
+
+test "the posts that meet at a sharp corner are named" {
+  tab = open_with(line_through([(0, 0, 0), (5700, 0, 0), (4, 200, 0)]))
+  expect findings(tab)[1..]
+    == ["Post A2 is too near another run", "Post B1 is too near another run"]
+}
