@@ -1,7 +1,7 @@
 import test_tabs { css, open_tab }
-import ../pages { findings, open_with }
+import ../pages { enter, findings, open_with, pick }
 import ../rules/plan { Gate, Plan }
-import ../rules/sample_plans { line_through, pen, point, slope, tree }
+import ../rules/sample_plans { line_through, pen, point, slope, spot, tree }
 
 with test_tabs
 
@@ -63,4 +63,18 @@ test "the posts that meet at a sharp corner are named" {
   tab = open_with(line_through([(0, 0, 0), (5700, 0, 0), (4, 200, 0)]))
   expect findings(tab)[1..]
     == ["Post A2 is too near another run", "Post B1 is too near another run"]
+}
+
+test "a dip that a typed length leaves behind isn't passed over in silence" {
+  corners = [(0, 0, 0), (5700, 0, 0), (5700, 3800, 0), (0, 3800, 0)]
+  tab = open_with(Plan {
+    ..line_through(corners),
+    is_closed: true,
+    spots: [spot(5700, 1000, -400)],
+  })
+
+  expect findings(tab)[0] == "Your dog could slip under in 2 places"
+  pick(tab, "Run A–B")
+  enter(tab, "Run length", "6.1")
+  expect tab.texts(css(".checkup .caveat")) == ["Off the line, so not checked for gaps: Height 1."]
 }
