@@ -78,3 +78,30 @@ test "a dip that a typed length leaves behind isn't passed over in silence" {
   enter(tab, "Run length", "6.1")
   expect tab.texts(css(".checkup .caveat")) == ["Off the line, so not checked for gaps: Height 1."]
 }
+
+test "a safe verdict names each height that it left out, and each corner that it estimated" {
+  var draft = Plan {
+    ..pen(),
+    spots: [
+      spot(1000, 0, 470), spot(2000, 300, 370), spot(3000, 301, 270), spot(-200, -200, 590),
+      spot(1000, 200, 400), spot(5700, 2000, 0),
+    ],
+  }
+
+  draft.corners[1].height = none
+  draft.corners[3].height = none
+  tab = open_with(draft)
+  expect tab.count(css(".checkup .caveat")) == 0
+  tab.click("Close gaps with gravel boards")
+  expect findings(tab) == ["Your dog can't slip under"]
+  expect tab.texts(css(".checkup .caveat")) == [
+    "Off the line, so not checked for gaps: Height 3, Height 4, Height 5.",
+    "Only estimated, so type a height to be sure: Corner B, Corner D.",
+  ]
+}
+
+test "a safe verdict has no caveat if the whole line was measured" {
+  tab = open_with(Plan { ..pen(), spots: [spot(1000, 0, 470)] })
+  tab.click("Close gaps with gravel boards")
+  expect tab.texts(css(".checkup p")) == ["No gap is over 150 mm."]
+}
