@@ -130,6 +130,7 @@ g[role=button]:hover .target { stroke: color-mix(in srgb, var(--chosen) 15%, tra
 .checkup { min-height: 90px; overflow-y: auto }
 .checkup h2 { display: flex; gap: 8px; font-size: 1.1rem; white-space: normal; overflow-wrap: anywhere }
 .checkup h2 svg { flex: none }
+.checkup .caveat { color: var(--foreground) }
 .checkup > button { justify-self: start }
 .problems { display: grid; gap: 6px; margin: 0; padding: 0; list-style: none }
 .problems:empty { display: none }

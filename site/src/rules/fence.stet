@@ -1,7 +1,7 @@
 // The fence that a plan describes: every post, panel and gate, with its place and its height.
 import json
 import ./geometry { Place, Point, nearest_int }
-import ./plan { Plan, pin_mark }
+import ./plan { Plan, Spot, pin_mark }
 import ./profile { Reading }
 import ./refusal { Refusal }
 import ./run_layout { Opening }
@@ -156,6 +156,16 @@ pub fn Fence.ground_at(self, point: Point) -> Int {
   }
 
   nearest_int(@terrain.height_at(point.place()))
+}
+
+// Returns the run and the mark at which a height is part of the fence's ground, if it is.
+pub fn Fence.site_of(self, spot: Spot) -> (Int, Int)? {
+  for index, run in @runs {
+    mark = runs.spot_mark(@plan, spot, run.line) else continue
+    if run.ground.height_at(mark) == spot.height { return (index, mark) }
+  }
+
+  none
 }
 
 pub fn Fence.length(self) -> Int { @start_of(@runs.size) }

@@ -36,11 +36,32 @@ pub view Checkup(built: Fence, found: [Problem]) {
         "Close gaps with gravel boards"
       </button>
     }
+    if not built.runs.is_empty() and is_measured and gaps.is_empty() { <Caveats built={built}/> }
     if not built.runs.is_empty() and not built.plan.is_closed {
       <p>"The line is open, so its two ends have to meet a wall or another fence."</p>
     }
     if built.plan == example.yard(built.plan.units) { <Welcome/> }
   </section>
+}
+
+// Says where a verdict that the dog is safe could be wrong.
+view Caveats(built: Fence) {
+  (spots, corners) = (built.plan.spots, built.plan.corners)
+  unused = List.filled_by(spots.size, i => i).filter(i => built.site_of(spots[i]) is none)
+  guessed = List.filled_by(corners.size, i => i).filter(i => corners[i].height is none)
+
+  <Caveat
+    reason="Off the line, so not checked for gaps"
+    names={unused.map(i => Piece.spot(i).name(built))}
+  />
+  <Caveat
+    reason="Only estimated, so type a height to be sure"
+    names={guessed.map(i => Piece.corner(i).name(built))}
+  />
+}
+
+view Caveat(reason: Str, names: [Text]) {
+  if not names.is_empty() { <p class="caveat">"{reason}: {names.join(", ")}."</p> }
 }
 
 view Welcome() {

@@ -129,10 +129,8 @@ pub view SpotForm(built: Fence, index: Int) {
 }
 
 fn whereabouts(built: Fence, spot: Int) -> Text {
-  for index, run in built.runs {
-    mark = runs.spot_mark(built.plan, built.plan.spots[spot], run.line) else continue
-    if run.ground.height_at(mark) != built.plan.spots[spot].height { continue }
-    return "It's on the fence line, {built.plan.units.long(mark)} from {corner_name(index)}."
+  if built.site_of(built.plan.spots[spot]) is some((run, mark)) {
+    return "It's on the fence line, {built.plan.units.long(mark)} from {corner_name(run)}."
   }
 
   "It's off the fence line, so it counts for gate swings and for corners that have no height."
