@@ -1,7 +1,7 @@
 import test_tabs { css }
 import ../pages { enter, findings, in_yard, open_with, pick, saved_plan }
 import ../rules/plan { Gate, Plan }
-import ../rules/sample_plans { pen, point, slope, spot, tree }
+import ../rules/sample_plans { line_through, pen, point, slope, spot, tree }
 
 with test_tabs
 
@@ -124,4 +124,21 @@ test "Enter on any piece in the yard goes to its first control" {
   }
 
   expect tab.is_disabled("Undo")
+}
+
+fn skewed() -> Plan {
+  corners = [(0, 0, 0), (10_000, 500, 0), (9000, 7000, 0), (1000, 6000, 0)]
+  Plan { ..line_through(corners), is_closed: true }
+}
+
+test "typing the last side of a skewed yard says that the first has changed" {
+  tab = open_with(skewed())
+  pick(tab, "Run A–B")
+  for length in ["12", "8", "9", "7.5"] {
+    enter(tab, "Run length", length)
+    tab.click("Next run")
+  }
+
+  expect tab.value("Run length") == "12.175 m"
+  expect tab.is_visible("That also changed run A–B, from 12 m to 12.175 m.")
 }
