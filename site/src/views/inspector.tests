@@ -142,3 +142,20 @@ test "typing the last side of a skewed yard says that the first has changed" {
   expect tab.value("Run length") == "12.175 m"
   expect tab.is_visible("That also changed run A–B, from 12 m to 12.175 m.")
 }
+
+test "a typed length is exact, and just the other runs that it changes are named" {
+  set_time_limit(120s)
+  tab = open_with(each(pen(), skewed(), Plan { ..skewed(), is_closed: false }))
+  for run in 0..saved_plan(tab).run_count() {
+    before = saved_plan(tab)
+    tab.reload()
+    pick(tab, "Run {before.run_name(run)}")
+    enter(tab, "Run length", "{7123 + 500 * run} mm")
+    after = saved_plan(tab)
+    expect after.line(run).length() == 7123 + 500 * run
+    for other in 0..before.run_count() {
+      has_changed = other != run and after.line(other).length() != before.line(other).length()
+      expect tab.has_text(css("body"), "also changed run {before.run_name(other)}") == has_changed
+    }
+  }
+}
