@@ -1,4 +1,5 @@
 // The inspector's fields for each kind of piece.
+import widgets/toasts
 import ../rules/fence { Fence }
 import ../rules/geometry { Point }
 import ../rules/pieces { Piece }
@@ -35,7 +36,7 @@ pub view RunForm(built: Fence, index: Int) {
     id="first-field"
     label="Run length"
     length={sum.length}
-    on.enter={change(it => reshaping.set_length(edit it, index, max(value, 0)))}
+    on.enter={set_length(index, value)}
   />
   <button on.click={workspace.select_to_type(:run((index + 1) % built.runs.size))}>
     "Next run"
@@ -43,6 +44,18 @@ pub view RunForm(built: Fence, index: Int) {
   <p>
     "Bays {system.long(sum.bays)} + posts {system.long(sum.posts)} + gates {system.long(sum.gates)} = {system.long(sum.length)}"
   </p>
+}
+
+// Another run may have to take up the change, and its length may have been typed too.
+fn set_length(run: Int, length: Int) {
+  before = copy workspace.built.plan
+  if not change(it => reshaping.set_length(edit it, run, max(length, 0))) { return }
+  for other in 0..before.run_count() {
+    (was, now) = (before.line(other).length(), workspace.built.runs[other].length)
+    if other == run or now == was { continue }
+    (name, system) = (before.run_name(other), before.units)
+    toasts.show("That also changed run {name}, from {system.long(was)} to {system.long(now)}.")
+  }
 }
 
 pub view GateForm(built: Fence, index: Int) {
