@@ -59,3 +59,10 @@ test "roots are missed whenever they can be, with the fewest posts" (
   expect marks.size - 1 == fewest
   for mark in marks[1..fewest] { expect not roots.any(zone => zone.from < mark < zone.to) }
 }
+
+test "a row of a hundred trees that are too wide to bridge gets one post in each" {
+  roots =
+    List.filled_by(100, i => Roots { from: 9000 * i + 2000 + i % 5 * 100, to: 9000 * i + 5250 })
+  marks = space(0, 900_000, roots, usual, :even)
+  for zone in roots { expect marks.count(mark => zone.from < mark < zone.to) == 1 }
+}
