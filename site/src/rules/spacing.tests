@@ -1,3 +1,5 @@
+import random
+
 const usual = Sizes { panel: 1800, post: 100, sliver: 300 }
 
 test "open ground gets the fewest bays, all alike" {
@@ -65,4 +67,55 @@ test "a row of a hundred trees that are too wide to bridge gets one post in each
     List.filled_by(100, i => Roots { from: 9000 * i + 2000 + i % 5 * 100, to: 9000 * i + 5250 })
   marks = space(0, 900_000, roots, usual, :even)
   for zone in roots { expect marks.count(mark => zone.from < mark < zone.to) == 1 }
+}
+
+fn random_roots(edit rng: random.Rng, count: Int, length: Int, widest: Int) -> List<Roots> {
+  List.filled_by(count, _ => {
+    (middle, width) = (rng.below(length), 1 + rng.below(widest))
+    Roots { from: middle - width / 2, to: middle + width.ceil_div(2) }
+  })
+}
+
+test "the most trees that a plan holds are spaced in good time, whatever their size" {
+  (length, widest) =
+    each((1_000_000, 1900), (1_000_000, 6000), (1_000_000, 30_000), (200_000, 4000))
+  var rng = random.new(1)
+  marks = space(
+    0,
+    length,
+    random_roots(edit rng, 100, length, widest),
+    usual,
+    each(Style.even, Style.whole_panels),
+  )
+  expect marks.last() == length
+}
+
+// Returns the fewest posts that have to be in roots, and then the fewest bays, by trying every
+// mark.
+fn least_harm(length: Int, roots: [Roots], sizes: Sizes) -> (Int, Int)? {
+  var best = Map<Int, (Int, Int)>()
+  best[0] = (0, 0)
+  for mark in 1..=length {
+    harm = if roots.any(zone => zone.from < mark < zone.to) { 1 } else { 0 }
+    for width in 1..=sizes.panel {
+      before = best.get(mark - width - sizes.post) else continue
+      here = (before.0 + harm, before.1 + 1)
+      if here <= (best.get(mark) else here) { best[mark] = here }
+    }
+  }
+
+  best.get(length)
+}
+
+test "where roots can't all be missed, as few posts as possible are in them" (
+  seed: u64,
+  style: Style,
+) {
+  var rng = random.new(seed)
+  sizes = Sizes { panel: 12 + rng.below(10), post: 1 + rng.below(4), sliver: 5 }
+  (length, count) = (6 + rng.below(200), rng.below(8))
+  roots = random_roots(edit rng, count, length, 50)
+  marks = space(0, length, roots, sizes, style)
+  harm = marks[1..].count(mark => roots.any(zone => zone.from < mark < zone.to))
+  expect least_harm(length, roots, sizes) == (harm, marks.size - 1)
 }
