@@ -101,6 +101,8 @@ fn best_route(
 
   var best = priced(evenly(from, to, fewest_bays(to - from, sizes), sizes), roots, sizes, style)
 
+  thickets = merged(roots)
+
   // The nearest stops are the quickest to try, and what they find rules out most of the rest.
   for route in reverse routes {
     invariant is_spaced(best.marks, from, to, sizes)
@@ -108,12 +110,17 @@ fn best_route(
     stop = route.marks[route.marks.size - 1]
     if to - stop <= sizes.post { continue }
     ahead = between(roots, stop, to)
+    crossed = between(thickets, stop, to)
     fewest = fewest_bays(to - stop, sizes)
 
     // It can take an extra bay for each tree to step over them all.
     for bays in fewest..=fewest + ahead.size {
       is_hopeless = best.cost < route.cost.plus(Cost { bays })
       if is_hopeless or (to - stop) / bays <= sizes.post { break }
+
+      // Counting the posts in roots is much quicker than pricing them, and rules out most spacings.
+      posts_in_roots = crossed.sum(zone => posts_in(zone, stop, to, bays))
+      if best.cost < route.cost.plus(Cost { posts_in_roots, bays }) { continue }
       best = cheaper(best, route, priced(evenly(stop, to, bays, sizes), ahead, sizes, style))
     }
 
@@ -135,6 +142,20 @@ fn between(roots: [Roots], from: Int, to: Int) -> List<Roots> {
   roots.filter(zone => zone.from < to and from < zone.to)
 }
 
+// Joins the zones that overlap, so that no mark is in two.
+fn merged(roots: [Roots]) -> List<Roots> {
+  var joined = List<Roots>()
+  for zone in roots.sorted_by(it => it.from) {
+    if edit joined.last() is some(last) and zone.from < last.to {
+      last.to = max(last.to, zone.to)
+    } else {
+      joined.push(zone)
+    }
+  }
+
+  joined
+}
+
 fn fewest_bays(length: Int, sizes: Sizes) -> Int { length.ceil_div(sizes.panel + sizes.post) }
 
 // The bays differ by a tick at most, which shares out what division leaves over.
@@ -143,6 +164,19 @@ fn evenly(from: Int, to: Int, bays: Int, sizes: Sizes) -> List<Int> {
   claim is_spaced(result, from, to, sizes)
 
   List.filled_by(bays + 1, i => from + (to - from) * i / bays)
+}
+
+// Counts the marks after the first that `evenly` would put in a zone.
+fn posts_in(zone: Roots, from: Int, to: Int, bays: Int) -> Int {
+  posts_before(zone.to, from, to, bays) - posts_before(zone.from + 1, from, to, bays)
+}
+
+fn posts_before(mark: Int, from: Int, to: Int, bays: Int) -> Int {
+  require bays > 0 and from < to
+  claim 0 <= result <= bays
+  claim every i in 1..=bays { (i <= result) == (from + (to - from) * i / bays < mark) }
+
+  ((mark - from) * bays - 1).floor_div(to - from).clamp(0, bays)
 }
 
 // Only the last panel is cut, unless it would be a sliver. Then the last two share the width.

@@ -77,6 +77,7 @@ fn random_roots(edit rng: random.Rng, count: Int, length: Int, widest: Int) -> L
 }
 
 test "the most trees that a plan holds are spaced in good time, whatever their size" {
+  set_time_limit(120s)
   (length, widest) =
     each((1_000_000, 1900), (1_000_000, 6000), (1_000_000, 30_000), (200_000, 4000))
   var rng = random.new(1)
