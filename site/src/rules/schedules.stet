@@ -65,8 +65,13 @@ pub fn panels(built: Fence) -> List<PanelRow> {
   }
 
   claim every row in result {
-    built.spans.get(row.index) is some(span) and row.gap == span.level.gap()
+    built.spans.get(row.index) is some(span)
+      and not span.opening.is_gate
+      and row.width == span.opening.width
+      and row.gap == span.level.gap()
   }
+
+  claim every i in 1..result.size { result[i - 1].index < result[i].index }
 
   var rows = List<PanelRow>()
   for index, span in built.spans {
@@ -95,6 +100,7 @@ fn step_up_to(built: Fence, index: Int) -> Int {
 pub fn runs(built: Fence) -> List<RunRow> {
   // The sum that's shown to the person is exact.
   claim result.size == built.plan.run_count()
+  claim every i, row in result { row.index == i }
   claim every row in result {
     row.bays + row.posts + row.gates == row.length == built.plan.line(row.index).length()
   }

@@ -63,6 +63,12 @@ pub fn list(built: Fence) -> List<Item> {
     any item in result { is_bought_by(built, post, item) }
   }
 
+  spec bays = built.spans.count(span => not span.opening.is_gate)
+  claim bays == 0 or any item in result { item.name.starts_with("Panel") and item.count == bays }
+  claim bags(built) <= 0 or any item in result {
+    item.name.starts_with("Concrete") and item.count == bags(built)
+  }
+
   items = posts(built) + [panels(built)] + gates(built) + [boards(built), concrete(built)]
   items.filter(item => item.count > 0)
 }
