@@ -12,6 +12,31 @@ only been tried in Chromium.
     stet test           # needs Node 22.15 or later, and Chromium
     stet release        # writes the site to site/dist
 
+## Questions for the owner
+
+The brief doesn't settle these. Each has been tried, and does what's said here.
+
+1. **Should heights beside the fence count for gaps?** A 600 mm ditch that's typed 400 mm to each side
+   of a run still gives "can't slip under", though the page names the heights that it left out. A run
+   could follow the yard's estimated ground instead, which may invent gaps. That would also stop a new
+   corner from changing its run's ground, as it does by 200 mm in the example.
+2. **Should a height move with its run?** A corner's height moves with the corner, but the others stay
+   put, as trees do. So correcting a length can leave a dip off the line.
+3. **Should a gate be checked against trunks and the fence?** A 1 m gate that opens into an alley
+   0.7 m wide is called clear, since only the ground is checked.
+4. **How deep may gravel boards go?** Ten boards "close" a 1.5 m ditch, though they end 0.9 m below
+   the feet of their posts. The page could report that, or lengthen the posts.
+5. **Should typing a length bend a corner, and spare the other lengths?** It keeps the run's direction,
+   so typing the last side of a skewed yard changes the first, and the page says so.
+6. **Should a double gate slide when the posts' width changes?** That edit is refused, since the two
+   gates share a post.
+7. **Should Add a post pin the whole run?** It pins one bay, and about once in 1,000 times, the posts
+   beyond shift and make another problem, which is reported.
+8. **Is a pin's slack of 2 mm (¼") near enough to "never move"?** With none, few slanted runs could be
+   pinned.
+9. **Should the page hand back a saved plan that it can't read?** It's kept under the storage key
+   `plan.unread`, which only the browser's own tools can reach.
+
 ## Using it
 
 1. Play with the example, or start an empty yard in meters or in feet from the **Yard** menu.
@@ -21,7 +46,10 @@ only been tried in Chromium.
 5. Mend what's red. Where another post, a rehung gate or gravel boards would do it, there's a button.
 6. Copy the shopping list, or print it with each post's length and each panel's trim.
 
-The plan is kept in the browser, and can be saved to a file. Undo lasts until the page is reloaded.
+The plan is kept in the browser, and can be saved to a file. Undo lasts until the page is reloaded,
+and the **Yard** menu keeps the last ten yards that were replaced.
+
+From the keyboard, Enter on a piece goes to its measurements, or uses the chosen tool on its middle.
 
 ## The rules, and what's proved
 
@@ -32,14 +60,14 @@ gates. promises.stet, beside it, proves what those come to for corners, pins, ga
 | Rule | Proved | Only tested |
 |-|-|-|
 | Pinned posts never move | Each pin is on a run, and has a post at its mark. Reshaping the line, making a fix, or moving or removing another piece leaves each pin as it was. | Finding a pin's mark, and that the page's controls do nothing else to the pins. |
-| No bay is wider than a panel | Every opening is at most a panel wide, or is one of the plan's gates. Each of those gates has an opening of its own, at its mark and of its width. | Where a dragged or carried gate lands. |
+| No bay is wider than a panel | Every opening is at most a panel wide, or is one of the plan's gates. Each of those gates has an opening of its own, at its mark and of its width. | Where a dragged or carried gate lands, and that adding or removing a corner leaves the other gates in place. |
 | Bays, posts and gates add up to each run | They do so exactly, in an unbroken row from corner to corner. So do the figures for the Runs table. | Measuring a run from its corners. |
-| A corner post is counted once, and is long enough | Each corner has just one post, and so does each end of an open fence. Every post reaches the top and the bottom of what hangs on both sides of it. | Refusing a line that touches itself. |
+| A corner post is counted once, and is long enough | Each corner has just one post, and so does each end of an open fence. Every post reaches the top and the bottom of what hangs on both sides of it. | Refusing a line that touches itself, and finding the posts that are too near another run. |
 | Posts are deep enough | Each goes at least the least hole depth into the ground at its own mark, and at least a third of it is buried. | |
-| No gap is missed | A run's ground goes straight between its corners' heights and those that count as on it. Each panel and gate hangs just the clearance above the highest ground between its posts, and its gap goes down to the lowest. A gap is reported just when it's over the safe size and has no gravel boards. Boards reach the lowest ground. | Which heights are near a run, and at what mark. The estimate for a corner that has no height. |
+| No gap is missed | A run's ground goes straight between its corners' heights and those that count as on it. Each panel and gate hangs just the clearance above the highest ground between its posts, and its gap goes down to the lowest. A gap over that ground is reported just when it's over the safe size and has no gravel boards. Boards reach the lowest ground. | Which heights are near a run, and at what mark. The estimate for a corner that has no height. Naming those corners, and the heights left out, under a safe verdict. |
 | No jammed gate is missed | A gate is reported just when its bottom is below the estimated ground at some tenth of its leaf, tried every 5°, or below a height that was typed inside its sweep. A rehanging that's offered passes the same check, and changes only that gate's hinge and swing. | Where the leaf is, what's inside its sweep, the estimate, and the angle and height that are reported. That a rehanging is offered if one would work. |
-| Holes miss the roots | A post is reported just when it's in a stretch of its run that has roots. | Finding those stretches. That the spacing misses them whenever it can, with the fewest posts, which is compared with a search of every mark. |
-| You don't buy short | The shopping list has an item for each post, of a length that's enough, which counts all the posts that need that length. The Posts table has each post once, cut from stock that's long enough. The Panels table has each bay, with the trim that makes a panel fit. The bags are the fewest that hold the concrete. | The concrete's volume, and the list's other items. |
+| Holes miss the roots | A post is reported just when it's in a stretch of its run that has roots. | Finding those stretches. That the spacing puts as few posts in them as it can, and then uses the fewest, which is compared with a search of every mark. |
+| You don't buy short | The shopping list has an item for each post, of a length that's enough, which counts all the posts that need that length. The Posts table has each post once, cut from stock that's long enough. The Panels table has each bay, with the trim that makes a panel fit. The list has a panel for each bay, and the fewest bags that hold the concrete. | The concrete's volume, and the list's gates, boards and notes. |
 
 The proofs stop in three places, past which there are only tests:
 
@@ -58,16 +86,19 @@ The limits on a plan's size and settings are checked at run time, for every edit
   more than 2 mm (¼") from the pin is refused. That slack is for rounding on slanted runs.
 - Along a run, the ground goes straight between the heights that are within 300 mm (9") of it.
   If two are abreast, the one nearer the line counts, or in a tie the lower. Elsewhere it's
-  estimated from all the heights, so measure beside a gate to be sure of its swing.
+  estimated from all the heights, so measure beside a gate to be sure of its swing. If they lie in a
+  narrow strip, only those that are abreast, and 0.5 m (18") apart, give the slope across it.
 - A gate is checked through a quarter turn, against the ground and nothing else.
-- Each run is spaced by itself, so at a corner of only a few degrees, two runs' posts may overlap.
-  A pin that would be on both runs is refused.
+- Each run is spaced by itself, so at a corner of only a few degrees, a post may be within its own
+  width of the other run, and is then reported. A pin that would be on both runs is refused.
+- Removing a corner removes the gates on its two runs, unless the new line passes through them.
 - If no panel can bridge some roots, the panel's width wins, and the post in them is reported.
 - At least a third of each post is buried. Concrete fills each hole, with nothing added for waste.
 - Each bay takes one panel, and offcuts aren't reused.
 - A yard keeps the units that it began with, since converting would round its pins to new places.
 - A plan holds up to about 1 km of fence, and 100 each of corners, gates, trees and other heights.
-  Dragging is jerky well before that, as with 240 m of fence and 20 trees along one run.
+  Dragging is jerky well before that, as with 240 m of fence and 20 trees along one run. With
+  100 large trees along one run, each edit takes several seconds.
 
 ## The code
 
