@@ -123,6 +123,7 @@ fn hang_spans(draft: Plan, laid_out: [Run]) -> List<Span> {
 
   var spans = List<Span>()
   for index, run in laid_out {
+    // The spans so far end where this run begins.
     invariant go_along(spans, laid_out, index)
 
     spans.append(run.openings.map(opening => hang_span(draft, index, run, opening)))

@@ -51,6 +51,7 @@ pub proof fn each_corner_has_one_post(built: Fence, corner: Int) {
     built.posts[i].mark < built.runs[built.posts[i].run].length
   }
 
+  // So a corner's post either begins its run, or is that last one.
   prove every i, post in built.posts {
     if is_corner(built, post.run, post.mark, corner) {
       if corner < built.runs.size {

@@ -100,7 +100,6 @@ fn best_route(
   claim is_spaced(result.marks, from, to, sizes)
 
   var best = priced(evenly(from, to, fewest_bays(to - from, sizes), sizes), roots, sizes, style)
-
   thickets = merged(roots)
 
   // The nearest stops are the quickest to try, and what they find rules out most of the rest.

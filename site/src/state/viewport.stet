@@ -19,6 +19,7 @@ pub live lens = Camera {
   scale: @fitted.scale * @moved.scale,
 }
 
+// How near, in ticks, a click has to be to something to count as on it.
 pub live reach = snap_pixels / @lens.scale
 
 // A tick is another size in other units, as when Undo brings back another yard.
