@@ -6,12 +6,30 @@ pub fn point(x: Int, y: Int) -> Point { Point { x, y } }
 pub fn spot(x: Int, y: Int, height: Int) -> Spot { Spot { point: point(x, y), height } }
 pub fn tree(x: Int, y: Int, root_radius: Int) -> Tree { Tree { point: point(x, y), root_radius } }
 
-// Each corner is (x, y, height). Panels are 1800 by 1200, on posts 100 wide, and 30 off the ground.
-pub fn line_through(corners: [(Int, Int, Int)]) -> Plan {
+// Each corner is (x, y, height). The settings are a new yard's, so gaps of up to 100 are safe.
+pub fn new_yard(corners: [(Int, Int, Int)]) -> Plan {
   var draft = Plan.empty(:metric)
+  draft.corners = corners.map(((x, y, height)) => Corner { point: point(x, y), height })
+  draft
+}
+
+pub fn straight_fence() -> Plan { new_yard([(0, 0, 0), (10_000, 0, 0)]) }
+
+pub fn level_yard() -> Plan {
+  corners = [(0, 0, 0), (10_000, 0, 0), (10_000, 8000, 0), (0, 8000, 0)]
+  Plan { ..new_yard(corners), is_closed: true }
+}
+
+// The straight fence, which turns and comes back this far from itself.
+pub fn alley(width: Int) -> Plan {
+  new_yard([(0, 0, 0), (10_000, 0, 0), (10_000, width, 0), (0, width, 0)])
+}
+
+// Panels are 1800 by 1200, on posts 100 wide, and 30 off the ground.
+pub fn line_through(corners: [(Int, Int, Int)]) -> Plan {
+  var draft = new_yard(corners)
   draft.settings.panel_width = 1800
   draft.settings.safe_gap = 150
-  draft.corners = corners.map(((x, y, height)) => Corner { point: point(x, y), height })
   draft
 }
 

@@ -1,7 +1,9 @@
 import test_tabs { css, open_tab }
 import ../pages { enter, findings, open_with, pick }
 import ../rules/plan { Gate, Plan }
-import ../rules/sample_plans { line_through, pen, point, slope, spot, tree }
+import ../rules/sample_plans {
+  alley, level_yard, line_through, pen, point, slope, spot, straight_fence, tree,
+}
 
 with test_tabs
 
@@ -104,4 +106,27 @@ test "a safe verdict has no caveat if the whole line was measured" {
   tab = open_with(Plan { ..pen(), spots: [spot(1000, 0, 470)] })
   tab.click("Close gaps with gravel boards")
   expect tab.texts(css(".checkup p")) == ["No gap is over 150 mm."]
+}
+
+test "a gate that opens into an alley jams on its far side, until it's flipped" {
+  tab = open_with(Plan { ..alley(700), gates: [Gate { run: 0, mark: 3000, width: 1000 }] })
+  expect findings(tab)[1..] == ["Gate A2–A3 jams at 40°"]
+  expect tab.texts(css(".problems small")) == ["Run C–D is in its way."]
+  expect tab.texts(css("#side .flag")) == ["Jams"] and tab.count(css("#yard .blocked")) == 1
+  tab.click("Flip swing")
+  expect tab.is_visible("No gap is over 100 mm. Every gate swings clear, going by these heights.")
+}
+
+test "a gate on a corner post opens flat against the next run" {
+  tab = open_with(Plan { ..level_yard(), gates: [Gate { run: 0, mark: 0, width: 1000 }] })
+  expect tab.is_visible("No gap is over 100 mm. Every gate swings clear, going by these heights.")
+}
+
+test "a gate jams on a trunk, unless that's out of its reach" {
+  gated = Plan { ..straight_fence(), gates: [Gate { run: 0, mark: 3000, width: 1500 }] }
+  near = open_with(Plan { ..gated, trees: [tree(3500, 1000, 500)] })
+  expect findings(near)[1..] == ["Gate A2–A3 jams at 55°"]
+  expect near.texts(css(".problems small")) == ["The trunk of Tree 1 is in its way."]
+  far = open_with(Plan { ..gated, trees: [tree(3500, 1700, 500)] })
+  expect findings(far) == ["Your dog can't slip under"]
 }
