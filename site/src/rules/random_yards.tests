@@ -90,3 +90,33 @@ pub fn narrow_yard(seed: u64) -> Yard {
 
   Yard { draft, east, south }
 }
+
+// A level yard that's only a few paces across, with corners both sharp and blunt. Each run has a
+// gate of any width that fits, and up to three trees stand anywhere.
+pub fn cramped_yard(seed: u64) -> Plan {
+  var rng = random.new(seed)
+  var draft = Plan { ..Plan.empty(Units.all[rng.below(2)]), is_closed: rng.below(2) == 0 }
+  pace = draft.units.pace
+  (count, start, way) = (3 + rng.below(4), rng.float(), [1.0, -1.0][rng.below(2)])
+  for i in 0..count {
+    angle = 2.0 * math.pi * (start + way * F64(i) / F64(count))
+    radius = F64(pace + rng.below(3 * pace / 2))
+    point = Point { x: whole(radius * angle.cos()), y: whole(radius * angle.sin()) }
+    draft.corners.push(Corner { point, height: 0 })
+  }
+
+  for run, line in draft.lines() {
+    room = line.length() - draft.settings.post_width
+    width = pace / 2 + rng.below(room - pace / 2 - 3 * draft.units.hand)
+    mark = rng.below(3) * (room - width) / 2
+    (hinge, swing) = (Hinge.all[rng.below(2)], Side.all[rng.below(2)])
+    draft.gates.push(Gate { run, mark, width, hinge, swing })
+  }
+
+  for _ in 0..rng.below(4) {
+    point = Point { x: rng.below(5 * pace) - 5 * pace / 2, y: rng.below(5 * pace) - 5 * pace / 2 }
+    draft.trees.push(Tree { point, root_radius: draft.units.hand + rng.below(pace) })
+  }
+
+  draft
+}

@@ -4,9 +4,9 @@ import json
 import math
 import ./fence { Fence, Post, Span }
 import ./geometry { Point }
-import ./plan { Spot }
+import ./plan { Gate, Plan, Spot }
 import ./problems
-import ./random_yards { Yard, narrow_yard, part_way, point_part_way, random_yard }
+import ./random_yards { Yard, cramped_yard, narrow_yard, part_way, point_part_way, random_yard }
 import ./shopping
 
 fn spot_at(built: Fence, run: Int, mark: F64) -> (F64, F64) {
@@ -135,4 +135,103 @@ fn room_around(built: Fence, post: Post) -> F64 {
   }
 
   least
+}
+
+// A string that's stretched between two places.
+data Cord { from: (F64, F64), to: (F64, F64) }
+
+fn cord_along(draft: Plan, run: Int) -> Cord {
+  Cord { from: part_way(draft, run, 0.0), to: part_way(draft, run, 1.0) }
+}
+
+fn Cord.length(self) -> F64 { (@to.0 - @from.0).hypot(@to.1 - @from.1) }
+
+// Returns how far along the cord a place is, and how far to one side.
+fn Cord.locate(self, place: (F64, F64)) -> (F64, F64) {
+  (x, y) = (place.0 - @from.0, place.1 - @from.1)
+  (east, south) = ((@to.0 - @from.0) / @length(), (@to.1 - @from.1) / @length())
+  (x * east + y * south, y * east - x * south)
+}
+
+fn Cord.distance_to(self, place: (F64, F64)) -> F64 {
+  (along, aside) = @locate(place)
+  aside.hypot(along - along.clamp(0.0, @length()))
+}
+
+fn Cord.parts(self, other: Cord) -> Bool { @locate(other.from).1 * @locate(other.to).1 < 0.0 }
+
+fn leaf(draft: Plan, gate: Gate, degrees: F64) -> Cord {
+  run = cord_along(draft, gate.run)
+  is_first = gate.hinge == :first_post
+  mark = gate.mark + draft.settings.post_width / 2 + if is_first { 0 } else { gate.width }
+  (x, y) = part_way(draft, gate.run, F64(mark) / run.length())
+  turn = (if is_first { degrees } else { 180.0 - degrees }).to_radians()
+  heading = (run.to.1 - run.from.1).atan2(run.to.0 - run.from.0)
+  (angle, width) = (heading + if gate.swing == :right { turn } else { -turn }, F64(gate.width))
+  Cord { from: (x, y), to: (x + width * angle.cos(), y + width * angle.sin()) }
+}
+
+fn is_by_run(draft: Plan, held: Cord, run: Int, slack: F64) -> Bool {
+  line = cord_along(draft, run)
+  (held.parts(line) and line.parts(held))
+    or line.distance_to(held.to) <= slack
+    or min(held.distance_to(line.from), held.distance_to(line.to)) <= slack
+}
+
+fn is_by_trunk(draft: Plan, held: Cord, tree: Int, slack: F64) -> Bool {
+  center = draft.trees[tree].point
+  radius = if draft.units == :metric { 150.0 } else { 48.0 }
+  held.distance_to((F64(center.x), F64(center.y))) <= radius + slack
+}
+
+fn is_by_anything(draft: Plan, gate: Gate, held: Cord, slack: F64) -> Bool {
+  for run in 0..draft.run_count() {
+    if run != gate.run and is_by_run(draft, held, run, slack) { return true }
+  }
+
+  for tree in 0..draft.trees.size {
+    if is_by_trunk(draft, held, tree, slack) { return true }
+  }
+
+  false
+}
+
+// Returns the leaf at every twentieth of a degree, between which its latch moves up to four ticks.
+fn pushed(draft: Plan, gate: Gate, from: Int, to: Int) -> List<Cord> {
+  List.filled_by(20 * (to - from) + 1, i => leaf(draft, gate, F64(from) + F64(i) / 20.0))
+}
+
+fn opens_to(draft: Plan, gate: Gate, degrees: Int, slack: F64 = 0.0) -> Bool {
+  not pushed(draft, gate, 0, degrees).any(held => is_by_anything(draft, gate, held, slack))
+}
+
+test "a gate can be pushed as far as it's said to open, and not a step farther" (seed: u64) {
+  draft = cramped_yard(seed)
+  built = Fence.build(draft)
+  found = problems.find(built)
+  for index, gate in draft.gates {
+    jam = problems.jam_of(built, found, index) else {
+      expect opens_to(draft, gate, 90)
+      continue
+    }
+
+    expect jam.degrees == 0 or opens_to(draft, gate, jam.degrees)
+    expect not opens_to(draft, gate, jam.degrees + 5, slack: 2.0)
+  }
+}
+
+test "a rehanging is offered just when the gate could then be pushed right open" (seed: u64) {
+  draft = cramped_yard(seed)
+  built = Fence.build(draft)
+  for problem in problems.find(built) {
+    :jammed_gate(span, _) = problem else continue
+    if problems.fix_for(built, problem) is some(:rehang(_, offered)) {
+      expect opens_to(draft, offered, 90)
+    } else {
+      gate = draft.gates[built.spans[span].gate else panic("only a gate jams")]
+      flipped = gate.with_other_swing()
+      ways = [flipped, gate.with_other_hinge(), flipped.with_other_hinge()]
+      expect not ways.any(way => opens_to(draft, way, 90, slack: 2.0))
+    }
+  }
 }
