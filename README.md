@@ -2,7 +2,8 @@
 
 A fence planner for a hilly yard with a dog in it. It spaces posts between corners and gates and
 around tree roots, steps level panels down the slope, and finds the gaps that the dog could slip
-under and the gates that would swing into the ground. Then it lists what to buy, cut and dig.
+under and the gates that would swing into the ground, the fence or a tree. Then it lists what to
+buy, cut and dig.
 
 It's a web page with no server, written in Stet. Stet's pages are experimental, and this one has
 only been tried in Chromium.
@@ -65,7 +66,7 @@ gates. promises.stet, beside it, proves what those come to for corners, pins, ga
 | A corner post is counted once, and is long enough | Each corner has just one post, and so does each end of an open fence. Every post reaches the top and the bottom of what hangs on both sides of it. | Refusing a line that touches itself, and finding the posts that are too near another run. |
 | Posts are deep enough | Each goes at least the least hole depth into the ground at its own mark, and at least a third of it is buried. | |
 | No gap is missed | A run's ground goes straight between its corners' heights and those that count as on it. Each panel and gate hangs just the clearance above the highest ground between its posts, and its gap goes down to the lowest. A gap over that ground is reported just when it's over the safe size and has no gravel boards. Boards reach the lowest ground. | Which heights are near a run, and at what mark. The estimate for a corner that has no height. Naming those corners, and the heights left out, under a safe verdict. |
-| No jammed gate is missed | A gate is reported just when its bottom is below the estimated ground at some tenth of its leaf, tried every 5°, or below a height that was typed inside its sweep. A rehanging that's offered passes the same check, and changes only that gate's hinge and swing. | Where the leaf is, what's inside its sweep, the estimate, and the angle and height that are reported. That a rehanging is offered if one would work. |
+| No jammed gate is missed | A gate is reported just when its bottom is below the estimated ground at some tenth of its leaf, tried every 5°, or below a height that was typed inside its sweep, or when its leaf is found to touch another run or a trunk. A rehanging that's offered passes the same check, and changes only that gate's hinge and swing. | Where the leaf is, what's inside its sweep, where it touches a run or a trunk, the estimate, and the angle, cause and height that are reported. That a rehanging is offered if one would work. |
 | Holes miss the roots | A post is reported just when it's in a stretch of its run that has roots. | Finding those stretches. That the spacing puts as few posts in them as it can, and then uses the fewest, which is compared with a search of every mark. |
 | You don't buy short | The shopping list has an item for each post, of a length that's enough, which counts all the posts that need that length. The Posts table has each post once, cut from stock that's long enough. The Panels table has each bay, with the trim that makes a panel fit. The list has a panel for each bay, and the fewest bags that hold the concrete. | The concrete's volume, and the list's gates, boards and notes. |
 
@@ -88,7 +89,11 @@ The limits on a plan's size and settings are checked at run time, for every edit
   If two are abreast, the one nearer the line counts, or in a tie the lower. Elsewhere it's
   estimated from all the heights, so measure beside a gate to be sure of its swing. If they lie in a
   narrow strip, only those that are abreast, and 0.5 m (18") apart, give the slope across it.
-- A gate is checked through a quarter turn, against the ground and nothing else.
+- A gate is checked through a quarter turn, against the ground, the other runs' center lines, and
+  trunks, which are all taken as 300 mm (12") across. Its leaf has no thickness, and isn't checked
+  against posts or other gates' leaves.
+- A jam is reported at the last 5° step before the first thing in the way, or at 0°. Things that stop
+  the gate at the same step are tied, and then the ground is named first, a run next and a tree last.
 - Each run is spaced by itself, so at a corner of only a few degrees, a post may be within its own
   width of the other run, and is then reported. A pin that would be on both runs is refused.
 - Removing a corner removes the gates on its two runs, unless the new line passes through them.

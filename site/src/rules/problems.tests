@@ -44,7 +44,7 @@ test "boards close the gaps under panels, but not under a gate" {
 // The ground inside run B–C rises by 1 in 10, so the latch has used up its 30 at 17.5 degrees.
 test "a gate jams when it opens uphill, and is mended by opening the other way" {
   uphill = Plan { ..pen(), gates: [Gate { run: 1, mark: 1000, width: 1000, swing: :right }] }
-  expect found_in(uphill)[0] == :jammed_gate(4, Jam { degrees: 15, rise: 70 })
+  expect found_in(uphill)[0] == :jammed_gate(4, Jam { degrees: 15, obstacle: :ground(70) })
   mended = after_first_fix(uphill)
   expect mended.gates[0].swing == :left and found_in(mended).all(it => it is :gap(_))
 }
@@ -52,7 +52,7 @@ test "a gate jams when it opens uphill, and is mended by opening the other way" 
 test "a height typed where the open gate ends counts in full" {
   gate = Gate { run: 0, mark: 1950, width: 1000 }
   draft = Plan { ..flat(), gates: [gate], spots: [spot(2000, 1000, 200)] }
-  expect found_in(draft) is [:jammed_gate(_, Jam { rise: 170, .. })]
+  expect found_in(draft) is [:jammed_gate(_, Jam { obstacle: :ground(170), .. })]
 }
 
 test "a pinned post in roots is reported, and a free one gets out of them" {
@@ -136,7 +136,7 @@ test "a gate jams on the slope across a dog run, however long that is" {
   corners = [(0, 0, 0), (length, 0, 0), (length, 2000, 400), (0, 2000, 400)]
   gate = Gate { run: 0, mark: length / 2, width: 1000 }
   built = Fence.build(Plan { ..line_through(corners), is_closed: true, gates: [gate] })
-  expect jam_of(built, find(built), 0) == Jam { degrees: 5, rise: 170 }
+  expect jam_of(built, find(built), 0) == Jam { degrees: 5, obstacle: :ground(170) }
 }
 
 // The pin is at (3800, 0), and the way back has a post at (3800, 67).

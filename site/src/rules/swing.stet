@@ -1,14 +1,28 @@
-// Follows a gate through a quarter turn, to see whether it meets the ground.
+// Follows a gate through a quarter turn, to see whether it meets the ground, a run or a trunk.
 import ./fence { Fence, Span }
-import ./geometry { Line, Place, Point, nearest_int }
+import ./geometry { Place, nearest_int }
 import ./plan { Gate, Plan, Spot }
+import ./sweep { Sweep, degree }
 import ./terrain { Sample, Terrain }
+import ./units { inch }
 
 pub const fully_open = 90
 pub const degrees_a_step = 5
 
-// The gate stops at `degrees`, and the ground that's in its way is up to `rise` above its bottom.
-pub data Jam { degrees: Int, rise: Int }
+// The ground that's in a gate's way is up to `rise` above its bottom.
+pub type Obstacle = ground(rise: Int) | run(Int) | tree(Int)
+
+// `degrees` is the last step of the swing before the gate meets the obstacle.
+pub data Jam { degrees: Int, obstacle: Obstacle }
+
+// What the ground alone would do to a gate.
+pub data Scrape { degrees: Int, rise: Int }
+
+data Touch { angle: Int, obstacle: Obstacle }
+
+fn trunk_radius(draft: Plan) -> Int {
+  if draft.units == :metric { 150 } else { 6 * inch }
+}
 
 // Returns where a part of the leaf is. `part` is 0 at the hinge and 1 at the latch.
 pub fn leaf_at(draft: Plan, gate: Gate, degrees: Int, part: F64 = 1.0) -> Place {
@@ -19,26 +33,101 @@ pub fn leaf_at(draft: Plan, gate: Gate, degrees: Int, part: F64 = 1.0) -> Place 
   draft.line(gate.run).place_at(mark, aside: if gate.swing == :right { aside } else { -aside })
 }
 
-// Returns the first step of its swing by which the leaf has passed over a point, if it ever does.
-fn degrees_over(draft: Plan, gate: Gate, point: Point) -> Int? {
-  hinge = leaf_at(draft, gate, 0, part: 0.0)
-  (offset, width) = (point.place().minus(hinge), F64(gate.width))
-  along = offset.dot(leaf_at(draft, gate, 0).minus(hinge)) / width
-  aside = offset.dot(leaf_at(draft, gate, fully_open).minus(hinge)) / width
+fn sweep_of(draft: Plan, gate: Gate) -> Sweep {
+  (hinge, width) = (leaf_at(draft, gate, 0, part: 0.0), F64(gate.width))
+  shut = leaf_at(draft, gate, 0).minus(hinge).times(1.0 / width)
+  open = leaf_at(draft, gate, fully_open).minus(hinge).times(1.0 / width)
+  Sweep { hinge, shut, open, width }
+}
 
-  // A point is rounded to a tick, so one on the edge of the sweep may be just outside it.
-  if min(along, aside) < -1.0 or hinge.distance_to(point.place()) > width + 1.0 { return none }
-  degrees = nearest_int(aside.atan2(along).to_degrees())
-  degrees.clamp(1, fully_open).ceil_div(degrees_a_step) * degrees_a_step
+// Returns the degrees of the last step that's short of an angle, or 0 if none is.
+fn step_before(angle: Int) -> Int {
+  claim result % 5 == 0
+  claim if angle > 0 { result * degree < angle <= (result + 5) * degree } else { result == 0 }
+
+  if angle > 0 { (angle - 1) / (degrees_a_step * degree) * degrees_a_step } else { 0 }
+}
+
+// The leaf meets no ground, no other run and no trunk.
+pub spec fn is_clear(built: Fence, span: Span, gate: Gate) -> Bool {
+  opaque
+
+  clears_ground(built, span, gate) and clears_runs(built, gate) and clears_trunks(built.plan, gate)
+}
+
+spec fn clears_runs(built: Fence, gate: Gate) -> Bool {
+  every i, run in built.runs {
+    i == gate.run or sweep_of(built.plan, gate).angle_to_line(run.line) is none
+  }
+}
+
+spec fn clears_trunks(draft: Plan, gate: Gate) -> Bool {
+  every tree in draft.trees {
+    sweep_of(draft, gate).angle_to_circle(tree.point, trunk_radius(draft)) is none
+  }
+}
+
+// Returns none if the gate opens fully when it's hung in this span. Of the things that stop it at
+// the same step, the ground is named before a run, and a run before a tree.
+pub fn jam(built: Fence, span: Span, gate: Gate) -> Jam? {
+  claim (result is none) == is_clear(built, span, gate)
+
+  // A gate is never said to open through a run or a trunk.
+  claim if result is some(found) and found.degrees > 0 {
+    every touch in runs_touched(built, gate) + trunks_touched(built.plan, gate) {
+      found.degrees * degree < touch.angle
+    }
+  }
+
+  on_ground =
+    scrape(built, span, gate).map(it => Jam { degrees: it.degrees, obstacle: :ground(it.rise) })
+  on_run = first_of(runs_touched(built, gate))
+  on_trunk = first_of(trunks_touched(built.plan, gate))
+  earlier(earlier(on_ground, on_run), on_trunk)
+}
+
+fn earlier(first: Jam?, second: Jam?) -> Jam? {
+  (some(a), some(b)) = (first, second) else return first else second
+  if b.degrees < a.degrees { b } else { a }
+}
+
+fn first_of(touches: [Touch]) -> Jam? {
+  touch = try touches.min_by(it => it.angle)
+  Jam { degrees: step_before(touch.angle), obstacle: touch.obstacle }
+}
+
+fn runs_touched(built: Fence, gate: Gate) -> List<Touch> {
+  claim result.is_empty() == clears_runs(built, gate)
+
+  swept = sweep_of(built.plan, gate)
+  var touches = List<Touch>()
+  for index, run in built.runs {
+    if index == gate.run { continue }
+    angle = swept.angle_to_line(run.line) else continue
+    touches.push(Touch { angle, obstacle: :run(index) })
+  }
+
+  touches
+}
+
+fn trunks_touched(draft: Plan, gate: Gate) -> List<Touch> {
+  claim result.is_empty() == clears_trunks(draft, gate)
+
+  swept = sweep_of(draft, gate)
+  var touches = List<Touch>()
+  for index, tree in draft.trees {
+    angle = swept.angle_to_circle(tree.point, trunk_radius(draft)) else continue
+    touches.push(Touch { angle, obstacle: :tree(index) })
+  }
+
+  touches
 }
 
 // No ground is above the gate's bottom at any tenth of its leaf, every five degrees, and nor is any
 // height that was measured inside its sweep.
-pub spec fn is_clear(built: Fence, span: Span, gate: Gate) -> Bool {
-  opaque
-
+pub spec fn clears_ground(built: Fence, span: Span, gate: Gate) -> Bool {
   (ground, bottom) = (ground_around(built, span), span.level.bottom)
-  clears_all(built.plan.heights(), built.plan, gate, bottom)
+  clears_all(built.plan.heights(), sweep_of(built.plan, gate), bottom)
     and every turn in 1..=18 { is_clear_at(ground, built.plan, gate, 5 * turn, bottom) }
 }
 
@@ -46,35 +135,35 @@ spec fn is_clear_at(ground: Terrain, draft: Plan, gate: Gate, degrees: Int, bott
   every tenth in 1..=10 { height_under(ground, draft, gate, degrees, tenth) <= bottom }
 }
 
-spec fn clears_all(spots: [Spot], draft: Plan, gate: Gate, bottom: Int) -> Bool {
+spec fn clears_all(spots: [Spot], swept: Sweep, bottom: Int) -> Bool {
   every spot in spots {
-    degrees_over(draft, gate, spot.point) is none or spot.height <= bottom
+    swept.angle_to_point(spot.point) is none or spot.height <= bottom
   }
 }
 
-// Returns none if the gate opens fully when it's hung in this span.
-pub fn jam(built: Fence, span: Span, gate: Gate) -> Jam? {
-  claim (result is none) == is_clear(built, span, gate)
+pub fn scrape(built: Fence, span: Span, gate: Gate) -> Scrape? {
+  claim (result is none) == clears_ground(built, span, gate)
 
   (ground, bottom) = (ground_around(built, span), span.level.bottom)
   draft = built.plan
-  var found: Jam? = none
+  var found: Scrape? = none
   for turn in 1..fully_open / degrees_a_step + 1 {
     invariant (found is none)
       == every done in 1..turn { is_clear_at(ground, draft, gate, 5 * done, bottom) }
 
     degrees = turn * degrees_a_step
-    found = with_ground(found, degrees, highest_under(ground, draft, gate, degrees) - bottom)
+    rise = highest_under(ground, draft, gate, degrees) - bottom
+    found = with_ground(found, degrees * degree, rise)
   }
 
   // The top of a hump that was measured may lie between those places.
   spec was_clear = found is none
-  spots = draft.heights()
+  (spots, swept) = (draft.heights(), sweep_of(draft, gate))
   for at, spot in spots {
-    invariant (found is none) == (was_clear and clears_all(spots[..at], draft, gate, bottom))
+    invariant (found is none) == (was_clear and clears_all(spots[..at], swept, bottom))
 
-    degrees = degrees_over(draft, gate, spot.point) else continue
-    found = with_ground(found, degrees, spot.height - bottom)
+    angle = swept.angle_to_point(spot.point) else continue
+    found = with_ground(found, angle, spot.height - bottom)
   }
 
   found
@@ -96,11 +185,11 @@ fn height_under(ground: Terrain, draft: Plan, gate: Gate, degrees: Int, tenth: I
   nearest_int(ground.height_at(leaf_at(draft, gate, degrees, part: F64(tenth) / 10.0)))
 }
 
-// Ground that's above the gate's bottom at `degrees` stops it a step earlier.
-fn with_ground(found: Jam?, degrees: Int, rise: Int) -> Jam? {
+// Ground that's above the gate's bottom at an angle stops it at the step before.
+fn with_ground(found: Scrape?, angle: Int, rise: Int) -> Scrape? {
   if rise <= 0 { return found }
-  stop = degrees - degrees_a_step
-  Jam { degrees: min(stop, found?.degrees else stop), rise: max(rise, found?.rise else rise) }
+  stop = step_before(angle)
+  Scrape { degrees: min(stop, found?.degrees else stop), rise: max(rise, found?.rise else rise) }
 }
 
 // The yard's terrain only roughly follows the fence's own ground, so it's tied down at the gateway.

@@ -8,6 +8,7 @@ import ./plan { Gate, Plan, Spot }
 import ./problems
 import ./random_yards { Yard, cramped_yard, narrow_yard, part_way, point_part_way, random_yard }
 import ./shopping
+import ./swing { Jam, Scrape }
 
 fn spot_at(built: Fence, run: Int, mark: F64) -> (F64, F64) {
   part_way(built.plan, run, mark / F64(built.runs[run].length))
@@ -95,10 +96,17 @@ test "a gate on an even slope jams by as much as the ground rises in its way" (s
   found = problems.find(built)
   for span in built.spans {
     gate = span.gate else continue
-    reported = problems.jam_of(built, found, gate)?.rise else 0
+    scrape = swing.scrape(built, span, yard.draft.gates[gate])
 
     // Between two steps of the swing, the ground can be up to two more ticks higher.
-    expect F64(reported).is_near(max(rise_in_the_way(yard, built, span, gate), 0.0), 4.0)
+    expect F64(scrape?.rise else 0).is_near(max(rise_in_the_way(yard, built, span, gate), 0.0), 4.0)
+
+    // That's what is reported, unless a run or a trunk stops the gate at an earlier step.
+    expect match problems.jam_of(built, found, gate) {
+      none => scrape is none
+      some(Jam { degrees, obstacle: :ground(rise) }) => scrape == Scrape { degrees, rise }
+      some(jam) => jam.degrees < (scrape?.degrees else 90)
+    }
   }
 }
 
@@ -216,7 +224,11 @@ test "a gate can be pushed as far as it's said to open, and not a step farther" 
     }
 
     expect jam.degrees == 0 or opens_to(draft, gate, jam.degrees)
-    expect not opens_to(draft, gate, jam.degrees + 5, slack: 2.0)
+    expect pushed(draft, gate, jam.degrees, jam.degrees + 5).any(held => match jam.obstacle {
+      :ground(_) => false
+      :run(run) => run != gate.run and is_by_run(draft, held, run, 2.0)
+      :tree(tree) => is_by_trunk(draft, held, tree, 2.0)
+    })
   }
 }
 

@@ -135,7 +135,11 @@ fn detail(built: Fence, problem: Problem) -> Text {
     :gap(index) if built.spans[index].opening.is_gate =>
       "Move it to flatter ground, or make it narrower."
     :gap(_) => "Up to {system.short(built.plan.settings.safe_gap)} is safe."
-    :jammed_gate(_, jam) => "The ground in its way is {system.short(jam.rise)} too high."
+    :jammed_gate(_, jam) => match jam.obstacle {
+      :ground(rise) => "The ground in its way is {system.short(rise)} too high."
+      :run(run) => "{Piece.run(run).name(built)} is in its way."
+      :tree(tree) => "The trunk of {Piece.tree(tree).name(built)} is in its way."
+    }
     :post_in_roots(index) if built.is_free(index) =>
       "No panel can bridge them. Dig by hand, or move the line."
     :post_in_roots(_) => "It stays where you put it. Move it, or dig by hand."
