@@ -1,4 +1,4 @@
-import test_tabs { css, open_tab }
+import test_tabs { BrowserTab, css, open_tab }
 import ../pages { enter, findings, open_with, pick }
 import ../rules/plan { Gate, Plan }
 import ../rules/sample_plans {
@@ -129,4 +129,62 @@ test "a gate jams on a trunk, unless that's out of its reach" {
   expect near.texts(css(".problems small")) == ["The trunk of Tree 1 is in its way."]
   far = open_with(Plan { ..gated, trees: [tree(3500, 1700, 500)] })
   expect findings(far) == ["Your dog can't slip under"]
+}
+
+// The ditch is in the third bay, whose panel hangs at 30 on posts that go down to -615.
+fn ditched(height: Int, uses_boards: Bool = true) -> Plan {
+  var draft = straight_fence()
+  draft.spots = [spot(3700, 0, 0), spot(4700, 0, 0), spot(4200, 0, height)]
+  draft.settings.uses_boards = uses_boards
+  draft
+}
+
+// Returns the boards on the shopping list and in the Panels table, and the bays drawn with some.
+fn boards_shown(tab: BrowserTab) -> (Int, Int, Int) {
+  tab.click("Shopping list")
+  items = tab.texts(css(".topic-shopping tbody :is(th, td)")).chunks(3).list()
+  listed =
+    items.filter(cells => cells[0].starts_with("Gravel board")).sum(cells => number(cells[1]))
+  tab.click("Panels")
+  tabled = tab.texts(css(".topic-panels tbody td:last-child")).sum(cell => number(cell))
+  (listed, tabled, tab.count(css("#side .boarded")))
+}
+
+fn number(cell: Str) -> Int {
+  if cell == "–" { 0 } else { cell.to_int() else panic("not a count") }
+}
+
+test "boards that end above their posts' feet close a ditch" {
+  tab = open_with(ditched(-570))
+  expect boards_shown(tab) == (4, 4, 1)
+  expect tab.texts(css(".checkup h2.success")) == ["Your dog can't slip under"]
+}
+
+test "a ditch gets no boards until its posts go as deep as they would" {
+  tab = open_with(ditched(-580))
+  expect boards_shown(tab) == (0, 0, 0)
+  expect findings(tab) == ["Your dog could slip under in 1 place", "610 mm gap under panel A2–A3"]
+  expect tab.texts(css(".problems small"))
+    == ["It's too deep for gravel boards, which would end below the foot of a post."]
+  expect tab.count(css("#yard .leak, #side .unsafe")) == 2
+  expect not tab.is_visible("Close gaps with gravel boards")
+  enter(tab, "Least hole depth", "719")
+  expect boards_shown(tab) == (0, 0, 0)
+  enter(tab, "Least hole depth", "720")
+  expect boards_shown(tab) == (5, 5, 1)
+  expect tab.texts(css(".checkup h2.success")) == ["Your dog can't slip under"]
+}
+
+test "boards are only offered if they'd close a gap" {
+  var draft = ditched(-580, uses_boards: false)
+  deep = open_with(draft)
+  expect deep.texts(css(".problems small")) == ["Up to 100 mm is safe."]
+  expect not deep.is_visible("Close gaps with gravel boards")
+
+  draft.spots.extend([spot(8500, 0, 0), spot(9000, 0, -200)])
+  mixed = open_with(draft)
+  expect findings(mixed)[0] == "Your dog could slip under in 2 places"
+  mixed.click("Close gaps with gravel boards")
+  expect findings(mixed) == ["Your dog could slip under in 1 place", "610 mm gap under panel A2–A3"]
+  expect not mixed.is_visible("Close gaps with gravel boards")
 }
