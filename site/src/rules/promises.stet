@@ -2,6 +2,7 @@
 import ./fence { Fence, Post, Span }
 import ./geometry { Point }
 import ./plan { pin_mark }
+import ./problems
 import ./run_layout
 import ./runs
 
@@ -111,6 +112,15 @@ pub proof fn no_bay_is_wider_than_a_panel(built: Fence) {
       or span.opening.to - span.opening.from - built.plan.settings.post_width
         <= built.plan.settings.panel_width
   }
+}
+
+pub proof fn no_board_ends_below_its_posts(built: Fence, index: Int) {
+  require 0 <= index < built.spans.size
+
+  spec boards = problems.boards_under(built.plan, built.spans[index])
+  spec end = built.spans[index].level.bottom - boards * problems.board_height(built.plan)
+  claim built.posts[index].upright.foot <= end
+  claim built.posts[(index + 1) % built.posts.size].upright.foot <= end
 }
 
 proof fn spans_are_in_order(built: Fence, count: Int) {
