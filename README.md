@@ -56,7 +56,8 @@ From the keyboard, Enter on a piece goes to its measurements, or uses the chosen
 
 Lengths are whole millimeters, or whole eighths of an inch, so sums are exact. The page only ever
 shows a `Fence` (site/src/rules/fence.stet), whose type carries the rules about its posts, panels and
-gates. promises.stet, beside it, proves what those come to for corners, pins, gates and bays.
+gates. promises.stet, beside it, proves what those come to for corners, pins, gates, bays and
+boards.
 
 | Rule | Proved | Only tested |
 |-|-|-|
@@ -65,7 +66,8 @@ gates. promises.stet, beside it, proves what those come to for corners, pins, ga
 | Bays, posts and gates add up to each run | They do so exactly, in an unbroken row from corner to corner. So do the figures for the Runs table. | Measuring a run from its corners. |
 | A corner post is counted once, and is long enough | Each corner has just one post, and so does each end of an open fence. Every post reaches the top and the bottom of what hangs on both sides of it. | Refusing a line that touches itself, and finding the posts that are too near another run. |
 | Posts are deep enough | Each goes at least the least hole depth into the ground at its own mark, and at least a third of it is buried. | |
-| No gap is missed | A run's ground goes straight between its corners' heights and those that count as on it. Each panel and gate hangs just the clearance above the highest ground between its posts, and its gap goes down to the lowest. A gap over that ground is reported just when it's over the safe size and has no gravel boards. Boards reach the lowest ground. | Which heights are near a run, and at what mark. The estimate for a corner that has no height. Naming those corners, and the heights left out, under a safe verdict. |
+| No gap is missed | A run's ground goes straight between its corners' heights and those that count as on it. Each panel and gate hangs just the clearance above the highest ground between its posts, and its gap goes down to the lowest. A gap over that ground is reported just when it's over the safe size and has no gravel boards. | Which heights are near a run, and at what mark. The estimate for a corner that has no height. Naming those corners, and the heights left out, under a safe verdict. |
+| Boards have posts to be fixed to | With boards on, an unsafe gap under a panel gets them just when they can reach its lowest ground without going below the foot of either post, and then gets the fewest that do. The Panels table has that number. They're offered just when a reported gap could take them. | The total on the shopping list. |
 | No jammed gate is missed | A gate is reported just when its bottom is below the estimated ground at some tenth of its leaf, tried every 5°, or below a height that was typed inside its sweep, or when its leaf is found to touch another run or a trunk. A rehanging that's offered passes the same check, and changes only that gate's hinge and swing. | Where the leaf is, what's inside its sweep, where it touches a run or a trunk, the estimate, and the angle, cause and height that are reported. That a rehanging is offered if one would work. |
 | Holes miss the roots | A post is reported just when it's in a stretch of its run that has roots. | Finding those stretches. That the spacing puts as few posts in them as it can, and then uses the fewest, which is compared with a search of every mark. |
 | You don't buy short | The shopping list has an item for each post, of a length that's enough, which counts all the posts that need that length. The Posts table has each post once, cut from stock that's long enough. The Panels table has each bay, with the trim that makes a panel fit. The list has a panel for each bay, and the fewest bags that hold the concrete. | The concrete's volume, and the list's gates, boards and notes. |
@@ -94,6 +96,9 @@ The limits on a plan's size and settings are checked at run time, for every edit
   against posts or other gates' leaves.
 - A jam is reported at the last 5° step before the first thing in the way, or at 0°. Things that stop
   the gate at the same step are tied, and then the ground is named first, a run next and a tree last.
+- A bay gets all of its gravel boards or none. They're whole boards, and none may end below the foot of
+  either post. Posts aren't lengthened for them, so a gap that's too deep stays reported. A larger
+  **Least hole depth** makes room for more.
 - Each run is spaced by itself, so at a corner of only a few degrees, a post may be within its own
   width of the other run, and is then reported. A pin that would be on both runs is refused.
 - Removing a corner removes the gates on its two runs, unless the new line passes through them.

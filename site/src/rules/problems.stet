@@ -15,9 +15,30 @@ pub type Problem =
 
 pub type Fix = halve_bay(span: Int) | rehang(index: Int, gate: Gate)
 
-pub spec fn is_unsafe(draft: Plan, span: Span) -> Bool {
-  span.level.bottom - span.level.lowest.height > draft.settings.safe_gap
-    and (span.opening.is_gate or not draft.settings.uses_boards)
+pub spec fn daylight(span: Span) -> Int { span.level.bottom - span.level.lowest.height }
+
+// This many boards reach a bay's lowest ground, without going below the foot of either post.
+pub spec fn is_sound_stack(built: Fence, index: Int, count: Int) -> Bool {
+  require 0 <= index < built.spans.size
+
+  level = built.spans[index].level
+  end = level.bottom - count * board_height(built.plan)
+  end <= level.lowest.height
+    and end >= built.posts[index].upright.foot
+    and end >= built.posts[(index + 1) % built.posts.size].upright.foot
+}
+
+pub spec fn can_be_boarded(built: Fence, index: Int) -> Bool {
+  require 0 <= index < built.spans.size
+
+  not built.spans[index].opening.is_gate and any count: Int { is_sound_stack(built, index, count) }
+}
+
+pub spec fn is_unsafe(built: Fence, index: Int) -> Bool {
+  require 0 <= index < built.spans.size
+
+  daylight(built.spans[index]) > built.plan.settings.safe_gap
+    and not (built.plan.settings.uses_boards and can_be_boarded(built, index))
 }
 
 pub spec fn has_just_the_jams(found: [Problem], built: Fence) -> Bool {
@@ -31,7 +52,7 @@ pub spec fn has_just_the_jams(found: [Problem], built: Fence) -> Bool {
 
 pub fn find(built: Fence) -> List<Problem> {
   // No gap that the dog could get through goes unreported, and no other is reported.
-  claim every i, span in built.spans { result.has(:gap(i)) == is_unsafe(built.plan, span) }
+  claim every i in 0..built.spans.size { result.has(:gap(i)) == is_unsafe(built, i) }
 
   // The same goes for the gates that jam, and the posts that stand in roots or are crowded.
   claim has_just_the_jams(result, built)
@@ -67,11 +88,11 @@ fn find_jams(built: Fence) -> List<Problem> {
 
 fn find_gaps(built: Fence) -> List<Problem> {
   claim every it in result { it is :gap(_) }
-  claim every i, span in built.spans { result.has(:gap(i)) == is_unsafe(built.plan, span) }
+  claim every i in 0..built.spans.size { result.has(:gap(i)) == is_unsafe(built, i) }
 
   var found = List<Problem>()
-  for index, span in built.spans {
-    if lets_dog_out(built.plan, span) { found.push(:gap(index)) }
+  for index in 0..built.spans.size {
+    if lets_dog_out(built, index) { found.push(:gap(index)) }
   }
 
   found
@@ -103,35 +124,59 @@ pub fn jam_of(built: Fence, found: [Problem], gate: Int) -> Jam? {
   none
 }
 
-pub fn lets_dog_out(draft: Plan, span: Span) -> Bool {
-  require draft.settings.safe_gap > 0
-  claim result == is_unsafe(draft, span)
+pub fn lets_dog_out(built: Fence, index: Int) -> Bool {
+  claim result == is_unsafe(built, index)
 
-  span.level.gap() - boards_under(draft, span) * board_height(draft) > draft.settings.safe_gap
+  covered = boards_under(built, index) * board_height(built.plan)
+  built.spans[index].level.gap() - covered > built.plan.settings.safe_gap
 }
 
 pub fn board_height(draft: Plan) -> Int {
   if draft.units == :metric { 150 } else { 6 * inch }
 }
 
-// Gravel boards are stacked under a panel, and dug into the slope, until they reach its lowest
-// ground. A gate has to swing, so it can't have any.
-pub fn boards_under(draft: Plan, span: Span) -> Int {
-  spec daylight = span.level.bottom - span.level.lowest.height
-  claim if draft.settings.uses_boards
-      and not span.opening.is_gate
-      and daylight > draft.settings.safe_gap {
-    (result - 1) * board_height(draft) < daylight <= result * board_height(draft)
+pub fn boards_under(built: Fence, index: Int) -> Int {
+  require 0 <= index < built.spans.size
+
+  spec gap = daylight(built.spans[index])
+  claim if built.plan.settings.uses_boards
+      and gap > built.plan.settings.safe_gap
+      and can_be_boarded(built, index) {
+    (result - 1) * board_height(built.plan) < gap <= result * board_height(built.plan)
   } else {
     result == 0
   }
 
-  gap = span.level.gap()
-  if not draft.settings.uses_boards or span.opening.is_gate or gap <= draft.settings.safe_gap {
-    return 0
+  // A gap that's too large is either boarded or, as `find` claims, reported.
+  claim if gap > built.plan.settings.safe_gap { (result == 0) == is_unsafe(built, index) }
+
+  if built.plan.settings.uses_boards { boards_to_close(built, index) else 0 } else { 0 }
+}
+
+pub fn would_boards_help(built: Fence) -> Bool {
+  claim result == any i in 0..built.spans.size { is_unsafe(built, i) and can_be_boarded(built, i) }
+
+  if built.plan.settings.uses_boards { return false }
+  for index in 0..built.spans.size {
+    if boards_to_close(built, index) is not none { return true }
   }
 
-  gap.ceil_div(board_height(draft))
+  false
+}
+
+// Gravel boards are stacked under a panel, and dug into the slope, until they reach its lowest
+// ground. Each is fixed to both posts. A gate has to swing, so it can't have any.
+fn boards_to_close(built: Fence, index: Int) -> Int? {
+  spec is_too_large = daylight(built.spans[index]) > built.plan.settings.safe_gap
+  claim if result is some(boards) { is_sound_stack(built, index, boards) }
+  claim (result is not none) == (is_too_large and can_be_boarded(built, index))
+
+  (span, height) = (built.spans[index], board_height(built.plan))
+  if span.opening.is_gate or span.level.gap() <= built.plan.settings.safe_gap { return none }
+  count = span.level.gap().ceil_div(height)
+  end = span.level.bottom - count * height
+  (first, second) = (built.posts[index], built.posts[(index + 1) % built.posts.size])
+  if end >= max(first.upright.foot, second.upright.foot) { count } else { none }
 }
 
 // A fix is only offered if it really ends the problem.

@@ -117,7 +117,7 @@ pub proof fn no_bay_is_wider_than_a_panel(built: Fence) {
 pub proof fn no_board_ends_below_its_posts(built: Fence, index: Int) {
   require 0 <= index < built.spans.size
 
-  spec boards = problems.boards_under(built.plan, built.spans[index])
+  spec boards = problems.boards_under(built, index)
   spec end = built.spans[index].level.bottom - boards * problems.board_height(built.plan)
   claim built.posts[index].upright.foot <= end
   claim built.posts[(index + 1) % built.posts.size].upright.foot <= end

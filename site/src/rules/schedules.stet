@@ -69,6 +69,7 @@ pub fn panels(built: Fence) -> List<PanelRow> {
       and not span.opening.is_gate
       and row.width == span.opening.width
       and row.gap == span.level.gap()
+      and row.boards == problems.boards_under(built, row.index)
   }
 
   claim every i in 1..result.size { result[i - 1].index < result[i].index }
@@ -83,7 +84,7 @@ pub fn panels(built: Fence) -> List<PanelRow> {
       cut_off: built.plan.settings.panel_width - span.opening.width,
       step: step_up_to(built, index),
       gap: span.level.gap(),
-      boards: problems.boards_under(built.plan, span),
+      boards: problems.boards_under(built, index),
     })
   }
 

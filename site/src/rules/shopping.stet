@@ -153,7 +153,7 @@ fn boards(built: Fence) -> Item {
   draft = built.plan
   length = draft.units.long(draft.settings.panel_width)
   Item {
-    count: built.spans.sum(span => problems.boards_under(draft, span)),
+    count: List.filled_by(built.spans.size, i => problems.boards_under(built, i)).sum(),
     name: "Gravel board, {length} long, {draft.units.short(problems.board_height(draft))} high",
     note: "To dig in under the panels with gaps",
   }

@@ -75,6 +75,28 @@ test "a pit anywhere on the line shows in the gap above it" (seed: u64, percent:
   }
 }
 
+test "the list has the boards that can be fixed to both posts, one by one" (seed: u64) {
+  var draft = random_yard(seed).draft
+  draft.settings.uses_boards = true
+  built = Fence.build(draft)
+  height = if draft.units == :metric { 150 } else { 48 }
+  var total = 0
+  for i, span in built.spans {
+    if span.gate is not none or span.level.gap() <= draft.settings.safe_gap { continue }
+    feet = [i, (i + 1) % built.posts.size].map(post => built.posts[post].upright.foot)
+    var edge = span.level.bottom, count = 0
+    while edge > span.level.lowest.height and feet.all(foot => foot <= edge - height) {
+      edge -= height
+      count += 1
+    }
+
+    if edge <= span.level.lowest.height { total += count }
+  }
+
+  items = shopping.list(built).filter(item => item.name.starts_with("Gravel board"))
+  expect items.sum(item => item.count) == total
+}
+
 // On an even slope, the highest ground in a gate's way is under its latch, if it's not at the
 // hinge.
 fn rise_in_the_way(yard: Yard, built: Fence, span: Span, index: Int) -> F64 {

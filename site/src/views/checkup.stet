@@ -9,7 +9,7 @@ import ../state/workspace
 import ../state/yards
 
 pub view Checkup(built: Fence, found: [Problem]) {
-  gaps = built.spans.filter(span => problems.lets_dog_out(built.plan, span))
+  gaps = found.filter(it => it is :gap(_))
   is_measured = built.plan.heights().size >= 2
 
   <section class="checkup" aria-label="Checkup" tabindex="-1">
@@ -31,7 +31,7 @@ pub view Checkup(built: Fence, found: [Problem]) {
     <ul class="problems">
       for i, problem in found key i { <Finding built={built} problem={problem}/> }
     </ul>
-    if gaps.any(span => not span.opening.is_gate) {
+    if problems.would_boards_help(built) {
       <button class="small" on.click={workspace.change(it => it.settings.uses_boards = true)}>
         "Close gaps with gravel boards"
       </button>
@@ -134,6 +134,8 @@ fn detail(built: Fence, problem: Problem) -> Text {
   match problem {
     :gap(index) if built.spans[index].opening.is_gate =>
       "Move it to flatter ground, or make it narrower."
+    :gap(_) if built.plan.settings.uses_boards =>
+      "It's too deep for gravel boards, which would end below the foot of a post."
     :gap(_) => "Up to {system.short(built.plan.settings.safe_gap)} is safe."
     :jammed_gate(_, jam) => match jam.obstacle {
       :ground(rise) => "The ground in its way is {system.short(rise)} too high."

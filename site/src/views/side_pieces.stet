@@ -15,8 +15,8 @@ pub view SideSpan(built: Fence, sheet: Sheet, index: Int) {
 
   <polygon
     class="daylight"
-    class.unsafe={problems.lets_dog_out(built.plan, span)}
-    class.boarded={problems.boards_under(built.plan, span) > 0}
+    class.unsafe={problems.lets_dog_out(built, index)}
+    class.boarded={problems.boards_under(built, index) > 0}
     points={svg.points(sheet.gap(built, span))}
   />
   <Handle

@@ -47,7 +47,7 @@ pub view YardRun(built: Fence, lens: Camera, index: Int) {
       if span.run != index { continue }
       points = stretch(built, lens, index, span.opening.from, span.opening.to)
       if span.opening.is_gate { <polyline class="gateway" points={points}/> }
-      if problems.lets_dog_out(built.plan, span) { <polyline class="leak" points={points}/> }
+      if problems.lets_dog_out(built, i) { <polyline class="leak" points={points}/> }
     }
     if F64(run.length) * lens.scale > 50.0 {
       <text y="4" transform="translate({svg.pair(label)}) rotate({degrees})">
