@@ -1,6 +1,6 @@
 import test_tabs { BrowserTab, css, open_tab }
 import ../pages { enter, findings, open_with, pick }
-import ../rules/plan { Gate, Plan }
+import ../rules/plan { Gate, Plan, Spot }
 import ../rules/sample_plans {
   alley, level_yard, line_through, pen, point, slope, spot, straight_fence, tree,
 }
@@ -187,4 +187,58 @@ test "boards are only offered if they'd close a gap" {
   mixed.click("Close gaps with gravel boards")
   expect findings(mixed) == ["Your dog could slip under in 1 place", "610 mm gap under panel A2–A3"]
   expect not mixed.is_visible("Close gaps with gravel boards")
+}
+
+fn is_green(tab: BrowserTab) -> Bool {
+  tab.texts(css(".checkup h2.success")) == ["Your dog can't slip under"]
+    and tab.count(css(".problems li")) == 0
+}
+
+fn is_unsure(tab: BrowserTab) -> Bool {
+  findings(tab)[0] == "Measure more to be sure"
+    and tab.count(css(".checkup .success, .checkup .danger")) == 0
+    and not tab.screen().contains("No gap")
+}
+
+test "a dip just off the line leaves the verdict in doubt" {
+  tab = open_with(Plan {
+    ..straight_fence(),
+    spots: [each(spot(4000, 400, -600), spot(4000, 1000, -101))],
+  })
+
+  expect is_unsure(tab)
+  expect findings(tab)[1..] == ["Height 1 may mean a gap under run A–B"]
+  expect tab.texts(css(".problems small")) == ["Measure the ground on the line, 4 m from A."]
+  expect tab.texts(css(".checkup .caveat")) == ["Off the line, so not checked for gaps: Height 1."]
+}
+
+test "a dip that's shallow enough or far enough away doesn't" {
+  spots: List<Spot> = [each(spot(4000, 1000, -100), spot(4000, 1100, -600))]
+  expect is_green(open_with(Plan { ..straight_fence(), spots }))
+}
+
+test "a height on the line within 300 mm settles a doubt" {
+  dip = spot(4000, 400, -600)
+  expect is_green(open_with(Plan { ..straight_fence(), spots: [dip, spot(4300, 0, 0)] }))
+  expect is_unsure(open_with(Plan { ..straight_fence(), spots: [dip, spot(4400, 0, 0)] }))
+}
+
+test "the verdict isn't green until every corner has been measured" {
+  var draft = level_yard()
+  for corner in 2..4 { draft.corners[corner].height = none }
+  tab = open_with(draft)
+  expect is_unsure(tab)
+  expect tab.texts(css(".checkup p"))
+    == ["Only estimated, so type a height to be sure: Corner C, Corner D."]
+  pick(tab, "Corner C")
+  enter(tab, "Ground height", "0")
+  expect is_unsure(tab)
+  pick(tab, "Corner D")
+  enter(tab, "Ground height", "0")
+  expect is_green(tab)
+}
+
+test "heights with no fence don't make the verdict green" {
+  tab = open_with(Plan { ..Plan.empty(:metric), spots: [spot(0, 0, 0), spot(4000, 0, 0)] })
+  expect findings(tab) == ["Draw the fence line"] and tab.count(css(".checkup .success")) == 0
 }
