@@ -97,6 +97,9 @@ pub fn Plan.heights(self) -> List<Spot> {
   @corners.filter_map(corner => Spot { point: corner.point, height: try corner.height }) + @spots
 }
 
+// It takes two heights to show a slope.
+pub fn Plan.is_measured(self) -> Bool { @heights().size >= 2 }
+
 pub fn Plan.samples(self) -> List<Sample> {
   @heights().map(spot => Sample { place: spot.point.place(), height: F64(spot.height) })
 }

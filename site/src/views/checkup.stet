@@ -5,25 +5,21 @@ import ../rules/fence { Fence }
 import ../rules/pieces { Piece }
 import ../rules/plan { Plan }
 import ../rules/problems { Fix, Problem }
+import ../rules/verdict { Verdict }
 import ../state/workspace
 import ../state/yards
 
 pub view Checkup(built: Fence, found: [Problem]) {
-  gaps = found.filter(it => it is :gap(_))
-  is_measured = built.plan.heights().size >= 2
+  verdict = Verdict.on(built)
 
   <section class="checkup" aria-label="Checkup" tabindex="-1">
-    <h2
-      role="status"
-      class.danger={not gaps.is_empty()}
-      class.success={gaps.is_empty() and is_measured}
-    >
+    <h2 role="status" class.danger={verdict is :leaks(_)} class.success={verdict == :safe}>
       <Icon name={icons.dog}/>
-      {verdict(built, gaps.size, is_measured)}
+      {headline(built, verdict)}
     </h2>
-    if built.runs.is_empty() {
+    if verdict == :no_fence {
       <p>"Click the lawn at each corner of the fence. You can type exact lengths afterward."</p>
-    } else if not is_measured {
+    } else if not built.plan.is_measured() {
       <p>"Select each corner and type its ground height, measured from any level you like."</p>
     } else if found.is_empty() {
       <p>{all_clear(built)}</p>
@@ -36,7 +32,7 @@ pub view Checkup(built: Fence, found: [Problem]) {
         "Close gaps with gravel boards"
       </button>
     }
-    if not built.runs.is_empty() and is_measured and gaps.is_empty() { <Caveats built={built}/> }
+    if verdict == :safe { <Caveats built={built}/> }
     if not built.runs.is_empty() and not built.plan.is_closed {
       <p>"The line is open, so its two ends have to meet a wall or another fence."</p>
     }
@@ -97,12 +93,15 @@ fn culprit(built: Fence, problem: Problem) -> Piece {
   }
 }
 
-fn verdict(built: Fence, gaps: Int, is_measured: Bool) -> Text {
+fn headline(built: Fence, verdict: Verdict) -> Text {
   name = built.plan.settings.dog_name.trim()
   dog = if name.is_empty() { "Your dog" } else { name }
-  if built.runs.is_empty() { return "Draw the fence line" }
-  if gaps > 0 { return "{dog} could slip under in {gaps.with_noun("place")}" }
-  if is_measured { "{dog} can't slip under" } else { "The yard is flat so far" }
+  match verdict {
+    :no_fence => "Draw the fence line"
+    :leaks(places) => "{dog} could slip under in {places.with_noun("place")}"
+    :flat_so_far => "The yard is flat so far"
+    :safe => "{dog} can't slip under"
+  }
 }
 
 fn all_clear(built: Fence) -> Text {
