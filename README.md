@@ -45,6 +45,7 @@ The brief doesn't settle these. Each has been tried, and does what's said here.
 3. Select each corner and type its ground height. Use **Height** for dips and humps.
 4. Add gates and trees, and drag them about. Dragging a post pins it.
 5. Mend what's red. Where another post, a rehung gate or gravel boards would do it, there's a button.
+   Measure wherever the page is in doubt.
 6. Copy the shopping list, or print it with each post's length and each panel's trim.
 
 The plan is kept in the browser, and can be saved to a file. Undo lasts until the page is reloaded,
@@ -66,7 +67,8 @@ boards.
 | Bays, posts and gates add up to each run | They do so exactly, in an unbroken row from corner to corner. So do the figures for the Runs table. | Measuring a run from its corners. |
 | A corner post is counted once, and is long enough | Each corner has just one post, and so does each end of an open fence. Every post reaches the top and the bottom of what hangs on both sides of it. | Refusing a line that touches itself, and finding the posts that are too near another run. |
 | Posts are deep enough | Each goes at least the least hole depth into the ground at its own mark, and at least a third of it is buried. | |
-| No gap is missed | A run's ground goes straight between its corners' heights and those that count as on it. Each panel and gate hangs just the clearance above the highest ground between its posts, and its gap goes down to the lowest. A gap over that ground is reported just when it's over the safe size and has no gravel boards. | Which heights are near a run, and at what mark. The estimate for a corner that has no height. Naming those corners, and the heights left out, under a safe verdict. |
+| No gap is missed | A run's ground goes straight between its corners' heights and those that count as on it. Each panel and gate hangs just the clearance above the highest ground between its posts, and its gap goes down to the lowest. A gap over that ground is reported just when it's over the safe size and has no gravel boards. | Which heights are near a run, and at what mark. The estimate for a corner that has no height. Naming those corners, and the heights left out, when there's no gap. |
+| Green means measured | A fence's verdict is safe just when it has no reported gap, no doubt, and a typed height at every corner. Every doubt that a height is found to raise is listed, and no other. | Whether a height raises a doubt, and at what mark, which is compared with the rule worked by hand. The verdict's words and color. |
 | Boards have posts to be fixed to | With boards on, an unsafe gap under a panel gets them just when they can reach its lowest ground without going below the foot of either post, and then gets the fewest that do. The Panels table has that number. They're offered just when a reported gap could take them. | The total on the shopping list. |
 | No jammed gate is missed | A gate is reported just when its bottom is below the estimated ground at some tenth of its leaf, tried every 5°, or below a height that was typed inside its sweep, or when its leaf is found to touch another run or a trunk. A rehanging that's offered passes the same check, and changes only that gate's hinge and swing. | Where the leaf is, what's inside its sweep, where it touches a run or a trunk, the estimate, and the angle, cause and height that are reported. That a rehanging is offered if one would work. |
 | Holes miss the roots | A post is reported just when it's in a stretch of its run that has roots. | Finding those stretches. That the spacing puts as few posts in them as it can, and then uses the fewest, which is compared with a search of every mark. |
@@ -91,6 +93,12 @@ The limits on a plan's size and settings are checked at run time, for every edit
   If two are abreast, the one nearer the line counts, or in a tie the lower. Elsewhere it's
   estimated from all the heights, so measure beside a gate to be sure of its swing. If they lie in a
   narrow strip, only those that are abreast, and 0.5 m (18") apart, give the slope across it.
+- A height that counts for no run raises a doubt if it's abreast of a run, at most 1 m (3 ft) from it,
+  and more than the safe gap below that run's ground. A height that's typed on that run, or at one of
+  its corners, within 300 mm (9") of that mark along the run, settles it. A dip that's farther off,
+  past a run's end, or counted for another run raises none.
+- With no gap, but a doubt or a corner that has no typed height, the verdict is "Measure more to be
+  sure". It's only about gaps, so it can be green while a gate jams.
 - A gate is checked through a quarter turn, against the ground, the other runs' center lines, and
   trunks, which are all taken as 300 mm (12") across. Its leaf has no thickness, and isn't checked
   against posts or other gates' leaves.

@@ -135,6 +135,7 @@ g[role=button]:hover .target { stroke: color-mix(in srgb, var(--chosen) 15%, tra
 .problems { display: grid; gap: 6px; margin: 0; padding: 0; list-style: none }
 .problems:empty { display: none }
 .problems li { display: grid; grid-template-columns: 1fr auto; gap: 2px 8px; align-items: center; margin: 0; padding: 8px 10px; border-radius: 8px; background: var(--destructive-soft) }
+.problems .doubt { background: var(--warning-soft) }
 .problems li > :first-child { grid-column: 1 / -1; justify-self: start }
 .problems .small { background: var(--card) }
 .totals { display: flex; justify-content: space-between; gap: 8px; margin: auto 0 0; padding: 8px 14px; border-top: 1px solid var(--border); background: var(--muted) }

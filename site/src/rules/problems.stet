@@ -1,4 +1,5 @@
 // Finds what's wrong with a fence, and a way to mend each thing if there's a simple one.
+import ./doubts { Doubt }
 import ./fence { Fence, Span }
 import ./geometry { Point }
 import ./plan { Gate, Plan }
@@ -12,6 +13,7 @@ pub type Problem =
   | jammed_gate(span: Int, jam: Jam)
   | post_in_roots(post: Int)
   | crowded_post(post: Int)
+  | doubt(Doubt)
 
 pub type Fix = halve_bay(span: Int) | rehang(index: Int, gate: Gate)
 
@@ -54,7 +56,7 @@ pub fn find(built: Fence) -> List<Problem> {
   // No gap that the dog could get through goes unreported, and no other is reported.
   claim every i in 0..built.spans.size { result.has(:gap(i)) == is_unsafe(built, i) }
 
-  // The same goes for the gates that jam, and the posts that stand in roots or are crowded.
+  // The same goes for the gates that jam, the posts that are in roots or crowded, and the doubts.
   claim has_just_the_jams(result, built)
   claim every i, post in built.posts {
     result.has(:post_in_roots(i))
@@ -62,8 +64,9 @@ pub fn find(built: Fence) -> List<Problem> {
   }
 
   claim every i, post in built.posts { result.has(:crowded_post(i)) == built.is_crowded(post) }
+  claim every doubt: Doubt { result.has(:doubt(doubt)) == doubt.is_raised(built) }
 
-  find_jams(built) + find_gaps(built) + find_at_posts(built)
+  find_jams(built) + find_gaps(built) + find_at_posts(built) + find_doubts(built)
 }
 
 fn find_jams(built: Fence) -> List<Problem> {
@@ -114,6 +117,13 @@ fn find_at_posts(built: Fence) -> List<Problem> {
   }
 
   found
+}
+
+fn find_doubts(built: Fence) -> List<Problem> {
+  claim every it in result { it is :doubt(_) }
+  claim every doubt: Doubt { result.has(:doubt(doubt)) == doubt.is_raised(built) }
+
+  doubts.find(built).map(doubt => Problem.doubt(doubt))
 }
 
 pub fn jam_of(built: Fence, found: [Problem], gate: Int) -> Jam? {
@@ -191,7 +201,7 @@ pub fn fix_for(built: Fence, problem: Problem) -> Fix? {
   match problem {
     :gap(index) => if halving_helps(built, index) { :halve_bay(index) } else { none }
     :jammed_gate(index, _) => free_way_to_hang(built, built.spans[index])
-    :post_in_roots(_) | :crowded_post(_) => none
+    :post_in_roots(_) | :crowded_post(_) | :doubt(_) => none
   }
 }
 

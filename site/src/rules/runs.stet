@@ -127,7 +127,7 @@ pub fn corner_height(corner: Corner, yard: Terrain) -> Int {
   corner.height else nearest_int(yard.height_at(corner.point.place()))
 }
 
-fn offset(spot: Spot, line: Line) -> Int { nearest_int(line.distance_to(spot.point.place())) }
+pub fn offset(spot: Spot, line: Line) -> Int { nearest_int(line.distance_to(spot.point.place())) }
 
 // The ground goes from one corner's height to the other's, and bends at just the heights that were
 // measured along the run.

@@ -71,3 +71,10 @@ test "the dog is called safe just when there's no gap, doubt or unmeasured corne
     and built.plan.corners.all(corner => corner.height is not none)
   expect (Verdict.on(built) == :safe) == is_sound
 }
+
+test "each doubt is listed once, with its height, its run and its mark" (seed: u64) {
+  built = Fence.build(surveyed_square(seed))
+  listed = problems.find(built).filter(it => it is :doubt(_))
+  expect listed == doubts_by_hand(built)
+    .map(((i, run, mark)) => problems.Problem.doubt(Doubt { spot: i, run, mark }))
+}

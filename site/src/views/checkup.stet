@@ -3,7 +3,7 @@ import icons { Icon }
 import ../rules/example
 import ../rules/fence { Fence }
 import ../rules/pieces { Piece }
-import ../rules/plan { Plan }
+import ../rules/plan { Plan, corner_name }
 import ../rules/problems { Fix, Problem }
 import ../rules/verdict { Verdict }
 import ../state/workspace
@@ -13,7 +13,12 @@ pub view Checkup(built: Fence, found: [Problem]) {
   verdict = Verdict.on(built)
 
   <section class="checkup" aria-label="Checkup" tabindex="-1">
-    <h2 role="status" class.danger={verdict is :leaks(_)} class.success={verdict == :safe}>
+    <h2
+      role="status"
+      class.danger={verdict is :leaks(_)}
+      class.warning={verdict == :unsure}
+      class.success={verdict == :safe}
+    >
       <Icon name={icons.dog}/>
       {headline(built, verdict)}
     </h2>
@@ -22,7 +27,7 @@ pub view Checkup(built: Fence, found: [Problem]) {
     } else if not built.plan.is_measured() {
       <p>"Select each corner and type its ground height, measured from any level you like."</p>
     } else if found.is_empty() {
-      <p>{all_clear(built)}</p>
+      <AllClear built={built} verdict={verdict}/>
     }
     <ul class="problems">
       for i, problem in found key i { <Finding built={built} problem={problem}/> }
@@ -32,7 +37,7 @@ pub view Checkup(built: Fence, found: [Problem]) {
         "Close gaps with gravel boards"
       </button>
     }
-    if verdict == :safe { <Caveats built={built}/> }
+    if verdict is :safe | :unsure { <Caveats built={built}/> }
     if not built.runs.is_empty() and not built.plan.is_closed {
       <p>"The line is open, so its two ends have to meet a wall or another fence."</p>
     }
@@ -40,7 +45,13 @@ pub view Checkup(built: Fence, found: [Problem]) {
   </section>
 }
 
-// Says where a verdict that the dog is safe could be wrong.
+view AllClear(built: Fence, verdict: Verdict) {
+  sentences = good_news(built.plan, verdict)
+
+  if not sentences.is_empty() { <p>{sentences.join(" ")}</p> }
+}
+
+// Says where a gap could have been missed.
 view Caveats(built: Fence) {
   (spots, corners) = (built.plan.spots, built.plan.corners)
   unused = List.filled_by(spots.size, i => i).filter(i => built.site_of(spots[i]) is none)
@@ -73,7 +84,7 @@ view Welcome() {
 view Finding(built: Fence, problem: Problem) {
   fix = problems.fix_for(built, problem)
 
-  <li>
+  <li class.doubt={problem is :doubt(_)}>
     <button class="plain" on.click={workspace.select(culprit(built, problem))}>
       <strong>{title(built, problem)}</strong>
     </button>
@@ -90,6 +101,7 @@ fn culprit(built: Fence, problem: Problem) -> Piece {
   match problem {
     :gap(span) | :jammed_gate(span, _) => pieces.of_span(built, span)
     :post_in_roots(post) | :crowded_post(post) => pieces.of_post(built, post)
+    :doubt(doubt) => :spot(doubt.spot)
   }
 }
 
@@ -100,19 +112,23 @@ fn headline(built: Fence, verdict: Verdict) -> Text {
     :no_fence => "Draw the fence line"
     :leaks(places) => "{dog} could slip under in {places.with_noun("place")}"
     :flat_so_far => "The yard is flat so far"
+    :unsure => "Measure more to be sure"
     :safe => "{dog} can't slip under"
   }
 }
 
-fn all_clear(built: Fence) -> Text {
-  gates = if built.plan.gates.is_empty() {
-    ""
-  } else {
-    " Every gate swings clear, going by these heights."
+fn good_news(draft: Plan, verdict: Verdict) -> List<Text> {
+  var news = List<Text>()
+  if verdict == :safe {
+    news.push("No gap is over {draft.units.short(draft.settings.safe_gap)}.")
   }
 
-  roots = if built.plan.trees.is_empty() { "" } else { " Every hole misses the roots." }
-  "No gap is over {built.plan.units.short(built.plan.settings.safe_gap)}.{gates}{roots}"
+  if not draft.gates.is_empty() {
+    news.push("Every gate swings clear, going by these heights.")
+  }
+
+  if not draft.trees.is_empty() { news.push("Every hole misses the roots.") }
+  news
 }
 
 fn title(built: Fence, problem: Problem) -> Text {
@@ -125,6 +141,7 @@ fn title(built: Fence, problem: Problem) -> Text {
     :jammed_gate(index, jam) => "Gate {built.span_name(index)} jams at {jam.degrees}°"
     :post_in_roots(index) => "Post {built.post_name(index)} is in tree roots"
     :crowded_post(index) => "Post {built.post_name(index)} is too near another run"
+    :doubt(doubt) => "{Piece.spot(doubt.spot).name(built)} may mean a gap under run {built.plan.run_name(doubt.run)}"
   }
 }
 
@@ -145,6 +162,8 @@ fn detail(built: Fence, problem: Problem) -> Text {
       "No panel can bridge them. Dig by hand, or move the line."
     :post_in_roots(_) => "It stays where you put it. Move it, or dig by hand."
     :crowded_post(_) => "Move it away from the corner, or make the corner less sharp."
+    :doubt(doubt) =>
+      "Measure the ground on the line, {system.long(doubt.mark)} from {corner_name(doubt.run)}."
   }
 }
 

@@ -78,10 +78,21 @@ test "a dip that a typed length leaves behind isn't passed over in silence" {
   expect findings(tab)[0] == "Your dog could slip under in 2 places"
   pick(tab, "Run A–B")
   enter(tab, "Run length", "6.1")
+
+  // The dip is now 1 m from the first run, and 0.4 m from the second.
+  expect findings(tab) == [
+    "Measure more to be sure",
+    "Height 1 may mean a gap under run A–B",
+    "Height 1 may mean a gap under run B–C",
+  ]
+  expect tab.texts(css(".problems small")) == [
+    "Measure the ground on the line, 5.7 m from A.",
+    "Measure the ground on the line, 1 m from B.",
+  ]
   expect tab.texts(css(".checkup .caveat")) == ["Off the line, so not checked for gaps: Height 1."]
 }
 
-test "a safe verdict names each height that it left out, and each corner that it estimated" {
+test "a verdict with no gaps names each height that it left out, and each corner that it estimated" {
   var draft = Plan {
     ..pen(),
     spots: [
@@ -95,7 +106,7 @@ test "a safe verdict names each height that it left out, and each corner that it
   tab = open_with(draft)
   expect tab.count(css(".checkup .caveat")) == 0
   tab.click("Close gaps with gravel boards")
-  expect findings(tab) == ["Your dog can't slip under"]
+  expect findings(tab) == ["Measure more to be sure"]
   expect tab.texts(css(".checkup .caveat")) == [
     "Off the line, so not checked for gaps: Height 3, Height 4, Height 5.",
     "Only estimated, so type a height to be sure: Corner B, Corner D.",
@@ -241,4 +252,20 @@ test "the verdict isn't green until every corner has been measured" {
 test "heights with no fence don't make the verdict green" {
   tab = open_with(Plan { ..Plan.empty(:metric), spots: [spot(0, 0, 0), spot(4000, 0, 0)] })
   expect findings(tab) == ["Draw the fence line"] and tab.count(css(".checkup .success")) == 0
+}
+
+test "a doubt is listed under a red verdict too, and leads to its height" {
+  var draft = ditched(-580)
+  draft.spots.push(spot(8000, -500, -300))
+  tab = open_with(draft)
+  expect tab.texts(css(".checkup h2.danger")) == ["Your dog could slip under in 1 place"]
+  tab.click("Height 4 may mean a gap under run A–B")
+  expect tab.value("Ground height") == "-0.3 m"
+}
+
+test "a gate is still called clear while a corner is unmeasured" {
+  var draft = Plan { ..level_yard(), gates: [Gate { run: 0, mark: 3000, width: 1000 }] }
+  draft.corners[2].height = none
+  tab = open_with(draft)
+  expect is_unsure(tab) and tab.is_visible("Every gate swings clear, going by these heights.")
 }

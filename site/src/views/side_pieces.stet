@@ -74,7 +74,7 @@ pub view Warning(built: Fence, sheet: Sheet, problem: Problem) {
       x = sheet.x(span.run, (span.opening.from + span.opening.to) / 2)
       <Flag x={x} y={sheet.y(span.level.top) + 14.0} text="Jams"/>
     }
-    :post_in_roots(_) | :crowded_post(_) => {}
+    :post_in_roots(_) | :crowded_post(_) | :doubt(_) => {}
   }
 }
 
