@@ -13,31 +13,6 @@ only been tried in Chromium.
     stet test           # needs Node 22.15 or later, and Chromium
     stet release        # writes the site to site/dist
 
-## Questions for the owner
-
-The brief doesn't settle these. Each has been tried, and does what's said here.
-
-1. **Should heights beside the fence count for gaps?** A 600 mm ditch that's typed 400 mm to each side
-   of a run still gives "can't slip under", though the page names the heights that it left out. A run
-   could follow the yard's estimated ground instead, which may invent gaps. That would also stop a new
-   corner from changing its run's ground, as it does by 200 mm in the example.
-2. **Should a height move with its run?** A corner's height moves with the corner, but the others stay
-   put, as trees do. So correcting a length can leave a dip off the line.
-3. **Should a gate be checked against trunks and the fence?** A 1 m gate that opens into an alley
-   0.7 m wide is called clear, since only the ground is checked.
-4. **How deep may gravel boards go?** Ten boards "close" a 1.5 m ditch, though they end 0.9 m below
-   the feet of their posts. The page could report that, or lengthen the posts.
-5. **Should typing a length bend a corner, and spare the other lengths?** It keeps the run's direction,
-   so typing the last side of a skewed yard changes the first, and the page says so.
-6. **Should a double gate slide when the posts' width changes?** That edit is refused, since the two
-   gates share a post.
-7. **Should Add a post pin the whole run?** It pins one bay, and about once in 1,000 times, the posts
-   beyond shift and make another problem, which is reported.
-8. **Is a pin's slack of 2 mm (¼") near enough to "never move"?** With none, few slanted runs could be
-   pinned.
-9. **Should the page hand back a saved plan that it can't read?** It's kept under the storage key
-   `plan.unread`, which only the browser's own tools can reach.
-
 ## Using it
 
 1. Play with the example, or start an empty yard in meters or in feet from the **Yard** menu.
@@ -89,6 +64,10 @@ The limits on a plan's size and settings are checked at run time, for every edit
 - A run is measured between the centers of its corner posts, so it includes half of each.
 - A pin is a point in the yard. A corner can slide along a pinned run, but a move that takes the line
   more than 2 mm (¼") from the pin is refused. That slack is for rounding on slanted runs.
+- Typing a length keeps the run's direction. So typing the last side of a skewed yard changes the
+  first, and the page says so.
+- A corner's height moves with the corner, but the other heights stay put, as trees do. So correcting
+  a length can leave a dip off the line.
 - Along a run, the ground goes straight between the heights that are within 300 mm (9") of it.
   If two are abreast, the one nearer the line counts, or in a tie the lower. Elsewhere it's
   estimated from all the heights, so measure beside a gate to be sure of its swing. If they lie in a
@@ -109,11 +88,17 @@ The limits on a plan's size and settings are checked at run time, for every edit
   **Least hole depth** makes room for more.
 - Each run is spaced by itself, so at a corner of only a few degrees, a post may be within its own
   width of the other run, and is then reported. A pin that would be on both runs is refused.
+- A double gate doesn't slide when the posts' width changes. Its gates share a post, so that edit is
+  refused.
+- **Add a post** pins one bay, and not its whole run. The posts beyond may shift, or the bay's own may
+  get too shallow for the next bay's boards. Any problem that this makes is reported.
 - Removing a corner removes the gates on its two runs, unless the new line passes through them.
 - If no panel can bridge some roots, the panel's width wins, and the post in them is reported.
 - At least a third of each post is buried. Concrete fills each hole, with nothing added for waste.
 - Each bay takes one panel, and offcuts aren't reused.
 - A yard keeps the units that it began with, since converting would round its pins to new places.
+- A saved plan that can't be read is kept under the storage key `plan.unread`, which only the
+  browser's own tools can reach.
 - A plan holds up to about 1 km of fence, and 100 each of corners, gates, trees and other heights.
   Dragging is jerky well before that, as with 240 m of fence and 20 trees along one run. With
   100 large trees along one run, each edit takes several seconds.
