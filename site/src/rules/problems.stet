@@ -230,7 +230,7 @@ fn free_way_to_hang(built: Fence, span: Span) -> Fix? {
     gate.with_other_hinge(),
     gate.with_other_swing().with_other_hinge(),
   ]
-  :rehang(index, try ways.first_where(way => swing.jam(built, span, way) is none))
+  :rehang(index, try ways.first_where(way => swing.opens_fully(built, span, way)))
 }
 
 pub fn fixed(built: Fence, fix: Fix) -> Plan {

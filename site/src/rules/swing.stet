@@ -86,6 +86,15 @@ pub fn jam(built: Fence, span: Span, gate: Gate) -> Jam? {
   earlier(earlier(on_ground, on_run), on_trunk)
 }
 
+// The ground is tried last, since it's slow to estimate.
+pub fn opens_fully(built: Fence, span: Span, gate: Gate) -> Bool {
+  claim result == is_clear(built, span, gate)
+
+  runs_touched(built, gate).is_empty()
+    and trunks_touched(built.plan, gate).is_empty()
+    and scrape(built, span, gate) is none
+}
+
 fn earlier(first: Jam?, second: Jam?) -> Jam? {
   (some(a), some(b)) = (first, second) else return first else second
   if b.degrees < a.degrees { b } else { a }
