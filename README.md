@@ -43,7 +43,7 @@ boards.
 | A corner post is counted once, and is long enough | Each corner has just one post, and so does each end of an open fence. Every post reaches the top and the bottom of what hangs on both sides of it. | Refusing a line that touches itself, and finding the posts that are too near another run. |
 | Posts are deep enough | Each goes at least the least hole depth into the ground at its own mark, and at least a third of it is buried. | |
 | No gap is missed | A run's ground goes straight between its corners' heights and those that count as on it. Each panel and gate hangs just the clearance above the highest ground between its posts, and its gap goes down to the lowest. A gap over that ground is reported just when it's over the safe size and has no gravel boards. | Which heights are near a run, and at what mark. The estimate for a corner that has no height. Naming those corners, and the heights left out, when there's no gap. |
-| Green means measured | A fence's verdict is safe just when it has no reported gap, no doubt, and a typed height at every corner. Every doubt that a height is found to raise is listed, and no other. | Whether a height raises a doubt, and at what mark, which is compared with the rule worked by hand. The verdict's words and color. |
+| Green means measured | Once a fence has two heights, its verdict is safe just when it has no reported gap, no doubt, and a typed height at every corner. Every doubt that a height is found to raise is listed, and no other. | Whether a height raises a doubt, and at what mark, which is compared with the rule worked by hand. The verdict's words and color. |
 | Boards have posts to be fixed to | With boards on, an unsafe gap under a panel gets them just when they can reach its lowest ground without going below the foot of either post, and then gets the fewest that do. The Panels table has that number. They're offered just when a reported gap could take them. | The total on the shopping list. |
 | No jammed gate is missed | A gate is reported just when its bottom is below the estimated ground at some tenth of its leaf, tried every 5°, or below a height that was typed inside its sweep, or when its leaf is found to touch another run or a trunk. A rehanging that's offered passes the same check, and changes only that gate's hinge and swing. | Where the leaf is, what's inside its sweep, where it touches a run or a trunk, the estimate, and the angle, cause and height that are reported. That a rehanging is offered if one would work. |
 | Holes miss the roots | A post is reported just when it's in a stretch of its run that has roots. | Finding those stretches. That the spacing puts as few posts in them as it can, and then uses the fewest, which is compared with a search of every mark. |
@@ -101,7 +101,8 @@ The limits on a plan's size and settings are checked at run time, for every edit
   browser's own tools can reach.
 - A plan holds up to about 1 km of fence, and 100 each of corners, gates, trees and other heights.
   Dragging is jerky well before that, as with 240 m of fence and 20 trees along one run. With
-  100 large trees along one run, each edit takes several seconds.
+  100 large trees along one run, each edit takes several seconds, and with 100 gates and 200 heights,
+  about ten.
 
 ## The code
 
