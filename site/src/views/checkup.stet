@@ -141,7 +141,10 @@ fn title(built: Fence, problem: Problem) -> Text {
     :jammed_gate(index, jam) => "Gate {built.span_name(index)} jams at {jam.degrees}°"
     :post_in_roots(index) => "Post {built.post_name(index)} is in tree roots"
     :crowded_post(index) => "Post {built.post_name(index)} is too near another run"
-    :doubt(doubt) => "{Piece.spot(doubt.spot).name(built)} may mean a gap under run {built.plan.run_name(doubt.run)}"
+    :doubt(doubt) => {
+      height = Piece.spot(doubt.spot).name(built)
+      "{height} may mean a gap under run {built.plan.run_name(doubt.run)}"
+    }
   }
 }
 
