@@ -28,6 +28,30 @@ and the **Yard** menu keeps the last ten yards that were replaced.
 
 From the keyboard, Enter on a piece goes to its measurements, or uses the chosen tool on its middle.
 
+## Closing gaps, and what it costs
+
+Three switches close gaps. Each is offered above the problems just when turning it on would leave
+fewer gaps reported. They and the prices are part of the plan, so they're saved and can be undone.
+New yards and older plans have narrower bays and sills off, and no prices.
+
+- **Gravel boards** go under the panels that still have an unsafe gap.
+- **Narrower bays** respace each stretch between corners, pins and gate posts, in either style. Of the
+  spacings with no bay under 400 mm (12") and no more posts in roots than usual, the stretch takes one
+  with the fewest unsafe gaps before boards, and then the fewest bays. They're even if that does as
+  well. If that's no fewer gaps, the usual spacing stays. Nothing is pinned.
+- **A sill** goes under a gate with an unsafe gap. Its top is at the gateway's highest ground, and it
+  has the fewest 150 mm (6") timbers that reach the lowest. If that's over two, or the clearance itself
+  is unsafe, there's no sill, and the report says why. It doesn't change how the gate hangs or jams.
+
+A price is from 0 to 99999.99, with two decimals at most and no currency, or else blank. Posts are
+priced by the meter or foot, as bought. Each priced row's cost is rounded once to hundredths, halves
+up, and the total is their sum. If anything on the list has no price, it's named in place of the
+total. With no prices at all, the list says nothing about costs.
+
+If the usual spacing without boards leaves an unsafe gap under a panel, the page compares four ways:
+neither, boards, narrower bays and both, each with sills as they're set. If all four have totals, the
+best has the fewest gaps, then the lowest total, and then comes first in that order.
+
 ## The rules, and what's proved
 
 Lengths are whole millimeters, or whole eighths of an inch, so sums are exact. The page only ever
