@@ -52,6 +52,7 @@ html, body { background: var(--paper) }
 .daylight { fill: none }
 .daylight.unsafe { fill: var(--alarm) }
 .daylight.boarded { fill: var(--timber); opacity: 0.75 }
+.sill { fill: var(--timber); stroke: var(--wood); stroke-width: 0.75 }
 #side .panel rect { fill: url(#boards); stroke: var(--grain); stroke-width: 1.5 }
 #side .panel text { fill: #2e1c0a; stroke: var(--wood); stroke-width: 4; paint-order: stroke }
 #side .gate rect { fill: var(--gate); fill-opacity: 0.3; stroke: var(--gate); stroke-width: 2.5 }
@@ -131,7 +132,8 @@ g[role=button]:hover .target { stroke: color-mix(in srgb, var(--chosen) 15%, tra
 .checkup h2 { display: flex; gap: 8px; font-size: 1.1rem; white-space: normal; overflow-wrap: anywhere }
 .checkup h2 svg { flex: none }
 .checkup .caveat { color: var(--foreground) }
-.checkup > button { justify-self: start }
+.offers { display: grid; gap: 4px }
+.offers:empty { display: none }
 .problems { display: grid; gap: 6px; margin: 0; padding: 0; list-style: none }
 .problems:empty { display: none }
 .problems li { display: grid; grid-template-columns: 1fr auto; gap: 2px 8px; align-items: center; margin: 0; padding: 8px 10px; border-radius: 8px; background: var(--destructive-soft) }

@@ -20,6 +20,12 @@ pub fn saved_plan(tab: BrowserTab) -> Plan {
 
 pub fn findings(tab: BrowserTab) -> List<Text> { tab.texts(css(".checkup h2, .problems strong")) }
 
+// Returns the lines of the shopping list, as it's copied.
+pub fn copied_list(tab: BrowserTab) -> List<Text> {
+  tab.click("Copy list")
+  (tab.copied() else panic("nothing was copied")).lines().map(line => "{line}")
+}
+
 pub fn enter(tab: BrowserTab, label: Str, text: Str) {
   tab.type(label, text)
   tab.press("enter")

@@ -7,6 +7,7 @@ import ./swing { Jam }
 import ./units { inch }
 import ./refusal
 import ./runs
+import ./sills
 
 pub type Problem =
   | gap(span: Int)
@@ -41,6 +42,7 @@ pub spec fn is_unsafe(built: Fence, index: Int) -> Bool {
 
   daylight(built.spans[index]) > built.plan.settings.safe_gap
     and not (built.plan.settings.uses_boards and can_be_boarded(built, index))
+    and not (built.plan.settings.uses_sills and sills.can_close(built.plan, built.spans[index]))
 }
 
 pub spec fn has_just_the_jams(found: [Problem], built: Fence) -> Bool {
@@ -137,6 +139,7 @@ pub fn jam_of(built: Fence, found: [Problem], gate: Int) -> Jam? {
 pub fn lets_dog_out(built: Fence, index: Int) -> Bool {
   claim result == is_unsafe(built, index)
 
+  if sills.timbers_under(built.plan, built.spans[index]) > 0 { return false }
   covered = boards_under(built, index) * board_height(built.plan)
   built.spans[index].level.gap() - covered > built.plan.settings.safe_gap
 }
@@ -157,8 +160,11 @@ pub fn boards_under(built: Fence, index: Int) -> Int {
     result == 0
   }
 
-  // A gap that's too large is either boarded or, as `find` claims, reported.
-  claim if gap > built.plan.settings.safe_gap { (result == 0) == is_unsafe(built, index) }
+  // A gap that's too large has boards or a sill, or else, as `find` claims, is reported.
+  claim if gap > built.plan.settings.safe_gap {
+    (result == 0 and sills.timbers_under(built.plan, built.spans[index]) == 0)
+      == is_unsafe(built, index)
+  }
 
   if built.plan.settings.uses_boards { boards_to_close(built, index) else 0 } else { 0 }
 }
@@ -172,6 +178,13 @@ pub fn would_boards_help(built: Fence) -> Bool {
   }
 
   false
+}
+
+pub fn would_sills_help(built: Fence) -> Bool {
+  claim result
+    == any i, span in built.spans { is_unsafe(built, i) and sills.can_close(built.plan, span) }
+
+  not built.plan.settings.uses_sills and built.spans.any(it => sills.would_close(built.plan, it))
 }
 
 // Gravel boards are stacked under a panel, and dug into the slope, until they reach its lowest

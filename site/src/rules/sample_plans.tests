@@ -1,6 +1,6 @@
 // Small plans with round numbers, whose answers can be worked out by hand.
 import ./geometry { Point }
-import ./plan { Corner, Plan, Spot, Tree }
+import ./plan { Corner, Gate, Plan, Spot, Tree }
 
 pub fn point(x: Int, y: Int) -> Point { Point { x, y } }
 pub fn spot(x: Int, y: Int, height: Int) -> Spot { Spot { point: point(x, y), height } }
@@ -14,6 +14,15 @@ pub fn new_yard(corners: [(Int, Int, Int)]) -> Plan {
 }
 
 pub fn straight_fence() -> Plan { new_yard([(0, 0, 0), (10_000, 0, 0)]) }
+
+// The straight fence, on ground that falls to 0 at its end.
+pub fn falling_fence(percent: Int) -> Plan { new_yard([(0, 0, 100 * percent), (10_000, 0, 0)]) }
+
+// A yard of 20 by 15 m that falls by 1 in 10, with a gate on the way down.
+pub fn hill_yard() -> Plan {
+  corners = [(0, 0, 1500), (20_000, 0, 1500), (20_000, 15_000, 0), (0, 15_000, 0)]
+  Plan { ..new_yard(corners), is_closed: true, gates: [Gate { run: 1, mark: 3000, width: 1000 }] }
+}
 
 pub fn level_yard() -> Plan {
   corners = [(0, 0, 0), (10_000, 0, 0), (10_000, 8000, 0), (0, 8000, 0)]

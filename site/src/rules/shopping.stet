@@ -5,6 +5,7 @@ import ./fence { Fence, Post }
 import ./geometry { nearest_int }
 import ./plan { Plan }
 import ./problems
+import ./sills
 import ./units { Units, foot }
 
 pub data Item { count: Int, name: Text, note: Text }
@@ -69,7 +70,8 @@ pub fn list(built: Fence) -> List<Item> {
     item.name.starts_with("Concrete") and item.count == bags(built)
   }
 
-  items = posts(built) + [panels(built)] + gates(built) + [boards(built), concrete(built)]
+  fencing = posts(built) + [panels(built)] + gates(built)
+  items = fencing + [boards(built)] + timbers(built) + [concrete(built)]
   items.filter(item => item.count > 0)
 }
 
@@ -157,6 +159,29 @@ fn boards(built: Fence) -> Item {
     name: "Gravel board, {length} long, {draft.units.short(problems.board_height(draft))} high",
     note: "To dig in under the panels with gaps",
   }
+}
+
+fn timbers(built: Fence) -> List<Item> {
+  draft = built.plan
+  widths =
+    built.spans.flat_map(span => List.filled(sills.timbers_under(draft, span), span.opening.width))
+  height = draft.units.short(sills.timber_height(draft))
+  tally(widths).map(((width, count)) => {
+    name = "Sill timber, {draft.units.long(width)} long, {height} high"
+    Item { count, name, note: timber_note(built, width) }
+  })
+}
+
+fn timber_note(built: Fence, width: Int) -> Text {
+  var names = List<Text>()
+  for index, span in built.spans {
+    count = sills.timbers_under(built.plan, span)
+    if span.opening.width != width or count == 0 { continue }
+    name = "gate {built.span_name(index)}"
+    names.push(if count == 1 { name } else { "{name} (×{count})" })
+  }
+
+  "For {names.join(", ")}"
 }
 
 fn concrete(built: Fence) -> Item {

@@ -1,10 +1,11 @@
 // Says whether the fence will do its job, and offers to mend what's wrong.
 import icons { Icon }
 import ../rules/example
-import ../rules/fence { Fence }
+import ../rules/fence { Fence, Span }
 import ../rules/pieces { Piece }
 import ../rules/plan { Plan, corner_name }
 import ../rules/problems { Fix, Problem }
+import ../rules/sills
 import ../rules/verdict { Verdict }
 import ../state/workspace
 import ../state/yards
@@ -29,20 +30,31 @@ pub view Checkup(built: Fence, found: [Problem]) {
     } else if found.is_empty() {
       <AllClear built={built} verdict={verdict}/>
     }
+    <Offers built={built}/>
     <ul class="problems">
       for i, problem in found key i { <Finding built={built} problem={problem}/> }
     </ul>
-    if problems.would_boards_help(built) {
-      <button class="small" on.click={workspace.change(it => it.settings.uses_boards = true)}>
-        "Close gaps with gravel boards"
-      </button>
-    }
     if verdict is :safe | :unsure { <Caveats built={built}/> }
     if not built.runs.is_empty() and not built.plan.is_closed {
       <p>"The line is open, so its two ends have to meet a wall or another fence."</p>
     }
     if built.plan == example.yard(built.plan.units) { <Welcome/> }
   </section>
+}
+
+view Offers(built: Fence) {
+  <div class="offers">
+    if problems.would_boards_help(built) {
+      <button class="small" on.click={workspace.change(it => it.settings.uses_boards = true)}>
+        "Close gaps with gravel boards"
+      </button>
+    }
+    if problems.would_sills_help(built) {
+      <button class="small" on.click={workspace.change(it => it.settings.uses_sills = true)}>
+        "Close gaps with sills under gates"
+      </button>
+    }
+  </div>
 }
 
 view AllClear(built: Fence, verdict: Verdict) {
@@ -151,8 +163,7 @@ fn title(built: Fence, problem: Problem) -> Text {
 fn detail(built: Fence, problem: Problem) -> Text {
   system = built.plan.units
   match problem {
-    :gap(index) if built.spans[index].opening.is_gate =>
-      "Move it to flatter ground, or make it narrower."
+    :gap(index) if built.spans[index].opening.is_gate => gate_advice(built.plan, built.spans[index])
     :gap(_) if built.plan.settings.uses_boards =>
       "It's too deep for gravel boards, which would end below the foot of a post."
     :gap(_) => "Up to {system.short(built.plan.settings.safe_gap)} is safe."
@@ -168,6 +179,22 @@ fn detail(built: Fence, problem: Problem) -> Text {
     :doubt(doubt) =>
       "Measure the ground on the line, {system.long(doubt.mark)} from {corner_name(doubt.run)}."
   }
+}
+
+fn gate_advice(draft: Plan, span: Span) -> Text {
+  advice = "Move it to flatter ground, or make it narrower."
+  if not draft.settings.uses_sills { return advice }
+  var reasons = List<Text>()
+  if draft.settings.clearance > draft.settings.safe_gap {
+    clearance = draft.units.short(draft.settings.clearance)
+    reasons.push("A sill would leave the {clearance} ground clearance, which is itself unsafe.")
+  }
+
+  if sills.is_too_deep(draft, span) {
+    reasons.push("It's too deep for a sill, which has two timbers at most. {advice}")
+  }
+
+  reasons.join(" ")
 }
 
 fn label(built: Fence, fix: Fix) -> Str {

@@ -1,8 +1,8 @@
 import test_tabs { BrowserTab, css, open_tab }
-import ../pages { enter, findings, open_with, pick }
+import ../pages { copied_list, enter, findings, open_with, pick }
 import ../rules/plan { Gate, Plan, Spot }
 import ../rules/sample_plans {
-  alley, level_yard, line_through, pen, point, slope, spot, straight_fence, tree,
+  alley, falling_fence, level_yard, line_through, pen, point, slope, spot, straight_fence, tree,
 }
 
 with test_tabs
@@ -268,4 +268,46 @@ test "a gate is still called clear while a corner is unmeasured" {
   draft.corners[2].height = none
   tab = open_with(draft)
   expect is_unsure(tab) and tab.is_visible("Every gate swings clear, going by these heights.")
+}
+
+const offer_of_sills = "Close gaps with sills under gates"
+
+fn boarded_with_gate(width: Int, clearance: Int = 30) -> Plan {
+  var draft = Plan { ..falling_fence(10), gates: [Gate { run: 0, mark: 3000, width }] }
+  draft.settings.uses_boards = true
+  draft.settings.clearance = clearance
+  draft
+}
+
+test "a sill closes the gap under a gate" {
+  tab = open_with(boarded_with_gate(1000))
+  expect findings(tab)[1..] == ["130 mm gap under gate A2–A3"]
+  tab.click(offer_of_sills)
+  expect is_green(tab) and tab.is_checked("Sills under gates")
+  expect copied_list(tab).has("1 × Sill timber, 1 m long, 150 mm high. For gate A2–A3.")
+  expect tab.count(css("#side .sill")) == 1 and not tab.is_visible(offer_of_sills)
+  tab.click("Undo")
+  expect tab.count(css("#side .sill")) == 0 and tab.is_visible(offer_of_sills)
+}
+
+test "a wide gate's sill has two timbers" {
+  tab = open_with(boarded_with_gate(3000))
+  tab.click(offer_of_sills)
+  expect is_green(tab) and tab.count(css("#side .sill")) == 2
+  expect copied_list(tab).has("2 × Sill timber, 3 m long, 150 mm high. For gate A2–A3 (×2).")
+}
+
+test "a gate that can't have a sill isn't offered one, and its report says why" {
+  deep = "It's too deep for a sill, which has two timbers at most. "
+    + "Move it to flatter ground, or make it narrower."
+  high: Text = "A sill would leave the 110 mm ground clearance, which is itself unsafe."
+  (width, clearance, gap, why) =
+    each((3100, 30, 340, deep), (1000, 110, 210, high), (3100, 110, 420, "{high} {deep}"))
+  tab = open_with(boarded_with_gate(width, clearance: clearance))
+  expect not tab.is_visible(offer_of_sills)
+  tab.click("Sills under gates")
+  expect findings(tab)[1..] == ["{gap} mm gap under gate A2–A3"]
+  expect tab.texts(css(".problems small")) == [why]
+  expect tab.count(css("#side .sill")) == 0
+  expect not copied_list(tab).any(line => line.contains("Sill timber"))
 }

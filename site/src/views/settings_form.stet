@@ -73,16 +73,24 @@ view Materials(chosen: Settings) {
         }
       </select>
     </label>
-    <label class="whole-row">
-      <input
-        type="checkbox"
-        role="switch"
-        checked={chosen.uses_boards}
-        on.change={workspace.change(it => it.settings.uses_boards = checked)}
-      />
-      "Gravel boards under unsafe gaps"
-    </label>
+    <Switch
+      label="Gravel boards under unsafe gaps"
+      is_on={chosen.uses_boards}
+      on.flip={workspace.change(it => it.settings.uses_boards = value)}
+    />
+    <Switch
+      label="Sills under gates"
+      is_on={chosen.uses_sills}
+      on.flip={workspace.change(it => it.settings.uses_sills = value)}
+    />
   </div>
+}
+
+view Switch(label: Str, is_on: Bool, on.flip: Bool) {
+  <label class="whole-row">
+    <input type="checkbox" role="switch" checked={is_on} on.change={on.flip(checked)}/>
+    {label}
+  </label>
 }
 
 view DimensionField(chosen: Settings, dimension: Dimension) {

@@ -4,6 +4,7 @@ import ../drawing/unrolled { Sheet, Site }
 import ../rules/fence { Fence }
 import ../rules/pieces
 import ../rules/problems { Problem }
+import ../rules/sills
 import ./handle { Handle }
 
 pub view SideSpan(built: Fence, sheet: Sheet, index: Int) {
@@ -19,6 +20,11 @@ pub view SideSpan(built: Fence, sheet: Sheet, index: Int) {
     class.boarded={problems.boards_under(built, index) > 0}
     points={svg.points(sheet.gap(built, span))}
   />
+  for layer in 0..sills.timbers_under(built.plan, span) {
+    height = sills.timber_height(built.plan)
+    y = sheet.y(sills.top(built.plan, span) - layer * height)
+    <rect class="sill" x={left} y={y} width={width} height={F64(height) * sheet.up}/>
+  }
   <Handle
     built={built}
     piece={pieces.of_span(built, index)}

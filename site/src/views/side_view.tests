@@ -1,4 +1,4 @@
-import test_tabs { css }
+import test_tabs { BrowserTab, css }
 import ../pages { open_with, saved_plan }
 import ../rules/plan { Gate, Plan }
 import ../rules/sample_plans { pen, slope }
@@ -29,4 +29,25 @@ test "a gate is dragged along the unrolled fence to another run" {
 test "each run is headed by its own length" {
   expect open_with(pen()).texts(css(".run-heading"))
     == ["A–B · 5.7 m", "B–C · 3.8 m", "C–D · 5.7 m", "D–A · 3.8 m"]
+}
+
+test "a sill fills its gateway, and is just the clearance below the gate" {
+  var draft = Plan { ..slope(), gates: [Gate { run: 0, mark: 1900, width: 1800 }] }
+  draft.settings.uses_sills = true
+  tab = open_with(draft)
+  gate = css("#side .gate rect")
+  millimeters = 1200.0 / measure(tab, gate, "height")
+  for (selector, drop) in [(".sill:has(+ .sill)", 1230.0), (".sill + .sill", 1380.0)] {
+    timber = css(selector)
+    for name in ["x", "width"] {
+      expect measure(tab, timber, name) == measure(tab, gate, name)
+    }
+
+    expect ((measure(tab, timber, "y") - measure(tab, gate, "y")) * millimeters).is_near(drop, 1.0)
+    expect (measure(tab, timber, "height") * millimeters).is_near(150.0, 1.0)
+  }
+}
+
+fn measure(tab: BrowserTab, target: Str, attribute: Str) -> F64 {
+  tab.attribute(target, attribute)?.to_float() else panic("not a number")
 }
