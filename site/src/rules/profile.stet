@@ -111,3 +111,15 @@ pub fn Profile.outline(self, from: Int, to: Int) -> List<Reading> {
   bends = @slopes.map(slope => slope.from.mark).filter(mark => from < mark < to)
   ([from] + bends + [to]).map(mark => Reading { mark, height: @height_at(mark) })
 }
+
+// Returns the ground's height at every mark from one to another.
+pub fn Profile.heights(self, from: Int, to: Int) -> List<Int> {
+  var heights: List<Int> = [@height_at(from)]
+  for slope in @slopes {
+    for mark in max(from, slope.from.mark) + 1..=min(to, slope.to.mark) {
+      heights.push(slope.height_at(mark))
+    }
+  }
+
+  heights
+}

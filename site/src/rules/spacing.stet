@@ -158,7 +158,7 @@ fn merged(roots: [Roots]) -> List<Roots> {
 fn fewest_bays(length: Int, sizes: Sizes) -> Int { length.ceil_div(sizes.panel + sizes.post) }
 
 // The bays differ by a tick at most, which shares out what division leaves over.
-fn evenly(from: Int, to: Int, bays: Int, sizes: Sizes) -> List<Int> {
+pub fn evenly(from: Int, to: Int, bays: Int, sizes: Sizes) -> List<Int> {
   require bays > 0 and bays * (sizes.post + 1) <= to - from <= bays * (sizes.post + sizes.panel)
   claim is_spaced(result, from, to, sizes)
 
