@@ -1,5 +1,6 @@
 // Divides one straight run of fence, from the center of one corner post to the center of the next,
 // into bays and gates.
+import ./narrowing { Hill }
 import ./spacing { Roots, Sizes, Style }
 
 // The marks of a gate's two posts.
@@ -10,7 +11,8 @@ pub data Opening { from: Int, to: Int, width: Int, is_gate: Bool }
 
 pub type Clash = off_the_run | posts_overlap | post_in_gateway
 
-// A gate may share a post with a corner, a pin or another gate.
+// A gate may share a post with a corner, a pin or another gate. Given a hill, bays are narrowed to
+// close its gaps.
 pub fn lay_out(
   length: Int,
   gateways: [Gateway],
@@ -18,6 +20,7 @@ pub fn lay_out(
   roots: [Roots],
   sizes: Sizes,
   style: Style,
+  hill: Hill? = none,
 ) -> List<Opening> {
   require length > 0
 
@@ -73,7 +76,9 @@ pub fn lay_out(
     if gateways.has(Gateway { from, to }) {
       openings.push(Opening { from, to, width: to - from - sizes.post, is_gate: true })
     } else {
-      openings.append(bays(spacing.space(from, to, roots, sizes, style), sizes))
+      usual = spacing.space(from, to, roots, sizes, style)
+      marks = if hill is some(it) { narrowing.respace(usual, roots, sizes, it) } else { usual }
+      openings.append(bays(marks, sizes))
     }
   }
 

@@ -1,5 +1,6 @@
 // Gathers what a plan says about one of its runs, and lays that run out.
 import ./geometry { Line, nearest_int }
+import ./narrowing { Hill }
 import ./plan { Corner, Gate, Plan, Spot, pin_mark }
 import ./profile { Profile, Reading }
 import ./refusal { Refusal }
@@ -72,14 +73,21 @@ pub fn lay_out(draft: Plan, index: Int, yard: Terrain) -> Run fails Refusal {
   pins = draft.pins.filter_map(pin => pin_mark(pin, line))
   roots = roots_along(draft, line)
   sizes = Sizes { panel: chosen.panel_width, post: chosen.post_width, sliver: sliver(draft) }
-  openings = run_layout.lay_out(length, gateways, pins, roots, sizes, chosen.style) catch clash {
+  ground = ground_along(draft, index, yard)
+  hill = if chosen.narrows_bays { some(hill_of(ground, chosen)) } else { none }
+  style = chosen.style
+  openings = run_layout.lay_out(length, gateways, pins, roots, sizes, style, hill) catch clash {
     fail Refusal.clash(clash)
   }
 
-  Run { line, length, ground: ground_along(draft, index, yard), roots, openings }
+  Run { line, length, ground, roots, openings }
 }
 
-// A bay that's narrower than this looks like a mistake.
+fn hill_of(ground: Profile, chosen: Settings) -> Hill {
+  Hill { ground, safe_fall: chosen.safe_gap - chosen.clearance }
+}
+
+// A bay that's narrower than this looks like a mistake, so narrower bays stop there.
 pub fn sliver(draft: Plan) -> Int { 4 * draft.units.hand }
 
 // Between the faces of the posts at two marks, a panel of the chosen height is just the clearance

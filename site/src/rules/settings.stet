@@ -14,6 +14,7 @@ pub data Settings {
   bag: Bag,
   style: Style = :even,
   uses_boards: Bool = false,
+  narrows_bays: Bool = false,
   uses_sills: Bool = false,
   dog_name: Text = "",
 }

@@ -79,6 +79,11 @@ view Materials(chosen: Settings) {
       on.flip={workspace.change(it => it.settings.uses_boards = value)}
     />
     <Switch
+      label="Narrower bays on slopes"
+      is_on={chosen.narrows_bays}
+      on.flip={workspace.change(it => it.settings.narrows_bays = value)}
+    />
+    <Switch
       label="Sills under gates"
       is_on={chosen.uses_sills}
       on.flip={workspace.change(it => it.settings.uses_sills = value)}

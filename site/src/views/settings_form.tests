@@ -1,6 +1,6 @@
 import test_tabs { css }
 import ../pages { enter, findings, open_with, saved_plan }
-import ../rules/sample_plans { slope }
+import ../rules/sample_plans { falling_fence, slope }
 
 with test_tabs
 
@@ -52,4 +52,17 @@ test "a mistake is explained, and the field goes back to what it was" {
   expect tab.is_visible("Panel width has to be from 0.6 m to 3.7 m.")
   enter(tab, "Panel width", "")
   expect tab.value("Panel width") == "1.8 m" and tab.is_disabled("Undo")
+}
+
+test "narrower bays pin nothing, can be undone, and outlast a reload" {
+  tab = open_with(falling_fence(5))
+  tab.click("Narrower bays on slopes")
+  tab.click("Undo")
+  expect tab.count(css("#side .panel")) == 6 and not tab.is_checked("Narrower bays on slopes")
+  tab.click("Redo")
+  tab.reload()
+  expect tab.is_checked("Narrower bays on slopes") and saved_plan(tab).pins.is_empty()
+  expect findings(tab) == ["Your dog can't slip under"]
+  expect tab.texts(css("#side .panel text"))
+    == ["1.328 m", "1.329 m", "1.328 m", "1.329 m", "1.328 m", "1.329 m", "1.329 m"]
 }
