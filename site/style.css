@@ -150,6 +150,7 @@ g[role=button]:hover .target { stroke: color-mix(in srgb, var(--chosen) 15%, tra
 .lists > [role=tablist] { margin: 0 14px }
 .lists > [role=tabpanel] { margin: 0; padding: 8px 14px 14px }
 .topic > p { margin: 10px 0 0; font-size: 0.875rem; color: var(--muted-foreground) }
+.topic > .bottom-line { padding-inline: 12px; font-weight: 600; text-align: end; color: var(--foreground) }
 .topic :is(tr, th) { --row-background: var(--card); background: var(--card) }
 .topic td.wrap { padding-block: 8px }
 .topic td:first-child { font-weight: 600 }

@@ -1,6 +1,7 @@
 // Small plans with round numbers, whose answers can be worked out by hand.
 import ./geometry { Point }
 import ./plan { Corner, Gate, Plan, Spot, Tree }
+import ./prices { Prices }
 
 pub fn point(x: Int, y: Int) -> Point { Point { x, y } }
 pub fn spot(x: Int, y: Int, height: Int) -> Spot { Spot { point: point(x, y), height } }
@@ -17,6 +18,13 @@ pub fn straight_fence() -> Plan { new_yard([(0, 0, 0), (10_000, 0, 0)]) }
 
 // The straight fence, on ground that falls to 0 at its end.
 pub fn falling_fence(percent: Int) -> Plan { new_yard([(0, 0, 100 * percent), (10_000, 0, 0)]) }
+
+// Gates and sill timbers have no price.
+pub fn priced_fence() -> Plan {
+  var draft = falling_fence(5)
+  draft.settings.prices = Prices { post: 8.35, panel: 30, board: 6, bag: 5 }
+  draft
+}
 
 // A yard of 20 by 15 m that falls by 1 in 10, with a gate on the way down.
 pub fn hill_yard() -> Plan {

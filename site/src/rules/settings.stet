@@ -1,5 +1,6 @@
 // What the fence is built from, and the dog that it has to keep in.
 import json { Json }
+import ./prices { Prices }
 import ./spacing { Style }
 import ./units { Scale, Units, foot, inch }
 
@@ -17,6 +18,7 @@ pub data Settings {
   narrows_bays: Bool = false,
   uses_sills: Bool = false,
   dog_name: Text = "",
+  prices: Prices = Prices {},
 }
 
 pub Settings is Json

@@ -1,14 +1,16 @@
-// What to buy for a fence.
+// What to buy for a fence, and what it costs.
 import fields { Fields }
 import math
 import ./fence { Fence, Post }
 import ./geometry { nearest_int }
 import ./plan { Plan }
+import ./prices { Money, Prices, Ware }
 import ./problems
 import ./sills
 import ./units { Units, foot }
 
-pub data Item { count: Int, name: Text, note: Text }
+// `cost` is for the whole row, and is none if its ware has no price.
+pub data Item { ware: Ware, count: Int, name: Text, note: Text, cost: Money? }
 
 pub Item is Fields
 
@@ -75,8 +77,37 @@ pub fn list(built: Fence) -> List<Item> {
   items.filter(item => item.count > 0)
 }
 
-pub fn as_text(items: [Item]) -> Text {
-  items.map(item => "{item.count} × {item.name}. {item.note}.").join("\n")
+pub fn total(items: [Item]) -> Money? {
+  claim (result is none) == any item in items { item.cost is none }
+  claim if result is some(sum) { sum.units == items.sum(item => item.cost?.units else 0) }
+
+  var sum: Money = 0
+  for item in items { sum += try item.cost }
+  sum
+}
+
+// Gives the total, or names what has no price. If nothing has a price, there's nothing to say.
+pub fn bottom_line(items: [Item], typed: Prices) -> Text? {
+  if typed.is_blank() or items.is_empty() { return none }
+  if total(items) is some(sum) { return "Total: {sum}" }
+  unpriced = Ware.all.filter(ware => items.any(item => item.ware == ware and item.cost is none))
+  "No total, since there's no price for {unpriced.map(ware => ware.plural).join(" or ")}."
+}
+
+pub fn as_text(built: Fence) -> Text {
+  items = list(built)
+  var lines = items.map(item => {
+    line = "{item.count} × {item.name}. {item.note}."
+    if item.cost is some(cost) { "{line} Cost: {cost}" } else { line }
+  })
+
+  if bottom_line(items, built.plan.settings.prices) is some(line) { lines.push(line) }
+  lines.join("\n")
+}
+
+// Makes a row of things that are priced by the piece.
+fn by_the_piece(draft: Plan, ware: Ware, count: Int, name: Str, note: Str) -> Item {
+  Item { ware, count, name, note, cost: draft.settings.prices.cost_of(count, ware) }
 }
 
 // The item is for posts that are long enough for this one, and has one for each that needs that
@@ -104,7 +135,13 @@ fn posts(built: Fence) -> List<Item> {
   lengths = built.posts.map(post => length_to_buy(system, post.upright.length()))
   counts = tally(lengths)
   items = counts.map(((length, count)) => {
-    Item { count, name: post_title(built.plan, length), note: post_note(built, lengths, length) }
+    Item {
+      ware: :post,
+      count,
+      name: post_title(built.plan, length),
+      note: post_note(built, lengths, length),
+      cost: built.plan.settings.prices.cost_of_posts(count * length, system),
+    }
   })
 
   prove every length in lengths {
@@ -131,15 +168,14 @@ fn panels(built: Fence) -> Item {
     "{system.long(width)} (×{count})"
   })
 
-  Item {
-    count: panel_count(built),
-    name: "Panel, {system.long(chosen.panel_width)} wide, {system.long(chosen.panel_height)} high",
-    note: if trims.is_empty() {
-      "None to trim"
-    } else {
-      "Trim {widths.size} of them, to {trims.join(", ")}"
-    },
+  name = "Panel, {system.long(chosen.panel_width)} wide, {system.long(chosen.panel_height)} high"
+  note: Text = if trims.is_empty() {
+    "None to trim"
+  } else {
+    "Trim {widths.size} of them, to {trims.join(", ")}"
   }
+
+  by_the_piece(built.plan, :panel, panel_count(built), name, note)
 }
 
 fn gates(built: Fence) -> List<Item> {
@@ -147,18 +183,16 @@ fn gates(built: Fence) -> List<Item> {
 
   tally(built.plan.gates.map(gate => gate.width)).map(((width, count)) => {
     name = "Gate, for an opening of {built.plan.units.long(width)}"
-    Item { count, name, note: "With hinges and a latch" }
+    by_the_piece(built.plan, :gate, count, name, "With hinges and a latch")
   })
 }
 
 fn boards(built: Fence) -> Item {
   draft = built.plan
   length = draft.units.long(draft.settings.panel_width)
-  Item {
-    count: List.filled_by(built.spans.size, i => problems.boards_under(built, i)).sum(),
-    name: "Gravel board, {length} long, {draft.units.short(problems.board_height(draft))} high",
-    note: "To dig in under the panels with gaps",
-  }
+  count = List.filled_by(built.spans.size, i => problems.boards_under(built, i)).sum()
+  name = "Gravel board, {length} long, {draft.units.short(problems.board_height(draft))} high"
+  by_the_piece(draft, :board, count, name, "To dig in under the panels with gaps")
 }
 
 fn timbers(built: Fence) -> List<Item> {
@@ -168,7 +202,7 @@ fn timbers(built: Fence) -> List<Item> {
   height = draft.units.short(sills.timber_height(draft))
   tally(widths).map(((width, count)) => {
     name = "Sill timber, {draft.units.long(width)} long, {height} high"
-    Item { count, name, note: timber_note(built, width) }
+    by_the_piece(draft, :timber, count, name, timber_note(built, width))
   })
 }
 
@@ -186,11 +220,14 @@ fn timber_note(built: Fence, width: Int) -> Text {
 
 fn concrete(built: Fence) -> Item {
   volume = volume_text(built.plan.units, concrete_milliliters(built))
-  Item {
-    count: bags(built),
-    name: "Concrete, {built.plan.settings.bag.label} bag",
-    note: "{volume} for {built.posts.size.with_noun("hole")}",
-  }
+  name = "Concrete, {built.plan.settings.bag.label} bag"
+  by_the_piece(
+    built.plan,
+    :bag,
+    bags(built),
+    name,
+    "{volume} for {built.posts.size.with_noun("hole")}",
+  )
 }
 
 // Returns each different length, shortest first, with how many there are of it.

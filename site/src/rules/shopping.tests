@@ -2,9 +2,7 @@ import ./plan { Corner, Gate }
 import ./sample_plans { line_through, pen, point, slope }
 import ./settings { Bag }
 
-fn lines_for(draft: Plan) -> List<Text> {
-  as_text(list(Fence.build(draft))).lines().map(it => "{it}")
-}
+fn lines_for(draft: Plan) -> List<Text> { as_text(Fence.build(draft)).lines().map(it => "{it}") }
 
 // The holes are 613 + 3 × 708 deep in all, and each has 49,087 - 10,000 square millimeters to fill.
 test "the list for three whole panels on a slope" {
@@ -71,4 +69,39 @@ test "every bag makes about 470 milliliters for each kilogram on its label" (bag
   weight = number.to_float() else panic("a label begins with a number")
   kilograms = if unit == "kg" { weight } else { weight * 0.4536 }
   expect (F64(bag.milliliters) / kilograms).is_near(470.0, 5.0)
+}
+
+test "in feet, posts are priced by the foot as bought" {
+  corners: List<Corner> = [Corner { point: point(0, 0) }, Corner { point: point(20 * foot, 0) }]
+  var draft = Plan { ..Plan.empty(:imperial), corners }
+  draft.settings.prices.post = 1.25
+  lines = lines_for(draft)
+  expect lines[0] == `5 × Post, 8' long, 3½" square. For A, A1, A2, A3, B. Cost: 50.00`
+  expect lines[3] == "No total, since there's no price for panels or bags of concrete."
+}
+
+// The posts cost exactly 2.226 and 7.632.
+test "each row is costed at its own price, and the total is their sum" {
+  var draft = Plan { ..slope(), gates: [Gate { run: 0, mark: 1900, width: 1800 }] }
+  draft.settings.uses_boards = true
+  draft.settings.uses_sills = true
+  draft.settings.prices = Prices {
+    post: 1.06,
+    panel: 30,
+    gate: 99_999.99,
+    board: 6.01,
+    timber: 7.5,
+    bag: 0,
+  }
+
+  items = list(Fence.build(draft))
+  expect items.map(item => (item.count, item.cost?.units else -1))
+    == [(1, 223), (3, 763), (2, 6000), (1, 9_999_999), (4, 2404), (2, 1500), (10, 0)]
+  expect total(items) == 100_108.89
+}
+
+test "no fence has no total, even with prices" {
+  var draft = Plan.empty(:metric)
+  draft.settings.prices.bag = 5
+  expect lines_for(draft).is_empty()
 }

@@ -23,7 +23,7 @@ pub view Lists(built: Fence) {
       <button
         class="ghost small"
         disabled={built.runs.is_empty()}
-        on.click={copy_list(shopping.as_text(shopping.list(built)))}
+        on.click={copy_list(shopping.as_text(built))}
       >
         <Icon name={icons.clipboard}/>"Copy list"
       </button>
@@ -55,18 +55,22 @@ pub view Lists(built: Fence) {
 }
 
 view ShoppingTable(built: Fence) {
+  live typed = built.plan.settings.prices
   live columns = [
     column("name", "Item", sortable: false, width: 310),
     column("count", "How many", sortable: false, width: 120, cell_class: "card-top"),
     column("note", "Notes", sortable: false, cell_class: "wrap"),
-  ]
-  live items = data_table.table(shopping.list(built), item => item.name, @columns, is_paged: false)
+    column("cost", "Cost", sortable: false, width: 120, numeric: true),
+  ].filter(it => it.field != "cost" or not @typed.is_blank())
+  live items = shopping.list(built)
+  live rows = data_table.table(@items, item => item.name, @columns, is_paged: false)
 
   <Table
-    table={@items}
+    table={@rows}
     label="Things to buy"
     empty="There's nothing to buy until you draw a fence."
   />
+  if shopping.bottom_line(@items, @typed) is some(line) { <p class="bottom-line">{line}</p> }
 }
 
 action copy_list(text: Text) {

@@ -1,7 +1,7 @@
 import test_tabs { BrowserTab, css }
-import ../pages { enter, open_with }
+import ../pages { copied_list, enter, open_with }
 import ../rules/plan { Gate, Plan }
-import ../rules/sample_plans { pen, point, slope }
+import ../rules/sample_plans { falling_fence, pen, point, priced_fence, slope }
 
 with test_tabs
 
@@ -76,4 +76,44 @@ test "a pinned post is listed at its pin, in a hole of the chosen depth" {
   enter(tab, "Least hole depth", "1100")
   tab.click("Posts")
   expect rows(tab, 7)[1] == "A1 | Pinned | 1.6 m from A | 2.485 m | 1.1 m | 1.385 m | 2.7 m"
+}
+
+fn costs(tab: BrowserTab) -> List<Text> {
+  tab.texts(css(".topic-shopping tbody td:nth-child(4), .bottom-line"))
+}
+
+test "typed prices give each row a cost and the list a total, on paper and when copied too" {
+  tab = open_with(falling_fence(5))
+  expect costs(tab).is_empty()
+  enter(tab, "Post price per meter", "8.35")
+  enter(tab, "Panel price", "30")
+  enter(tab, "Board price", "6")
+  enter(tab, "Bag price", "5")
+  tab.reload()
+  expect costs(tab) == ["122.75", "180.00", "80.00", "Total: 382.75"]
+  expect copied_list(tab) == [
+    "7 × Post, 2.1 m long, 100 mm square. For A, A1, A2, A3, A4, A5, B. Cost: 122.75",
+    "6 × Panel, 1.83 m wide, 1.2 m high. Trim 6 of them, to 1.566 m (×2), 1.567 m (×4). Cost: 180.00",
+    "16 × Concrete, 25 kg bag. 178 liters for 7 holes. Cost: 80.00",
+    "Total: 382.75",
+  ]
+  tab.click("Runs")
+  tab.set_printing(true)
+  expect costs(tab) == ["122.75", "180.00", "80.00", "Total: 382.75"]
+}
+
+test "a bad price is refused, nothing is a price, and a blank one leaves no total" {
+  tab = open_with(priced_fence())
+  for typed in ["−1", "30.005", "100000"] {
+    enter(tab, "Panel price", typed)
+    expect tab.screen().contains("“{typed}” isn't a price.")
+    expect tab.value("Panel price") == "30.00" and tab.is_disabled("Undo")
+  }
+
+  enter(tab, "Panel price", "0")
+  expect costs(tab) == ["122.75", "0.00", "80.00", "Total: 202.75"]
+  enter(tab, "Panel price", "")
+  expect costs(tab) == ["122.75", "", "80.00", "No total, since there's no price for panels."]
+  tab.click("Undo")
+  expect tab.value("Panel price") == "0.00" and tab.is_visible("Total: 202.75")
 }

@@ -1,4 +1,6 @@
-// The dog's size, and what the fence is built from.
+// The dog's size, what the fence is built from, and the prices.
+import widgets/toasts
+import ../rules/prices { Price, Ware }
 import ../rules/reshaping
 import ../rules/settings { Bag, Dimension, Settings }
 import ../rules/spacing { Style }
@@ -47,6 +49,10 @@ pub view SettingsForm(chosen: Settings) {
     </div>
     <header><h2>"Your fence"</h2></header>
     <Materials chosen={chosen}/>
+    <header><h2>"Your prices"</h2></header>
+    <div class="fields">
+      for ware in Ware.all { <PriceField ware={ware} price={chosen.prices.at(ware)}/> }
+    </div>
   </section>
 }
 
@@ -107,4 +113,24 @@ view DimensionField(chosen: Settings, dimension: Dimension) {
       draft => reshaping.resize(edit draft, it => it.settings.at(dimension) = value)
     )}
   />
+}
+
+// The field goes back to `price` if what's typed is turned down.
+view PriceField(ware: Ware, price: Price?) {
+  fn enter(typed: Str) {
+    entered = prices.read(typed)
+    if entered is none and not typed.is_blank() {
+      rule = "Type a number from 0 to 99999.99, with two decimals at most."
+      toasts.show("“{typed}” isn't a price. {rule}", kind: :warning)
+    } else {
+      workspace.change(it => it.settings.prices.set(ware, entered))
+    }
+  }
+
+  unit = if workspace.system == :metric { "meter" } else { "foot" }
+  text: Text = price?.text() else ""
+  <label>
+    if ware == :post { "Post price per {unit}" } else { "{ware.label} price" }
+    <input inputmode="decimal" autocomplete="off" value={text} on.change={enter(value)}/>
+  </label>
 }
