@@ -145,7 +145,12 @@ g[role=button]:hover .target { stroke: color-mix(in srgb, var(--chosen) 15%, tra
 .totals dt { font-size: 0.75rem; color: var(--muted-foreground) }
 .totals dd { margin: 0; font-weight: 600; font-variant-numeric: tabular-nums }
 
-/* The lists. */
+/* The comparison and the lists. */
+
+.ways { margin-bottom: 12px }
+.ways .topic { padding: 0 14px 14px }
+.choice { display: flex; flex-wrap: wrap; align-items: center; gap: 4px 8px; padding-block: 4px }
+.choice button { min-width: 7.5rem }
 
 .lists > [role=tablist] { margin: 0 14px }
 .lists > [role=tabpanel] { margin: 0; padding: 8px 14px 14px }
@@ -162,7 +167,7 @@ g[role=button]:hover .target { stroke: color-mix(in srgb, var(--chosen) 15%, tra
 
 /* Forms. */
 
-.settings, .lists { align-self: start }
+.settings { align-self: start }
 .settings .fields { padding: 0 14px 14px }
 .fields { display: grid; grid-template-columns: 1fr 1fr; gap: 10px }
 .fields label { min-width: 0; gap: 3px; font-size: 0.8125rem }
@@ -203,5 +208,5 @@ g[role=button]:hover .target { stroke: color-mix(in srgb, var(--chosen) 15%, tra
   #yard { max-height: 11cm }
   .topic h3 { margin-top: 20px; break-after: avoid }
   .topic :is(tr, td) { height: auto; padding-block: 2px }
-  .planner button:not(.plain, th button), .segmented, .hint, .welcome, [role=tablist], .inspector, .settings, .toasts { display: none }
+  .planner button:not(.plain, th button, .choice button), .segmented, .hint, .welcome, [role=tablist], .inspector, .settings, .toasts { display: none }
 }

@@ -8,6 +8,7 @@ import ./views/lists { Lists, Totals }
 import ./views/settings_form { SettingsForm }
 import ./views/side_view { SideView }
 import ./views/top_bar { TopBar }
+import ./views/ways { Ways }
 import ./views/yard_view { YardView }
 
 view Page() {
@@ -28,7 +29,10 @@ view Page() {
         <Totals built={workspace.built}/>
       </aside>
       <SideView/>
-      <Lists built={workspace.settled}/>
+      <div class="results">
+        if not workspace.outcomes.is_empty() { <Ways outcomes={workspace.outcomes}/> }
+        <Lists built={workspace.settled}/>
+      </div>
       <SettingsForm chosen={workspace.built.plan.settings}/>
     </main>
     <toasts.ToastList/>

@@ -1,5 +1,5 @@
 import test_tabs { css, open_tab }
-import ./pages { findings, open_with }
+import ./pages { copied_list, findings, open_with }
 import ./rules/plan { Plan }
 import ./rules/sample_plans { slope }
 
@@ -43,6 +43,45 @@ test "a saved plan that can't be built is set aside, and not lost" {
   expect tab.is_visible("Your saved plan couldn't be read, so this is the example.")
   tab.click("Flip swing")
   expect tab.stored(:local, "plan.unread") is not none
+}
+
+// The page saved this before it had narrower bays, sills or prices.
+const old_hill_yard = `{"units":"metric","settings":{"panel_width":1830,"panel_height":1200,`
+  + `"post_width":100,"post_depth":600,"hole_width":250,"clearance":30,"safe_gap":100,`
+  + `"bag":"kg_25","style":"even","uses_boards":false,"dog_name":""},"corners":[`
+  + `{"point":{"x":0,"y":0},"height":1500},{"point":{"x":20000,"y":0},"height":1500},`
+  + `{"point":{"x":20000,"y":15000},"height":0},{"point":{"x":0,"y":15000},"height":0}],`
+  + `"is_closed":true,"gates":[{"run":1,"mark":3000,"width":1000,"hinge":"first_post",`
+  + `"swing":"right"}],"pins":[],"trees":[],"spots":[]}`
+
+test "an old plan opens as it was, with its offers in sight, and boards and a sill close it" {
+  set_time_limit(120s)
+  tab = open_tab("/")
+  tab.resize(1400, 900)
+  tab.store(:local, "plan", old_hill_yard)
+  tab.reload()
+  (offers, card) =
+    (tab.bounding_boxes(css(".offers button")), tab.bounding_boxes(css(".problems li"))[0])
+  expect offers.size == 3 and offers.all(offer => 0.0 < offer.y < card.y)
+  expect card.y < tab.bounding_box(css(".totals")).y < 900.0
+
+  expect findings(tab)[0] == "Your dog could slip under in 17 places"
+  expect copied_list(tab).map(line => "{line.cut_text(". ").0}") == [
+    "25 × Post, 2.1 m long, 100 mm square",
+    "14 × Post, 2.4 m long, 100 mm square",
+    "38 × Panel, 1.83 m wide, 1.2 m high",
+    "1 × Gate, for an opening of 1 m",
+    "85 × Concrete, 25 kg bag",
+  ]
+
+  tab.click("Close gaps with gravel boards")
+  tab.click("Close gaps with sills under gates")
+  tab.reload()
+  expect tab.texts(css(".checkup h2.success")) == ["Your dog can't slip under"]
+  expect copied_list(tab)[4..6] == [
+    "32 × Gravel board, 1.83 m long, 150 mm high. To dig in under the panels with gaps.",
+    "1 × Sill timber, 1 m long, 150 mm high. For gate B2–B3.",
+  ]
 }
 
 test "the page fits a phone" {

@@ -111,6 +111,12 @@ pub fn Fence.build(take draft: Plan) -> Fence fails Refusal {
   Fence { plan: draft, terrain: yard, runs: laid_out, spans, posts }
 }
 
+// Boards move no post, so turning them on or off doesn't take another build.
+pub fn Fence.with_boards(take self, uses_boards: Bool) -> Fence {
+  @plan.settings.uses_boards = uses_boards
+  self
+}
+
 fn hang_spans(draft: Plan, laid_out: [Run]) -> List<Span> {
   proved require every i, run in laid_out {
     run.keeps_to(draft) and run.has_just_its_gates(draft, i)

@@ -144,6 +144,17 @@ pub fn lets_dog_out(built: Fence, index: Int) -> Bool {
   built.spans[index].level.gap() - covered > built.plan.settings.safe_gap
 }
 
+pub fn gap_count(built: Fence) -> Int {
+  claim result == range_list(0, built.spans.size).count(i => is_unsafe(built, i))
+
+  var count = 0
+  for index in 0..built.spans.size {
+    if lets_dog_out(built, index) { count += 1 }
+  }
+
+  count
+}
+
 pub fn board_height(draft: Plan) -> Int {
   if draft.units == :metric { 150 } else { 6 * inch }
 }

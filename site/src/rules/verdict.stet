@@ -16,11 +16,7 @@ pub fn Verdict.on(built: Fence) -> Verdict {
   claim (result == :unsure) == (seems_safe and (has_doubt or has_guess))
 
   if built.runs.is_empty() { return :no_fence }
-  var places = 0
-  for index in 0..built.spans.size {
-    if problems.lets_dog_out(built, index) { places += 1 }
-  }
-
+  places = problems.gap_count(built)
   if places > 0 { return :leaks(places) }
   if not built.plan.is_measured() { return :flat_so_far }
   if built.plan.corners.any(corner => corner.height is none) { return :unsure }

@@ -2,6 +2,7 @@
 import storage
 import extra/undo as history
 import widgets/toasts
+import ../rules/comparison
 import ../rules/example
 import ../rules/fence { Fence }
 import ../rules/geometry { Place }
@@ -29,6 +30,7 @@ var steps = history.History<Plan>.new(max_steps: 200)
 
 // What's slow to draw follows this, which waits for a drag to end.
 pub live settled = @drag?.start else @built
+pub live outcomes = comparison.compare(@settled)
 
 pub live system = @built.plan.units
 pub live found = problems.find(@built)

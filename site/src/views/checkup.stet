@@ -1,5 +1,6 @@
 // Says whether the fence will do its job, and offers to mend what's wrong.
 import icons { Icon }
+import ../rules/comparison
 import ../rules/example
 import ../rules/fence { Fence, Span }
 import ../rules/pieces { Piece }
@@ -30,7 +31,7 @@ pub view Checkup(built: Fence, found: [Problem]) {
     } else if found.is_empty() {
       <AllClear built={built} verdict={verdict}/>
     }
-    <Offers built={built}/>
+    if verdict is :leaks(_) { <Offers built={built}/> }
     <ul class="problems">
       for i, problem in found key i { <Finding built={built} problem={problem}/> }
     </ul>
@@ -47,6 +48,11 @@ view Offers(built: Fence) {
     if problems.would_boards_help(built) {
       <button class="small" on.click={workspace.change(it => it.settings.uses_boards = true)}>
         "Close gaps with gravel boards"
+      </button>
+    }
+    if comparison.would_narrowing_help(workspace.outcomes, built.plan) {
+      <button class="small" on.click={workspace.change(it => it.settings.narrows_bays = true)}>
+        "Close gaps with narrower bays"
       </button>
     }
     if problems.would_sills_help(built) {

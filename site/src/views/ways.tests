@@ -1,0 +1,69 @@
+import test_tabs { BrowserTab, css }
+import ../pages { enter, findings, open_with }
+import ../rules/sample_plans { falling_fence, hill_yard, level_yard, priced_fence }
+
+with test_tabs
+
+// Returns each way's name and badges, and then its gaps, posts and total.
+fn rows(tab: BrowserTab) -> List<Text> {
+  cells = tab.texts(css(".ways tbody :is(th, td)")).map(cell => cell.words().list().join(" "))
+  cells.chunks(4).list().map(row => row.join(" | "))
+}
+
+test "the best way follows the prices, and one click chooses it" {
+  tab = open_with(priced_fence())
+  expect rows(tab) == [
+    "Neither In use | 6 | 7 | 382.75",
+    "Boards Best | 0 | 7 | 418.75",
+    "Narrower bays | 0 | 8 | 440.28",
+    "Both | 0 | 8 | 440.28",
+  ]
+  enter(tab, "Board price", "10")
+  tab.click("Narrower bays")
+  expect rows(tab) == [
+    "Neither | 6 | 7 | 382.75",
+    "Boards | 0 | 7 | 442.75",
+    "Narrower bays In use Best | 0 | 8 | 440.28",
+    "Both | 0 | 8 | 440.28",
+  ]
+  expect tab.is_visible("Total: 440.28") and findings(tab) == ["Your dog can't slip under"]
+  tab.click("Undo")
+  expect tab.is_visible("Total: 382.75") and tab.value("Board price") == "10.00"
+}
+
+test "a way that flips both switches is undone in one step" {
+  tab = open_with(priced_fence())
+  tab.click("Both")
+  expect tab.is_checked("Gravel boards under unsafe gaps")
+  expect tab.is_checked("Narrower bays on slopes")
+  tab.click("Undo")
+  expect rows(tab)[0] == "Neither In use | 6 | 7 | 382.75" and tab.is_disabled("Undo")
+}
+
+test "no way is best while one lacks a total" {
+  tab = open_with(priced_fence())
+  enter(tab, "Board price", "")
+  expect rows(tab) == [
+    "Neither In use | 6 | 7 | 382.75",
+    "Boards | 0 | 7 | –",
+    "Narrower bays | 0 | 8 | 440.28",
+    "Both | 0 | 8 | 440.28",
+  ]
+}
+
+test "each way counts a gate's gap until it has a sill" {
+  tab = open_with(hill_yard())
+  expect tab.texts(css(".ways tbody td:nth-child(2)")) == ["17", "1", "1", "1"]
+  tab.click("Sills under gates")
+  expect tab.texts(css(".ways tbody td:nth-child(2)")) == ["16", "0", "0", "0"]
+}
+
+test "a level yard has nothing to compare" { expect rows(open_with(level_yard())).is_empty() }
+
+test "narrower bays are offered unless the slope is too steep for them" {
+  offer = "Close gaps with narrower bays"
+  expect not open_with(falling_fence(25)).is_visible(offer)
+  tab = open_with(falling_fence(10))
+  tab.click(offer)
+  expect tab.count(css("#side .panel")) == 13 and not tab.is_visible(offer)
+}
