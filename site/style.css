@@ -37,10 +37,10 @@ html, body { background: var(--paper) }
 /* The side view. */
 
 .side-view { grid-column: 1 / -1 }
+.captions { display: flex; flex: none; flex-wrap: wrap; align-items: center; gap: 4px 12px; max-width: 100%; margin: 0 auto 0 0; font-size: 0.8125rem; color: var(--muted-foreground) }
 .scroller { overflow-x: auto }
 #side { display: block; max-width: none; background: var(--sky); user-select: none }
 #side text { font-size: 10.5px; text-anchor: middle; fill: var(--foreground) }
-#side .caption { text-anchor: start; opacity: 0.75 }
 .soil { fill: var(--soil) }
 .turf { fill: none; stroke: var(--turf); stroke-width: 3; stroke-linejoin: round; translate: 0 1.5px }
 .wood { fill: var(--wood) }
@@ -155,7 +155,7 @@ g[role=button]:hover .target { stroke: color-mix(in srgb, var(--chosen) 15%, tra
 .lists > [role=tablist] { margin: 0 14px }
 .lists > [role=tabpanel] { margin: 0; padding: 8px 14px 14px }
 .topic > p { margin: 10px 0 0; font-size: 0.875rem; color: var(--muted-foreground) }
-.topic > .bottom-line { padding-inline: 12px; font-weight: 600; text-align: end; color: var(--foreground) }
+.topic > .bottom-line { font-weight: 600; text-align: end; color: var(--foreground) }
 .topic :is(tr, th) { --row-background: var(--card); background: var(--card) }
 .topic td.wrap { padding-block: 8px }
 .topic td:first-child { font-weight: 600 }
@@ -208,5 +208,5 @@ g[role=button]:hover .target { stroke: color-mix(in srgb, var(--chosen) 15%, tra
   #yard { max-height: 11cm }
   .topic h3 { margin-top: 20px; break-after: avoid }
   .topic :is(tr, td) { height: auto; padding-block: 2px }
-  .planner button:not(.plain, th button, .choice button), .segmented, .hint, .welcome, [role=tablist], .inspector, .settings, .toasts { display: none }
+  .planner button:not(.plain, th button, .choice button), .segmented, .hint, .captions .badge, .welcome, [role=tablist], .inspector, .settings, .toasts { display: none }
 }

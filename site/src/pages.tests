@@ -31,6 +31,17 @@ pub fn enter(tab: BrowserTab, label: Str, text: Str) {
   tab.press("enter")
 }
 
+// Says whether no two of the things that a selector matches overlap on the screen.
+pub fn are_apart(tab: BrowserTab, selector: Str) -> Bool {
+  boxes = tab.bounding_boxes(css(selector))
+  expect boxes.size > 1
+  boxes.all(a => {
+    1 == boxes.count(b => {
+      a.x < b.x + b.width and b.x < a.x + a.width and a.y < b.y + b.height and b.y < a.y + a.height
+    })
+  })
+}
+
 pub fn in_yard(name: Str) -> Text { css("#yard [aria-label='{name}']") }
 
 // Selects a piece by the keyboard, which works even if another is drawn over its middle.

@@ -2,8 +2,11 @@
 import ../rules/geometry { Place }
 import ../rules/plan { Plan }
 
-// This many pixels are kept around the plan, for its corners' tags.
+// This many pixels are kept around the plan, for its corners' tags. The hint needs more above
+// them, and the caption more below.
 const margin = Place { x: 70.0, y: 44.0 }
+const room_for_hint = 28.0
+const room_for_caption = 10.0
 
 // A small or empty plan is given this many paces to grow into.
 const least_paces = Place { x: 9.0, y: 6.0 }
@@ -27,13 +30,15 @@ pub fn Camera.framing(draft: Plan, width: F64, height: F64) -> Camera {
   (xs, ys) = (places.map(place => place.x).sorted(), places.map(place => place.y).sorted())
   first = Place { x: xs[0], y: ys[0] }
   size = Place { x: xs[xs.size - 1], y: ys[ys.size - 1] }.minus(first)
+  (top, bottom) = (margin.y + room_for_hint, height - margin.y - room_for_caption)
   scale = min(
     (width - 2.0 * margin.x) / max(size.x, least_paces.x * pace),
-    (height - 2.0 * margin.y) / max(size.y, least_paces.y * pace),
+    (bottom - top) / max(size.y, least_paces.y * pace),
   )
 
   middle = first.plus(size.times(0.5))
-  Camera { origin: Place { x: width / 2.0, y: height / 2.0 }.minus(middle.times(scale)), scale }
+  center = Place { x: width / 2.0, y: (top + bottom) / 2.0 }
+  Camera { origin: center.minus(middle.times(scale)), scale }
 }
 
 // Returns the first of 1, 2, 5, 10, 20 and so on times `unit` that's at least `least`.

@@ -6,9 +6,13 @@ import ../rules/profile { Reading }
 const margin = 28.0
 const room_above = 34.0
 const room_below = 28.0
+const room_for_name = 20.0
 
 // A long fence scrolls once a pace would be fewer pixels than this.
 const least_pixels_a_pace = 30.0
+
+// Several runs shrink as far as this if they then fit, since each can be looked at by itself.
+const least_pixels_to_fit = 12.0
 
 // Heights are stretched by up to this much, since the gaps in a long fence would be too thin to
 // see.
@@ -33,10 +37,12 @@ pub fn Sheet.new(built: Fence, only: Int?, room: F64, height: F64) -> Sheet {
   levels = heights_in(built, shown)
   (lowest, highest) = (levels.min() else 0, levels.max() else 1)
 
-  to_fill_width =
-    max((room - 2.0 * margin) / length, least_pixels_a_pace / F64(built.plan.units.pace))
+  pace = F64(built.plan.units.pace)
+  to_fit = (room - 2.0 * margin) / length
+  may_shrink = shown.size > 1 and to_fit >= least_pixels_to_fit / pace
+  to_fill_width = if may_shrink { to_fit } else { max(to_fit, least_pixels_a_pace / pace) }
   to_fill_height = (height - room_above - room_below) / F64(highest - lowest)
-  across = min(to_fill_width, max(to_fill_height, least_pixels_a_pace / F64(built.plan.units.pace)))
+  across = min(to_fill_width, max(to_fill_height, least_pixels_a_pace / pace))
   width = max(room, (length * across + 2.0 * margin).round())
   origin = (width - length * across) / 2.0 - F64(built.start_of(shown[0])) * across
   starts = List.filled_by(built.runs.size, run => origin + F64(built.start_of(run)) * across)
@@ -77,6 +83,20 @@ pub fn post_sites(built: Fence, shown: [Int]) -> List<Site> {
   }
 
   sites + [end]
+}
+
+// Says for each post whether its name is clear of its neighbors'. A corner is always named.
+pub fn Sheet.names_that_fit(self, built: Fence, sites: [Site]) -> List<Bool> {
+  var named = List<Bool>(), last_named = 0
+  for site in sites {
+    end = built.runs[site.run].length
+    room = F64(min(site.mark - last_named, end - site.mark)) * @across
+    fits = site.mark == 0 or site.mark == end or room >= room_for_name
+    if fits { last_named = site.mark }
+    named.push(fits)
+  }
+
+  named
 }
 
 pub fn Sheet.x(self, run: Int, mark: Int) -> F64 { @starts[run] + F64(mark) * @across }

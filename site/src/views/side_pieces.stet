@@ -1,7 +1,7 @@
 // The posts, panels, gates and warnings of the side view.
 import ../drawing/svg
 import ../drawing/unrolled { Sheet, Site }
-import ../rules/fence { Fence }
+import ../rules/fence { Fence, Span }
 import ../rules/pieces
 import ../rules/problems { Problem }
 import ../rules/sills
@@ -42,7 +42,7 @@ pub view SideSpan(built: Fence, sheet: Sheet, index: Int) {
   </Handle>
 }
 
-pub view SidePost(built: Fence, sheet: Sheet, site: Site) {
+pub view SidePost(built: Fence, sheet: Sheet, site: Site, is_named: Bool) {
   post = built.posts[site.post]
   x = sheet.x(site.run, site.mark)
   width = max(F64(built.plan.settings.post_width) * sheet.across, 3.0)
@@ -60,7 +60,7 @@ pub view SidePost(built: Fence, sheet: Sheet, site: Site) {
     <rect class="concrete" x={x - hole / 2.0} y={ground} width={hole} height={foot - ground}/>
     <rect class="timber" x={x - width / 2.0} y={top} width={width} height={foot - top}/>
     if built.pin_at(post) is not none { <circle class="pin-head" cx={x} cy={top - 4.0} r="4"/> }
-    <text x={x} y={foot + 13.0}>{built.post_name(site.post)}</text>
+    if is_named { <text x={x} y={foot + 13.0}>{built.post_name(site.post)}</text> }
   </Handle>
 }
 
@@ -71,21 +71,35 @@ pub view Warning(built: Fence, sheet: Sheet, problem: Problem) {
       if not sheet.runs.has(span.run) { return }
       middle = (span.opening.from + span.opening.to) / 2
       (x, y) = (sheet.x(span.run, middle), sheet.y(built.runs[span.run].ground.height_at(middle)))
-      <Dog x={x} y={y} faces_right={span.level.lowest.mark >= middle}/>
-      <Flag x={x} y={y + 17.0} text={built.plan.units.short(span.level.gap())}/>
+      text = built.plan.units.short(span.level.gap())
+      if has_room_for_dog(sheet, span) {
+        <Dog x={x} y={y} faces_right={span.level.lowest.mark >= middle}/>
+        <Flag x={x} y={y + 17.0} text={text}/>
+      } else {
+        above = sheet.y(span.level.bottom) - flag_width(text) / 2.0 - 3.0
+        <g transform="rotate(-90 {x} {above})"><Flag x={x} y={above} text={text}/></g>
+      }
     }
     :jammed_gate(index, _) => {
       span = built.spans[index]
       if not sheet.runs.has(span.run) { return }
       x = sheet.x(span.run, (span.opening.from + span.opening.to) / 2)
-      <Flag x={x} y={sheet.y(span.level.top) + 14.0} text="Jams"/>
+      drop = if has_room_for_dog(sheet, span) { 14.0 } else { -10.0 }
+      <Flag x={x} y={sheet.y(span.level.top) + drop} text="Jams"/>
     }
     :post_in_roots(_) | :crowded_post(_) | :doubt(_) => {}
   }
 }
 
+// With less room, a gap's flag stands on end in its bay, so as not to cover its neighbors'.
+fn has_room_for_dog(sheet: Sheet, span: Span) -> Bool {
+  F64(span.opening.to - span.opening.from) * sheet.across >= 46.0
+}
+
+fn flag_width(text: Str) -> F64 { 6.4 * F64(text.char_count()) + 8.0 }
+
 view Flag(x: F64, y: F64, text: Str) {
-  width = 6.4 * F64(text.char_count()) + 8.0
+  width = flag_width(text)
 
   <g class="flag">
     <rect x={x - width / 2.0} y={y - 8.0} width={width} height="16" rx="8"/>

@@ -13,10 +13,16 @@ pub view SideView() {
   var chosen: Int? = none
   live built = workspace.built
   live only = if @chosen is some(run) and run < @built.runs.size { some(run) } else { none }
+  live sheet = if @built.runs.is_empty() {
+    none
+  } else {
+    some(Sheet(@built, @only, screen.side.width, screen.side.height))
+  }
 
   <section class="sheet side-view" aria-label="Side view">
     <header>
       <h2>"From the side"</h2>
+      if @sheet is some(sheet) { <Captions built={@built} sheet={sheet}/> }
       if @built.runs.size > 1 {
         <div class="segmented" role="group" aria-label="Runs to show">
           <button aria-pressed={@only is none} on.click={@chosen = none}>"Whole fence"</button>
@@ -28,12 +34,26 @@ pub view SideView() {
         </div>
       }
     </header>
-    if @built.runs.is_empty() {
-      <p class="empty">"Once you've drawn a line, its panels are shown here."</p>
+    if @sheet is some(sheet) {
+      <Drawing built={@built} sheet={sheet}/>
     } else {
-      <Drawing built={@built} sheet={Sheet(@built, @only, screen.side.width, screen.side.height)}/>
+      <p class="empty">"Once you've drawn a line, its panels are shown here."</p>
     }
   </section>
+}
+
+view Captions(built: Fence, sheet: Sheet) {
+  stretch = sheet.up / sheet.across
+  length = built.plan.units.long(sheet.runs.sum(run => built.runs[run].length))
+
+  <p class="captions">
+    <span>
+      if stretch < 1.05 { "True to scale" } else { "Heights stretched × {stretch.to_fixed(1)}" }
+    </span>
+    if sheet.width > screen.side.width {
+      <span class="badge primary">"Scroll sideways to see all {length} →"</span>
+    }
+  </p>
 }
 
 view Drawing(built: Fence, sheet: Sheet) {
@@ -71,16 +91,14 @@ view Drawing(built: Fence, sheet: Sheet) {
       for index, span in built.spans key index {
         if sheet.runs.has(span.run) { <SideSpan built={built} sheet={sheet} index={index}/> }
       }
-      for i, site in unrolled.post_sites(built, sheet.runs) key i {
-        <SidePost built={built} sheet={sheet} site={site}/>
+      sites = unrolled.post_sites(built, sheet.runs)
+      named = sheet.names_that_fit(built, sites)
+      for i, site in sites key i {
+        <SidePost built={built} sheet={sheet} site={site} is_named={named[i]}/>
       }
       for i, problem in workspace.found key i {
         <Warning built={built} sheet={sheet} problem={problem}/>
       }
-      stretch = sheet.up / sheet.across
-      <text class="caption" x="8" y={sheet.height - 24.0}>
-        if stretch < 1.05 { "True to scale" } else { "Heights stretched × {stretch.to_fixed(1)}" }
-      </text>
     </svg>
   </div>
 }

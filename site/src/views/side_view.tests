@@ -1,7 +1,7 @@
 import test_tabs { BrowserTab, css }
-import ../pages { open_with, saved_plan }
+import ../pages { are_apart, open_with, saved_plan }
 import ../rules/plan { Gate, Plan }
-import ../rules/sample_plans { pen, slope }
+import ../rules/sample_plans { hill_yard, level_yard, pen, slope }
 
 with test_tabs
 
@@ -50,4 +50,29 @@ test "a sill fills its gateway, and is just the clearance below the gate" {
 
 fn measure(tab: BrowserTab, target: Str, attribute: Str) -> F64 {
   tab.attribute(target, attribute)?.to_float() else panic("not a number")
+}
+
+test "the whole of a 70 m fence is in view, or else there's a sign that it scrolls" {
+  tab = open_with(hill_yard())
+  sign = "Scroll sideways to see all 70 m →"
+  tab.resize(1400, 900)
+  expect not tab.overflows_horizontally(css(".side-view .scroller")) and not tab.is_visible(sign)
+  tab.resize(600, 900)
+  expect tab.overflows_horizontally(css(".side-view .scroller")) and tab.is_visible(sign)
+}
+
+test "flags and posts' names don't cover each other in narrow bays" {
+  tab = open_with(hill_yard())
+  tab.resize(1400, 900)
+  expect tab.count(css("#side .flag")) == 17 and are_apart(tab, "#side :is(.flag, .post text)")
+  tab.click("Close gaps with narrower bays")
+  expect tab.texts(css("#side .corner text")) == ["A", "B", "C", "D", "A"]
+  expect are_apart(tab, "#side :is(.flag, .post text)")
+}
+
+test "the caption is clear of the posts" {
+  tab = open_with(level_yard())
+  tab.resize(1400, 900)
+  expect tab.texts(css(".captions")) == ["Heights stretched × 2.5"]
+  expect are_apart(tab, ".captions, #side")
 }

@@ -1,11 +1,11 @@
 import test_tabs { BrowserTab, css }
-import ../pages { in_yard, open_with, pick, point_at_yard, saved_plan, tap_yard }
+import ../pages { are_apart, in_yard, open_with, pick, point_at_yard, saved_plan, tap_yard }
 import ../rules/fence { Fence }
 import ../rules/geometry { nearest_multiple }
 import ../rules/moving
 import ../rules/pieces { Piece }
 import ../rules/plan { Gate, Plan }
-import ../rules/sample_plans { pen, point, slope, spot, tree }
+import ../rules/sample_plans { hill_yard, pen, point, slope, spot, tree }
 
 with test_tabs
 
@@ -138,7 +138,7 @@ test "what's being typed is kept wherever a finger lands in either drawing" {
       }
     }
 
-    for target in ["#side .caption", "#side .gate", "#side [aria-label='Post B1']"] {
+    for target in [".turf + .run-heading text", "#side .gate", "#side [aria-label='Post B1']"] {
       height += 10
       if not is_kept(tab, height, () => tab.tap(css(target))) { losses.push("{tool} on {target}") }
     }
@@ -188,4 +188,10 @@ test "posts, gaps and a gate's swing are drawn where they are" {
   expect middles(tab, "#yard .gate .timber") == [(1000, 0), (2100, 0)]
   expect middles(tab, "#yard .leaf") == [(1050, -500)]
   expect middles(tab, "#yard .leak") == [(3000, 0), (4800, 0)]
+}
+
+test "neither the hint nor the caption covers a corner's height" {
+  tab = open_with(hill_yard())
+  tab.resize(1400, 900)
+  expect are_apart(tab, ".hint, #yard .caption, #yard .height-tag")
 }
