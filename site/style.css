@@ -195,6 +195,7 @@ g[role=button]:hover .target { stroke: color-mix(in srgb, var(--chosen) 15%, tra
   .zoom { grid-auto-flow: column; bottom: 26px }
   .side-view > header { flex-wrap: wrap; gap: 6px; padding-block: 8px }
   .topic td.wrap { grid-column: 1 / -1; padding-block: 0 }
+  .topic td + td.wrap { flex-basis: 100% }
 }
 
 @media print {

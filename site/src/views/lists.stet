@@ -1,6 +1,6 @@
 // The shopping list, and the tables to build from.
 import icons { Icon }
-import extra/data_table { Table, column }
+import extra/data_table { Column, Table, column }
 import widgets/tabs
 import widgets/toasts
 import ../rules/fence { Fence }
@@ -56,12 +56,7 @@ pub view Lists(built: Fence) {
 
 view ShoppingTable(built: Fence) {
   live typed = built.plan.settings.prices
-  live columns = [
-    column("name", "Item", sortable: false, width: 310),
-    column("count", "How many", sortable: false, width: 120, cell_class: "card-top"),
-    column("note", "Notes", sortable: false, cell_class: "wrap"),
-    column("cost", "Cost", sortable: false, width: 120, numeric: true),
-  ].filter(it => it.field != "cost" or not @typed.is_blank())
+  live columns = shopping_columns(not @typed.is_blank())
   live items = shopping.list(built)
   live rows = data_table.table(@items, item => item.name, @columns, is_paged: false)
 
@@ -71,6 +66,18 @@ view ShoppingTable(built: Fence) {
     empty="There's nothing to buy until you draw a fence."
   />
   if shopping.bottom_line(@items, @typed) is some(line) { <p class="bottom-line">{line}</p> }
+}
+
+// The names wrap to make room for the costs, which a narrow window or a printout would cut off.
+fn shopping_columns(has_prices: Bool) -> List<Column> {
+  count = column("count", "How many", sortable: false, width: 120, cell_class: "card-top")
+  note = column("note", "Notes", sortable: false, cell_class: "wrap")
+  if not has_prices {
+    return [column("name", "Item", sortable: false, width: 310), count, note]
+  }
+
+  name = column("name", "Item", sortable: false, width: 180, cell_class: "wrap")
+  [name, count, note, column("cost", "Cost", sortable: false, width: 120, numeric: true)]
 }
 
 action copy_list(text: Text) {

@@ -5,7 +5,7 @@ import ../state/workspace
 
 pub view Ways(outcomes: List<Outcome>) {
   live columns = [
-    column("way", "Way", sortable: false),
+    column("way", "Way", sortable: false, width: 260),
     column("gaps", "Gaps left", sortable: false),
     column("posts", "Posts", sortable: false),
     column("total", "Total", sortable: false, numeric: true),
@@ -16,7 +16,7 @@ pub view Ways(outcomes: List<Outcome>) {
   <section class="sheet ways" aria-label="Ways to close the gaps">
     <header><h2>"Ways to close the gaps"</h2></header>
     <div class="topic">
-      <Table table={@rows} label="Each way" cards={false}>
+      <Table table={@rows} label="Each way">
         view cell(row, field) {
           match field {
             "way" => <Choice way={row.way} is_best={@best == row.way}/>

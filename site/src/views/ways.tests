@@ -58,6 +58,16 @@ test "each way counts a gate's gap until it has a sill" {
   expect tab.texts(css(".ways tbody td:nth-child(2)")) == ["16", "0", "0", "0"]
 }
 
+test "the totals and costs aren't cut off in a narrow window" {
+  tab = open_with(priced_fence())
+  for width in [360, 1024] {
+    tab.resize(width, 740)
+    edge = tab.bounding_box(css(".results"))
+    cells = tab.bounding_boxes(css(":is(.ways, .topic-shopping) tbody td:last-child"))
+    expect cells.size == 7 and cells.all(cell => cell.x + cell.width <= edge.x + edge.width)
+  }
+}
+
 test "a level yard has nothing to compare" { expect rows(open_with(level_yard())).is_empty() }
 
 test "narrower bays are offered unless the slope is too steep for them" {
