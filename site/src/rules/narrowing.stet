@@ -7,6 +7,14 @@ import ./spacing { Roots, Sizes }
 pub data Hill { ground: Profile, safe_fall: Int }
 
 pub fn Hill.leaves_gap(self, from: Int, to: Int, post: Int) -> Bool {
+  require post > 0
+
+  spec first_face = from + post / 2
+  spec second_face = first_face + (to - from - post)
+  claim result == not any low: Int {
+    @ground.stays_within(first_face, second_face, low, low + @safe_fall)
+  }
+
   (lowest, highest) = @ground.extremes(from + post / 2, to - post.ceil_div(2))
   highest.height - lowest.height > @safe_fall
 }

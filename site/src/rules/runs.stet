@@ -61,6 +61,7 @@ pub spec fn holds(opening: Opening, gate: Gate) -> Bool {
 }
 
 pub fn lay_out(draft: Plan, index: Int, yard: Terrain) -> Run fails Refusal {
+  require draft.line(index).length() > 0
   claim if succeeds { result.line == draft.line(index) and result.keeps_to(draft) }
   claim if succeeds { result.has_just_its_gates(draft, index) }
   claim if succeeds { is_ground_of(result.ground, draft, index, yard) }

@@ -1,7 +1,7 @@
 // What to buy for a fence, and what it costs.
 import fields { Fields }
 import math
-import ./fence { Fence, Post }
+import ./fence { Fence, Post, Span }
 import ./geometry { nearest_int }
 import ./plan { Plan }
 import ./prices { Money, Prices, Ware }
@@ -72,9 +72,34 @@ pub fn list(built: Fence) -> List<Item> {
     item.name.starts_with("Concrete") and item.count == bags(built)
   }
 
-  fencing = posts(built) + [panels(built)] + gates(built)
-  items = fencing + [boards(built)] + timbers(built) + [concrete(built)]
-  items.filter(item => item.count > 0)
+  // Whatever closes a gap is on the list.
+  spec board_count = range_list(0, built.spans.size).sum(i => problems.boards_under(built, i))
+  claim board_count <= 0 or any item in result { item.ware == :board and item.count == board_count }
+  claim every span in built.spans {
+    sills.timbers_under(built.plan, span) == 0
+      or any item in result { has_sill_of(built, span, item) }
+  }
+
+  claim every item in result {
+    item.ware == :post or is_costed_by_the_piece(built.plan, item)
+  }
+
+  rows = posts(built)
+    + [panels(built)]
+    + gates(built)
+    + [boards(built)]
+    + timbers(built)
+    + [concrete(built)]
+  prove every post in built.posts {
+    any item in rows { item.count > 0 and is_bought_by(built, post, item) }
+  }
+
+  prove every span in built.spans {
+    sills.timbers_under(built.plan, span) == 0
+      or any item in rows { item.count > 0 and has_sill_of(built, span, item) }
+  }
+
+  rows.filter(item => item.count > 0)
 }
 
 pub fn total(items: [Item]) -> Money? {
@@ -107,17 +132,41 @@ pub fn as_text(built: Fence) -> Text {
 
 // Makes a row of things that are priced by the piece.
 fn by_the_piece(draft: Plan, ware: Ware, count: Int, name: Str, note: Str) -> Item {
+  claim is_costed_by_the_piece(draft, result)
+
   Item { ware, count, name, note, cost: draft.settings.prices.cost_of(count, ware) }
 }
 
 // The item is for posts that are long enough for this one, and has one for each that needs that
-// length.
+// length. They're costed as bought.
 pub spec fn is_bought_by(built: Fence, post: Post, item: Item) -> Bool {
+  opaque
   length = length_to_buy(built.plan.units, post.upright.length())
   length >= post.upright.top - post.upright.foot
     and item.name == post_title(built.plan, length)
     and item.count
       == built.posts.count(it => length_to_buy(built.plan.units, it.upright.length()) == length)
+    and built.plan.settings.prices.charge_for_posts(
+      item.count * length,
+      built.plan.units,
+      item.cost,
+    )
+}
+
+// The item has the timbers of every gate that's as wide as this one.
+pub spec fn has_sill_of(built: Fence, span: Span, item: Item) -> Bool {
+  opaque
+  item.ware == :timber
+    and item.name == timber_title(built.plan, span.opening.width)
+    and item.count == built.spans.sum(it => {
+      if it.opening.width == span.opening.width { sills.timbers_under(built.plan, it) } else { 0 }
+    })
+}
+
+pub spec fn is_costed_by_the_piece(draft: Plan, item: Item) -> Bool {
+  opaque
+  price = draft.settings.prices.at(item.ware) else return item.cost is none
+  item.cost is some(cost) and cost.units == item.count * price.units
 }
 
 fn post_title(draft: Plan, length: Int) -> Text {
@@ -130,6 +179,7 @@ fn posts(built: Fence) -> List<Item> {
   }
 
   claim result.sum(item => item.count) == built.posts.size
+  claim every item in result { item.ware == :post }
 
   system = built.plan.units
   lengths = built.posts.map(post => length_to_buy(system, post.upright.length()))
@@ -159,6 +209,9 @@ fn post_note(built: Fence, lengths: [Int], length: Int) -> Text {
 }
 
 fn panels(built: Fence) -> Item {
+  claim result.name.starts_with("Panel") and result.count == panel_count(built)
+  claim is_costed_by_the_piece(built.plan, result)
+
   (system, chosen) = (built.plan.units, built.plan.settings)
   bays = built.spans.map(span => span.opening).filter(opening => not opening.is_gate)
   widths = bays.map(bay => bay.width).filter(width => width < chosen.panel_width)
@@ -180,6 +233,7 @@ fn panels(built: Fence) -> Item {
 
 fn gates(built: Fence) -> List<Item> {
   claim result.sum(item => item.count) == built.plan.gates.size
+  claim every item in result { is_costed_by_the_piece(built.plan, item) }
 
   tally(built.plan.gates.map(gate => gate.width)).map(((width, count)) => {
     name = "Gate, for an opening of {built.plan.units.long(width)}"
@@ -188,6 +242,9 @@ fn gates(built: Fence) -> List<Item> {
 }
 
 fn boards(built: Fence) -> Item {
+  claim result.ware == :board and is_costed_by_the_piece(built.plan, result)
+  claim result.count == range_list(0, built.spans.size).sum(i => problems.boards_under(built, i))
+
   draft = built.plan
   length = draft.units.long(draft.settings.panel_width)
   count = List.filled_by(built.spans.size, i => problems.boards_under(built, i)).sum()
@@ -196,14 +253,43 @@ fn boards(built: Fence) -> Item {
 }
 
 fn timbers(built: Fence) -> List<Item> {
+  claim every span in built.spans {
+    sills.timbers_under(built.plan, span) == 0
+      or any item in result { item.count > 0 and has_sill_of(built, span, item) }
+  }
+
+  claim every item in result { is_costed_by_the_piece(built.plan, item) }
+
+  silled = built.spans.filter(span => sills.timbers_under(built.plan, span) > 0)
+  var widths = silled.map(span => span.opening.width).sorted()
+  widths.dedup()
+  prove every span in built.spans {
+    sills.timbers_under(built.plan, span) == 0 or widths.has(span.opening.width)
+  }
+
+  widths.map(width => timbers_of_width(built, width))
+}
+
+fn timbers_of_width(built: Fence, width: Int) -> Item {
+  claim every span in built.spans {
+    if span.opening.width == width {
+      result.count >= sills.timbers_under(built.plan, span) and has_sill_of(built, span, result)
+    }
+  }
+
+  claim is_costed_by_the_piece(built.plan, result)
+
   draft = built.plan
-  widths =
-    built.spans.flat_map(span => List.filled(sills.timbers_under(draft, span), span.opening.width))
-  height = draft.units.short(sills.timber_height(draft))
-  tally(widths).map(((width, count)) => {
-    name = "Sill timber, {draft.units.long(width)} long, {height} high"
-    by_the_piece(draft, :timber, count, name, timber_note(built, width))
+  count = built.spans.sum(span => {
+    if span.opening.width == width { sills.timbers_under(draft, span) } else { 0 }
   })
+
+  by_the_piece(draft, :timber, count, timber_title(draft, width), timber_note(built, width))
+}
+
+fn timber_title(draft: Plan, width: Int) -> Text {
+  height = draft.units.short(sills.timber_height(draft))
+  "Sill timber, {draft.units.long(width)} long, {height} high"
 }
 
 fn timber_note(built: Fence, width: Int) -> Text {
@@ -219,6 +305,9 @@ fn timber_note(built: Fence, width: Int) -> Text {
 }
 
 fn concrete(built: Fence) -> Item {
+  claim result.name.starts_with("Concrete") and result.count == bags(built)
+  claim is_costed_by_the_piece(built.plan, result)
+
   volume = volume_text(built.plan.units, concrete_milliliters(built))
   name = "Concrete, {built.plan.settings.bag.label} bag"
   by_the_piece(

@@ -7,8 +7,6 @@ pub fn SlidingLeast.new() -> SlidingLeast<T> { SlidingLeast { entries: Deque() }
 
 // Each mark has to come before the last one that was added.
 pub fn SlidingLeast.add(edit self, mark: Int, value: T) {
- 
-
   while @entries.last() is some(last) and value <= last.1 { @entries.pop_back() }
   @entries.push_back((mark, value))
 }

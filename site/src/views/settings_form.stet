@@ -129,6 +129,7 @@ view PriceField(ware: Ware, price: Price?) {
 
   unit = if workspace.system == :metric { "meter" } else { "foot" }
   text: Text = price?.text() else ""
+
   <label>
     if ware == :post { "Post price per {unit}" } else { "{ware.label} price" }
     <input inputmode="decimal" autocomplete="off" value={text} on.change={enter(value)}/>

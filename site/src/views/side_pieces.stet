@@ -60,7 +60,9 @@ pub view SidePost(built: Fence, sheet: Sheet, site: Site, is_named: Bool) {
     <rect class="concrete" x={x - hole / 2.0} y={ground} width={hole} height={foot - ground}/>
     <rect class="timber" x={x - width / 2.0} y={top} width={width} height={foot - top}/>
     if built.pin_at(post) is not none { <circle class="pin-head" cx={x} cy={top - 4.0} r="4"/> }
-    if is_named { <text x={x} y={foot + 13.0}>{built.post_name(site.post)}</text> }
+    if is_named {
+      <text x={x} y={foot + 13.0}>{built.post_name(site.post)}</text>
+    }
   </Handle>
 }
 
