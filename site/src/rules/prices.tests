@@ -17,3 +17,10 @@ test "half a hundredth rounds up, and anything less rounds down" {
   expect cheap.cost_of_posts(5 * foot / 2, :imperial) == 0.03
   expect cheap.cost_of_posts(5 * foot / 2 - 1, :imperial) == 0.02
 }
+
+test "a saved price that couldn't have been typed isn't read" {
+  expect json.try_decode<Prices>(`{"bag":5.25}`) == Prices { bag: 5.25 }
+  for text in [`{"bag":-1}`, `{"bag":30.005}`, `{"bag":100000}`] {
+    expect json.try_decode<Prices>(text) is none
+  }
+}
