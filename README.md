@@ -3,7 +3,7 @@
 A fence planner for a hilly yard with a dog in it. It spaces posts between corners and gates and
 around tree roots, steps level panels down the slope, and finds the gaps that the dog could slip
 under and the gates that would swing into the ground, the fence or a tree. Then it lists what to
-buy, cut and dig.
+buy, cut and dig, and prices each way of closing the gaps.
 
 It's a web page with no server, written in Stet. Stet's pages are experimental, and this one has
 only been tried in Chromium.
@@ -19,9 +19,10 @@ only been tried in Chromium.
 2. With **Line**, click each corner. Then select a run to type its exact length.
 3. Select each corner and type its ground height. Use **Height** for dips and humps.
 4. Add gates and trees, and drag them about. Dragging a post pins it.
-5. Mend what's red. Where another post, a rehung gate or gravel boards would do it, there's a button.
-   Measure wherever the page is in doubt.
-6. Copy the shopping list, or print it with each post's length and each panel's trim.
+5. Mend what's red. Where another post, a rehung gate, gravel boards, narrower bays or a sill would do
+   it, there's a button. Measure wherever the page is in doubt.
+6. Type your prices, if you like, and choose among the **Ways to close the gaps**.
+7. Copy the shopping list with its costs, or print it with each post's length and each panel's trim.
 
 The plan is kept in the browser, and can be saved to a file. Undo lasts until the page is reloaded,
 and the **Yard** menu keeps the last ten yards that were replaced.
@@ -66,12 +67,16 @@ boards.
 | Bays, posts and gates add up to each run | They do so exactly, in an unbroken row from corner to corner. So do the figures for the Runs table. | Measuring a run from its corners. |
 | A corner post is counted once, and is long enough | Each corner has just one post, and so does each end of an open fence. Every post reaches the top and the bottom of what hangs on both sides of it. | Refusing a line that touches itself, and finding the posts that are too near another run. |
 | Posts are deep enough | Each goes at least the least hole depth into the ground at its own mark, and at least a third of it is buried. | |
-| No gap is missed | A run's ground goes straight between its corners' heights and those that count as on it. Each panel and gate hangs just the clearance above the highest ground between its posts, and its gap goes down to the lowest. A gap over that ground is reported just when it's over the safe size and has no gravel boards. | Which heights are near a run, and at what mark. The estimate for a corner that has no height. Naming those corners, and the heights left out, when there's no gap. |
+| No gap is missed | A run's ground goes straight between its corners' heights and those that count as on it. Each panel and gate hangs just the clearance above the highest ground between its posts, and its gap goes down to the lowest. A gap over that ground is reported just when it's over the safe size and has neither gravel boards nor a sill. | Which heights are near a run, and at what mark. The estimate for a corner that has no height. Naming those corners, and the heights left out, when there's no gap. |
 | Green means measured | Once a fence has two heights, its verdict is safe just when it has no reported gap, no doubt, and a typed height at every corner. Every doubt that a height is found to raise is listed, and no other. | Whether a height raises a doubt, and at what mark, which is compared with the rule worked by hand. The verdict's words and color. |
-| Boards have posts to be fixed to | With boards on, an unsafe gap under a panel gets them just when they can reach its lowest ground without going below the foot of either post, and then gets the fewest that do. The Panels table has that number. They're offered just when a reported gap could take them. | The total on the shopping list. |
+| Boards have posts to be fixed to | With boards on, an unsafe gap under a panel gets them just when they can reach its lowest ground without going below the foot of either post, and then gets the fewest that do. The Panels table has that number, and the shopping list has their total. They're offered just when a reported gap could take them. | |
+| A sill closes its gap | With sills on, an unsafe gap under a gate gets one just when the clearance is safe and two timbers reach its lowest ground, and then gets the fewest that do. The list has them all, by width. They're offered just when a reported gap could take one. | Naming their gates, and saying why there's no sill. That gates hang and jam as they would without. |
+| Narrower bays do no harm | The rules above hold with them too. A stretch either keeps its usual spacing, or gets one with fewer unsafe gaps, no more posts in roots, and no bay under the least width. The search's answer is checked for that each time. | That the search finds the fewest gaps and then bays, and prefers even ones, which is compared with trying every bay on tiny stretches. That the stretches add up to no more gaps or posts in roots for the whole fence. When they're offered. |
+| The total is the sum of the rows | A row costs its count times its price, or for posts, their length as bought times theirs, to the nearest hundredth, halves up. There's a total just when every row has a cost, and it's exactly their sum. | Reading a price, which price each kind of row takes, and naming what has none. |
+| A way gives what it showed | There's a best way just when all have totals, and it has the fewest gaps, then the lowest total, and then comes first. | Each way's gaps, posts and total, and when the ways are shown, which are compared with building each way afresh in random yards. |
 | No jammed gate is missed | A gate is reported just when its bottom is below the estimated ground at some tenth of its leaf, tried every 5°, or below a height that was typed inside its sweep, or when its leaf is found to touch another run or a trunk. A rehanging that's offered passes the same check, and changes only that gate's hinge and swing. | Where the leaf is, what's inside its sweep, where it touches a run or a trunk, the estimate, and the angle, cause and height that are reported. That a rehanging is offered if one would work. |
 | Holes miss the roots | A post is reported just when it's in a stretch of its run that has roots. | Finding those stretches. That the spacing puts as few posts in them as it can, and then uses the fewest, which is compared with a search of every mark. |
-| You don't buy short | The shopping list has an item for each post, of a length that's enough, which counts all the posts that need that length. The Posts table has each post once, cut from stock that's long enough. The Panels table has each bay, with the trim that makes a panel fit. The list has a panel for each bay, and the fewest bags that hold the concrete. | The concrete's volume, and the list's gates, boards and notes. |
+| You don't buy short | The shopping list has an item for each post, of a length that's enough, which counts all the posts that need that length. The Posts table has each post once, cut from stock that's long enough. The Panels table has each bay, with the trim that makes a panel fit. The list has a panel for each bay, and the fewest bags that hold the concrete. | The concrete's volume, and the list's gates and notes. |
 
 The proofs stop in three places, past which there are only tests:
 
@@ -110,6 +115,15 @@ The limits on a plan's size and settings are checked at run time, for every edit
 - A bay gets all of its gravel boards or none. They're whole boards, and none may end below the foot of
   either post. Posts aren't lengthened for them, so a gap that's too deep stays reported. A larger
   **Least hole depth** makes room for more.
+- If several narrower spacings are as good and even bays aren't, a post that has to be in roots goes as
+  near their edge as it can. Then each bay in turn takes as even a share as it can of what's left.
+- A way's gaps are all those that would be reported, including any under gates.
+- The ways, and the offer of narrower bays, wait for a drag to end, as the lists do.
+- A price is only digits and a point, so "8,35" and "30.000" are refused. One price covers gates of
+  every width, and so does a sill timber's.
+- **Whole fence** shrinks to fit the window, up to about 110 m in one that's 1400 pixels wide. A longer
+  fence, or one long run, scrolls and says so. Where bays are drawn small, some posts' names and the
+  dogs are left out, and the gaps' flags stand on end. Choose a run to see it larger.
 - Each run is spaced by itself, so at a corner of only a few degrees, a post may be within its own
   width of the other run, and is then reported. A pin that would be on both runs is refused.
 - A double gate doesn't slide when the posts' width changes. Its gates share a post, so that edit is
@@ -126,7 +140,9 @@ The limits on a plan's size and settings are checked at run time, for every edit
 - A plan holds up to about 1 km of fence, and 100 each of corners, gates, trees and other heights.
   Dragging is jerky well before that, as with 240 m of fence and 20 trees along one run. With
   100 large trees along one run, each edit takes several seconds, and with 100 gates and 200 heights,
-  about ten.
+  about ten. Comparing the ways spaces the fence once more after each edit, which doubles the wait for
+  those trees. The search for narrower bays adds about half a second for 1 km of slope, and while
+  they're on, it runs at each move of a drag too.
 
 ## The code
 
