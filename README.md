@@ -53,6 +53,29 @@ If the usual spacing without boards leaves an unsafe gap under a panel, the page
 neither, boards, narrower bays and both, each with sills as they're set. If all four have totals, the
 best has the fewest gaps, then the lowest total, and then comes first in that order.
 
+## Round post marks
+
+With **Round post marks** on, the fence is spaced as usual, and then each post that the planner placed
+goes to the nearest centimeter (half inch) from its run's first corner, or if it's halfway, to the
+farther. Corners, pins and gate posts stay, and nothing is pinned. No post is added or removed, or moves
+by as much as a centimeter (half inch). Everything else goes by where the posts then stand, so a gap
+that was just safe may become unsafe, and is reported. The switch is saved and can be undone, and is off
+in new yards and older plans.
+
+Three older rules outrank the nearest mark. Where it would break one, a post takes the round mark on its
+other side, or if that won't do either, stays where it was.
+
+- **No bay is wider than a panel,** or closes up altogether. So with whole panels after a pin at
+  3.205 m, the next post goes from 5.135 to 5.13 m, and not 5.14.
+- **Holes miss the roots.** The spacing often stands a post at their very edge, and rounding doesn't
+  push it in.
+- **Narrower bays do no harm.** If rounding would leave a narrowed stretch with a bay under 400 mm (12"),
+  or with no fewer unsafe gaps than its usual spacing has once rounded, then it's rounded so as to make
+  no such bay and open no gap.
+
+Each stretch gets as many posts on round marks as these allow, and then as many on their nearest. In a
+tie, the post nearer the first corner has first choice.
+
 ## The rules, and what's proved
 
 Lengths are whole millimeters, or whole eighths of an inch, so sums are exact. The page only ever
