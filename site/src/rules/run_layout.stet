@@ -1,6 +1,7 @@
 // Divides one straight run of fence, from the center of one corner post to the center of the next,
 // into bays and gates.
 import ./narrowing { Hill }
+import ./rounding
 import ./spacing { Roots, Sizes, Style }
 
 // The marks of a gate's two posts.
@@ -12,7 +13,7 @@ pub data Opening { from: Int, to: Int, width: Int, is_gate: Bool }
 pub type Clash = off_the_run | posts_overlap | post_in_gateway
 
 // A gate may share a post with a corner, a pin or another gate. Given a hill, bays are narrowed to
-// close its gaps.
+// close its gaps. Given a step, the posts that aren't fixed are then rounded to multiples of it.
 pub fn lay_out(
   length: Int,
   gateways: [Gateway],
@@ -21,6 +22,7 @@ pub fn lay_out(
   sizes: Sizes,
   style: Style,
   hill: Hill? = none,
+  step: Int? = none,
 ) -> List<Opening> {
   require length > 0
 
@@ -77,7 +79,8 @@ pub fn lay_out(
       openings.push(Opening { from, to, width: to - from - sizes.post, is_gate: true })
     } else {
       usual = spacing.space(from, to, roots, sizes, style)
-      marks = if hill is some(it) { narrowing.respace(usual, roots, sizes, it) } else { usual }
+      spaced = if hill is some(it) { narrowing.respace(usual, roots, sizes, it) } else { usual }
+      marks = if step is some(it) { rounding.round(spaced, it, roots, sizes) } else { spaced }
       openings.append(bays(marks, sizes))
     }
   }

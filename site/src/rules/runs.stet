@@ -76,8 +76,10 @@ pub fn lay_out(draft: Plan, index: Int, yard: Terrain) -> Run fails Refusal {
   sizes = Sizes { panel: chosen.panel_width, post: chosen.post_width, sliver: sliver(draft) }
   ground = ground_along(draft, index, yard)
   hill = if chosen.narrows_bays { some(hill_of(ground, chosen)) } else { none }
-  style = chosen.style
-  openings = run_layout.lay_out(length, gateways, pins, roots, sizes, style, hill) catch clash {
+  step = if chosen.rounds_marks { some(draft.units.tape_step) } else { none }
+  openings = run_layout.lay_out(
+    length, gateways, pins, roots, sizes, chosen.style, hill, step,
+  ) catch clash {
     fail Refusal.clash(clash)
   }
 

@@ -17,6 +17,7 @@ pub data Settings {
   uses_boards: Bool = false,
   narrows_bays: Bool = false,
   uses_sills: Bool = false,
+  rounds_marks: Bool = false,
   dog_name: Text = "",
   prices: Prices = Prices {},
 }

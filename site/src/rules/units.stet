@@ -9,10 +9,11 @@ pub const foot = 12 * inch
 // Nothing in a yard is this many ticks long, and the limit keeps every product within range.
 pub const longest = 1_000_000
 
-// `pace` is about a meter, and `hand` about a tenth of that. Dragged things snap to a hand.
-pub table Units | label: Str        | pace: Int | hand: Int {
-  metric        | "meters"          | 1000      | 100
-  imperial      | "feet and inches" | 3 * foot  | 3 * inch
+// `pace` is about a meter, and `hand` about a tenth of that. Dragged things snap to a hand. Round
+// marks are a `tape_step` apart.
+pub table Units | label: Str        | pace: Int | hand: Int | tape_step: Int {
+  metric        | "meters"          | 1000      | 100       | 10
+  imperial      | "feet and inches" | 3 * foot  | 3 * inch  | inch / 2
 }
 
 pub Units is Json

@@ -1,0 +1,102 @@
+// What round post marks do to a whole fence.
+import ./example
+import ./fence { Fence }
+import ./plan { Corner, Gate, Plan }
+import ./problems
+import ./random_yards { random_yard }
+import ./sample_plans { falling_fence, new_yard, point, straight_fence }
+import ./units { Units, foot }
+
+fn rounded(take draft: Plan) -> Fence {
+  draft.settings.rounds_marks = true
+  Fence.build(draft)
+}
+
+// Leaves out the corners.
+fn marks(built: Fence) -> List<Int> {
+  built.posts.filter(post => built.corner_at(post) is none).map(post => post.mark)
+}
+
+fn widths(built: Fence) -> List<Int> { built.spans.map(span => span.opening.width) }
+
+test "even bays are rounded, and whole panels that are on round marks stay" {
+  var draft = straight_fence()
+  expect marks(Fence.build(draft)) == [1666, 3333, 5000, 6666, 8333]
+  expect marks(rounded(draft)) == [1670, 3330, 5000, 6670, 8330]
+  draft.settings.style = :whole_panels
+  expect marks(each(Fence.build(draft), rounded(draft))) == [1930, 3860, 5790, 7720, 8860]
+}
+
+test "a post that's just halfway goes to the farther mark" {
+  draft = new_yard([(0, 0, 0), (3010, 0, 0)])
+  expect marks(Fence.build(draft)) == [1505] and marks(rounded(draft)) == [1510]
+  expect widths(rounded(draft)) == [1410, 1400]
+}
+
+test "pins and gate posts stay, and the posts beyond are measured from the corner" {
+  expect marks(rounded(Plan { ..straight_fence(), pins: [point(3204, 0)] }))
+    == [1600, 3204, 4900, 6600, 8300]
+  gates: List<Gate> = [Gate { run: 0, mark: 3003, width: 1000 }]
+  expect marks(rounded(Plan { ..straight_fence(), gates })) == [1500, 3003, 4103, 5580, 7050, 8530]
+}
+
+test "each run is measured from its own first corner" {
+  built = rounded(new_yard([(0, 0, 0), (5004, 0, 0), (5004, 5000, 0)]))
+  expect built.posts.map(post => (post.run, post.mark))
+    == [(0, 0), (0, 1670), (0, 3340), (1, 0), (1, 1670), (1, 3330), (1, 5000)]
+}
+
+test "in feet, posts go to the nearest half inch" {
+  corners = [0, 31 * foot].map(x => Corner { point: point(x, 0), height: 0 })
+  built = rounded(Plan { ..Plan.empty(:imperial), corners })
+  expect marks(built).map(mark => Units.imperial.long(mark))
+    == [`6' 2½"`, `12' 5"`, `18' 7"`, `24' 9½"`]
+  expect widths(built).map(width => Units.imperial.long(width))
+    == [`5' 11"`, `5' 11"`, `5' 10½"`, `5' 11"`, `5' 11"`]
+}
+
+test "narrower bays are rounded too" {
+  var draft = falling_fence(5)
+  draft.settings.narrows_bays = true
+  built = rounded(draft)
+  expect marks(built) == [1430, 2860, 4290, 5710, 7140, 8570] and problems.find(built).is_empty()
+}
+
+test "whole panels after a pin that's halfway between marks still fit" {
+  var draft = Plan { ..straight_fence(), pins: [point(3205, 0)] }
+  draft.settings.style = :whole_panels
+  expect marks(rounded(draft)) == [1930, 3205, 5130, 7060, 8990]
+}
+
+test "the example's posts are all rounded, and still miss its trees" (system: Units) {
+  built = rounded(example.yard(system))
+  for i, post in built.posts {
+    expect not built.is_in_roots(post)
+    expect not built.is_free(i) or post.mark % system.tape_step == 0
+  }
+}
+
+// The ground falls by 1 in 5, so the first bay, which gains 5 mm, gains 1 mm of gap.
+test "a gap that rounding opens is reported" {
+  var draft = new_yard([(0, 0, 602), (3010, 0, 0)])
+  draft.settings.safe_gap = 311
+  expect problems.find(Fence.build(draft)).is_empty()
+  expect problems.find(rounded(draft)) == [:gap(0)]
+}
+
+test "rounding only moves the planner's posts, by under a mark, and never into roots" (
+  seed: u64,
+  narrows_bays: Bool,
+) {
+  var draft = random_yard(seed).draft
+  draft.settings.narrows_bays = narrows_bays
+  (before, after) = (Fence.build(draft), rounded(draft))
+  step = if draft.units == :metric { 10 } else { 4 }
+  expect after.posts.size == before.posts.size
+  for i, was in before.posts {
+    now = after.posts[i]
+    expect now.run == was.run and (now.mark - was.mark).abs() < step
+    expect now.mark == was.mark or (before.is_free(i) and now.mark % step == 0)
+    expect before.is_in_roots(was) or not after.is_in_roots(now)
+  }
+}

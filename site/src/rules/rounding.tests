@@ -1,0 +1,90 @@
+import random
+import ./spacing { Style }
+
+const metric = Sizes { panel: 1830, post: 100, sliver: 400 }
+
+test "a post goes to the nearest mark, or if it's halfway, to the farther" {
+  (spaced_at, expected) = each((1500, 1500), (1504, 1500), (1505, 1510), (1509, 1510))
+  expect round([3, spaced_at, 3003], 10, [], metric) == [3, expected, 3003]
+}
+
+test "a post takes the mark on its other side if the nearest would outgrow a panel" {
+  expect round([3205, 5135, 7065, 8000], 10, [], metric) == [3205, 5130, 7060, 8000]
+  expect round([0, 1004, 2934], 10, [], metric) == [0, 1010, 2934]
+}
+
+test "a post between two whole panels stays, and the others are still rounded" {
+  sizes = Sizes { ..metric, panel: 1835 }
+  expect round([0, 1935, 3870, 5805, 6903, 8000], 10, [], sizes)
+    == [0, 1935, 3870, 5800, 6900, 8000]
+}
+
+test "a tiny bay isn't closed up" {
+  expect round([0, 104, 1000], 10, [], metric) == [0, 110, 1000]
+}
+
+test "a post at the edge of roots goes away from them, or stays between two trees" {
+  roots: List<Roots> = [Roots { from: 1506, to: 2000 }]
+  expect round([0, 1506, 3000], 10, roots, metric) == [0, 1500, 3000]
+  expect round([0, 1506, 3000], 10, roots + [Roots { from: 900, to: 1502 }], metric)
+    == [0, 1506, 3000]
+  expect round([0, 1706, 3000], 10, roots, metric) == [0, 1710, 3000]
+}
+
+// The slow model tries every way of moving the posts, so its stretch has only a few.
+data Stretch { marks: List<Int>, step: Int, roots: List<Roots>, sizes: Sizes }
+
+fn random_stretch(edit rng: random.Rng) -> Stretch {
+  sizes = Sizes { panel: 20 + rng.below(20), post: 1 + rng.below(4), sliver: 1 + rng.below(8) }
+  from = rng.below(20)
+  to = from + 5 + rng.below(90)
+  roots = List.filled_by(rng.below(3), _ => {
+    start = rng.below(to)
+    Roots { from: start, to: start + 1 + rng.below(40) }
+  })
+
+  marks = spacing.space(from, to, roots, sizes, Style.all[rng.below(2)])
+  Stretch { marks, step: [4, 10][rng.below(2)], roots, sizes }
+}
+
+fn Stretch.is_clear(self, mark: Int) -> Bool { @roots.all(it => it.depth_at(mark) == 0) }
+
+// Each way has a panel for every bay, and no post that's been pushed into roots.
+fn Stretch.ways(self) -> List<List<Int>> {
+  var ways: List<List<Int>> = [[@marks[0]]]
+  for i in 1..@marks.size {
+    was = @marks[i]
+    var longer = List<List<Int>>()
+    for mark in was - @step + 1..was + @step {
+      if mark != was and (mark % @step != 0 or i == @marks.size - 1) { continue }
+      if mark != was and @is_clear(was) and not @is_clear(mark) { continue }
+      for way in ways {
+        width = mark - way[i - 1] - @sizes.post
+        if width >= 1 and width <= @sizes.panel { longer.push(way + [mark]) }
+      }
+    }
+
+    ways = longer
+  }
+
+  ways
+}
+
+// Counts the posts that aren't on round marks and those that aren't on their nearest, and then
+// ranks each post's own choice.
+fn Stretch.score(self, way: [Int]) -> (Int, Int, List<Int>) {
+  ranks = List.filled_by(way.size - 2, i => {
+    twice_the_move = 2 * (way[i + 1] - @marks[i + 1])
+    if way[i + 1] % @step != 0 { 2 } else if -@step < twice_the_move <= @step { 0 } else { 1 }
+  })
+
+  (ranks.count(rank => rank == 2), ranks.count(rank => rank > 0), ranks)
+}
+
+test "as many posts as can be are on round marks, and then on their nearest" (seed: u64) {
+  var rng = random.new(seed)
+  for _ in 0..20 {
+    it = random_stretch(edit rng)
+    expect round(it.marks, it.step, it.roots, it.sizes) == it.ways().min_by(way => it.score(way))
+  }
+}
