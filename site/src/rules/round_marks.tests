@@ -62,6 +62,45 @@ test "narrower bays are rounded too" {
   expect marks(built) == [1430, 2860, 4290, 5710, 7140, 8570] and problems.find(built).is_empty()
 }
 
+// Returns the gaps with the usual spacing and with narrower bays, both rounded.
+fn gaps_each_way(take draft: Plan) -> (Int, Int) {
+  usual = problems.gap_count(rounded(draft))
+  draft.settings.narrows_bays = true
+  (usual, problems.gap_count(rounded(draft)))
+}
+
+// At their nearest marks, three of the four narrower bays would have a gap.
+test "narrower bays that are only just safe aren't rounded into more gaps than they closed" {
+  expect gaps_each_way(new_yard([(0, 0, 334), (2549, 0, 0)])) == (2, 0)
+}
+
+test "a narrower bay isn't rounded to under 400 mm" {
+  var draft = new_yard([(0, 0, 357), (2507, 0, 0)])
+  draft.settings.narrows_bays = true
+  expect widths(rounded(draft)) == [400, 400, 400, 400, 407]
+}
+
+test "narrower bays that still help go to their nearest marks, though a gap opens" {
+  var draft = new_yard([(0, 0, 334), (2507, 0, 0)])
+  draft.settings.narrows_bays = true
+  expect problems.gap_count(Fence.build(draft)) == 0
+  expect marks(rounded(draft)) == [630, 1250, 1880]
+  expect gaps_each_way(new_yard([(0, 0, 334), (2507, 0, 0)])) == (2, 1)
+}
+
+type ShortRun = Int where 1000 <= it <= 6000
+type Fall = Int where 0 <= it <= 900
+
+test "with round marks, narrower bays still never leave more gaps" (
+  length: ShortRun,
+  fall: Fall,
+  seed: u64,
+) {
+  (usual, narrower) =
+    gaps_each_way(each(new_yard([(0, 0, fall), (length, 0, 0)]), random_yard(seed).draft))
+  expect narrower <= usual
+}
+
 test "whole panels after a pin that's halfway between marks still fit" {
   var draft = Plan { ..straight_fence(), pins: [point(3205, 0)] }
   draft.settings.style = :whole_panels

@@ -1,10 +1,18 @@
 // Moves the posts between two that are fixed to marks that are easy to find on a tape. Round marks
 // are the multiples of `step`.
+import ./narrowing { Hill }
 import ./spacing { Roots, Sizes }
 
 // Each post goes to its nearest round mark, unless a panel couldn't then fill a bay, or the post
-// would be pushed into roots. Then it takes the round mark on its other side, or else stays.
-pub fn round(marks: [Int], step: Int, roots: [Roots], sizes: Sizes) -> List<Int> {
+// would be pushed into roots. Then it takes the round mark on its other side, or else stays. Given
+// a hill, it also makes no sliver and opens no gap.
+pub fn round(
+  marks: [Int],
+  step: Int,
+  roots: [Roots],
+  sizes: Sizes,
+  hill: read Hill? = none,
+) -> List<Int> {
   require step > 0
   proved require marks.size > 0 and spacing.is_spaced(marks, marks[0], marks[marks.size - 1], sizes)
 
@@ -17,18 +25,38 @@ pub fn round(marks: [Int], step: Int, roots: [Roots], sizes: Sizes) -> List<Int>
   options[marks.size - 1] = [Option { mark: marks[marks.size - 1], cost: Cost {} }]
   for i in reverse 0..marks.size - 1 {
     options[i] = choices[i].filter_map(mark => {
-      next = try best_after(mark, options[i + 1], sizes)
+      next = try best_after(mark, options[i + 1], (marks[i], marks[i + 1]), sizes, hill)
       Option { mark, cost: next.cost.with_post(mark, marks[i], step) }
     })
   }
 
   var rounded: List<Int> = [marks[0]]
   for i in 1..marks.size {
-    next = best_after(rounded[i - 1], options[i], sizes) else panic("some bay led to this option")
+    next = best_after(rounded[i - 1], options[i], (marks[i - 1], marks[i]), sizes, hill)
+      else panic("some bay led to this option")
     rounded.push(next.mark)
   }
 
   rounded
+}
+
+// Narrower bays are often only just safe, so plain rounding can undo all that they were for.
+// `usual` is the spacing that they replaced, once that's been rounded.
+pub fn round_narrowed(
+  marks: [Int],
+  usual: [Int],
+  step: Int,
+  roots: [Roots],
+  sizes: Sizes,
+  hill: Hill,
+) -> List<Int> {
+  require step > 0
+  proved require marks.size > 0 and spacing.is_spaced(marks, marks[0], marks[marks.size - 1], sizes)
+
+  plain = round(marks, step, roots, sizes)
+  still_helps = narrowing.gaps(plain, sizes, hill) < narrowing.gaps(usual, sizes, hill)
+  if still_helps and not narrowing.has_sliver(plain, sizes) { return plain }
+  round(marks, step, roots, sizes, hill)
 }
 
 // A mark that's halfway goes to the farther one.
@@ -59,6 +87,22 @@ fn Cost.with_post(self, mark: Int, spaced_at: Int, step: Int) -> Cost {
 // A mark for a post, and the least that it and the posts after it then cost.
 data Option { mark: Int, cost: Cost }
 
-fn best_after(from: Int, options: [Option], sizes: Sizes) -> Option? {
-  options.filter(it => 0 < it.mark - from - sizes.post <= sizes.panel).min_by(it => it.cost)
+// A bay is given by the marks of its two posts, and `was` is this one before rounding.
+fn best_after(
+  from: Int,
+  options: [Option],
+  was: (Int, Int),
+  sizes: Sizes,
+  hill: read Hill?,
+) -> Option? {
+  options.filter(it => may_become(was, (from, it.mark), sizes, hill)).min_by(it => it.cost)
+}
+
+fn may_become(was: (Int, Int), bay: (Int, Int), sizes: Sizes, hill: read Hill?) -> Bool {
+  width = bay.1 - bay.0 - sizes.post
+  if width <= 0 or width > sizes.panel { return false }
+  slope = hill else return true
+  width >= min(sizes.sliver, was.1 - was.0 - sizes.post)
+    and (slope.leaves_gap(was.0, was.1, sizes.post)
+      or not slope.leaves_gap(bay.0, bay.1, sizes.post))
 }

@@ -1,4 +1,5 @@
 import random
+import ./profile { Profile, Reading }
 import ./spacing { Style }
 
 const metric = Sizes { panel: 1830, post: 100, sliver: 400 }
@@ -32,7 +33,7 @@ test "a post at the edge of roots goes away from them, or stays between two tree
 }
 
 // The slow model tries every way of moving the posts, so its stretch has only a few.
-data Stretch { marks: List<Int>, step: Int, roots: List<Roots>, sizes: Sizes }
+data Stretch { marks: List<Int>, step: Int, roots: List<Roots>, sizes: Sizes, hill: Hill? }
 
 fn random_stretch(edit rng: random.Rng) -> Stretch {
   sizes = Sizes { panel: 20 + rng.below(20), post: 1 + rng.below(4), sliver: 1 + rng.below(8) }
@@ -44,12 +45,25 @@ fn random_stretch(edit rng: random.Rng) -> Stretch {
   })
 
   marks = spacing.space(from, to, roots, sizes, Style.all[rng.below(2)])
-  Stretch { marks, step: [4, 10][rng.below(2)], roots, sizes }
+  bends = [0, to] + List.filled_by(rng.below(4), _ => rng.below(to))
+  ground = Profile.through(bends.map(mark => Reading { mark, height: rng.below(40) }))
+  hill = if rng.below(2) == 0 { some(Hill { ground, safe_fall: rng.below(15) }) } else { none }
+  Stretch { marks, step: [4, 10][rng.below(2)], roots, sizes, hill }
+}
+
+// Says whether a bay is a sliver, and whether it has an unsafe gap. Both only count on a hill.
+fn Stretch.faults(self, from: Int, to: Int) -> (Bool, Bool) {
+  hill = @hill else return (false, false)
+  width = to - from - @sizes.post
+  heights =
+    List.filled_by(width + 1, i => hill.ground.height_at(from + @sizes.post / 2 + i)).sorted()
+  (width < @sizes.sliver, heights[width] - heights[0] > hill.safe_fall)
 }
 
 fn Stretch.is_clear(self, mark: Int) -> Bool { @roots.all(it => it.depth_at(mark) == 0) }
 
-// Each way has a panel for every bay, and no post that's been pushed into roots.
+// Each way has a panel for every bay, and no post that's been pushed into roots. On a hill, no
+// bay has shrunk to a sliver or gained a gap.
 fn Stretch.ways(self) -> List<List<Int>> {
   var ways: List<List<Int>> = [[@marks[0]]]
   for i in 1..@marks.size {
@@ -60,7 +74,10 @@ fn Stretch.ways(self) -> List<List<Int>> {
       if mark != was and @is_clear(was) and not @is_clear(mark) { continue }
       for way in ways {
         width = mark - way[i - 1] - @sizes.post
-        if width >= 1 and width <= @sizes.panel { longer.push(way + [mark]) }
+        if width < 1 or width > @sizes.panel { continue }
+        (is_sliver, leaks) = @faults(way[i - 1], mark)
+        if is_sliver and mark - way[i - 1] < was - @marks[i - 1] { continue }
+        if not leaks or @faults(@marks[i - 1], was).1 { longer.push(way + [mark]) }
       }
     }
 
@@ -85,6 +102,7 @@ test "as many posts as can be are on round marks, and then on their nearest" (se
   var rng = random.new(seed)
   for _ in 0..20 {
     it = random_stretch(edit rng)
-    expect round(it.marks, it.step, it.roots, it.sizes) == it.ways().min_by(way => it.score(way))
+    expect round(it.marks, it.step, it.roots, it.sizes, it.hill)
+      == it.ways().min_by(way => it.score(way))
   }
 }

@@ -78,10 +78,7 @@ pub fn lay_out(
     if gateways.has(Gateway { from, to }) {
       openings.push(Opening { from, to, width: to - from - sizes.post, is_gate: true })
     } else {
-      usual = spacing.space(from, to, roots, sizes, style)
-      spaced = if hill is some(it) { narrowing.respace(usual, roots, sizes, it) } else { usual }
-      marks = if step is some(it) { rounding.round(spaced, it, roots, sizes) } else { spaced }
-      openings.append(bays(marks, sizes))
+      openings.append(bays(place_posts(from, to, roots, sizes, style, hill, step), sizes))
     }
   }
 
@@ -172,6 +169,27 @@ fn fixed_marks(length: Int, gateways: [Gateway], pins: [Int], sizes: Sizes) -> L
   }
 
   marks
+}
+
+// Returns the marks of all the posts from one fixed post to the next.
+fn place_posts(
+  from: Int,
+  to: Int,
+  roots: [Roots],
+  sizes: Sizes,
+  style: Style,
+  hill: Hill?,
+  step: Int?,
+) -> List<Int> {
+  require to - from > sizes.post
+  claim spacing.is_spaced(result, from, to, sizes)
+
+  usual = spacing.space(from, to, roots, sizes, style)
+  rounded = if step is some(it) { rounding.round(usual, it, roots, sizes) } else { usual }
+  slope = hill else return rounded
+  narrower = narrowing.respace(usual, roots, sizes, slope)
+  if narrower == usual { return rounded }
+  rounding.round_narrowed(narrower, rounded, step else return narrower, roots, sizes, slope)
 }
 
 fn bays(marks: [Int], sizes: Sizes) -> List<Opening> {
