@@ -65,6 +65,7 @@ test "an old plan opens as it was, with its offers in sight, and boards and a si
   expect offers.size == 3 and offers.all(offer => 0.0 < offer.y < card.y)
   expect card.y < tab.bounding_box(css(".totals")).y < 900.0
 
+  expect not tab.is_checked("Round post marks")
   expect findings(tab)[0] == "Your dog could slip under in 17 places"
   expect copied_list(tab).map(line => "{line.cut_text(". ").0}") == [
     "25 × Post, 2.1 m long, 100 mm square",

@@ -9,10 +9,12 @@ test "each way comes out as shown, and narrower bays are offered just when they 
   seed: u64,
   current: Way,
   uses_sills: Bool,
+  rounds_marks: Bool,
 ) {
   set_time_limit(120s)
   var draft = current.apply(random_yard(seed).draft)
   draft.settings.uses_sills = uses_sills
+  draft.settings.rounds_marks = rounds_marks
   draft.settings.prices = Prices { post: 8.35, panel: 30, gate: 75, board: 6, timber: 9.99, bag: 5 }
   outcomes = compare(Fence.build(draft))
 

@@ -94,6 +94,11 @@ view Materials(chosen: Settings) {
       is_on={chosen.uses_sills}
       on.flip={workspace.change(it => it.settings.uses_sills = value)}
     />
+    <Switch
+      label="Round post marks"
+      is_on={chosen.rounds_marks}
+      on.flip={workspace.change(it => it.settings.rounds_marks = value)}
+    />
   </div>
 }
 

@@ -1,6 +1,6 @@
-import test_tabs { css }
-import ../pages { enter, findings, open_with, saved_plan }
-import ../rules/sample_plans { falling_fence, slope }
+import test_tabs { BrowserTab, css }
+import ../pages { copied_list, enter, findings, open_with, saved_plan }
+import ../rules/sample_plans { falling_fence, slope, straight_fence }
 
 with test_tabs
 
@@ -65,4 +65,26 @@ test "narrower bays pin nothing, can be undone, and outlast a reload" {
   expect findings(tab) == ["Your dog can't slip under"]
   expect tab.texts(css("#side .panel text"))
     == ["1.328 m", "1.329 m", "1.328 m", "1.329 m", "1.328 m", "1.329 m", "1.329 m"]
+}
+
+// Returns where the Posts table says to dig, between the two ends of a straight fence.
+fn marks(tab: BrowserTab) -> List<Text> {
+  tab.click("Posts")
+  cells = tab.texts(css(".topic-posts tbody td:nth-child(3)"))
+  cells[1..cells.size - 1].map(cell => cell.replace(" m from A", ""))
+}
+
+test "round marks pin nothing, can be undone, and outlast a reload" {
+  tab = open_with(straight_fence())
+  tab.click("Round post marks")
+  tab.click("Undo")
+  expect marks(tab) == ["1.666", "3.333", "5", "6.666", "8.333"]
+  expect not tab.is_checked("Round post marks")
+  tab.click("Redo")
+  tab.reload()
+  expect tab.is_checked("Round post marks") and saved_plan(tab).pins.is_empty()
+  expect marks(tab) == ["1.67", "3.33", "5", "6.67", "8.33"]
+  expect copied_list(tab)[1].ends_with("Trim 6 of them, to 1.56 m (×2), 1.57 m (×4).")
+  expect tab.texts(css("#side .panel text"))
+    == ["1.57 m", "1.56 m", "1.57 m", "1.57 m", "1.56 m", "1.57 m"]
 }

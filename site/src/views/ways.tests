@@ -40,6 +40,23 @@ test "a way that flips both switches is undone in one step" {
   expect rows(tab)[0] == "Neither In use | 6 | 7 | 382.75" and tab.is_disabled("Undo")
 }
 
+test "the ways go by round marks, and choosing one leaves them on" {
+  tab = open_with(priced_fence())
+  tab.click("Narrower bays on slopes")
+  tab.click("Round post marks")
+  expect rows(tab) == [
+    "Neither | 6 | 7 | 382.75",
+    "Boards Best | 0 | 7 | 418.75",
+    "Narrower bays In use | 0 | 8 | 440.28",
+    "Both | 0 | 8 | 440.28",
+  ]
+  tab.click("Neither")
+  tab.click("Posts")
+  expect tab.is_checked("Round post marks")
+  expect tab.texts(css(".topic-posts tbody td:nth-child(3)"))[1..6]
+    == ["1.67 m from A", "3.33 m from A", "5 m from A", "6.67 m from A", "8.33 m from A"]
+}
+
 test "no way is best while one lacks a total" {
   tab = open_with(priced_fence())
   enter(tab, "Board price", "")
