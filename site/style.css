@@ -199,6 +199,7 @@ g[role=button]:hover .target { stroke: color-mix(in srgb, var(--chosen) 15%, tra
 }
 
 @media print {
+  :root { color-scheme: light }
   html, body { background: white }
   .planner { padding: 0 }
   .planner > main { display: block }
