@@ -158,6 +158,7 @@ g[role=button]:hover .target { stroke: color-mix(in srgb, var(--chosen) 15%, tra
 .topic > .bottom-line { font-weight: 600; text-align: end; color: var(--foreground) }
 .topic :is(tr, th) { --row-background: var(--card); background: var(--card) }
 .topic td.wrap { padding-block: 8px }
+.measurement { white-space: nowrap }
 .topic td:first-child { font-weight: 600 }
 .topic :is(th, td):first-child { text-align: start }
 

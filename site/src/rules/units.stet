@@ -48,6 +48,24 @@ fn inches(ticks: Int) -> Text {
   if 0 < ticks < inch { eighths[ticks] } else { "{ticks / inch}{eighths[ticks % inch]}" }
 }
 
+const unit_names: List<Text> = ["m", "mm", "kg", "lb", "liters", "cu", "ft"]
+
+// Splits text at each space, apart from those inside a measurement, such as 1.8 m or 5' 6".
+pub fn unbreakable_parts(text: Str) -> List<Text> {
+  var parts = List<Text>()
+  for word in text.split(' ') {
+    bare = word.strip_suffix(",") else word
+    if edit parts.last() is some(last)
+        and (unit_names.has(bare) or (last.ends_with("'") and bare.ends_with("\""))) {
+      last.add(" {word}")
+    } else {
+      parts.push(word)
+    }
+  }
+
+  parts
+}
+
 // Reads a length such as "1.8 m", "180cm" or `5' 10 1/2"`, to the nearest tick. A bare number is in
 // the unit that `scale` is written in.
 pub fn Units.read(self, typed: Str, scale: Scale) -> Int? {

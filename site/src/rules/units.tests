@@ -13,6 +13,19 @@ test "whatever is written reads back exactly" (units: Units, scale: Scale, ticks
   expect units.read(units.write(ticks, scale), scale) == ticks
 }
 
+test "a measurement is never split, and the rest of the text is" {
+  expect unbreakable_parts("Post, 2.1 m long, 100 mm square")
+    == ["Post,", "2.1 m", "long,", "100 mm", "square"]
+  expect unbreakable_parts(`to 4' 8½", 5', 0' 9" (×2)`) == ["to", `4' 8½",`, "5',", `0' 9"`, "(×2)"]
+  expect unbreakable_parts("2.8 cu ft, 131 liters, 25 kg or 60 lb")
+    == ["2.8 cu ft,", "131 liters,", "25 kg", "or", "60 lb"]
+}
+
+test "whatever is written stays in one part" (units: Units, scale: Scale, ticks: Ticks) {
+  length = units.write(ticks, scale)
+  expect unbreakable_parts("to {length}, {length}") == ["to", "{length},", length]
+}
+
 test "a metric length can be typed in any unit" {
   expect Units.metric.read(each("1.83", "1,83", " 183 CM", "1830mm", "+1.83 m"), :long) == 1830
   expect Units.metric.read(each("1830", "1.83m"), :short) == 1830

@@ -5,6 +5,7 @@ import widgets/tabs
 import widgets/toasts
 import ../rules/fence { Fence }
 import ../rules/shopping
+import ../rules/units
 import ./schedule_tables { PanelTable, PostTable, RunTable }
 
 table Topic | label: Str {
@@ -60,12 +61,26 @@ view ShoppingTable(built: Fence) {
   live items = shopping.list(built)
   live rows = data_table.table(@items, item => item.name, @columns, is_paged: false)
 
-  <Table
-    table={@rows}
-    label="Things to buy"
-    empty="There's nothing to buy until you draw a fence."
-  />
+  <Table table={@rows} label="Things to buy" empty="There's nothing to buy until you draw a fence.">
+    view cell(item, field) {
+      match field {
+        "name" => <Wrapped text={item.name}/>
+        "note" => <Wrapped text={item.note}/>
+        else => "{@rows.cell_text(item, field)}"
+      }
+    }
+  </Table>
   if shopping.bottom_line(@items, @typed) is some(line) { <p class="bottom-line">{line}</p> }
+}
+
+// Keeps each number on the same line as its unit.
+view Wrapped(text: Str) {
+  <span>
+    for i, part in units.unbreakable_parts(text) key i {
+      if i > 0 { " " }
+      if part.has(' ') { <span class="measurement">{part}</span> } else { {part} }
+    }
+  </span>
 }
 
 // The names wrap to make room for the costs, which a narrow window or a printout would cut off.

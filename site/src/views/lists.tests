@@ -102,6 +102,16 @@ test "typed prices give each row a cost and the list a total, on paper and when 
   expect costs(tab) == ["122.75", "180.00", "80.00", "Total: 382.75"]
 }
 
+test "no line of the list breaks between a number and its unit" {
+  tab = open_with(Plan { ..priced_fence(), gates: [Gate { run: 0, mark: 3000, width: 1000 }] })
+  expect tab.texts(css(".measurement"))
+    == ["2.1 m", "100 mm", "1.83 m", "1.2 m", "1.375 m", "1.4 m", "1 m", "25 kg", "202 liters"]
+  for width in [360, 1024, 1400] {
+    tab.resize(width, 900)
+    expect tab.bounding_boxes(css(".measurement")).all(box => box.height < 25.0)
+  }
+}
+
 test "a bad price is refused, nothing is a price, and a blank one leaves no total" {
   tab = open_with(priced_fence())
   for typed in ["−1", "30.005", "100000"] {
