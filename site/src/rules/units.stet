@@ -69,6 +69,30 @@ pub fn unbreakable_parts(text: Str) -> List<Text> {
 // Reads a length such as "1.8 m", "180cm" or `5' 10 1/2"`, to the nearest tick. A bare number is in
 // the unit that `scale` is written in.
 pub fn Units.read(self, typed: Str, scale: Scale) -> Int? {
+  (try @measure(typed, scale)).to_int(-longest, longest)
+}
+
+// Says why `read` turned some text down.
+pub fn Units.complaint(self, typed: Str, scale: Scale) -> Text {
+  if @measure(typed, scale)?.is_finite() != true {
+    examples = if self == :metric { "1.8 m or 150 mm" } else { `5' 6" or 3 1/2"` }
+    return "“{typed}” isn't a length. Try something like {examples}."
+  }
+
+  is_bare = typed.chars.all(it => it is '0'..='9' | ' ' | '+' | '-' | '−' | '.' | ',' | '/')
+  if not is_bare { return "“{typed}” is too long." }
+  "“{typed}” was read as {bare_unit(self, scale)}, and is too long."
+}
+
+table bare_unit(system: Units, scale: Scale) -> Str {
+  :metric   | :long  => "meters"
+  :metric   | :short => "millimeters"
+  :imperial | :long  => "feet"
+  :imperial | :short => "inches"
+}
+
+// Returns a whole number of ticks, however large.
+fn Units.measure(self, typed: Str, scale: Scale) -> F64? {
   text = typed.trim().lower_ascii().replace("−", "-")
   unsigned = text.strip_prefix("-") else text.strip_prefix("+") else text
   size = try match self {
@@ -76,8 +100,7 @@ pub fn Units.read(self, typed: Str, scale: Scale) -> Int? {
     :imperial => read_imperial(unsigned, scale)
   }
 
-  ticks = try size.round().to_int(0, longest)
-  if text.starts_with("-") { -ticks } else { ticks }
+  if text.starts_with("-") { -size.round() } else { size.round() }
 }
 
 fn read_metric(text: Str, scale: Scale) -> F64? {

@@ -42,3 +42,14 @@ test "nonsense isn't a length" (units: Units, scale: Scale) {
   typed = each("", "-", "tall", "1e3", "nan", "--2", "1/0", "0/0", "1 2", "99999999", "1,830 mm")
   expect units.read(typed, scale) is none
 }
+
+test "a number that's too long is told from nonsense, and its unit is named if none was typed" {
+  expect Units.metric.read("1000", :long) == longest
+    and Units.metric.read("1000.001", :long) is none
+  expect Units.metric.complaint("6500", :long) == "“6500” was read as meters, and is too long."
+  expect Units.imperial.complaint("20000", :long) == "“20000” was read as feet, and is too long."
+  expect Units.metric.complaint("2000000", :short).contains("read as millimeters")
+  expect Units.imperial.complaint("2000000", :short).contains("read as inches")
+  expect Units.metric.complaint("650000 cm", :long) == "“650000 cm” is too long."
+  expect Units.imperial.complaint(each("tall", "1/0", "0/0"), :long).contains("isn't a length")
+}

@@ -25,6 +25,14 @@ test "a half-typed height goes to its own corner when another is clicked" {
   expect tab.texts(css("#yard .height-tag")) == ["0.3 m", "0 m"]
 }
 
+test "a run length that was meant as millimeters is said to be too long in meters" {
+  tab = open_with(slope())
+  pick(tab, "Run A–B")
+  enter(tab, "Run length", "6500")
+  expect tab.is_visible("“6500” was read as meters, and is too long.")
+  expect tab.value("Run length") == "5.7 m" and tab.is_disabled("Undo")
+}
+
 test "a pinned post holds still while its run grows, and won't be cut off" {
   tab = open_with(slope())
   pick(tab, "Post A2")

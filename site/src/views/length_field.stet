@@ -19,8 +19,7 @@ pub view LengthField(
     } else if workspace.system.read(typed, scale) is some(ticks) {
       on.enter(ticks)
     } else {
-      examples = if workspace.system == :metric { "1.8 m or 150 mm" } else { `5' 6" or 3 1/2"` }
-      toasts.show("“{typed}” isn't a length. Try something like {examples}.", kind: :warning)
+      toasts.show(workspace.system.complaint(typed, scale), kind: :warning)
     }
   }
 
