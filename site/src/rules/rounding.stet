@@ -15,23 +15,32 @@ pub fn round(
 ) -> List<Int> {
   require step > 0
   proved require marks.size > 0 and spacing.is_spaced(marks, marks[0], marks[marks.size - 1], sizes)
-
-  choices = List.filled_by(marks.size, i => {
-    if 0 < i < marks.size - 1 { choices_for(marks[i], step, roots) } else { [marks[i]] }
-  })
-
-  // Going back from the end, each post lists the marks from which the rest can still be placed.
-  var options = List.filled(marks.size, List<Option>())
-  options[marks.size - 1] = [Option { mark: marks[marks.size - 1], cost: Cost {} }]
-  for i in reverse 0..marks.size - 1 {
-    options[i] = choices[i].filter_map(mark => {
-      next = try best_after(mark, options[i + 1], (marks[i], marks[i + 1]), sizes, hill)
-      Option { mark, cost: next.cost.with_post(mark, marks[i], step) }
-    })
+  claim does_no_harm(result, marks, step, roots, sizes)
+  claim if hill is some(it) { keeps_bays_safe(result, marks, sizes, it) }
+  claim if hill is none and can_all_go_nearest(marks, step, roots, sizes) {
+    every i in 0..marks.size { result[i] == goal(marks, i, step) }
   }
 
+  options = options_to_end(marks, step, roots, sizes, hill)
   var rounded: List<Int> = [marks[0]]
   for i in 1..marks.size {
+    invariant rounded.size == i and rounded[0] == marks[0]
+    invariant every done in 0..i { may_move(marks[done], rounded[done], step, roots) }
+    invariant every done in 1..i {
+      0 < rounded[done] - rounded[done - 1] - sizes.post <= sizes.panel
+    }
+
+    invariant i < marks.size or rounded[i - 1] == marks[i - 1]
+    invariant if hill is some(it) {
+      every done in 1..i {
+        stays_safe((marks[done - 1], marks[done]), (rounded[done - 1], rounded[done]), sizes, it)
+      }
+    }
+
+    invariant if hill is none and can_all_go_nearest(marks, step, roots, sizes) {
+      every done in 0..i { rounded[done] == goal(marks, done, step) }
+    }
+
     next = best_after(rounded[i - 1], options[i], (marks[i - 1], marks[i]), sizes, hill)
       else panic("some bay led to this option")
     rounded.push(next.mark)
@@ -52,6 +61,10 @@ pub fn round_narrowed(
 ) -> List<Int> {
   require step > 0
   proved require marks.size > 0 and spacing.is_spaced(marks, marks[0], marks[marks.size - 1], sizes)
+  claim does_no_harm(result, marks, step, roots, sizes)
+  claim keeps_bays_safe(result, marks, sizes, hill)
+    or (narrowing.gaps(result, sizes, hill) < narrowing.gaps(usual, sizes, hill)
+      and every i in 1..result.size { result[i] - result[i - 1] - sizes.post >= sizes.sliver })
 
   plain = round(marks, step, roots, sizes)
   still_helps = narrowing.gaps(plain, sizes, hill) < narrowing.gaps(usual, sizes, hill)
@@ -59,11 +72,85 @@ pub fn round_narrowed(
   round(marks, step, roots, sizes, hill)
 }
 
+// There are as many posts, between the same fixed ones, and a panel still fills each bay. A post
+// only moves to a round mark that's less than a step away, and never into roots.
+pub spec fn does_no_harm(
+  after: [Int],
+  before: [Int],
+  step: Int,
+  roots: [Roots],
+  sizes: Sizes,
+) -> Bool {
+  after.size == before.size
+    and before.size > 0
+    and spacing.is_spaced(after, before[0], before[before.size - 1], sizes)
+    and every i in 0..before.size { may_move(before[i], after[i], step, roots) }
+}
+
+pub spec fn may_move(from: Int, to: Int, step: Int, roots: [Roots]) -> Bool {
+  to == from
+    or (step > 0
+      and to % step == 0
+      and -step < to - from < step
+      and not enters_roots(from, to, roots))
+}
+
+pub spec fn enters_roots(from: Int, to: Int, roots: [Roots]) -> Bool {
+  (every zone in roots { from <= zone.from or zone.to <= from })
+    and any zone in roots { zone.from < to < zone.to }
+}
+
+// No bay shrinks to a sliver, or gains an unsafe gap.
+pub spec fn keeps_bays_safe(after: [Int], before: [Int], sizes: Sizes, hill: Hill) -> Bool {
+  after.size == before.size and every i in 1..before.size {
+    stays_safe((before[i - 1], before[i]), (after[i - 1], after[i]), sizes, hill)
+  }
+}
+
+// A bay is given by the marks of its two posts, and `was` is this one before rounding.
+pub spec fn stays_safe(was: (Int, Int), bay: (Int, Int), sizes: Sizes, hill: Hill) -> Bool {
+  bay.1 - bay.0 >= min(sizes.post + sizes.sliver, was.1 - was.0)
+    and (is_safe(bay, sizes.post, hill) or not is_safe(was, sizes.post, hill))
+}
+
+pub spec fn is_safe(bay: (Int, Int), post: Int, hill: Hill) -> Bool {
+  first_face = bay.0 + post / 2
+  second_face = first_face + (bay.1 - bay.0 - post)
+  any low: Int {
+    hill.ground.stays_within(first_face, second_face, low, low + hill.safe_fall)
+  }
+}
+
+// The first post and the last are fixed.
+pub spec fn goal(marks: [Int], index: Int, step: Int) -> Int {
+  require 0 <= index < marks.size and step > 0
+
+  if 0 < index < marks.size - 1 { nearest(marks[index], step) } else { marks[index] }
+}
+
+pub spec fn can_all_go_nearest(marks: [Int], step: Int, roots: [Roots], sizes: Sizes) -> Bool {
+  require step > 0
+
+  every i in 1..marks.size {
+    0 < goal(marks, i, step) - goal(marks, i - 1, step) - sizes.post <= sizes.panel
+      and not enters_roots(marks[i], goal(marks, i, step), roots)
+  }
+}
+
 // A mark that's halfway goes to the farther one.
-fn nearest(mark: Int, step: Int) -> Int { (2 * mark + step).floor_div(2 * step) * step }
+fn nearest(mark: Int, step: Int) -> Int {
+  require step > 0
+  claim result % step == 0 and -step < 2 * (result - mark) <= step
+
+  (2 * mark + step).floor_div(2 * step) * step
+}
 
 // Returns where a post may stand, best first.
 fn choices_for(mark: Int, step: Int, roots: [Roots]) -> List<Int> {
+  require step > 0
+  claim every it in result { may_move(mark, it, step, roots) }
+  claim enters_roots(mark, nearest(mark, step), roots) or result.has(nearest(mark, step))
+
   first = nearest(mark, step)
   if first == mark { return [mark] }
   second = if first < mark { first + step } else { first - step }
@@ -87,7 +174,92 @@ fn Cost.with_post(self, mark: Int, spaced_at: Int, step: Int) -> Cost {
 // A mark for a post, and the least that it and the posts after it then cost.
 data Option { mark: Int, cost: Cost }
 
-// A bay is given by the marks of its two posts, and `was` is this one before rounding.
+// Lists the marks for each post from which the rest can still be placed. The first post needs none.
+fn options_to_end(
+  marks: [Int],
+  step: Int,
+  roots: [Roots],
+  sizes: Sizes,
+  hill: read Hill?,
+) -> List<List<Option>> {
+  require step > 0 and marks.size > 0
+  claim result.size == marks.size
+  claim every i in 1..marks.size { are_options_for(result[i], marks, i, step, roots) }
+  claim if hill is none and can_all_go_nearest(marks, step, roots, sizes) {
+    every i in 1..marks.size { has_free_option(result[i], goal(marks, i, step)) }
+  }
+
+  last = marks.size - 1
+  var options = List.filled(marks.size, List<Option>())
+  options[last] = [Option { mark: marks[last], cost: Cost {} }]
+  for i in reverse 1..last {
+    invariant options.size == marks.size
+    invariant every done in i + 1..marks.size {
+      are_options_for(options[done], marks, done, step, roots)
+    }
+
+    invariant if hill is none and can_all_go_nearest(marks, step, roots, sizes) {
+      every done in i + 1..marks.size { has_free_option(options[done], goal(marks, done, step)) }
+    }
+
+    options[i] = options_for(marks, i, options[i + 1], step, roots, sizes, hill)
+  }
+
+  options
+}
+
+// `later` has the next post's options.
+fn options_for(
+  marks: [Int],
+  index: Int,
+  later: [Option],
+  step: Int,
+  roots: [Roots],
+  sizes: Sizes,
+  hill: read Hill?,
+) -> List<Option> {
+  require 0 < index < marks.size - 1 and step > 0
+  proved require are_options_for(later, marks, index + 1, step, roots)
+  claim are_options_for(result, marks, index, step, roots)
+  claim if hill is none
+      and can_all_go_nearest(marks, step, roots, sizes)
+      and has_free_option(later, goal(marks, index + 1, step)) {
+    has_free_option(result, goal(marks, index, step))
+  }
+
+  was = (marks[index], marks[index + 1])
+  var options = List<Option>()
+  for mark in choices_for(marks[index], step, roots) {
+    next = best_after(mark, later, was, sizes, hill) else continue
+    options.push(Option { mark, cost: next.cost.with_post(mark, marks[index], step) })
+  }
+
+  options
+}
+
+// Only a post's goal can cost nothing.
+spec fn are_options_for(
+  options: [Option],
+  marks: [Int],
+  index: Int,
+  step: Int,
+  roots: [Roots],
+) -> Bool {
+  require 0 <= index < marks.size and step > 0
+
+  every it in options {
+    may_move(marks[index], it.mark, step, roots)
+      and it.cost.not_round >= 0
+      and it.cost.not_nearest >= 0
+      and (it.mark == goal(marks, index, step)
+        or (index < marks.size - 1 and it.cost.not_nearest > 0))
+  }
+}
+
+spec fn has_free_option(options: [Option], mark: Int) -> Bool {
+  any it in options { it.mark == mark and it.cost == Cost {} }
+}
+
 fn best_after(
   from: Int,
   options: [Option],
@@ -95,6 +267,20 @@ fn best_after(
   sizes: Sizes,
   hill: read Hill?,
 ) -> Option? {
+  claim if result is some(it) {
+    options.has(it) and 0 < it.mark - from - sizes.post <= sizes.panel
+  }
+
+  claim if result is some(it) and hill is some(slope) {
+    stays_safe(was, (from, it.mark), sizes, slope)
+  }
+
+  claim every other in options {
+    if hill is none and 0 < other.mark - from - sizes.post <= sizes.panel {
+      result is some(it) and it.cost <= other.cost
+    }
+  }
+
   options.filter(it => may_become(was, (from, it.mark), sizes, hill)).min_by(it => it.cost)
 }
 
