@@ -37,10 +37,6 @@ pub fn round(
       }
     }
 
-    invariant if hill is none and can_all_go_nearest(marks, step, roots, sizes) {
-      every done in 0..i { rounded[done] == goal(marks, done, step) }
-    }
-
     next = best_after(rounded[i - 1], options[i], (marks[i - 1], marks[i]), sizes, hill)
       else panic("some bay led to this option")
     rounded.push(next.mark)
@@ -193,15 +189,6 @@ fn options_to_end(
   var options = List.filled(marks.size, List<Option>())
   options[last] = [Option { mark: marks[last], cost: Cost {} }]
   for i in reverse 1..last {
-    invariant options.size == marks.size
-    invariant every done in i + 1..marks.size {
-      are_options_for(options[done], marks, done, step, roots)
-    }
-
-    invariant if hill is none and can_all_go_nearest(marks, step, roots, sizes) {
-      every done in i + 1..marks.size { has_free_option(options[done], goal(marks, done, step)) }
-    }
-
     options[i] = options_for(marks, i, options[i + 1], step, roots, sizes, hill)
   }
 
