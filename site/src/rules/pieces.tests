@@ -97,3 +97,9 @@ test "after any edits, each pin and corner has just one post, and all can be lis
 test "in any yard, a fix that's offered can be built, and ends its problem" (seed: u64, n: u8) {
   _ = after(Fence.build(random_yard(seed).draft), :fix(n))
 }
+
+test "with round marks too, a fix that's offered ends its problem" (seed: u64, n: u8) {
+  var draft = random_yard(seed).draft
+  draft.settings.rounds_marks = true
+  _ = after(Fence.build(draft), :fix(n))
+}
