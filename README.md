@@ -22,7 +22,8 @@ only been tried in Chromium.
 5. Mend what's red. Where another post, a rehung gate, gravel boards, narrower bays or a sill would do
    it, there's a button. Measure wherever the page is in doubt.
 6. Type your prices, if you like, and choose among the **Ways to close the gaps**.
-7. Copy the shopping list with its costs, or print it with each post's length and each panel's trim.
+7. Turn on **Round post marks** for places that are easy to find on a tape.
+8. Copy the shopping list with its costs, or print it with each post's length and each panel's trim.
 
 The plan is kept in the browser, and can be saved to a file. Undo lasts until the page is reloaded,
 and the **Yard** menu keeps the last ten yards that were replaced.
@@ -94,7 +95,8 @@ boards.
 | Green means measured | Once a fence has two heights, its verdict is safe just when it has no reported gap, no doubt, and a typed height at every corner. Every doubt that a height is found to raise is listed, and no other. | Whether a height raises a doubt, and at what mark, which is compared with the rule worked by hand. The verdict's words and color. |
 | Boards have posts to be fixed to | With boards on, an unsafe gap under a panel gets them just when they can reach its lowest ground without going below the foot of either post, and then gets the fewest that do. The Panels table has that number, and the shopping list has their total. They're offered just when a reported gap could take them. | |
 | A sill closes its gap | With sills on, an unsafe gap under a gate gets one just when the clearance is safe and two timbers reach its lowest ground, and then gets the fewest that do. The list has them all, by width. They're offered just when a reported gap could take one. | Naming their gates, and saying why there's no sill. That gates hang and jam as they would without. |
-| Narrower bays do no harm | The rules above hold with them too. A stretch either keeps its usual spacing, or gets one with fewer unsafe gaps, no more posts in roots, and no bay under the least width. The search's answer is checked for that each time. | That the search finds the fewest gaps and then bays, and prefers even ones, which is compared with trying every bay on tiny stretches. That the stretches add up to no more gaps or posts in roots for the whole fence. When they're offered. |
+| Narrower bays do no harm | The rules above hold with them too. A stretch either keeps its usual spacing, or gets one with fewer unsafe gaps, no more posts in roots, and no bay under the least width. The search's answer is checked for that each time. Rounding it then either makes no such bay and opens no gap, or leaves no such bay and fewer gaps than the usual spacing has once rounded. | That the search finds the fewest gaps and then bays, and prefers even ones, which is compared with trying every bay on tiny stretches. That the stretches add up to no more gaps or posts in roots for the whole fence. When they're offered. |
+| Rounding does no harm | The rules above hold with round marks too. Rounding a stretch keeps its number of posts, and its two fixed ones where they are. Any other post stays, or goes to a round mark that's less than a step away, and never from clear ground into roots. Unless it's guarding narrower bays, every post goes to its nearest mark if all of them can. | Which posts give way when they can't, and that there's always an answer, which is compared with trying every way on tiny stretches. That the switch rounds each stretch, with a step of a centimeter (half inch) from the first corner, and that nothing is rounded when it's off. When narrower bays are guarded. |
 | The total is the sum of the rows | A row costs its count times its price, or for posts, their length as bought times theirs, to the nearest hundredth, halves up. There's a total just when every row has a cost, and it's exactly their sum. | Reading a price, which price each kind of row takes, and naming what has none. |
 | A way gives what it showed | There's a best way just when all have totals, and it has the fewest gaps, then the lowest total, and then comes first. | Each way's gaps, posts and total, and when the ways are shown, which are compared with building each way afresh in random yards. |
 | No jammed gate is missed | A gate is reported just when its bottom is below the estimated ground at some tenth of its leaf, tried every 5°, or below a height that was typed inside its sweep, or when its leaf is found to touch another run or a trunk. A rehanging that's offered passes the same check, and changes only that gate's hinge and swing. | Where the leaf is, what's inside its sweep, where it touches a run or a trunk, the estimate, and the angle, cause and height that are reported. That a rehanging is offered if one would work. |
@@ -107,13 +109,16 @@ The proofs stop in three places, past which there are only tests:
   back. So tape_measure.tests measures random yards with other arithmetic.
 - **Plans that are accepted, and calls that return.** Random yards and edits test that a sensible plan
   is accepted, that nothing panics, and that **Add a post** can be built and closes its gap.
-- **The page.** No claim covers how figures are written, the drawings, dragging, saving or Undo.
+- **The page.** No claim covers how figures are written, the drawings, dragging, saving or Undo. A
+  printout's colors have no test either, and were only checked in pictures.
 
 The limits on a plan's size and settings are checked at run time, for every edit and every file.
 
 ## What it decides for you
 
 - A run is measured between the centers of its corner posts, so it includes half of each.
+- A length of over 1 km (10,416 ft) is refused as too long in any field. If it's a bare number, the page
+  says which unit it was read in.
 - A pin is a point in the yard. A corner can slide along a pinned run, but a move that takes the line
   more than 2 mm (¼") from the pin is refused. That slack is for rounding on slanted runs.
 - Typing a length keeps the run's direction. So typing the last side of a skewed yard changes the
@@ -140,6 +145,8 @@ The limits on a plan's size and settings are checked at run time, for every edit
   **Least hole depth** makes room for more.
 - If several narrower spacings are as good and even bays aren't, a post that has to be in roots goes as
   near their edge as it can. Then each bay in turn takes as even a share as it can of what's left.
+- Narrower bays are often only just safe, so rounding them can bring back some of the gaps that they
+  closed, each barely over the safe size. Those are reported, and boards can close them.
 - A way's gaps are all those that would be reported, including any under gates.
 - The ways, and the offer of narrower bays, wait for a drag to end, as the lists do.
 - A price is only digits and a point, so "8,35" and "30.000" are refused. One price covers gates of
@@ -152,7 +159,8 @@ The limits on a plan's size and settings are checked at run time, for every edit
 - A double gate doesn't slide when the posts' width changes. Its gates share a post, so that edit is
   refused.
 - **Add a post** pins one bay, and not its whole run. The posts beyond may shift, or the bay's own may
-  get too shallow for the next bay's boards. Any problem that this makes is reported.
+  get too shallow for the next bay's boards. Any problem that this makes is reported. The new post is a
+  pin in the bay's middle, so it isn't rounded.
 - Removing a corner removes the gates on its two runs, unless the new line passes through them.
 - If no panel can bridge some roots, the panel's width wins, and the post in them is reported.
 - At least a third of each post is buried. Concrete fills each hole, with nothing added for waste.
