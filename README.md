@@ -146,7 +146,7 @@ The limits on a plan's size and settings are checked at run time, for every edit
 - If several narrower spacings are as good and even bays aren't, a post that has to be in roots goes as
   near their edge as it can. Then each bay in turn takes as even a share as it can of what's left.
 - Narrower bays are often only just safe, so rounding them can bring back some of the gaps that they
-  closed, each barely over the safe size. Those are reported, and boards can close them.
+  closed. Those are reported like any other.
 - A way's gaps are all those that would be reported, including any under gates.
 - The ways, and the offer of narrower bays, wait for a drag to end, as the lists do.
 - A price is only digits and a point, so "8,35" and "30.000" are refused. One price covers gates of
