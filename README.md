@@ -84,6 +84,10 @@ shows a `Fence` (site/src/rules/fence.stet), whose type carries the rules about 
 gates. promises.stet, beside it, proves what those come to for corners, pins, gates, bays and
 boards.
 
+Below, a *mark* is a distance along a run, and a *bay* is the space that one panel fills. A *stretch*
+goes from one fixed post (a corner, a pin or a gate's post) to the next. The first seven rules hold
+however the switches are set.
+
 | Rule | Proved | Only tested |
 |-|-|-|
 | Pinned posts never move | Each pin is on a run, and has a post at its mark. Reshaping the line, making a fix, or moving or removing another piece leaves each pin as it was. | Finding a pin's mark, and that the page's controls do nothing else to the pins. |
@@ -92,25 +96,35 @@ boards.
 | A corner post is counted once, and is long enough | Each corner has just one post, and so does each end of an open fence. Every post reaches the top and the bottom of what hangs on both sides of it. | Refusing a line that touches itself, and finding the posts that are too near another run. |
 | Posts are deep enough | Each goes at least the least hole depth into the ground at its own mark, and at least a third of it is buried. | |
 | No gap is missed | A run's ground goes straight between its corners' heights and those that count as on it. Each panel and gate hangs just the clearance above the highest ground between its posts, and its gap goes down to the lowest. A gap over that ground is reported just when it's over the safe size and has neither gravel boards nor a sill. | Which heights are near a run, and at what mark. The estimate for a corner that has no height. Naming those corners, and the heights left out, when there's no gap. |
-| Green means measured | Once a fence has two heights, its verdict is safe just when it has no reported gap, no doubt, and a typed height at every corner. Every doubt that a height is found to raise is listed, and no other. | Whether a height raises a doubt, and at what mark, which is compared with the rule worked by hand. The verdict's words and color. |
+| Green means measured | Once a fence has two heights, its verdict is safe just when it has no reported gap, no doubt, and a typed height at every corner. Every doubt that's found is listed, and no other. | Finding the doubts and their marks, which is compared with the rule worked by hand. The verdict's words and color. |
 | Boards have posts to be fixed to | With boards on, an unsafe gap under a panel gets them just when they can reach its lowest ground without going below the foot of either post, and then gets the fewest that do. The Panels table has that number, and the shopping list has their total. They're offered just when a reported gap could take them. | |
 | A sill closes its gap | With sills on, an unsafe gap under a gate gets one just when the clearance is safe and two timbers reach its lowest ground, and then gets the fewest that do. The list has them all, by width. They're offered just when a reported gap could take one. | Naming their gates, and saying why there's no sill. That gates hang and jam as they would without. |
-| Narrower bays do no harm | The rules above hold with them too. A stretch either keeps its usual spacing, or gets one with fewer unsafe gaps, no more posts in roots, and no bay under the least width. The search's answer is checked for that each time. Rounding it then either makes no such bay and opens no gap, or leaves no such bay and fewer gaps than the usual spacing has once rounded. | That the search finds the fewest gaps and then bays, and prefers even ones, which is compared with trying every bay on tiny stretches. That the stretches add up to no more gaps or posts in roots for the whole fence. When they're offered. |
-| Rounding does no harm | The rules above hold with round marks too. Rounding a stretch keeps its number of posts, and its two fixed ones where they are. Any other post stays, or goes to a round mark that's less than a step away, and never from clear ground into roots. Unless it's guarding narrower bays, every post goes to its nearest mark if all of them can. | Which posts give way when they can't, and that there's always an answer, which is compared with trying every way on tiny stretches. That the switch rounds each stretch, with a step of a centimeter (half inch) from the first corner, and that nothing is rounded when it's off. When narrower bays are guarded. |
+| Narrower bays do no harm | A stretch either keeps its usual spacing, or gets one with fewer unsafe gaps, no more posts in roots, and no bay under 400 mm (12"). Rounding keeps the new bays that wide. It may reopen gaps, but then leaves fewer than the usual spacing would with round marks. The planner checks its answer for these each time. | That the search finds the fewest gaps and then bays, and prefers even ones, which is compared with trying every bay on tiny stretches. That the whole fence has no more reported gaps or posts in roots. When they're offered. |
+| Rounding only nudges posts | A stretch keeps its number of posts, and its two fixed ones stay. Any other post stays, or goes to a round mark that's under a centimeter (half inch) away, and never from clear ground into roots. With the usual spacing, all its posts go to their nearest marks, unless a bay wouldn't fit or a post would enter roots. | Which posts give way in that case, which is compared with trying every way on tiny stretches. That narrowed bays go to their nearest marks. |
 | The total is the sum of the rows | A row costs its count times its price, or for posts, their length as bought times theirs, to the nearest hundredth, halves up. There's a total just when every row has a cost, and it's exactly their sum. | Reading a price, which price each kind of row takes, and naming what has none. |
 | A way gives what it showed | There's a best way just when all have totals, and it has the fewest gaps, then the lowest total, and then comes first. | Each way's gaps, posts and total, and when the ways are shown, which are compared with building each way afresh in random yards. |
 | No jammed gate is missed | A gate is reported just when its bottom is below the estimated ground at some tenth of its leaf, tried every 5°, or below a height that was typed inside its sweep, or when its leaf is found to touch another run or a trunk. A rehanging that's offered passes the same check, and changes only that gate's hinge and swing. | Where the leaf is, what's inside its sweep, where it touches a run or a trunk, the estimate, and the angle, cause and height that are reported. That a rehanging is offered if one would work. |
-| Holes miss the roots | A post is reported just when it's in a stretch of its run that has roots. | Finding those stretches. That the spacing puts as few posts in them as it can, and then uses the fewest, which is compared with a search of every mark. |
-| You don't buy short | The shopping list has an item for each post, of a length that's enough, which counts all the posts that need that length. The Posts table has each post once, cut from stock that's long enough. The Panels table has each bay, with the trim that makes a panel fit. The list has a panel for each bay, and the fewest bags that hold the concrete. | The concrete's volume, and the list's gates and notes. |
+| Holes miss the roots | A post is reported just when it's on a part of its run where a hole was found to meet roots. | Finding those parts. That the spacing puts as few posts in them as it can, and then uses the fewest posts, which is compared with a search of every mark. |
+| You don't buy short | The shopping list counts every post, at a length that's enough. The Posts table has each post once, cut from stock that's long enough. The Panels table has each bay, with the trim that makes a panel fit. The list has a panel for each bay, and the fewest bags that hold the concrete. | The concrete's volume, and the list's gates and notes. |
 
-The proofs stop in three places, past which there are only tests:
+The proofs stop in four places, past which there are only tests:
 
 - **Geometry.** The claims use the code's own floating-point functions to turn points into marks and
   back. So tape_measure.tests measures random yards with other arithmetic.
+- **From the switches to each stretch.** Narrower bays and rounding are proved for one stretch at a
+  time. It's only tested that they're applied just when they're switched on, and that they're given the
+  right ground, roots, safe gap, narrowest bay and size of round mark.
 - **Plans that are accepted, and calls that return.** Random yards and edits test that a sensible plan
   is accepted, that nothing panics, and that **Add a post** can be built and closes its gap.
-- **The page.** No claim covers how figures are written, the drawings, dragging, saving or Undo. A
-  printout's colors have no test either, and were only checked in pictures.
+- **The page.** No claim covers reading what's typed, showing or printing the figures and tables, the
+  drawings, dragging, saving or Undo. A printout's colors have no test either, and were only checked in
+  pictures.
+
+Two known bugs are in the page, and REVIEWS.md has the details:
+
+- A printout can leave out the rows of a Posts or Panels table that has 84 or more.
+- A new height starts at the page's own guess, which counts as measured even if you type nothing. That
+  can settle a doubt, and turn the verdict green.
 
 The limits on a plan's size and settings are checked at run time, for every edit and every file.
 
