@@ -14,6 +14,12 @@ pub fn open_with(draft: Plan, has_touch: Bool = false) -> BrowserTab {
   tab
 }
 
+pub fn open_wide(draft: Plan) -> BrowserTab {
+  tab = open_with(draft)
+  tab.resize(1400, 900)
+  tab
+}
+
 pub fn saved_plan(tab: BrowserTab) -> Plan {
   json.decode<Plan>(tab.stored(:local, "plan") else panic("nothing has been saved"))
 }
@@ -28,6 +34,12 @@ pub fn copied_list(tab: BrowserTab) -> List<Text> {
 
 pub fn enter(tab: BrowserTab, label: Str, text: Str) {
   tab.type(label, text)
+  tab.press("enter")
+}
+
+// Presses just these keys and then Enter, without clicking in a field or clearing it.
+pub fn key_in(tab: BrowserTab, keys: Str) {
+  for key in keys.chars { tab.press("{key}") }
   tab.press("enter")
 }
 
@@ -51,6 +63,12 @@ pub fn pick(tab: BrowserTab, name: Str) { tab.press_in(in_yard(name), "space") }
 pub fn point_at_yard(tab: BrowserTab, framed: Plan, x: Int, y: Int) {
   pixel = yard_pixel(tab, framed, x, y)
   tab.point_at(css("#yard"), pixel.x, pixel.y)
+}
+
+pub fn click_yard(tab: BrowserTab, framed: Plan, x: Int, y: Int) {
+  point_at_yard(tab, framed, x, y)
+  tab.pointer_down()
+  tab.pointer_up()
 }
 
 pub fn tap_yard(tab: BrowserTab, framed: Plan, x: Int, y: Int) {

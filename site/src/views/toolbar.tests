@@ -1,16 +1,12 @@
 import test_tabs { BrowserTab, css }
-import ../pages { enter, findings, in_yard, open_with, pick, point_at_yard, saved_plan, tap_yard }
+import ../pages { click_yard, enter, findings, in_yard, open_with, pick, point_at_yard, saved_plan, tap_yard }
 import ../rules/plan { Gate, Plan }
 import ../rules/sample_plans { line_through, pen, point, spot, tree }
 
 with test_tabs
 
 fn click_at(tab: BrowserTab, framed: Plan, places: [(Int, Int)]) {
-  for (x, y) in places {
-    point_at_yard(tab, framed, x, y)
-    tab.pointer_down()
-    tab.pointer_up()
-  }
+  for (x, y) in places { click_yard(tab, framed, x, y) }
 }
 
 const blank = Plan.empty(:metric)
