@@ -1,8 +1,11 @@
 // What happens to the keys that are pressed once the page has put someone in a field.
-import test_tabs { css }
-import ./pages { click_yard, findings, in_yard, key_in, open_wide, pick, saved_plan }
-import ./rules/plan { Corner, Plan }
-import ./rules/sample_plans { point, straight_fence }
+import json
+import test_tabs { BrowserTab, css }
+import ./pages {
+  click_yard, findings, in_yard, key_in, open_wide, open_with, pick, saved_plan, tap_yard,
+}
+import ./rules/plan { Corner, Gate, Plan }
+import ./rules/sample_plans { point, spot, straight_fence, tree }
 import ./rules/units { foot }
 
 with test_tabs
@@ -47,4 +50,93 @@ test "a corner gets the height that's keyed in, or with Enter alone, keeps its o
   key_in(tab, keys)
   expect saved_plan(tab).corners.map(it => it.height) == [0, height]
   expect not tab.has_text(css("body"), "isn't a length")
+}
+
+fn furnished() -> Plan {
+  Plan {
+    ..yard_in_feet(),
+    gates: [Gate { run: 1, mark: 8 * foot, width: 3 * foot }],
+    pins: [point(9 * foot, 0)],
+    trees: [tree(10 * foot, 10 * foot, 2 * foot)],
+    spots: [spot(20 * foot, 10 * foot, foot)],
+  }
+}
+
+const field = "#first-field"
+
+// Wherever `arrive` leaves the focus, Enter alone changes nothing, and keys give just what they
+// say.
+fn starts_afresh(tab: BrowserTab, keys: Str, arrive: fn()) -> Bool {
+  tab.store(:local, "plan", json.encode(furnished()))
+  tab.click("Select")
+  arrive()
+  (text, before) = (tab.value(css(field)), saved_plan(tab))
+  tab.press("enter")
+  expect tab.value(css(field)) == text and saved_plan(tab) == before
+  tab.click("Select")
+  arrive()
+  key_in(tab, keys)
+  tab.value(css(field)) == "{keys}'" and saved_plan(tab) != before
+}
+
+test "Enter on any piece that has a field lets keys replace its value" {
+  set_time_limit(120s)
+  tab = open_wide(furnished())
+  var joined = List<Text>()
+  for (drawing, name) in [
+    ("yard", "Corner B"), ("yard", "Run A–B"), ("yard", "Gate B2–B3"), ("yard", "Pinned post A2"),
+    ("yard", "Tree 1"), ("yard", "Height 1"), ("side", "Corner C"), ("side", "Pinned post A2"),
+  ] {
+    piece = css("#{drawing} [aria-label='{name}']")
+    keys = if name == "Run A–B" { "24" } else { "4" }
+    if not starts_afresh(tab, keys, () => tab.press_in(piece, "enter")) { joined.push(name) }
+  }
+
+  expect joined == []
+}
+
+test "so does each button that leads to a field" {
+  (piece, button) = each(
+    ("Corner A", "Next corner"),
+    ("Run A–B", "Next run"),
+    ("Gate B2–B3", "Add a height where it opens to"),
+  )
+
+  tab = open_wide(furnished())
+  expect starts_afresh(tab, "24", () => {
+    pick(tab, piece)
+    tab.click(button)
+  })
+}
+
+test "so does a click or a tap with Height, on a corner, a height, the line or the lawn" {
+  set_time_limit(120s)
+  has_touch = each(false, true)
+  tab = open_with(furnished(), has_touch)
+  for (x, y) in [(0, 0), (20, 10), (20, 0), (5, 15)] {
+    expect starts_afresh(tab, "4", () => {
+      tab.click("Height")
+      if has_touch {
+        tap_yard(tab, furnished(), x * foot, y * foot)
+      } else {
+        click_yard(tab, furnished(), x * foot, y * foot)
+      }
+    })
+  }
+}
+
+test "a second try replaces the value that the page has put back, or written out" {
+  tab = open_wide(furnished())
+  expect starts_afresh(tab, "4", () => {
+    tab.press_in(in_yard("Corner B"), "enter")
+    key_in(tab, each("abc", "900", "3"))
+  })
+}
+
+test "a click in a field still changes just part of it" {
+  tab = open_wide(furnished())
+  if each(true, false) { pick(tab, "Run A–B") } else { tab.press_in(in_yard("Run A–B"), "enter") }
+  tab.click("Run length")
+  key_in(tab, "6")
+  expect tab.value("Run length") == `30' 6"`
 }
