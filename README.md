@@ -30,6 +30,9 @@ and the **Yard** menu keeps the last ten yards that were replaced.
 
 From the keyboard, Enter on a piece goes to its measurements, or uses the chosen tool on its middle.
 
+When the page puts you in a field, what you type replaces its value, and if you type nothing, the value
+stays. It's the same for a second try at a length, after Enter. Click in a field to change part of it.
+
 ## Closing gaps, and what it costs
 
 Three switches close gaps. Each is offered above the problems just when turning it on would leave

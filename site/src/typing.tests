@@ -126,10 +126,11 @@ test "so does a click or a tap with Height, on a corner, a height, the line or t
 }
 
 test "a second try replaces the value that the page has put back, or written out" {
+  first_try = each("abc", "900", "3")
   tab = open_wide(furnished())
   expect starts_afresh(tab, "4", () => {
     tab.press_in(in_yard("Corner B"), "enter")
-    key_in(tab, each("abc", "900", "3"))
+    key_in(tab, first_try)
   })
 }
 

@@ -1,6 +1,7 @@
 import browser
 import widgets/toasts
 import ../rules/units { Scale }
+import ../state/typing
 import ../state/workspace
 
 // A field for a length in the plan's units. It goes back to `length` if what's typed is turned
@@ -21,6 +22,9 @@ pub view LengthField(
     } else {
       toasts.show(workspace.system.complaint(typed, scale), kind: :warning)
     }
+
+    // After Enter the focus is still here, and a second try has to start afresh.
+    if typing.focused_field() is not none { typing.select_text() }
   }
 
   text: Text = if length is some(ticks) { workspace.system.write(ticks, scale) } else { "" }
@@ -34,5 +38,5 @@ pub view LengthField(
 // selection would take the field away with its entry unsent, so each drawing calls this as a finger
 // arrives.
 pub fn leave_field() {
-  if document.active_element?.as<HTMLInputElement>() is some(field) { field.blur() }
+  if typing.focused_field() is some(field) { field.blur() }
 }

@@ -1,5 +1,7 @@
 import test_tabs { BrowserTab, css }
-import ../pages { click_yard, enter, findings, in_yard, open_with, pick, point_at_yard, saved_plan, tap_yard }
+import ../pages {
+  click_yard, enter, findings, in_yard, open_with, pick, point_at_yard, saved_plan, tap_yard,
+}
 import ../rules/plan { Gate, Plan }
 import ../rules/sample_plans { line_through, pen, point, spot, tree }
 

@@ -64,6 +64,8 @@ pub view YardSurface(children: view()) {
       @pointers.cancel(event)
       workspace.cancel_drag()
     }
+    // A tap is followed by a pretend click, which would take the focus back from a height's field.
+    on.touchend={if tools.current == :height { event.prevent_default() }}
     on.wheel={turn_wheel(event)}
     on.keydown={press_key(event)}
   >
