@@ -1,8 +1,11 @@
 // A height counts as measured only if it was typed.
 import test_tabs { BrowserTab, css }
-import ./pages { click_yard, enter, findings, key_in, open_wide, pick, saved_plan }
-import ./rules/plan { Plan }
-import ./rules/sample_plans { spot, straight_fence }
+import ./pages {
+  click_yard, enter, findings, in_yard, key_in, open_wide, open_with, pick, saved_plan, tap_yard,
+}
+import ./rules/plan { Gate, Plan }
+import ./rules/sample_plans { pen, spot, straight_fence }
+import ./state/tools { Tool }
 
 with test_tabs
 
@@ -57,4 +60,80 @@ test "a height that's abandoned leaves no dip when the corners are corrected" {
   }
 
   expect findings(tab) == ["Your dog can't slip under"]
+}
+
+fn gated_pen() -> Plan {
+  Plan { ..pen(), gates: [Gate { run: 0, mark: 1000, width: 1000 }] }
+}
+
+fn heights(draft: Plan) -> List<Int> { draft.heights().map(it => it.height) }
+
+test "no tool adds a height that wasn't typed, wherever it's used" {
+  set_time_limit(120s)
+  tab = open_wide(gated_pen())
+  var guesses = List<Text>()
+  for tool in Tool.all {
+    // These are the lawn, a run, a gate, a post and a corner.
+    for (x, y) in [(4000, 2000), (2800, 3800), (1500, 0), (5700, 1900), (5700, 0)] {
+      tab.click(tool.label)
+      click_yard(tab, gated_pen(), x, y)
+      if heights(saved_plan(tab)) != heights(gated_pen()) {
+        guesses.push("{tool.label} at {x}, {y}")
+      }
+
+      if tab.is_enabled("Undo") { tab.click("Undo") }
+    }
+  }
+
+  expect guesses == []
+}
+
+type WayIn = click_on_line | click_on_lawn | tap | enter_on_run | crosshair | from_gate
+type WayOut = escape | typed_escape | enter_alone | tab | blank | out_of_range | deselect | tool
+
+fn begin(tab: BrowserTab, way_in: WayIn) {
+  tab.click(if way_in == :from_gate { "Select" } else { "Height" })
+  match way_in {
+    :click_on_line => click_yard(tab, gated_pen(), 3000, 0)
+    :click_on_lawn => click_yard(tab, gated_pen(), 4000, 2000)
+    :tap => tap_yard(tab, gated_pen(), 3000, 3800)
+    :enter_on_run => tab.press_in(in_yard("Run B–C"), "enter")
+    :crosshair => tab.press_in(css("#yard"), "enter")
+    :from_gate => {
+      pick(tab, "Gate A1–A2")
+      tab.click("Add a height where it opens to")
+    }
+  }
+}
+
+fn leave(tab: BrowserTab, way_out: WayOut) {
+  match way_out {
+    :escape => tab.press("escape")
+    :typed_escape => for key in ["1", "escape"] { tab.press(key) }
+    :enter_alone => key_in(tab, "")
+    :tab => tab.press("tab")
+    :blank => for key in ["space", "enter"] { tab.press(key) }
+    :out_of_range => key_in(tab, "900")
+    :deselect => tab.click("Deselect")
+    :tool => tab.click("Tree")
+  }
+}
+
+test "however a height is begun, it starts empty, and joins the plan only with its value" (
+  way_in: WayIn,
+) {
+  set_time_limit(120s)
+  tab = open_with(gated_pen(), has_touch: way_in == :tap)
+  for way_out in WayOut.all {
+    begin(tab, way_in)
+    expect tab.is_focused("Ground height") and tab.value("Ground height") == ""
+    leave(tab, way_out)
+    expect saved_plan(tab) == gated_pen() and tab.is_disabled("Undo")
+  }
+
+  begin(tab, way_in)
+  key_in(tab, "0.123")
+  expect heights(saved_plan(tab)) == heights(gated_pen()) + [123]
+  tab.click("Undo")
+  expect saved_plan(tab) == gated_pen() and tab.is_disabled("Undo")
 }
