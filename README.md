@@ -33,6 +33,11 @@ From the keyboard, Enter on a piece goes to its measurements, or uses the chosen
 When the page puts you in a field, what you type replaces its value, and if you type nothing, the value
 stays. It's the same for a second try at a length, after Enter. Click in a field to change part of it.
 
+A height counts as measured only if you typed it. A new one's field starts empty, with the estimate as a
+hint. It joins the plan once you enter a value that's accepted, even one that equals the estimate, and
+one Undo removes it with its value. If you leave without one, the plan is as it was. Heights in plans
+that are already saved stay as they are.
+
 ## Closing gaps, and what it costs
 
 Three switches close gaps. Each is offered above the problems just when turning it on would leave
@@ -123,11 +128,9 @@ The proofs stop in four places, past which there are only tests:
   drawings, dragging, saving or Undo. A printout's colors have no test either, and were only checked in
   pictures.
 
-Two known bugs are in the page, and REVIEWS.md has the details:
+A known bug is in the page, and REVIEWS.md has the details:
 
 - A printout can leave out the rows of a Posts or Panels table that has 84 or more.
-- A new height starts at the page's own guess, which counts as measured even if you type nothing. That
-  can settle a doubt, and turn the verdict green.
 
 The limits on a plan's size and settings are checked at run time, for every edit and every file.
 

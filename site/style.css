@@ -104,7 +104,8 @@ html, body { background: var(--paper) }
 #yard .timber, #yard .pin-head { stroke: var(--card); stroke-width: 1.5 }
 #yard .run text { font-weight: 600 }
 #yard .letter { fill: var(--card); font-weight: 700 }
-.spot > path, .height-tag rect { fill: var(--card); stroke: var(--input); stroke-width: 0.75 }
+.stake, .height-tag rect { fill: var(--card); stroke: var(--input); stroke-width: 0.75 }
+.new-spot :is(.stake, rect) { stroke: var(--chosen); stroke-width: 1.5; stroke-dasharray: 3 2 }
 #yard .height-tag text { font-size: 11px }
 
 /* What can be selected, in either drawing. */
@@ -211,5 +212,5 @@ g[role=button]:hover .target { stroke: color-mix(in srgb, var(--chosen) 15%, tra
   #yard { max-height: 11cm }
   .topic h3 { margin-top: 20px; break-after: avoid }
   .topic :is(tr, td) { height: auto; padding-block: 2px }
-  .planner button:not(.plain, th button, .choice button), .segmented, .hint, .captions .badge, .welcome, [role=tablist], .inspector, .settings, .toasts { display: none }
+  .planner button:not(.plain, th button, .choice button), .segmented, .hint, .captions .badge, .welcome, [role=tablist], .inspector, .new-spot, .settings, .toasts { display: none }
 }

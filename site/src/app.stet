@@ -23,7 +23,12 @@ view Page() {
       <YardView/>
       <aside class="sheet sidebar">
         if workspace.selected is some(piece) {
-          <Inspector key={piece} built={workspace.built} piece={piece}/>
+          // A new height keeps its field, and so the focus, as it joins the plan.
+          <Inspector
+            key={piece.once_added(workspace.built.plan)}
+            built={workspace.built}
+            piece={piece}
+          />
         }
         <Checkup built={workspace.built} found={workspace.found}/>
         <Totals built={workspace.built}/>

@@ -119,10 +119,9 @@ fn leave(tab: BrowserTab, way_out: WayOut) {
   }
 }
 
-test "however a height is begun, it starts empty, and joins the plan only with its value" (
-  way_in: WayIn,
-) {
+test "however a height is begun, it starts empty, and joins the plan only with its value" {
   set_time_limit(120s)
+  way_in = WayIn.all[each(0..WayIn.all.size)]
   tab = open_with(gated_pen(), has_touch: way_in == :tap)
   for way_out in WayOut.all {
     begin(tab, way_in)

@@ -1,6 +1,6 @@
 // The proofs stop at the rules, so this goes through the page's own controls with two posts pinned.
 import test_tabs { BrowserTab, css, open_tab }
-import ./pages { enter, open_with, pick, point_at_yard, saved_plan }
+import ./pages { enter, key_in, open_with, pick, point_at_yard, saved_plan }
 import ./rules/geometry { Point }
 import ./rules/plan { Gate, Plan }
 import ./rules/sample_plans { pen, point, spot, tree }
@@ -75,7 +75,10 @@ test "the inspector's buttons keep the pins" {
     ("Run C–D", "Leave this side open"),
   ] {
     pick(tab, piece)
-    keeps_pins(tab, () => tab.click(label))
+    keeps_pins(tab, () => {
+      tab.click(label)
+      if label.starts_with("Add a height") { key_in(tab, "0.1") }
+    })
   }
 }
 
@@ -89,7 +92,10 @@ test "the tools keep the pins" {
     tab.click(tool)
     point_at_yard(tab, open, x, y)
     tab.pointer_down()
-    keeps_pins(tab, () => tab.pointer_up())
+    keeps_pins(tab, () => {
+      tab.pointer_up()
+      if tool == "Height" { key_in(tab, "0.1") }
+    })
   }
 }
 

@@ -175,6 +175,21 @@ pub fn Fence.site_of(self, spot: Spot) -> (Int, Int)? {
   none
 }
 
+// Returns where a height at this point would be part of the fence's ground, which takes a run
+// that's near, and no height abreast of it that's nearer.
+pub fn Fence.site_for(self, point: Point) -> (Int, Int)? {
+  spot = Spot { point, height: 0 }
+  for index, run in @runs {
+    mark = runs.spot_mark(@plan, spot, run.line) else continue
+    abreast = @plan.spots.filter(it => runs.spot_mark(@plan, it, run.line) == mark)
+    if abreast.all(it => runs.offset(it, run.line) >= runs.offset(spot, run.line)) {
+      return (index, mark)
+    }
+  }
+
+  none
+}
+
 pub fn Fence.length(self) -> Int { @start_of(@runs.size) }
 
 // Returns how far along the unrolled fence a run begins.

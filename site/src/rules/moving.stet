@@ -19,7 +19,7 @@ pub fn place_of(built: Fence, piece: Piece) -> Place? {
     :tree(index) => draft.trees[index].point.place()
     :spot(index) => draft.spots[index].point.place()
     :free_post(index) => built.place_at(built.posts[index].run, built.posts[index].mark)
-    :run(_) | :panel(_) => none
+    :run(_) | :new_spot(_) | :panel(_) => none
   }
 }
 
@@ -44,7 +44,7 @@ pub fn move(edit draft: Plan, piece: Piece, place: Place, reach: F64) -> Piece {
       draft.pins.push(on_line(draft, place))
       return :pin(draft.pins.size - 1)
     }
-    :run(_) | :panel(_) => {}
+    :run(_) | :new_spot(_) | :panel(_) => {}
   }
 
   piece

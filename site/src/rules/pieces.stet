@@ -1,10 +1,12 @@
 // The parts of a fence that can be selected, moved and removed.
 import ./fence { Fence }
+import ./geometry { Point }
 import ./plan { Plan, corner_name }
 import ./reshaping
 
 // A free post or a panel is a position in the fence's posts or spans, which any change may
-// renumber. The others are positions in the plan's own lists.
+// renumber. A new spot is waiting for its height, and isn't in the plan until that's typed. The
+// others are positions in the plan's own lists.
 pub type Piece =
   | corner(Int)
   | run(Int)
@@ -12,6 +14,7 @@ pub type Piece =
   | pin(Int)
   | tree(Int)
   | spot(Int)
+  | new_spot(Point)
   | free_post(Int)
   | panel(Int)
 
@@ -34,9 +37,15 @@ pub fn Piece.is_in(self, built: Fence) -> Bool {
     :pin(index) => index < built.plan.pins.size
     :tree(index) => index < built.plan.trees.size
     :spot(index) => index < built.plan.spots.size
+    :new_spot(_) => true
     :free_post(index) => index < built.posts.size and of_post(built, index) == self
     :panel(index) => index < built.spans.size and of_span(built, index) == self
   }
+}
+
+// Returns what a new spot will be once it has its height. Any other piece is itself.
+pub fn Piece.once_added(self, draft: Plan) -> Piece {
+  if self is :new_spot(_) { :spot(draft.spots.size) } else { self }
 }
 
 // Returns the position of the post that the piece is, if it's one.
@@ -45,7 +54,7 @@ pub fn Piece.post(self, built: Fence) -> Int? {
     :corner(index) => built.posts.find_where(post => built.corner_at(post) == index)
     :pin(index) => built.posts.find_where(post => built.pin_at(post) == index)
     :free_post(index) => index
-    :run(_) | :gate(_) | :tree(_) | :spot(_) | :panel(_) => none
+    :run(_) | :gate(_) | :tree(_) | :spot(_) | :new_spot(_) | :panel(_) => none
   }
 }
 
@@ -60,6 +69,7 @@ pub fn Piece.name(self, built: Fence) -> Text {
     :pin(_) => "Pinned post {built.post_name(@post(built) else panic("each pin has a post"))}"
     :tree(index) => "Tree {index + 1}"
     :spot(index) => "Height {index + 1}"
+    :new_spot(_) => "New height"
     :free_post(index) => "Post {built.post_name(index)}"
     :panel(index) => "Panel {built.span_name(index)}"
   }
@@ -71,7 +81,7 @@ pub fn Piece.removal(self, draft: Plan) -> Str? {
     :corner(_) | :gate(_) | :tree(_) | :spot(_) => "Remove"
     :pin(_) => "Unpin"
     :run(_) if draft.is_closed => "Leave this side open"
-    :run(_) | :free_post(_) | :panel(_) => none
+    :run(_) | :new_spot(_) | :free_post(_) | :panel(_) => none
   }
 }
 
@@ -95,6 +105,6 @@ pub fn remove(edit draft: Plan, piece: Piece) {
     :pin(index) => draft.pins.remove(index)
     :tree(index) => draft.trees.remove(index)
     :spot(index) => draft.spots.remove(index)
-    :free_post(_) | :panel(_) => {}
+    :new_spot(_) | :free_post(_) | :panel(_) => {}
   }
 }

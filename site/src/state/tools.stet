@@ -3,7 +3,7 @@ import widgets/toasts
 import ../rules/geometry { Place, Point }
 import ../rules/moving
 import ../rules/pieces { Piece }
-import ../rules/plan { Corner, Gate, Spot, Tree }
+import ../rules/plan { Corner, Gate, Tree }
 import ../rules/reshaping
 import ./workspace { change }
 
@@ -116,10 +116,7 @@ fn add_height(place: Place, reach: F64) {
 
 pub fn ask_height_at(point: Point, reach: F64) {
   known = @draft.spots.find_where(spot => spot.point.place().distance_to(point.place()) <= reach)
-  if known is some(index) { return workspace.select_to_type(:spot(index)) }
-
-  spot = Spot { point, height: workspace.built.ground_at(point) }
-  if change(it => it.spots.push(spot)) { workspace.select_to_type(:spot(@draft.spots.size - 1)) }
+  workspace.select_to_type(if known is some(index) { :spot(index) } else { :new_spot(point) })
 }
 
 fn add_gate(place: Place) {

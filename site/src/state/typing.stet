@@ -1,5 +1,5 @@
-// A field that's focused or rewritten has its caret at one end, so what's typed next would be joined
-// to its value. In feet, that reads as another length.
+// A field that's focused or rewritten has its caret at one end, so what's typed next would be
+// joined to its value. In feet, that reads as another length.
 import browser
 
 pub fn go_to_first_field() {

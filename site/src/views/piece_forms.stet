@@ -3,7 +3,7 @@ import widgets/toasts
 import ../rules/fence { Fence }
 import ../rules/geometry { Point }
 import ../rules/pieces { Piece }
-import ../rules/plan { corner_name }
+import ../rules/plan { Spot, corner_name }
 import ../rules/reshaping
 import ../rules/runs
 import ../rules/schedules
@@ -129,20 +129,36 @@ pub view TreeForm(built: Fence, index: Int) {
   <p>"Holes are kept this far from the trunk's center, wherever a panel can bridge the roots."</p>
 }
 
-pub view SpotForm(built: Fence, index: Int) {
-  spot = built.plan.spots[index]
+pub view SpotForm(built: Fence, piece: Piece) {
+  (point, height, site): (Point, Int?, (Int, Int)?) = match piece {
+    :spot(index) => {
+      spot = built.plan.spots[index]
+      (spot.point, spot.height, built.site_of(spot))
+    }
+    :new_spot(at) => (at, none, built.site_for(at))
+    else => panic("this form is only for heights")
+  }
 
   <LengthField
     id="first-field"
     label="Ground height"
-    length={spot.height}
-    on.enter={change(it => it.spots[index].height = value)}
+    length={height}
+    placeholder="≈ {built.plan.units.long(built.ground_at(point))}"
+    on.enter={set_height(piece, value)}
   />
-  <p>{whereabouts(built, index)}</p>
+  <p>{whereabouts(built, site)}</p>
 }
 
-fn whereabouts(built: Fence, spot: Int) -> Text {
-  if built.site_of(built.plan.spots[spot]) is some((run, mark)) {
+fn set_height(piece: Piece, height: Int) {
+  added = piece.once_added(workspace.built.plan)
+  if piece is :spot(index) { change(it => it.spots[index].height = height) }
+  if piece is :new_spot(point) and change(it => it.spots.push(Spot { point, height })) {
+    workspace.select(added)
+  }
+}
+
+fn whereabouts(built: Fence, site: (Int, Int)?) -> Text {
+  if site is some((run, mark)) {
     return "It's on the fence line, {built.plan.units.long(mark)} from {corner_name(run)}."
   }
 

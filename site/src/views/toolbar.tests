@@ -1,6 +1,7 @@
 import test_tabs { BrowserTab, css }
 import ../pages {
-  click_yard, enter, findings, in_yard, open_with, pick, point_at_yard, saved_plan, tap_yard,
+  click_yard, enter, findings, in_yard, key_in, open_with, pick, point_at_yard, saved_plan,
+  tap_yard,
 }
 import ../rules/plan { Gate, Plan }
 import ../rules/sample_plans { line_through, pen, point, spot, tree }
@@ -46,11 +47,17 @@ test "each tool adds its piece where it's clicked" {
   expect made.corners[3].point == point(4000, 3800)
 }
 
-test "a new height starts at the ground that's there, and a second click edits the same one" {
+test "a new height hints at the ground that's there, and a second click edits the same one" {
   tab = open_with(pen())
   tab.click("Height")
   click_at(tab, pen(), [(3000, 50)])
-  expect tab.is_focused("Ground height") and tab.value("Ground height") == "0.27 m"
+  expect tab.is_focused("Ground height")
+    and tab.attribute("Ground height", "placeholder") == "≈ 0.27 m"
+  expect tab.is_visible("It's on the fence line, 3 m from A.")
+  expect tab.texts(css(".inspector h2, #yard .new-spot")) == ["?", "New height"]
+  enter(tab, "Ground height", "0.2")
+  expect tab.is_focused("Ground height")
+  expect tab.texts(css(".inspector h2, #yard .new-spot")) == ["Height 1"]
   click_at(tab, pen(), [(3000, 50)])
   enter(tab, "Ground height", "0.1")
   expect saved_plan(tab).spots == [spot(3000, 0, 100)]
@@ -82,7 +89,8 @@ test "a finger that adds the next height keeps the one that was being typed" {
   tap_yard(tab, pen(), 3000, 0)
   tab.type("Ground height", "-0.3")
   tap_yard(tab, pen(), 3000, 3800)
-  expect saved_plan(tab).spots == [spot(3000, 0, -300), spot(3000, 3800, 270)]
+  key_in(tab, "0.2")
+  expect saved_plan(tab).spots == [spot(3000, 0, -300), spot(3000, 3800, 200)]
 }
 
 test "a fence can be closed with the keyboard alone" {
@@ -99,10 +107,12 @@ test "with each tool, Enter on a piece does what a click on its middle does" {
     for (name, x, y) in [("Run B–C", 5700, 1900), ("Post A1", 1900, 0)] {
       tab.click(tool)
       click_at(tab, pen(), [(x, y)])
+      if tool == "Height" { key_in(tab, "0.1") }
       clicked = saved_plan(tab)
       tab.click("Undo")
       tab.click(tool)
       tab.press_in(in_yard(name), "enter")
+      if tool == "Height" { key_in(tab, "0.1") }
       expect saved_plan(tab) == clicked
       tab.click("Undo")
     }

@@ -2,7 +2,7 @@
 import ../drawing/camera { Camera }
 import ../drawing/svg
 import ../rules/fence { Fence }
-import ../rules/geometry { Place }
+import ../rules/geometry { Place, Point }
 import ../rules/pieces
 import ../rules/plan { Plan, corner_name }
 import ../rules/problems
@@ -99,9 +99,19 @@ pub view YardSpot(built: Fence, lens: Camera, index: Int) {
     class="spot"
     transform="translate({svg.pair(lens.pixel(spot.point.place()))})"
   >
-    <path d="M0 0L-6 15H6Z"/>
-    <HeightTag at={Place { x: 0.0, y: 23.0 }} text={built.plan.units.long(spot.height)}/>
+    <Stake text={built.plan.units.long(spot.height)}/>
   </Handle>
+}
+
+pub view YardNewSpot(lens: Camera, point: Point) {
+  <g class="new-spot" transform="translate({svg.pair(lens.pixel(point.place()))})">
+    <Stake text="?"/>
+  </g>
+}
+
+view Stake(text: Str) {
+  <path class="stake" d="M0 0L-6 15H6Z"/>
+  <HeightTag at={Place { x: 0.0, y: 23.0 }} text={text}/>
 }
 
 pub view YardPost(built: Fence, lens: Camera, index: Int) {

@@ -9,7 +9,7 @@ import ../state/tools
 import ../state/viewport
 import ../state/workspace
 import ./toolbar { Toolbar }
-import ./yard_pieces { YardCorner, YardGate, YardPost, YardRun, YardSpot, YardTree }
+import ./yard_pieces { YardCorner, YardGate, YardNewSpot, YardPost, YardRun, YardSpot, YardTree }
 import ./yard_surface { YardSurface }
 
 pub view YardView() {
@@ -51,6 +51,7 @@ view Drawing(built: Fence, lens: Camera) {
     for index in 0..built.plan.corners.size {
       <YardCorner built={built} lens={lens} index={index}/>
     }
+    if workspace.selected is some(:new_spot(point)) { <YardNewSpot lens={lens} point={point}/> }
   </YardSurface>
 }
 
