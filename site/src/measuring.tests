@@ -1,10 +1,11 @@
-// A height counts as measured only if it was typed.
+// A height counts as measured only if it was typed, and measuring on the line never changes a
+// height that's off it.
 import test_tabs { BrowserTab, css }
 import ./pages {
   click_yard, enter, findings, in_yard, key_in, open_wide, open_with, pick, saved_plan, tap_yard,
 }
 import ./rules/plan { Gate, Plan }
-import ./rules/sample_plans { pen, spot, straight_fence }
+import ./rules/sample_plans { new_yard, pen, spot, straight_fence }
 import ./state/tools { Tool }
 
 with test_tabs
@@ -135,4 +136,39 @@ test "however a height is begun, it starts empty, and joins the plan only with i
   expect heights(saved_plan(tab)) == heights(gated_pen()) + [123]
   tab.click("Undo")
   expect saved_plan(tab) == gated_pen() and tab.is_disabled("Undo")
+}
+
+// Without zooming, its height is within a click's reach of the line.
+fn wide_yard() -> Plan {
+  corners = [(0, 0, 700), (20_000, 0, 0), (20_000, 15_000, 0), (0, 15_000, 700)]
+  Plan { ..new_yard(corners), is_closed: true, spots: [spot(4000, 400, 0)] }
+}
+
+test "measuring where a doubt says to keeps the height that raised it" {
+  tab = begin_height(wide_yard(), 4000, 0)
+  key_in(tab, "0.47")
+  expect saved_plan(tab).spots == [spot(4000, 400, 0), spot(4000, 0, 470)]
+  expect findings(tab)[0] == "Your dog could slip under in 2 places"
+  expect findings(tab)[1..].map(it => it.cut_text(" gap").0) == ["129 mm", "129 mm"]
+}
+
+test "so does a tap there on a phone" {
+  tab = open_with(wide_yard(), has_touch: true)
+  tab.resize(390, 800)
+  tab.tap("Height")
+  tap_yard(tab, wide_yard(), 4000, 0)
+  key_in(tab, "0.47")
+  expect saved_plan(tab).spots == [spot(4000, 400, 0), spot(4000, 0, 470)]
+}
+
+test "Select still picks a height beside the line, and so does Enter on it with Height" {
+  tab = open_wide(wide_yard())
+  if each(true, false) {
+    tab.click(in_yard("Height 1"))
+  } else {
+    tab.click("Height")
+    tab.press_in(in_yard("Height 1"), "enter")
+  }
+
+  expect tab.texts(css(".inspector h2")) == ["Height 1"]
 }
