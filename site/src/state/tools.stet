@@ -2,6 +2,7 @@
 import widgets/toasts
 import ../rules/geometry { Place, Point }
 import ../rules/moving
+import ../rules/picking
 import ../rules/pieces { Piece }
 import ../rules/plan { Corner, Gate, Tree }
 import ../rules/reshaping
@@ -111,11 +112,11 @@ fn draw_line(place: Place, reach: F64) {
 // A click on a corner or on another height asks for that one, and doesn't add a second beside it.
 fn add_height(place: Place, reach: F64) {
   if corner_near(place, reach) is some(index) { return workspace.select_to_type(:corner(index)) }
-  ask_height_at(moving.on_line_if_near(@draft, place, reach), reach)
+  workspace.select_to_type(picking.height_for(workspace.built, place, reach))
 }
 
-pub fn ask_height_at(point: Point, reach: F64) {
-  known = @draft.spots.find_where(spot => spot.point.place().distance_to(point.place()) <= reach)
+pub fn ask_height_at(point: Point) {
+  known = @draft.spots.find_where(spot => spot.point == point)
   workspace.select_to_type(if known is some(index) { :spot(index) } else { :new_spot(point) })
 }
 

@@ -86,7 +86,7 @@ pub view GateForm(built: Fence, index: Int) {
     >
       "Hinge on other post"
     </button>
-    <button class="link" on.click={tools.ask_height_at(open_latch, 0.0)}>
+    <button class="link" on.click={tools.ask_height_at(open_latch)}>
       "Add a height where it opens to"
     </button>
   </div>
