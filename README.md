@@ -38,6 +38,10 @@ hint. It joins the plan once you enter a value that's accepted, even one that eq
 one Undo removes it with its value. If you leave without one, the plan is as it was. Heights in plans
 that are already saved stay as they are.
 
+With **Height**, a click or tap that lands on the line never picks a height that's off the line, at any
+zoom. To change that one, use **Select**, or press Enter on it. A click near a corner, or near a height
+that's on the line, picks it, so zoom in to measure close beside one.
+
 ## Closing gaps, and what it costs
 
 Three switches close gaps. Each is offered above the problems just when turning it on would leave

@@ -3,6 +3,7 @@ import ./fence { Fence }
 import ./geometry { Place }
 import ./moving
 import ./pieces { Piece }
+import ./plan { Spot }
 
 // Returns a height that's within `reach` ticks, so as not to add a second beside it, or else a new
 // one.
@@ -15,7 +16,17 @@ pub fn height_for(built: Fence, place: Place, reach: F64) -> Piece {
   }
 
   point = moving.on_line_if_near(built.plan, place, reach)
-  known =
-    built.plan.spots.find_where(spot => spot.point.place().distance_to(point.place()) <= reach)
-  if known is some(index) { :spot(index) } else { :new_spot(point) }
+  is_on_line = moving.is_near_line(built.plan, place, reach)
+  for index, spot in built.plan.spots {
+    if is_on_line and not counts(built, spot) { continue }
+    if spot.point.place().distance_to(point.place()) <= reach { return :spot(index) }
+  }
+
+  :new_spot(point)
+}
+
+// A height with a nearer one abreast of it is only part of the ground while the two are equal, so a
+// new value for it would be lost.
+fn counts(built: Fence, spot: Spot) -> Bool {
+  built.site_of(spot) is not none and built.site_for(spot.point) is not none
 }

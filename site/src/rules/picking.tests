@@ -1,10 +1,10 @@
 import random
-import ./plan { Plan, Spot }
+import ./plan { Plan }
 import ./sample_plans { point, spot, straight_fence }
 
 // The fence runs along y = 0. Of the heights that are abreast, the nearest counts, or in a tie the
 // lower.
-fn counts(it: Spot, spots: [Spot]) -> Bool {
+fn is_on_fence(it: Spot, spots: [Spot]) -> Bool {
   0 < it.point.x < 10_000 and it.point.y.abs() <= 300 and spots.all(other => {
     other.point.x != it.point.x
       or (it.point.y.abs(), it.height) <= (other.point.y.abs(), other.height)
@@ -28,7 +28,7 @@ test "at any zoom, a click on the line picks only a height that's on it, and els
     at = point(x, if is_on_line { 0 } else { y })
     known = spots.find_where(it => {
       (it.point.x - at.x).pow(2) + (it.point.y - at.y).pow(2) <= reach * reach
-        and (counts(it, spots) or not is_on_line)
+        and (is_on_fence(it, spots) or not is_on_line)
     })
 
     expected: Piece = if known is some(index) { :spot(index) } else { :new_spot(at) }

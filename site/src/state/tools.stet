@@ -64,14 +64,16 @@ pub fn use_at(place: Place, reach: F64) {
 }
 
 // The keyboard's crosshair moves in steps that are too long to land on a piece, so Enter on one
-// stands for a click on its middle.
+// stands for a click on its middle. Enter on a height asks for that one, however near the line it
+// is.
 pub fn use_on(piece: Piece, reach: F64) {
   middle = match piece {
     :run(index) => some(workspace.built.place_at(index, @draft.line(index).length() / 2))
     else => moving.place_of(workspace.built, piece)
   }
 
-  if @current != :select and middle is some(place) {
+  wants_itself = @current == :select or (@current == :height and piece is :spot(_))
+  if not wants_itself and middle is some(place) {
     use_at(place, reach)
   } else {
     workspace.select_to_type(piece)
