@@ -2,8 +2,9 @@
 // Prints the built page to PDF, and reads the tables back. A page test's print styles can't stand in
 // for this, since they show rows that a real printout may lack.
 import assert from "node:assert/strict"
+import { isDeepStrictEqual } from "node:util"
 import { withTab } from "./support/chromium.mjs"
-import { textsOf } from "./support/pdf.mjs"
+import { tablesOf } from "./support/pdf.mjs"
 
 const settings = {
   panel_width: 1830, panel_height: 1200, post_width: 100, post_depth: 600, hole_width: 250,
@@ -18,14 +19,19 @@ function yard(points, is_closed) {
 
 function rectangle(width, depth) { return yard([[0, 0], [width, 0], [width, depth], [0, depth]], true) }
 
-// Returns the name of each row that's on paper.
+// Returns the name of each row that's on paper with none of its cells blank.
 async function printedRows(tab) {
-  const texts = textsOf(await tab.print())
-  const under = (heading, next) => texts.slice(texts.lastIndexOf(heading), texts.lastIndexOf(next))
-  const isSpan = text => /^[A-Z]+\d*–[A-Z]+\d*$/.test(text)
+  const tables = tablesOf(await tab.print())
+  const names = heading => {
+    const [headings, ...rows] = tables.find(table => table[0][0] === heading)
+    return rows.filter(row => row.filter(Boolean).length === headings.length).map(row => row[0])
+  }
+
   return {
-    posts: under("Posts", "Panels").filter(text => /^[A-Z]+\d*$/.test(text)),
-    panels: under("Panels", "Runs").filter(isSpan),
+    gates: names("Item").filter(name => name.startsWith("Gate")).length,
+    posts: names("Post"),
+    panels: names("Panel"),
+    runs: names("Run"),
   }
 }
 
@@ -35,7 +41,28 @@ function rowsOf(bays) {
     return Array.from({ length: count }, (_, i) => `${"ABCD"[run]}${i || ""}`)
   })
 
-  return { posts, panels: posts.map((post, i) => `${post}–${posts[i + 1] ?? "A"}`) }
+  const panels = posts.map((post, i) => `${post}–${posts[i + 1] ?? "A"}`)
+  return { gates: 0, posts, panels, runs: ["A–B", "B–C", "C–D", "D–A"] }
+}
+
+// An open fence with the most corners that a plan holds. Each run has a gate of its own width, and
+// then one panel, so that all four tables are long.
+function gatedFence() {
+  const name = i => (i < 26 ? "" : name(Math.floor(i / 26) - 1)) + String.fromCharCode(65 + i % 26)
+  const runs = Array.from({ length: 99 }, (_, run) => run)
+  const plan = yard([...runs, 99].map(i => [3 * i, 0]), false)
+  plan.gates = runs.map(run => {
+    return { run, mark: 0, width: 1000 + 10 * run, hinge: "first_post", swing: "right" }
+  })
+
+  const whole = {
+    gates: 99,
+    posts: [...runs.flatMap(run => [name(run), `${name(run)}1`]), name(99)],
+    panels: runs.map(run => `${name(run)}1–${name(run + 1)}`),
+    runs: runs.map(run => `${name(run)}–${name(run + 1)}`),
+  }
+
+  return { plan, whole }
 }
 
 function choose(tab, label) {
@@ -61,4 +88,21 @@ await withTab(process.env.SITE, async tab => {
     await choose(tab, "Panels")
     assert.deepEqual(await printedRows(tab), whole, `${count} posts, after a change of tabs`)
   }
+
+  // Every table is whole, whichever tab is open, wherever the page is scrolled to, and on a phone.
+  const { plan, whole } = gatedFence()
+  const wrong = []
+  await tab.open(plan)
+  for (const width of [1400, 390]) {
+    await tab.resize(width, 900)
+    for (const label of ["Shopping list", "Posts", "Panels", "Runs"]) {
+      await choose(tab, label)
+      await scrollThrough(tab)
+      const rows = await printedRows(tab)
+      const short = Object.keys(whole).filter(table => !isDeepStrictEqual(rows[table], whole[table]))
+      if (short.length > 0) wrong.push(`${label} open at ${width} pixels: ${short.join(", ")}`)
+    }
+  }
+
+  assert.deepEqual(wrong, [])
 })

@@ -53,6 +53,11 @@ class Tab {
       requestAnimationFrame(() => requestAnimationFrame(done)))`)
   }
 
+  async resize(width, height) {
+    const screen = { width, height, deviceScaleFactor: 1, mobile: false }
+    await this.send("Emulation.setDeviceMetricsOverride", screen)
+  }
+
   async load() {
     await this.run("window.isOld = true")
     await this.send("Page.navigate", { url: this.address })
@@ -65,7 +70,10 @@ class Tab {
     await this.load()
   }
 
-  async print() { return Buffer.from((await this.send("Page.printToPDF")).data, "base64") }
+  async print() {
+    const { data } = await this.send("Page.printToPDF", { generateTaggedPDF: true })
+    return Buffer.from(data, "base64")
+  }
 }
 
 export async function withTab(site, use) {
@@ -87,8 +95,7 @@ export async function withTab(site, use) {
     const { sessionId } = await send("Target.attachToTarget", { targetId, flatten: true })
     const address = `http://127.0.0.1:${server.address().port}/`
     const tab = new Tab((method, params) => send(method, params, sessionId), address)
-    const screen = { width: 1400, height: 900, deviceScaleFactor: 1, mobile: false }
-    await tab.send("Emulation.setDeviceMetricsOverride", screen)
+    await tab.resize(1400, 900)
     await tab.load()
     await use(tab)
   } finally {
