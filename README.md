@@ -11,6 +11,7 @@ only been tried in Chromium.
     stet run --watch    # serves it at http://127.0.0.1:8080
     stet prove          # proves the claims
     stet test           # needs Node 22.15 or later, and Chromium
+    stet test --scripts # also prints the built page to PDF, and reads its tables back
     stet release        # writes the site to site/dist
 
 ## Using it
@@ -24,6 +25,7 @@ only been tried in Chromium.
 6. Type your prices, if you like, and choose among the **Ways to close the gaps**.
 7. Turn on **Round post marks** for places that are easy to find on a tape.
 8. Copy the shopping list with its costs, or print it with each post's length and each panel's trim.
+   Every table prints whole, whichever tab is open and wherever you've scrolled.
 
 The plan is kept in the browser, and can be saved to a file. Undo lasts until the page is reloaded,
 and the **Yard** menu keeps the last ten yards that were replaced.
@@ -132,9 +134,11 @@ The proofs stop in four places, past which there are only tests:
   drawings, dragging, saving or Undo. A printout's colors have no test either, and were only checked in
   pictures.
 
-A known bug is in the page, and REVIEWS.md has the details:
+Two known bugs are in the page, and REVIEWS.md has the details:
 
-- A printout can leave out the rows of a Posts or Panels table that has 84 or more.
+- In the side view, a gate that's dragged by its post jumps the other way, by about half its width.
+- A corner that's added at a typed height asks for a height, and then refuses it. Remove the other
+  height first.
 
 The limits on a plan's size and settings are checked at run time, for every edit and every file.
 
@@ -205,6 +209,7 @@ In site/src, rules/ has the plain functions and their claims, drawing/ fits them
 state/ has the vars, and views/ has the markup.
 
 It uses Stet's look, icons, data_table, gestures, undo, uploads, dialog, menus, tabs, toasts,
-tooltips and shortcuts. It leaves extra/zoomable, which is for a picture with edges, since a yard has
+tooltips and shortcuts. Its tables draw all their rows, and not just those in view, so that a printout
+has them. With 1 km of fence, that adds up to a tenth of a second to an edit. It leaves extra/zoomable, which is for a picture with edges, since a yard has
 none and its labels have to keep their size. It leaves extra/panes, since the page scrolls and each
 drawing fits itself to the window.

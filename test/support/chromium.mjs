@@ -81,9 +81,7 @@ export async function withTab(site, use) {
   await once(server, "listening")
   const profile = await mkdtemp(join(tmpdir(), "fence-"))
   const flags = ["--headless", "--remote-debugging-pipe", `--user-data-dir=${profile}`]
-
-  // Chromium won't start its own sandbox as root.
-  if (process.getuid() === 0) flags.push("--no-sandbox")
+  if (process.env.STET_NO_BROWSER_SANDBOX === "1") flags.push("--no-sandbox")
   const program = process.env.CHROME ?? process.env.CHROME_PATH ?? "chromium"
   const browser = spawn(program, flags, { stdio: ["ignore", "ignore", "ignore", "pipe", "pipe"] })
   const send = connect(browser)

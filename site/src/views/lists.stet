@@ -1,12 +1,13 @@
 // The shopping list, and the tables to build from.
 import icons { Icon }
-import extra/data_table { Column, Table, column }
+import extra/data_table { Column, column }
 import widgets/tabs
 import widgets/toasts
 import ../rules/fence { Fence }
 import ../rules/shopping
 import ../rules/units
 import ./schedule_tables { PanelTable, PostTable, RunTable }
+import ./whole_table { WholeTable }
 
 table Topic | label: Str {
   shopping  | "Shopping list"
@@ -61,7 +62,11 @@ view ShoppingTable(built: Fence) {
   live items = shopping.list(built)
   live rows = data_table.table(@items, item => item.name, @columns, is_paged: false)
 
-  <Table table={@rows} label="Things to buy" empty="There's nothing to buy until you draw a fence.">
+  <WholeTable
+    table={@rows}
+    label="Things to buy"
+    empty="There's nothing to buy until you draw a fence."
+  >
     view cell(item, field) {
       match field {
         "name" => <Wrapped text={item.name}/>
@@ -69,7 +74,7 @@ view ShoppingTable(built: Fence) {
         else => "{@rows.cell_text(item, field)}"
       }
     }
-  </Table>
+  </WholeTable>
   if shopping.bottom_line(@items, @typed) is some(line) { <p class="bottom-line">{line}</p> }
 }
 

@@ -50,6 +50,13 @@ test "each panel has its trim, its step and its gap" {
   ]
 }
 
+test "a table is sorted by a click on a heading" {
+  tab = open_gated_slope()
+  tab.click("Panels")
+  tab.click(css(".topic-panels th button", text: "Step"))
+  expect tab.texts(css(".topic-panels tbody td:first-child")) == ["A3–B", "A2–A3", "A–A1"]
+}
+
 test "each run is shown adding up" {
   tab = open_gated_slope()
   tab.click("Runs")

@@ -1,8 +1,9 @@
 // A table each for the posts, the panels and the runs.
-import extra/data_table { Table, column }
+import extra/data_table { column }
 import ../rules/fence { Fence }
 import ../rules/plan { corner_name }
 import ../rules/schedules { PanelRow, PostRow, RunRow }
+import ./whole_table { WholeTable }
 
 pub view PostTable(built: Fence) {
   live columns = [
@@ -17,9 +18,9 @@ pub view PostTable(built: Fence) {
   live rows =
     data_table.table(schedules.posts(built), row => "{row.index}", @columns, is_paged: false)
 
-  <Table table={@rows} label="Each post" empty="There are no posts yet." cards={false}>
+  <WholeTable table={@rows} label="Each post" empty="There are no posts yet." cards={false}>
     view cell(row, field) { {post_cell(built, row, field)} }
-  </Table>
+  </WholeTable>
   <p>
     "Each post reaches the top of its higher panel, and has at least a third of its length buried."
   </p>
@@ -51,9 +52,9 @@ pub view PanelTable(built: Fence) {
   live rows =
     data_table.table(schedules.panels(built), row => "{row.index}", @columns, is_paged: false)
 
-  <Table table={@rows} label="Each panel" empty="There are no panels yet." cards={false}>
+  <WholeTable table={@rows} label="Each panel" empty="There are no panels yet." cards={false}>
     view cell(row, field) { {panel_cell(built, row, field)} }
-  </Table>
+  </WholeTable>
   <p>"A step is from the panel or gate before. Gaps are measured before any boards go in."</p>
 }
 
@@ -81,9 +82,9 @@ pub view RunTable(built: Fence) {
   live rows =
     data_table.table(schedules.runs(built), row => "{row.index}", @columns, is_paged: false)
 
-  <Table table={@rows} label="Each run" empty="There are no runs yet." cards={false}>
+  <WholeTable table={@rows} label="Each run" empty="There are no runs yet." cards={false}>
     view cell(row, field) { {run_cell(built, row, field)} }
-  </Table>
+  </WholeTable>
   <p>"A run is measured between the centers of its corner posts, so it includes half of each."</p>
 }
 

@@ -1,7 +1,8 @@
 // The ways to close the gaps under panels, side by side.
-import extra/data_table { Table, column }
+import extra/data_table { column }
 import ../rules/comparison { Outcome, Way }
 import ../state/workspace
+import ./whole_table { WholeTable }
 
 pub view Ways(outcomes: List<Outcome>) {
   live columns = [
@@ -16,7 +17,7 @@ pub view Ways(outcomes: List<Outcome>) {
   <section class="sheet ways" aria-label="Ways to close the gaps">
     <header><h2>"Ways to close the gaps"</h2></header>
     <div class="topic">
-      <Table table={@rows} label="Each way">
+      <WholeTable table={@rows} label="Each way">
         view cell(row, field) {
           match field {
             "way" => <Choice way={row.way} is_best={@best == row.way}/>
@@ -24,7 +25,7 @@ pub view Ways(outcomes: List<Outcome>) {
             else => "{@rows.cell_text(row, field)}"
           }
         }
-      </Table>
+      </WholeTable>
       <p>
         if @best is none {
           "A way has a total once all that it needs has a price."
