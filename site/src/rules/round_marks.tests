@@ -6,6 +6,7 @@ import ./problems
 import ./random_yards { random_yard }
 import ./sample_plans { falling_fence, new_yard, point, straight_fence }
 import ./units { Units, foot }
+import ./verdict { Verdict }
 
 fn rounded(take draft: Plan) -> Fence {
   draft.settings.rounds_marks = true
@@ -60,6 +61,26 @@ test "narrower bays are rounded too" {
   draft.settings.narrows_bays = true
   built = rounded(draft)
   expect marks(built) == [1430, 2860, 4290, 5710, 7140, 8570] and problems.find(built).is_empty()
+}
+
+test "a narrowed slope stays green with round marks" {
+  var draft = new_yard([(0, 0, 1000), (15_000, 0, 0)])
+  draft.settings.narrows_bays = true
+  built = rounded(draft)
+  expect Verdict.on(built) == :safe
+  expect marks(built)
+    == [1150, 2310, 3460, 4610, 5760, 6910, 8070, 9220, 10_380, 11_530, 12_690, 13_840]
+}
+
+test "so does a narrowed yard, with all its posts on whole centimeters" {
+  corners = [(0, 0, 1800), (20_000, 0, 1800), (20_000, 15_000, 0), (0, 15_000, 0)]
+  var draft = Plan { ..new_yard(corners), is_closed: true }
+  draft.settings.narrows_bays = true
+  built = rounded(draft)
+  expect Verdict.on(built) == :safe
+  expect built.posts.size == 66 and built.posts.all(post => post.mark % 10 == 0)
+  expect built.posts.filter(post => post.run == 1).map(post => post.mark)[1..5]
+    == [690, 1370, 2050, 2730]
 }
 
 // Returns the gaps with the usual spacing and with narrower bays, both rounded.
