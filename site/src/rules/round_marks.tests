@@ -1,6 +1,6 @@
 // What round post marks do to a whole fence.
 import ./example
-import ./fence { Fence }
+import ./fence { Fence, Span }
 import ./plan { Corner, Gate, Plan }
 import ./problems
 import ./random_yards { random_yard }
@@ -120,6 +120,39 @@ test "with round marks, narrower bays still never leave more gaps" (
   (usual, narrower) =
     gaps_each_way(each(new_yard([(0, 0, fall), (length, 0, 0)]), random_yard(seed).draft))
   expect narrower <= usual
+}
+
+fn stretches(built: Fence) -> List<List<Span>> {
+  var found = List<List<Span>>()
+  for i, span in built.spans {
+    if not built.is_free(i) { found.push([]) }
+    found[found.size - 1].push(span)
+  }
+
+  found
+}
+
+test "a narrowed stretch gains no gap or sliver by rounding, and any other is rounded as usual" (
+  length: ShortRun,
+  fall: Fall,
+  seed: u64,
+) {
+  var draft = each(new_yard([(0, 0, fall), (length, 0, 0)]), random_yard(seed).draft)
+  (usual, usual_rounded) = (stretches(Fence.build(draft)), stretches(rounded(draft)))
+  draft.settings.narrows_bays = true
+  (before, after) = (stretches(Fence.build(draft)), stretches(rounded(draft)))
+  (safe_gap, least) = (draft.settings.safe_gap, if draft.units == :metric { 400 } else { foot })
+  for i, stretch in before {
+    if stretch == usual[i] {
+      expect after[i] == usual_rounded[i]
+      continue
+    }
+
+    for bay, was in stretch {
+      expect after[i][bay].opening.width >= least
+      expect was.level.gap() > safe_gap or after[i][bay].level.gap() <= safe_gap
+    }
+  }
 }
 
 test "whole panels after a pin that's halfway between marks still fit" {

@@ -184,6 +184,16 @@ fn place_posts(
   require to - from > sizes.post
   claim spacing.is_spaced(result, from, to, sizes)
 
+  // In a stretch that's narrowed, a bay that's safe without round marks is safe with them, and none
+  // is a sliver.
+  claim if hill is some(it) {
+    spaced = spacing.space(from, to, roots, sizes, style)
+    unrounded = narrowing.respace(spaced, roots, sizes, it)
+    unrounded == spaced
+      or (rounding.keeps_bays_safe(result, unrounded, sizes, it)
+        and every i in 1..result.size { result[i] - result[i - 1] - sizes.post >= sizes.sliver })
+  }
+
   usual = spacing.space(from, to, roots, sizes, style)
   rounded = if step is some(it) { rounding.round(usual, it, roots, sizes) } else { usual }
   slope = hill else return rounded
