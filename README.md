@@ -73,20 +73,19 @@ best has the fewest gaps, then the lowest total, and then comes first in that or
 With **Round post marks** on, the fence is spaced as usual, and then each post that the planner placed
 goes to the nearest centimeter (half inch) from its run's first corner, or if it's halfway, to the
 farther. Corners, pins and gate posts stay, and nothing is pinned. No post is added or removed, or moves
-by as much as a centimeter (half inch). Everything else goes by where the posts then stand, so a gap
-that was just safe may become unsafe, and is reported. The switch is saved and can be undone, and is off
-in new yards and older plans.
+by as much as a centimeter (half inch). Everything else goes by where the posts then stand, so with the
+usual spacing, a gap that was just safe may become unsafe, and is reported. The switch is saved and can
+be undone, and is off in new yards and older plans.
 
-Three older rules outrank the nearest mark. Where it would break one, a post takes the round mark on its
+Three rules outrank the nearest mark. Where it would break one, a post takes the round mark on its
 other side, or if that won't do either, stays where it was.
 
 - **No bay is wider than a panel,** or closes up altogether. So with whole panels after a pin at
   3.205 m, the next post goes from 5.135 to 5.13 m, and not 5.14.
 - **Holes miss the roots.** The spacing often stands a post at their very edge, and rounding doesn't
   push it in.
-- **Narrower bays do no harm.** If rounding would leave a narrowed stretch with a bay under 400 mm (12"),
-  or with no fewer unsafe gaps than its usual spacing has once rounded, then it's rounded so as to make
-  no such bay and open no gap.
+- **Narrower bays do no harm.** A stretch that they respaced is always rounded so as to open no unsafe
+  gap, and to make no bay under 400 mm (12").
 
 Each stretch gets as many posts on round marks as these allow, and then as many on their nearest. In a
 tie, the post nearer the first corner has first choice.
@@ -113,8 +112,8 @@ however the switches are set.
 | Green means measured | Once a fence has two heights, its verdict is safe just when it has no reported gap, no doubt, and a typed height at every corner. Every doubt that's found is listed, and no other. | Finding the doubts and their marks, which is compared with the rule worked by hand. The verdict's words and color. |
 | Boards have posts to be fixed to | With boards on, an unsafe gap under a panel gets them just when they can reach its lowest ground without going below the foot of either post, and then gets the fewest that do. The Panels table has that number, and the shopping list has their total. They're offered just when a reported gap could take them. | |
 | A sill closes its gap | With sills on, an unsafe gap under a gate gets one just when the clearance is safe and two timbers reach its lowest ground, and then gets the fewest that do. The list has them all, by width. They're offered just when a reported gap could take one. | Naming their gates, and saying why there's no sill. That gates hang and jam as they would without. |
-| Narrower bays do no harm | A stretch either keeps its usual spacing, or gets one with fewer unsafe gaps, no more posts in roots, and no bay under 400 mm (12"). Rounding keeps the new bays that wide. It may reopen gaps, but then leaves fewer than the usual spacing would with round marks. The planner checks its answer for these each time. | That the search finds the fewest gaps and then bays, and prefers even ones, which is compared with trying every bay on tiny stretches. That the whole fence has no more reported gaps or posts in roots. When they're offered. |
-| Rounding only nudges posts | A stretch keeps its number of posts, and its two fixed ones stay. Any other post stays, or goes to a round mark that's under a centimeter (half inch) away, and never from clear ground into roots. With the usual spacing, all its posts go to their nearest marks, unless a bay wouldn't fit or a post would enter roots. | Which posts give way in that case, which is compared with trying every way on tiny stretches. That narrowed bays go to their nearest marks. |
+| Narrower bays do no harm | A stretch either keeps its usual spacing, or gets one with fewer unsafe gaps, no more posts in roots, and no bay under 400 mm (12"). The planner checks its answer for these each time. Rounding keeps the new bays that wide, and each that's safe without round marks is safe with them. | That the search finds the fewest gaps and then bays, and prefers even ones, which is compared with trying every bay on tiny stretches. That the whole fence has no more reported gaps or posts in roots. When they're offered. |
+| Rounding only nudges posts | A stretch keeps its number of posts, and its two fixed ones stay. Any other post stays, or goes to a round mark that's under a centimeter (half inch) away, and never from clear ground into roots. With the usual spacing, all its posts go to their nearest marks, unless a bay wouldn't fit or a post would enter roots. | Which posts give way in that case, which is compared with trying every way on tiny stretches. The same goes for which marks a narrowed stretch takes. |
 | The total is the sum of the rows | A row costs its count times its price, or for posts, their length as bought times theirs, to the nearest hundredth, halves up. There's a total just when every row has a cost, and it's exactly their sum. | Reading a price, which price each kind of row takes, and naming what has none. |
 | A way gives what it showed | There's a best way just when all have totals, and it has the fewest gaps, then the lowest total, and then comes first. | Each way's gaps, posts and total, and when the ways are shown, which are compared with building each way afresh in random yards. |
 | No jammed gate is missed | A gate is reported just when its bottom is below the estimated ground at some tenth of its leaf, tried every 5°, or below a height that was typed inside its sweep, or when its leaf is found to touch another run or a trunk. A rehanging that's offered passes the same check, and changes only that gate's hinge and swing. | Where the leaf is, what's inside its sweep, where it touches a run or a trunk, the estimate, and the angle, cause and height that are reported. That a rehanging is offered if one would work. |
@@ -173,8 +172,6 @@ The limits on a plan's size and settings are checked at run time, for every edit
   **Least hole depth** makes room for more.
 - If several narrower spacings are as good and even bays aren't, a post that has to be in roots goes as
   near their edge as it can. Then each bay in turn takes as even a share as it can of what's left.
-- Narrower bays are often only just safe, so rounding them can bring back some of the gaps that they
-  closed. Those are reported like any other.
 - A way's gaps are all those that would be reported, including any under gates.
 - The ways, and the offer of narrower bays, wait for a drag to end, as the lists do.
 - A price is only digits and a point, so "8,35" and "30.000" are refused. One price covers gates of

@@ -19,7 +19,7 @@ pub fn Hill.leaves_gap(self, from: Int, to: Int, post: Int) -> Bool {
   highest.height - lowest.height > @safe_fall
 }
 
-pub fn gaps(marks: [Int], sizes: Sizes, hill: Hill) -> Int {
+fn gaps(marks: [Int], sizes: Sizes, hill: Hill) -> Int {
   List
     .filled_by(marks.size - 1, i => i)
     .count(i => hill.leaves_gap(marks[i], marks[i + 1], sizes.post))
@@ -54,7 +54,7 @@ fn may_replace(marks: [Int], usual: [Int], roots: [Roots], sizes: Sizes) -> Bool
   not has_sliver(marks, sizes) and posts_in_roots(marks, roots) <= posts_in_roots(usual, roots)
 }
 
-pub fn has_sliver(marks: [Int], sizes: Sizes) -> Bool {
+fn has_sliver(marks: [Int], sizes: Sizes) -> Bool {
   for i in 1..marks.size {
     if marks[i] - marks[i - 1] - sizes.post < sizes.sliver { return true }
   }

@@ -101,12 +101,13 @@ test "a narrower bay isn't rounded to under 400 mm" {
   expect widths(rounded(draft)) == [400, 400, 400, 400, 407]
 }
 
-test "narrower bays that still help go to their nearest marks, though a gap opens" {
+// The first post is spaced at 626, and at 630 its bay would have a gap.
+test "a narrowed bay's post leaves its nearest mark if that would open a gap" {
   var draft = new_yard([(0, 0, 334), (2507, 0, 0)])
   draft.settings.narrows_bays = true
   expect problems.gap_count(Fence.build(draft)) == 0
-  expect marks(rounded(draft)) == [630, 1250, 1880]
-  expect gaps_each_way(new_yard([(0, 0, 334), (2507, 0, 0)])) == (2, 1)
+  expect marks(rounded(draft)) == [620, 1250, 1880]
+  expect gaps_each_way(new_yard([(0, 0, 334), (2507, 0, 0)])) == (2, 0)
 }
 
 type ShortRun = Int where 1000 <= it <= 6000

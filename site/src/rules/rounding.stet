@@ -45,29 +45,6 @@ pub fn round(
   rounded
 }
 
-// Narrower bays are often only just safe, so plain rounding can undo all that they were for.
-// `usual` is the spacing that they replaced, once that's been rounded.
-pub fn round_narrowed(
-  marks: [Int],
-  usual: [Int],
-  step: Int,
-  roots: [Roots],
-  sizes: Sizes,
-  hill: Hill,
-) -> List<Int> {
-  require step > 0
-  proved require marks.size > 0 and spacing.is_spaced(marks, marks[0], marks[marks.size - 1], sizes)
-  claim does_no_harm(result, marks, step, roots, sizes)
-  claim keeps_bays_safe(result, marks, sizes, hill)
-    or (narrowing.gaps(result, sizes, hill) < narrowing.gaps(usual, sizes, hill)
-      and every i in 1..result.size { result[i] - result[i - 1] - sizes.post >= sizes.sliver })
-
-  plain = round(marks, step, roots, sizes)
-  still_helps = narrowing.gaps(plain, sizes, hill) < narrowing.gaps(usual, sizes, hill)
-  if still_helps and not narrowing.has_sliver(plain, sizes) { return plain }
-  round(marks, step, roots, sizes, hill)
-}
-
 // There are as many posts, between the same fixed ones, and a panel still fills each bay. A post
 // only moves to a round mark that's less than a step away, and never into roots.
 pub spec fn does_no_harm(

@@ -195,11 +195,12 @@ fn place_posts(
   }
 
   usual = spacing.space(from, to, roots, sizes, style)
-  rounded = if step is some(it) { rounding.round(usual, it, roots, sizes) } else { usual }
-  slope = hill else return rounded
-  narrower = narrowing.respace(usual, roots, sizes, slope)
-  if narrower == usual { return rounded }
-  rounding.round_narrowed(narrower, rounded, step else return narrower, roots, sizes, slope)
+  marks = if hill is some(it) { narrowing.respace(usual, roots, sizes, it) } else { usual }
+  round_to = step else return marks
+  if marks == usual { return rounding.round(usual, round_to, roots, sizes) }
+
+  // Narrower bays are often only just safe, so their nearest marks could undo what they were for.
+  rounding.round(marks, round_to, roots, sizes, hill)
 }
 
 fn bays(marks: [Int], sizes: Sizes) -> List<Opening> {
