@@ -8,11 +8,11 @@ buy, cut and dig, and prices each way of closing the gaps.
 It's a web page with no server, written in Stet. Stet's pages are experimental, and this one has
 only been tried in Chromium.
 
-    stet run --watch    # serves it at http://127.0.0.1:8080
-    stet prove          # proves the claims
-    stet test           # needs Node 22.15 or later, and Chromium
-    stet test --scripts # also prints the built page to PDF, and reads its tables back
-    stet release        # writes the site to site/dist
+    stet run --watch     # serves it at http://127.0.0.1:8080
+    stet prove           # proves the claims
+    stet test            # needs Node 22.15 or later, and Chromium
+    stet test --scripts  # also prints the built page to PDF, and reads its tables back
+    stet release         # writes the site to site/dist
 
 ## Using it
 
@@ -88,7 +88,8 @@ other side, or if that won't do either, stays where it was.
   gap, and to make no bay under 400 mm (12").
 
 Each stretch gets as many posts on round marks as these allow, and then as many on their nearest. In a
-tie, the post nearer the first corner has first choice.
+tie, the post nearer the first corner has first choice. The page doesn't say when a post couldn't be
+rounded, or why.
 
 ## The rules, and what's proved
 
@@ -109,7 +110,8 @@ however the switches are set.
 | A corner post is counted once, and is long enough | Each corner has just one post, and so does each end of an open fence. Every post reaches the top and the bottom of what hangs on both sides of it. | Refusing a line that touches itself, and finding the posts that are too near another run. |
 | Posts are deep enough | Each goes at least the least hole depth into the ground at its own mark, and at least a third of it is buried. | |
 | No gap is missed | A run's ground goes straight between its corners' heights and those that count as on it. Each panel and gate hangs just the clearance above the highest ground between its posts, and its gap goes down to the lowest. A gap over that ground is reported just when it's over the safe size and has neither gravel boards nor a sill. | Which heights are near a run, and at what mark. The estimate for a corner that has no height. Naming those corners, and the heights left out, when there's no gap. |
-| Green means measured | Once a fence has two heights, its verdict is safe just when it has no reported gap, no doubt, and a typed height at every corner. Every doubt that's found is listed, and no other. | Finding the doubts and their marks, which is compared with the rule worked by hand. The verdict's words and color. |
+| Green means measured | Once a fence has two heights, its verdict is safe just when it has no reported gap, no doubt, and a typed height at every corner. Every doubt that's found is listed, and no other. | Finding the doubts and their marks, which is compared with the rule worked by hand. The verdict's words and color. That a height gets into the plan only by being typed. |
+| Measuring on the line keeps the heights off it | For a click within reach of the line, at any zoom, the height that's picked is either a new one or one that counts as on the line. | Which heights count as on the line, and that the right one is picked when there is one, which are compared with the rule worked by hand. Picking corners, and that the typed value goes to what was picked. |
 | Boards have posts to be fixed to | With boards on, an unsafe gap under a panel gets them just when they can reach its lowest ground without going below the foot of either post, and then gets the fewest that do. The Panels table has that number, and the shopping list has their total. They're offered just when a reported gap could take them. | |
 | A sill closes its gap | With sills on, an unsafe gap under a gate gets one just when the clearance is safe and two timbers reach its lowest ground, and then gets the fewest that do. The list has them all, by width. They're offered just when a reported gap could take one. | Naming their gates, and saying why there's no sill. That gates hang and jam as they would without. |
 | Narrower bays do no harm | A stretch either keeps its usual spacing, or gets one with fewer unsafe gaps, no more posts in roots, and no bay under 400 mm (12"). The planner checks its answer for these each time. Rounding keeps the new bays that wide, and each that's safe without round marks is safe with them. | That the search finds the fewest gaps and then bays, and prefers even ones, which is compared with trying every bay on tiny stretches. That the whole fence has no more reported gaps or posts in roots. When they're offered. |
@@ -130,10 +132,10 @@ The proofs stop in four places, past which there are only tests:
 - **Plans that are accepted, and calls that return.** Random yards and edits test that a sensible plan
   is accepted, that nothing panics, and that **Add a post** can be built and closes its gap.
 - **The page.** No claim covers reading what's typed, showing or printing the figures and tables, the
-  drawings, dragging, saving or Undo. A printout's colors have no test either, and were only checked in
-  pictures.
+  drawings, dragging, saving or Undo. test/printout.mjs prints long fences to PDF, and finds every row.
+  A printout's colors have no test either, and were only checked in pictures.
 
-Two known bugs are in the page, and REVIEWS.md has the details:
+Two known bugs are in the page, and REVIEWS.md has the details, as bugs 5 and 6:
 
 - In the side view, a gate that's dragged by its post jumps the other way, by about half its width.
 - A corner that's added at a typed height asks for a height, and then refuses it. Remove the other
@@ -150,12 +152,15 @@ The limits on a plan's size and settings are checked at run time, for every edit
   more than 2 mm (¼") from the pin is refused. That slack is for rounding on slanted runs.
 - Typing a length keeps the run's direction. So typing the last side of a skewed yard changes the
   first, and the page says so.
-- A corner's height moves with the corner, but the other heights stay put, as trees do. So correcting
-  a length can leave a dip off the line.
-- Along a run, the ground goes straight between the heights that are within 300 mm (9") of it.
-  If two are abreast, the one nearer the line counts, or in a tie the lower. Elsewhere it's
-  estimated from all the heights, so measure beside a gate to be sure of its swing. If they lie in a
-  narrow strip, only those that are abreast, and 0.5 m (18") apart, give the slope across it.
+- A corner's height moves with the corner, but the other heights stay put, as trees do. So correcting a
+  length can leave a dip off the line. If it raises no doubt, the verdict can go green, with only a note
+  that the height wasn't checked.
+- Along a run, the ground goes straight between the heights that are within 300 mm (9") of it. If two
+  are abreast, the one nearer the line counts, or in a tie the lower. Elsewhere it's estimated from all
+  the heights, so measure beside a gate to be sure of its swing. If they lie in a narrow strip, only
+  those that are abreast, and 0.5 m (18") apart, give the slope across it. With none such, the ground is
+  taken as level across the strip, and the page doesn't say so. A gate beside a long straight fence can
+  then be called clear, though a typed height farther along is uphill of it.
 - A height that counts for no run raises a doubt if it's abreast of a run, at most 1 m (3 ft) from it,
   and more than the safe gap below that run's ground. A height that's typed on that run, or at one of
   its corners, within 300 mm (9") of that mark along the run, settles it. A dip that's farther off,
@@ -172,6 +177,8 @@ The limits on a plan's size and settings are checked at run time, for every edit
   **Least hole depth** makes room for more.
 - If several narrower spacings are as good and even bays aren't, a post that has to be in roots goes as
   near their edge as it can. Then each bay in turn takes as even a share as it can of what's left.
+- With **Height**, a click within 9 pixels of the line is on it. A height is on the line if it counts for
+  that run's ground, by the 300 mm (9") rule above, and has no nearer one abreast of it.
 - A way's gaps are all those that would be reported, including any under gates.
 - The ways, and the offer of narrower bays, wait for a drag to end, as the lists do.
 - A price is only digits and a point, so "8,35" and "30.000" are refused. One price covers gates of
@@ -186,8 +193,12 @@ The limits on a plan's size and settings are checked at run time, for every edit
 - **Add a post** pins one bay, and not its whole run. The posts beyond may shift, or the bay's own may
   get too shallow for the next bay's boards. Any problem that this makes is reported. The new post is a
   pin in the bay's middle, so it isn't rounded.
-- Removing a corner removes the gates on its two runs, unless the new line passes through them.
+- Removing a corner removes the gates on its two runs, unless the new line passes through them. The
+  corner's height goes too, even from a straight line, so a dip there is lost and the verdict can go
+  green. There's no message for either, and Undo brings them back.
 - If no panel can bridge some roots, the panel's width wins, and the post in them is reported.
+- To miss roots, the usual spacing may make a bay that's too narrow to build, even one whose holes
+  overlap. That isn't reported, and nor is a panel that goes through a trunk.
 - At least a third of each post is buried. Concrete fills each hole, with nothing added for waste.
 - Each bay takes one panel, and offcuts aren't reused.
 - A yard keeps the units that it began with, since converting would round its pins to new places.
@@ -205,8 +216,8 @@ The limits on a plan's size and settings are checked at run time, for every edit
 In site/src, rules/ has the plain functions and their claims, drawing/ fits them to the screen,
 state/ has the vars, and views/ has the markup.
 
-It uses Stet's look, icons, data_table, gestures, undo, uploads, dialog, menus, tabs, toasts,
-tooltips and shortcuts. Its tables draw all their rows, and not just those in view, so that a printout
-has them. With 1 km of fence, that adds up to a tenth of a second to an edit. It leaves extra/zoomable, which is for a picture with edges, since a yard has
-none and its labels have to keep their size. It leaves extra/panes, since the page scrolls and each
-drawing fits itself to the window.
+It uses Stet's look, icons, data_table, gestures, undo, uploads, dialog, menus, tabs, toasts, tooltips
+and shortcuts. Its tables draw all their rows, and not just those in view, so that a printout has them.
+With 1 km of fence, that adds up to a tenth of a second to an edit. It leaves extra/zoomable, which is
+for a picture with edges, since a yard has none and its labels have to keep their size. It leaves
+extra/panes, since the page scrolls and each drawing fits itself to the window.
