@@ -218,6 +218,6 @@ state/ has the vars, and views/ has the markup.
 
 It uses Stet's look, icons, data_table, gestures, undo, uploads, dialog, menus, tabs, toasts, tooltips
 and shortcuts. Its tables draw all their rows, and not just those in view, so that a printout has them.
-With 1 km of fence, that adds up to a tenth of a second to an edit. It leaves extra/zoomable, which is
+With 1 km of fence, that adds about a tenth of a second to an edit. It leaves extra/zoomable, which is
 for a picture with edges, since a yard has none and its labels have to keep their size. It leaves
 extra/panes, since the page scrolls and each drawing fits itself to the window.
