@@ -1,7 +1,8 @@
 import test_tabs { css, open_tab }
-import ./pages { copied_list, findings, open_with }
-import ./rules/plan { Plan }
-import ./rules/sample_plans { slope }
+import ./pages { copied_list, findings, open_with, post_marks }
+import ./rules/plan { Gate, Plan }
+import ./rules/prices { Prices }
+import ./rules/sample_plans { new_yard, slope, tree }
 
 with test_tabs
 
@@ -83,6 +84,31 @@ test "an old plan opens as it was, with its offers in sight, and boards and a si
     "32 × Gravel board, 1.83 m long, 150 mm high. To dig in under the panels with gaps.",
     "1 × Sill timber, 1 m long, 150 mm high. For gate B2–B3.",
   ]
+}
+
+test "with all four switches on, a slope with a gate and a tree is green, and priced each way" {
+  gates: List<Gate> = [Gate { run: 0, mark: 1000, width: 1000 }]
+  var draft = Plan {
+    ..new_yard([(0, 0, 1000), (10_000, 0, 0)]),
+    gates,
+    trees: [tree(6000, 0, 700)],
+  }
+
+  draft.settings.uses_boards = true
+  draft.settings.narrows_bays = true
+  draft.settings.uses_sills = true
+  draft.settings.rounds_marks = true
+  draft.settings.prices = Prices { post: 8.35, panel: 30, gate: 75, board: 6, timber: 9.99, bag: 5 }
+  tab = open_with(draft)
+  expect tab.texts(css(".checkup h2.success")) == ["Your dog can't slip under"]
+  expect copied_list(tab).map(line => "{line.cut(',').0}") == [
+    "13 × Post", "11 × Panel", "1 × Gate", "2 × Gravel board", "1 × Sill timber",
+    "29 × Concrete", "Total: 799.95",
+  ]
+  expect tab.texts(css(".ways tr:has(.success) :is(button, td + td)"))
+    == ["Boards", "0", "8", "561.27"]
+  expect post_marks(tab)
+    == ["0.5", "1", "2.1", "2.9", "3.7", "4.5", "5.17", "6.83", "7.62", "8.41", "9.21"]
 }
 
 test "the page fits a phone" {

@@ -172,3 +172,29 @@ test "Select still picks a height beside the line, and so does Enter on it with 
 
   expect tab.texts(css(".inspector h2")) == ["Height 1"]
 }
+
+test "a height that ties with a nearer one is on the line, but isn't picked there" {
+  draft = Plan { ..straight_fence(), spots: [spot(4000, 200, -50), spot(4000, 0, -50)] }
+  tab = open_wide(draft)
+  pick(tab, "Height 1")
+  expect tab.is_visible("It's on the fence line, 4 m from A.") and tab.count(css(".caveat")) == 0
+  tab.click("Height")
+  click_yard(tab, draft, 4000, 0)
+  expect tab.texts(css(".inspector h2")) == ["Height 2"]
+
+  // With another value, it's no longer part of the ground.
+  pick(tab, "Height 1")
+  enter(tab, "Ground height", "-0.6")
+  expect tab.texts(css(".inspector p"))[0].starts_with("It's off the fence line")
+  expect tab.texts(css(".checkup h2.success")) == ["Your dog can't slip under"]
+  expect tab.texts(css(".caveat")) == ["Off the line, so not checked for gaps: Height 1."]
+}
+
+test "a height too many is refused when its value is entered, and not at the click" {
+  full = Plan { ..straight_fence(), spots: List.filled_by(100, i => spot(100 * i, 3000, 0)) }
+  refusal = "That's more than this planner can hold."
+  tab = begin_height(full, 5000, 0)
+  expect tab.texts(css(".inspector h2")) == ["New height"] and not tab.is_visible(refusal)
+  key_in(tab, "0")
+  expect tab.is_visible(refusal) and saved_plan(tab) == full and tab.is_disabled("Undo")
+}

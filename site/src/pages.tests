@@ -32,6 +32,13 @@ pub fn copied_list(tab: BrowserTab) -> List<Text> {
   (tab.copied() else panic("nothing was copied")).lines().map(line => "{line}")
 }
 
+// Returns where the Posts table says to dig, between the two ends of a straight fence.
+pub fn post_marks(tab: BrowserTab) -> List<Text> {
+  tab.click("Posts")
+  cells = tab.texts(css(".topic-posts tbody td:nth-child(3)"))
+  cells[1..cells.size - 1].map(cell => cell.replace(" m from A", ""))
+}
+
 pub fn enter(tab: BrowserTab, label: Str, text: Str) {
   tab.type(label, text)
   tab.press("enter")

@@ -142,6 +142,41 @@ test "a gate jams on a trunk, unless that's out of its reach" {
   expect findings(far) == ["Your dog can't slip under"]
 }
 
+// Trunks stand on both sides of the gate, by its hinge, and then by its latch as well.
+fn gate_among_trunks(count: Int) -> Plan {
+  trunks = [(3200, 1000), (3200, -1000), (4400, 1000), (4400, -1000)][..count]
+  gates: List<Gate> = [Gate { run: 0, mark: 3000, width: 1500 }]
+  Plan { ..straight_fence(), gates, trees: trunks.map(((x, y)) => tree(x, y, 700)) }
+}
+
+fn jams(tab: BrowserTab) -> List<Text> { findings(tab).filter(it => it.contains(" jams at ")) }
+
+test "a gate among trunks has a button for the rehanging that frees it, if one does" {
+  (count, buttons): (Int, List<Text>) = each((2, ["Swap hinge"]), (3, ["Flip and swap"]), (4, []))
+  tab = open_with(gate_among_trunks(count))
+  expect jams(tab) == ["Gate A2–A3 jams at 70°"]
+  expect tab.is_visible("The trunk of Tree 1 is in its way.")
+  expect tab.texts(css(".problems button.small")) == buttons
+  for button in buttons {
+    tab.click(button)
+    expect jams(tab) == []
+  }
+}
+
+test "a post in roots gets different advice if it's free and if it's pinned" {
+  shaded = Plan { ..straight_fence(), trees: [tree(5000, 0, 700)] }
+  free = open_with(shaded)
+  expect free.is_visible("No gap is over 100 mm. Every hole misses the roots.")
+  pick(free, "Tree 1")
+  enter(free, "Roots reach", "1.2")
+  expect findings(free)[1..] == ["Post A3 is in tree roots"]
+  expect free.is_visible("No panel can bridge them. Dig by hand, or move the line.")
+
+  pinned = open_with(Plan { ..shaded, pins: [point(5000, 0)] })
+  expect pinned.texts(css(".problems small"))
+    == ["It stays where you put it. Move it, or dig by hand."]
+}
+
 // The ditch is in the third bay, whose panel hangs at 30 on posts that go down to -615.
 fn ditched(height: Int, uses_boards: Bool = true) -> Plan {
   var draft = straight_fence()

@@ -1,7 +1,9 @@
 import test_tabs { css }
 import ../pages { enter, findings, in_yard, open_with, pick, saved_plan }
 import ../rules/plan { Gate, Plan }
-import ../rules/sample_plans { line_through, pen, point, slope, spot, tree }
+import ../rules/sample_plans {
+  line_through, new_yard, pen, point, slope, spot, straight_fence, tree,
+}
 
 with test_tabs
 
@@ -74,6 +76,18 @@ test "a tree and a height are changed and removed" {
   // The panel hangs at 580, and the ground goes on falling to 140 at its far end.
   tab.click("440 mm gap under panel A–A1")
   expect tab.is_visible("It's a whole panel. The gap beneath it reaches 440 mm, at 1.85 m from A.")
+}
+
+test "a corner's dip goes when it's removed, and one Undo brings back its gaps" {
+  tab = open_with(new_yard([(0, 0, 0), (4000, 0, -600), (10_000, 0, 0)]))
+  before = findings(tab)
+  expect before[1..].map(it => it.cut_text(" mm gap").0)
+    == ["215", "215", "215", "170", "170", "170", "170"]
+  pick(tab, "Corner B")
+  tab.click("Remove")
+  expect findings(tab) == ["Your dog can't slip under"] and saved_plan(tab) == straight_fence()
+  tab.click("Undo")
+  expect findings(tab) == before
 }
 
 test "a gate stays on the far corner's post when it or the posts are widened" {

@@ -1,5 +1,6 @@
 import test_tabs { BrowserTab, css }
-import ../pages { copied_list, enter, findings, open_with, saved_plan }
+import ../pages { copied_list, enter, findings, open_with, post_marks, saved_plan }
+import ../rules/plan { Plan }
 import ../rules/sample_plans { falling_fence, slope, straight_fence }
 
 with test_tabs
@@ -21,6 +22,20 @@ test "the dog's name and size change the verdict" {
   tab.click("Small")
   expect tab.value("Largest safe gap") == "75 mm"
   expect findings(tab)[0] == "Moose could slip under in 3 places"
+}
+
+test "each size of dog sets its safe gap, in the yard's units, which the posts are priced in too" {
+  for (draft, gaps, label) in [
+    (Plan.empty(:metric), ["50 mm", "75 mm", "100 mm", "150 mm"], "Post price per meter"),
+    (Plan.empty(:imperial), [`2"`, `3"`, `4"`, `6"`], "Post price per foot"),
+  ] {
+    tab = open_with(draft)
+    expect tab.is_visible(label)
+    for i, size in ["Toy", "Small", "Medium", "Large"] {
+      tab.click(size)
+      expect tab.value("Largest safe gap") == gaps[i]
+    }
+  }
 }
 
 test "each field sets its own setting" {
@@ -67,23 +82,16 @@ test "narrower bays pin nothing, can be undone, and outlast a reload" {
     == ["1.328 m", "1.329 m", "1.328 m", "1.329 m", "1.328 m", "1.329 m", "1.329 m"]
 }
 
-// Returns where the Posts table says to dig, between the two ends of a straight fence.
-fn marks(tab: BrowserTab) -> List<Text> {
-  tab.click("Posts")
-  cells = tab.texts(css(".topic-posts tbody td:nth-child(3)"))
-  cells[1..cells.size - 1].map(cell => cell.replace(" m from A", ""))
-}
-
 test "round marks pin nothing, can be undone, and outlast a reload" {
   tab = open_with(straight_fence())
   tab.click("Round post marks")
   tab.click("Undo")
-  expect marks(tab) == ["1.666", "3.333", "5", "6.666", "8.333"]
+  expect post_marks(tab) == ["1.666", "3.333", "5", "6.666", "8.333"]
   expect not tab.is_checked("Round post marks")
   tab.click("Redo")
   tab.reload()
   expect tab.is_checked("Round post marks") and saved_plan(tab).pins.is_empty()
-  expect marks(tab) == ["1.67", "3.33", "5", "6.67", "8.33"]
+  expect post_marks(tab) == ["1.67", "3.33", "5", "6.67", "8.33"]
   expect copied_list(tab)[1].ends_with("Trim 6 of them, to 1.56 m (×2), 1.57 m (×4).")
   expect tab.texts(css("#side .panel text"))
     == ["1.57 m", "1.56 m", "1.57 m", "1.57 m", "1.56 m", "1.57 m"]

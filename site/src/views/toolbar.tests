@@ -4,7 +4,7 @@ import ../pages {
   tap_yard,
 }
 import ../rules/plan { Gate, Plan }
-import ../rules/sample_plans { line_through, pen, point, spot, tree }
+import ../rules/sample_plans { level_yard, line_through, pen, point, spot, tree }
 
 with test_tabs
 
@@ -30,6 +30,14 @@ test "a double click begins or ends an open line without doubling its corner" {
   expect tab.texts(css("#yard .next-run")) == ["5 m"]
   click_at(tab, blank, [(6000, 5000), (6000, 5000), (9000, 9000)])
   expect saved_plan(tab).corners.map(it => it.point) == [point(2000, 2000), point(6000, 5000)]
+}
+
+test "a closed fence takes no corner that's off its line" {
+  tab = open_with(level_yard())
+  tab.click("Line")
+  click_yard(tab, level_yard(), 5000, 4000)
+  expect tab.is_visible("This fence is closed, so a new corner has to be on its line.")
+  expect saved_plan(tab) == level_yard() and tab.is_disabled("Undo")
 }
 
 test "each tool adds its piece where it's clicked" {
