@@ -62,6 +62,8 @@ pub spec fn Post.stands_in(self, draft: Plan, laid_out: [Run]) -> Bool {
     and @upright.is_firm(draft.settings.post_depth)
 }
 
+pub spec fn Span.daylight(self) -> Int { @level.bottom - @level.lowest.height }
+
 pub spec fn Span.hangs_in(self, draft: Plan, laid_out: [Run]) -> Bool {
   0 <= @run < laid_out.size
     and laid_out[@run].openings.has(@opening)

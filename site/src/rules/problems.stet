@@ -1,10 +1,10 @@
 // Finds what's wrong with a fence, and a way to mend each thing if there's a simple one.
+import ./boards
 import ./doubts { Doubt }
 import ./fence { Fence, Span }
 import ./geometry { Point }
 import ./plan { Gate, Plan }
 import ./swing { Jam }
-import ./units { inch }
 import ./refusal
 import ./runs
 import ./sills
@@ -18,31 +18,12 @@ pub type Problem =
 
 pub type Fix = halve_bay(span: Int) | rehang(index: Int, gate: Gate)
 
-pub spec fn daylight(span: Span) -> Int { span.level.bottom - span.level.lowest.height }
-
-// This many boards reach a bay's lowest ground, without going below the foot of either post.
-pub spec fn is_sound_stack(built: Fence, index: Int, count: Int) -> Bool {
-  require 0 <= index < built.spans.size
-
-  level = built.spans[index].level
-  end = level.bottom - count * board_height(built.plan)
-  end <= level.lowest.height
-    and end >= built.posts[index].upright.foot
-    and end >= built.posts[(index + 1) % built.posts.size].upright.foot
-}
-
-pub spec fn can_be_boarded(built: Fence, index: Int) -> Bool {
-  require 0 <= index < built.spans.size
-
-  not built.spans[index].opening.is_gate and any count: Int { is_sound_stack(built, index, count) }
-}
-
 pub spec fn is_unsafe(built: Fence, index: Int) -> Bool {
   require 0 <= index < built.spans.size
 
-  daylight(built.spans[index]) > built.plan.settings.safe_gap
-    and not (built.plan.settings.uses_boards and can_be_boarded(built, index))
-    and not (built.plan.settings.uses_sills and sills.can_close(built.plan, built.spans[index]))
+  built.spans[index].daylight() > built.plan.settings.safe_gap
+    and not (built.plan.settings.uses_boards and boards.fits_under(built, index))
+    and not (built.plan.settings.uses_sills and sills.fits_under(built.plan, built.spans[index]))
 }
 
 pub spec fn has_just_the_jams(found: [Problem], built: Fence) -> Bool {
@@ -139,8 +120,15 @@ pub fn jam_of(built: Fence, found: [Problem], gate: Int) -> Jam? {
 pub fn lets_dog_out(built: Fence, index: Int) -> Bool {
   claim result == is_unsafe(built, index)
 
+  // A gap that's too large has boards or a sill, or else, as `find` claims, is reported.
+  claim if built.spans[index].daylight() > built.plan.settings.safe_gap {
+    (boards.boards_under(built, index) == 0
+        and sills.timbers_under(built.plan, built.spans[index]) == 0)
+      == is_unsafe(built, index)
+  }
+
   if sills.timbers_under(built.plan, built.spans[index]) > 0 { return false }
-  covered = boards_under(built, index) * board_height(built.plan)
+  covered = boards.boards_under(built, index) * boards.board_height(built.plan)
   built.spans[index].level.gap() - covered > built.plan.settings.safe_gap
 }
 
@@ -155,37 +143,13 @@ pub fn gap_count(built: Fence) -> Int {
   count
 }
 
-pub fn board_height(draft: Plan) -> Int {
-  if draft.units == :metric { 150 } else { 6 * inch }
-}
-
-pub fn boards_under(built: Fence, index: Int) -> Int {
-  require 0 <= index < built.spans.size
-
-  spec gap = daylight(built.spans[index])
-  claim if built.plan.settings.uses_boards
-      and gap > built.plan.settings.safe_gap
-      and can_be_boarded(built, index) {
-    (result - 1) * board_height(built.plan) < gap <= result * board_height(built.plan)
-  } else {
-    result == 0
-  }
-
-  // A gap that's too large has boards or a sill, or else, as `find` claims, is reported.
-  claim if gap > built.plan.settings.safe_gap {
-    (result == 0 and sills.timbers_under(built.plan, built.spans[index]) == 0)
-      == is_unsafe(built, index)
-  }
-
-  if built.plan.settings.uses_boards { boards_to_close(built, index) else 0 } else { 0 }
-}
-
 pub fn would_boards_help(built: Fence) -> Bool {
-  claim result == any i in 0..built.spans.size { is_unsafe(built, i) and can_be_boarded(built, i) }
+  claim result
+    == any i in 0..built.spans.size { is_unsafe(built, i) and boards.fits_under(built, i) }
 
   if built.plan.settings.uses_boards { return false }
   for index in 0..built.spans.size {
-    if boards_to_close(built, index) is not none { return true }
+    if boards.boards_to_close(built, index) is not none { return true }
   }
 
   false
@@ -193,24 +157,10 @@ pub fn would_boards_help(built: Fence) -> Bool {
 
 pub fn would_sills_help(built: Fence) -> Bool {
   claim result
-    == any i, span in built.spans { is_unsafe(built, i) and sills.can_close(built.plan, span) }
+    == any i, span in built.spans { is_unsafe(built, i) and sills.fits_under(built.plan, span) }
 
-  not built.plan.settings.uses_sills and built.spans.any(it => sills.would_close(built.plan, it))
-}
-
-// Gravel boards are stacked under a panel, and dug into the slope, until they reach its lowest
-// ground. Each is fixed to both posts. A gate has to swing, so it can't have any.
-fn boards_to_close(built: Fence, index: Int) -> Int? {
-  spec is_too_large = daylight(built.spans[index]) > built.plan.settings.safe_gap
-  claim if result is some(boards) { is_sound_stack(built, index, boards) }
-  claim (result is not none) == (is_too_large and can_be_boarded(built, index))
-
-  (span, height) = (built.spans[index], board_height(built.plan))
-  if span.opening.is_gate or span.level.gap() <= built.plan.settings.safe_gap { return none }
-  count = span.level.gap().ceil_div(height)
-  end = span.level.bottom - count * height
-  (first, second) = (built.posts[index], built.posts[(index + 1) % built.posts.size])
-  if end >= max(first.upright.foot, second.upright.foot) { count } else { none }
+  not built.plan.settings.uses_sills
+    and built.spans.any(it => sills.timbers_to_close(built.plan, it) is not none)
 }
 
 // A fix is only offered if it really ends the problem.

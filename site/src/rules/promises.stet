@@ -1,8 +1,8 @@
 // What a Fence's claims come to for the person who builds it. Each is proved for every Fence.
+import ./boards
 import ./fence { Fence, Post, Span }
 import ./geometry { Point }
 import ./plan { pin_mark }
-import ./problems
 import ./run_layout
 import ./runs
 
@@ -117,8 +117,8 @@ pub proof fn no_bay_is_wider_than_a_panel(built: Fence) {
 pub proof fn no_board_ends_below_its_posts(built: Fence, index: Int) {
   require 0 <= index < built.spans.size
 
-  spec boards = problems.boards_under(built, index)
-  spec end = built.spans[index].level.bottom - boards * problems.board_height(built.plan)
+  spec count = boards.boards_under(built, index)
+  spec end = built.spans[index].level.bottom - count * boards.board_height(built.plan)
   claim built.posts[index].upright.foot <= end
   claim built.posts[(index + 1) % built.posts.size].upright.foot <= end
 }

@@ -1,8 +1,8 @@
 // The rows of the tables that someone takes into the yard to build the fence. Each row's `index` is
 // its position along the fence.
 import fields { Fields }
+import ./boards
 import ./fence { Fence, Post }
-import ./problems
 import ./shopping
 
 pub data PostRow {
@@ -69,7 +69,7 @@ pub fn panels(built: Fence) -> List<PanelRow> {
       and not span.opening.is_gate
       and row.width == span.opening.width
       and row.gap == span.level.gap()
-      and row.boards == problems.boards_under(built, row.index)
+      and row.boards == boards.boards_under(built, row.index)
   }
 
   claim every i in 1..result.size { result[i - 1].index < result[i].index }
@@ -84,7 +84,7 @@ pub fn panels(built: Fence) -> List<PanelRow> {
       cut_off: built.plan.settings.panel_width - span.opening.width,
       step: step_up_to(built, index),
       gap: span.level.gap(),
-      boards: problems.boards_under(built, index),
+      boards: boards.boards_under(built, index),
     })
   }
 

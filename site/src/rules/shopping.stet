@@ -1,11 +1,11 @@
 // What to buy for a fence, and what it costs.
 import fields { Fields }
 import math
+import ./boards
 import ./fence { Fence, Post, Span }
 import ./geometry { nearest_int }
 import ./plan { Plan }
 import ./prices { Money, Prices, Ware }
-import ./problems
 import ./sills
 import ./units { Units, foot }
 
@@ -73,7 +73,7 @@ pub fn list(built: Fence) -> List<Item> {
   }
 
   // Whatever closes a gap is on the list.
-  spec board_count = range_list(0, built.spans.size).sum(i => problems.boards_under(built, i))
+  spec board_count = range_list(0, built.spans.size).sum(i => boards.boards_under(built, i))
   claim board_count <= 0 or any item in result { item.ware == :board and item.count == board_count }
   claim every span in built.spans {
     sills.timbers_under(built.plan, span) == 0
@@ -87,7 +87,7 @@ pub fn list(built: Fence) -> List<Item> {
   rows = posts(built)
     + [panels(built)]
     + gates(built)
-    + [boards(built)]
+    + [gravel_boards(built)]
     + timbers(built)
     + [concrete(built)]
   prove every post in built.posts {
@@ -241,14 +241,14 @@ fn gates(built: Fence) -> List<Item> {
   })
 }
 
-fn boards(built: Fence) -> Item {
+fn gravel_boards(built: Fence) -> Item {
   claim result.ware == :board and is_costed_by_the_piece(built.plan, result)
-  claim result.count == range_list(0, built.spans.size).sum(i => problems.boards_under(built, i))
+  claim result.count == range_list(0, built.spans.size).sum(i => boards.boards_under(built, i))
 
   draft = built.plan
   length = draft.units.long(draft.settings.panel_width)
-  count = List.filled_by(built.spans.size, i => problems.boards_under(built, i)).sum()
-  name = "Gravel board, {length} long, {draft.units.short(problems.board_height(draft))} high"
+  count = List.filled_by(built.spans.size, i => boards.boards_under(built, i)).sum()
+  name = "Gravel board, {length} long, {draft.units.short(boards.board_height(draft))} high"
   by_the_piece(draft, :board, count, name, "To dig in under the panels with gaps")
 }
 

@@ -1,5 +1,6 @@
 // A sill is a stack of timbers that's bedded level between a gate's posts. Its top is at the
-// gateway's highest ground, which leaves only the clearance under the gate.
+// gateway's highest ground, which leaves only the clearance under the gate. A panel gets gravel
+// boards instead, from boards.stet, whose names match these.
 import ./fence { Span }
 import ./plan { Plan }
 import ./units { inch }
@@ -18,15 +19,17 @@ pub spec fn reaches_ground(draft: Plan, span: Span, timbers: Int) -> Bool {
     <= span.level.lowest.height
 }
 
-pub spec fn can_close(draft: Plan, span: Span) -> Bool {
+// A sill could be built here and be safe, whether or not the gap is large enough to need one.
+pub spec fn fits_under(draft: Plan, span: Span) -> Bool {
   span.opening.is_gate
     and draft.settings.clearance <= draft.settings.safe_gap
     and reaches_ground(draft, span, 2)
 }
 
+// Returns the timbers that the fence has here, which is 0 while sills are switched off.
 pub fn timbers_under(draft: Plan, span: Span) -> Int {
-  spec is_too_large = span.level.bottom - span.level.lowest.height > draft.settings.safe_gap
-  claim if draft.settings.uses_sills and is_too_large and can_close(draft, span) {
+  spec is_too_large = span.daylight() > draft.settings.safe_gap
+  claim if draft.settings.uses_sills and is_too_large and fits_under(draft, span) {
     1 <= result <= 2
       and reaches_ground(draft, span, result)
       and not reaches_ground(draft, span, result - 1)
@@ -34,17 +37,18 @@ pub fn timbers_under(draft: Plan, span: Span) -> Int {
     result == 0
   }
 
-  if draft.settings.uses_sills and would_close(draft, span) {
-    timbers_to_reach(draft, span)
-  } else {
-    0
-  }
+  if draft.settings.uses_sills { timbers_to_close(draft, span) else 0 } else { 0 }
 }
 
-pub fn would_close(draft: Plan, span: Span) -> Bool {
-  span.opening.is_gate
-    and draft.settings.clearance <= draft.settings.safe_gap < span.level.gap()
-    and not is_too_deep(draft, span)
+// Returns the timbers that would close this gap, however the switch is set. That's none if the gap
+// is safe already, or if no sill fits.
+pub fn timbers_to_close(draft: Plan, span: Span) -> Int? {
+  spec is_too_large = span.daylight() > draft.settings.safe_gap
+  claim (result is not none) == (is_too_large and fits_under(draft, span))
+
+  if not span.opening.is_gate or span.level.gap() <= draft.settings.safe_gap { return none }
+  if draft.settings.clearance > draft.settings.safe_gap or is_too_deep(draft, span) { return none }
+  timbers_to_reach(draft, span)
 }
 
 pub fn is_too_deep(draft: Plan, span: Span) -> Bool { timbers_to_reach(draft, span) > most_timbers }

@@ -1,6 +1,7 @@
 // The posts, panels, gates and warnings of the side view.
 import ../drawing/svg
 import ../drawing/unrolled { Sheet, Site }
+import ../rules/boards
 import ../rules/fence { Fence, Span }
 import ../rules/pieces
 import ../rules/problems { Problem }
@@ -17,7 +18,7 @@ pub view SideSpan(built: Fence, sheet: Sheet, index: Int) {
   <polygon
     class="daylight"
     class.unsafe={problems.lets_dog_out(built, index)}
-    class.boarded={problems.boards_under(built, index) > 0}
+    class.boarded={boards.boards_under(built, index) > 0}
     points={svg.points(sheet.gap(built, span))}
   />
   for layer in 0..sills.timbers_under(built.plan, span) {
