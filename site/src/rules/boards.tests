@@ -1,9 +1,7 @@
+import ./fixes { would_boards_help }
 import ./plan { Gate }
-import ./problems { Problem, would_boards_help }
 import ./random_yards { random_yard }
-import ./sample_plans { line_through, slope }
-
-fn found_in(draft: Plan) -> List<Problem> { problems.find(Fence.build(draft)) }
+import ./sample_plans { found_in, line_through, slope }
 
 fn boards_in(draft: Plan) -> List<Int> {
   built = Fence.build(draft)

@@ -1,4 +1,5 @@
 import ./example
+import ./fixes
 import ./geometry { Place }
 import ./moving
 import ./problems
@@ -22,7 +23,7 @@ fn place(draft: Plan, x: i8, y: i8) -> Place {
   Place { x: F64(x), y: F64(y) }.times(F64(draft.units.hand))
 }
 
-fn has_worked(fix: problems.Fix, built: Fence, mended: Fence) -> Bool {
+fn has_worked(fix: fixes.Fix, built: Fence, mended: Fence) -> Bool {
   match fix {
     :rehang(gate, _) => problems.jam_of(mended, problems.find(mended), gate) is none
     :halve_bay(index) => {
@@ -48,12 +49,12 @@ fn after(built: Fence, step: Step) -> Plan {
       reshaping.split_run(edit draft, run, mark)
     }
     :fix(n) => {
-      fixes = problems.find(built).filter_map(problem => problems.fix_for(built, problem))
+      offered = problems.find(built).filter_map(problem => fixes.fix_for(built, problem))
 
       // A fix that's offered is never refused.
-      if not fixes.is_empty() {
-        fix = fixes[Int(n) % fixes.size]
-        mended = Fence.build(problems.fixed(built, fix))
+      if not offered.is_empty() {
+        fix = offered[Int(n) % offered.size]
+        mended = Fence.build(fixes.fixed(built, fix))
         expect has_worked(fix, built, mended)
         return mended.plan
       }

@@ -1,11 +1,15 @@
 // Small plans with round numbers, whose answers can be worked out by hand.
+import ./fence { Fence }
 import ./geometry { Point }
 import ./plan { Corner, Gate, Plan, Spot, Tree }
 import ./prices { Prices }
+import ./problems { Problem }
 
 pub fn point(x: Int, y: Int) -> Point { Point { x, y } }
 pub fn spot(x: Int, y: Int, height: Int) -> Spot { Spot { point: point(x, y), height } }
 pub fn tree(x: Int, y: Int, root_radius: Int) -> Tree { Tree { point: point(x, y), root_radius } }
+
+pub fn found_in(draft: Plan) -> List<Problem> { problems.find(Fence.build(draft)) }
 
 // Each corner is (x, y, height). The settings are a new yard's, so gaps of up to 100 are safe.
 pub fn new_yard(corners: [(Int, Int, Int)]) -> Plan {
@@ -49,6 +53,9 @@ pub fn line_through(corners: [(Int, Int, Int)]) -> Plan {
   draft.settings.safe_gap = 150
   draft
 }
+
+// One run of three whole panels, on level ground.
+pub fn level_run() -> Plan { line_through([(0, 0, 0), (5700, 0, 0)]) }
 
 // One run of three whole panels, which falls by 1 in 10.
 pub fn slope() -> Plan { line_through([(0, 0, 570), (5700, 0, 0)]) }

@@ -1,4 +1,5 @@
 import ./fence { Fence }
+import ./fixes
 import ./plan { Corner, Gate }
 import ./problems
 import ./random_yards { random_yard }
@@ -59,6 +60,6 @@ test "sills only take away gates' gaps, are offered just when they would, and ar
   })
 
   expect problems.find(after) == left
-  expect problems.would_sills_help(before) == (left != problems.find(before))
-  expect not problems.would_sills_help(after)
+  expect fixes.would_sills_help(before) == (left != problems.find(before))
+  expect not fixes.would_sills_help(after)
 }

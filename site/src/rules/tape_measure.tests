@@ -3,6 +3,7 @@
 import json
 import math
 import ./fence { Fence, Post, Span }
+import ./fixes
 import ./geometry { Point }
 import ./plan { Gate, Plan, Spot }
 import ./problems
@@ -259,7 +260,7 @@ test "a rehanging is offered just when the gate could then be pushed right open"
   built = Fence.build(draft)
   for problem in problems.find(built) {
     :jammed_gate(span, _) = problem else continue
-    if problems.fix_for(built, problem) is some(:rehang(_, offered)) {
+    if fixes.fix_for(built, problem) is some(:rehang(_, offered)) {
       expect opens_to(draft, offered, 90)
     } else {
       gate = draft.gates[built.spans[span].gate else panic("only a gate jams")]

@@ -3,9 +3,10 @@ import icons { Icon }
 import ../rules/comparison
 import ../rules/example
 import ../rules/fence { Fence, Span }
+import ../rules/fixes { Fix }
 import ../rules/pieces { Piece }
 import ../rules/plan { Plan, corner_name }
-import ../rules/problems { Fix, Problem }
+import ../rules/problems { Problem }
 import ../rules/sills
 import ../rules/verdict { Verdict }
 import ../state/workspace
@@ -45,7 +46,7 @@ pub view Checkup(built: Fence, found: [Problem]) {
 
 view Offers(built: Fence) {
   <div class="offers">
-    if problems.would_boards_help(built) {
+    if fixes.would_boards_help(built) {
       <button class="small" on.click={workspace.change(it => it.settings.uses_boards = true)}>
         "Close gaps with gravel boards"
       </button>
@@ -55,7 +56,7 @@ view Offers(built: Fence) {
         "Close gaps with narrower bays"
       </button>
     }
-    if problems.would_sills_help(built) {
+    if fixes.would_sills_help(built) {
       <button class="small" on.click={workspace.change(it => it.settings.uses_sills = true)}>
         "Close gaps with sills under gates"
       </button>
@@ -100,7 +101,7 @@ view Welcome() {
 }
 
 view Finding(built: Fence, problem: Problem) {
-  fix = problems.fix_for(built, problem)
+  fix = fixes.fix_for(built, problem)
 
   <li class.doubt={problem is :doubt(_)}>
     <button class="plain" on.click={workspace.select(culprit(built, problem))}>
@@ -108,7 +109,7 @@ view Finding(built: Fence, problem: Problem) {
     </button>
     <small>{detail(built, problem)}</small>
     if fix is some(offered) {
-      <button class="small" on.click={workspace.change(it => it = problems.fixed(built, offered))}>
+      <button class="small" on.click={workspace.change(it => it = fixes.fixed(built, offered))}>
         {label(built, offered)}
       </button>
     }
