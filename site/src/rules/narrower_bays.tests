@@ -52,7 +52,7 @@ test "a gap is left over roots, and a board closes it" {
   expect built.spans.size == 7 and built.posts[index].mark < 4000 < built.posts[index + 1].mark
 
   draft.settings.uses_boards = true
-  boards = shopping.list(narrowed(draft)).filter(item => item.name.starts_with("Gravel board"))
+  boards = shopping.list(narrowed(draft)).filter(item => item.ware == :board)
   expect boards.map(item => item.count) == [1] and Verdict.on(narrowed(draft)) == :safe
 }
 

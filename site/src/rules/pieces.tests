@@ -89,8 +89,7 @@ test "after any edits, each pin and corner has just one post, and all can be lis
         .sorted()
       == draft.gates.map(gate => gate.width).sorted()
     expect all_pieces(built).all(piece => piece.is_in(built) and not piece.name(built).is_empty())
-    bought =
-      shopping.list(built).filter(item => item.name.starts_with("Post")).sum(item => item.count)
+    bought = shopping.list(built).filter(item => item.ware == :post).sum(item => item.count)
     expect bought == schedules.posts(built).size
   }
 }

@@ -67,10 +67,8 @@ pub fn list(built: Fence) -> List<Item> {
   }
 
   spec bays = built.spans.count(span => not span.opening.is_gate)
-  claim bays == 0 or any item in result { item.name.starts_with("Panel") and item.count == bays }
-  claim bags(built) <= 0 or any item in result {
-    item.name.starts_with("Concrete") and item.count == bags(built)
-  }
+  claim bays == 0 or any item in result { item.ware == :panel and item.count == bays }
+  claim bags(built) <= 0 or any item in result { item.ware == :bag and item.count == bags(built) }
 
   // Whatever closes a gap is on the list.
   spec board_count = range_list(0, built.spans.size).sum(i => boards.boards_under(built, i))
@@ -83,6 +81,9 @@ pub fn list(built: Fence) -> List<Item> {
   claim every item in result {
     item.ware == :post or is_costed_by_the_piece(built.plan, item)
   }
+
+  // A row is known by its ware, and its name tells the reader the same.
+  claim every item in result { item.is_named_for_its_ware() }
 
   rows = posts(built)
     + [panels(built)]
@@ -143,6 +144,7 @@ pub spec fn is_bought_by(built: Fence, post: Post, item: Item) -> Bool {
   opaque
   length = length_to_buy(built.plan.units, post.upright.length())
   length >= post.upright.top - post.upright.foot
+    and item.ware == :post
     and item.name == post_title(built.plan, length)
     and item.count
       == built.posts.count(it => length_to_buy(built.plan.units, it.upright.length()) == length)
@@ -169,6 +171,18 @@ pub spec fn is_costed_by_the_piece(draft: Plan, item: Item) -> Bool {
   item.cost is some(cost) and cost.units == item.count * price.units
 }
 
+pub spec fn Item.is_named_for_its_ware(self) -> Bool {
+  opaque
+  match @ware {
+    :post => @name.starts_with("Post")
+    :panel => @name.starts_with("Panel")
+    :gate => @name.starts_with("Gate")
+    :board => @name.starts_with("Gravel board")
+    :timber => @name.starts_with("Sill timber")
+    :bag => @name.starts_with("Concrete")
+  }
+}
+
 fn post_title(draft: Plan, length: Int) -> Text {
   "Post, {draft.units.long(length)} long, {draft.units.short(draft.settings.post_width)} square"
 }
@@ -179,7 +193,7 @@ fn posts(built: Fence) -> List<Item> {
   }
 
   claim result.sum(item => item.count) == built.posts.size
-  claim every item in result { item.ware == :post }
+  claim every item in result { item.ware == :post and item.is_named_for_its_ware() }
 
   system = built.plan.units
   lengths = built.posts.map(post => length_to_buy(system, post.upright.length()))
@@ -209,8 +223,8 @@ fn post_note(built: Fence, lengths: [Int], length: Int) -> Text {
 }
 
 fn panels(built: Fence) -> Item {
-  claim result.name.starts_with("Panel") and result.count == panel_count(built)
-  claim is_costed_by_the_piece(built.plan, result)
+  claim result.ware == :panel and result.count == panel_count(built)
+  claim is_costed_by_the_piece(built.plan, result) and result.is_named_for_its_ware()
 
   (system, chosen) = (built.plan.units, built.plan.settings)
   bays = built.spans.map(span => span.opening).filter(opening => not opening.is_gate)
@@ -234,6 +248,7 @@ fn panels(built: Fence) -> Item {
 fn gates(built: Fence) -> List<Item> {
   claim result.sum(item => item.count) == built.plan.gates.size
   claim every item in result { is_costed_by_the_piece(built.plan, item) }
+  claim every item in result { item.is_named_for_its_ware() }
 
   tally(built.plan.gates.map(gate => gate.width)).map(((width, count)) => {
     name = "Gate, for an opening of {built.plan.units.long(width)}"
@@ -242,8 +257,9 @@ fn gates(built: Fence) -> List<Item> {
 }
 
 fn gravel_boards(built: Fence) -> Item {
-  claim result.ware == :board and is_costed_by_the_piece(built.plan, result)
-  claim result.count == range_list(0, built.spans.size).sum(i => boards.boards_under(built, i))
+  claim result.ware == :board
+    and result.count == range_list(0, built.spans.size).sum(i => boards.boards_under(built, i))
+  claim is_costed_by_the_piece(built.plan, result) and result.is_named_for_its_ware()
 
   draft = built.plan
   length = draft.units.long(draft.settings.panel_width)
@@ -259,6 +275,7 @@ fn timbers(built: Fence) -> List<Item> {
   }
 
   claim every item in result { is_costed_by_the_piece(built.plan, item) }
+  claim every item in result { item.is_named_for_its_ware() }
 
   silled = built.spans.filter(span => sills.timbers_under(built.plan, span) > 0)
   var widths = silled.map(span => span.opening.width).sorted()
@@ -277,7 +294,7 @@ fn timbers_of_width(built: Fence, width: Int) -> Item {
     }
   }
 
-  claim is_costed_by_the_piece(built.plan, result)
+  claim is_costed_by_the_piece(built.plan, result) and result.is_named_for_its_ware()
 
   draft = built.plan
   count = built.spans.sum(span => {
@@ -305,8 +322,8 @@ fn timber_note(built: Fence, width: Int) -> Text {
 }
 
 fn concrete(built: Fence) -> Item {
-  claim result.name.starts_with("Concrete") and result.count == bags(built)
-  claim is_costed_by_the_piece(built.plan, result)
+  claim result.ware == :bag and result.count == bags(built)
+  claim is_costed_by_the_piece(built.plan, result) and result.is_named_for_its_ware()
 
   volume = volume_text(built.plan.units, concrete_milliliters(built))
   name = "Concrete, {built.plan.settings.bag.label} bag"

@@ -9,7 +9,7 @@ import ./units { foot }
 
 fn timbers_listed(take draft: Plan) -> List<Text> {
   draft.settings.uses_sills = true
-  items = shopping.list(Fence.build(draft)).filter(item => item.name.starts_with("Sill"))
+  items = shopping.list(Fence.build(draft)).filter(item => item.ware == :timber)
   items.map(item => "{item.count} × {item.name}. {item.note}")
 }
 

@@ -94,7 +94,7 @@ test "the list has the boards that can be fixed to both posts, one by one" (seed
     if edge <= span.level.lowest.height { total += count }
   }
 
-  items = shopping.list(built).filter(item => item.name.starts_with("Gravel board"))
+  items = shopping.list(built).filter(item => item.ware == :board)
   expect items.sum(item => item.count) == total
 }
 
