@@ -1,6 +1,7 @@
 // Fits some of a fence's runs, laid end to end, to the side view.
 import ../rules/fence { Fence, Span }
 import ../rules/geometry { Place }
+import ../rules/plan { Site }
 import ../rules/profile { Reading }
 
 const margin = 28.0
@@ -55,44 +56,41 @@ pub fn Sheet.new(built: Fence, only: Int?, room: F64, height: F64) -> Sheet {
 
 fn heights_in(built: Fence, shown: [Int]) -> List<Int> {
   var heights = shown.flat_map(run => built.runs[run].ground.slopes.map(slope => slope.to.height))
-  for site in post_sites(built, shown) {
-    upright = built.posts[site.post].upright
+  for drawn in drawn_posts(built, shown) {
+    upright = built.posts[drawn.index].upright
     heights.extend([upright.foot, upright.top])
   }
 
   heights
 }
 
-pub data Site { post: Int, run: Int, mark: Int }
+// `index` is the post's position in the fence. A corner's post may be drawn at the end of one run,
+// though it stands at the start of the next.
+pub data DrawnPost { index: Int, site: Site }
 
 // The post that ends the last run belongs to the next, so a closed fence shows its first post
 // twice.
-pub fn post_sites(built: Fence, shown: [Int]) -> List<Site> {
-  var sites = List<Site>()
-  for post, span in built.spans {
+pub fn drawn_posts(built: Fence, shown: [Int]) -> List<DrawnPost> {
+  var posts = List<DrawnPost>()
+  for index, span in built.spans {
     if shown.has(span.run) {
-      sites.push(Site { post, run: span.run, mark: span.opening.from })
+      posts.push(DrawnPost { index, site: Site { run: span.run, mark: span.opening.from } })
     }
   }
 
-  last = sites.last() else return sites
-  end = Site {
-    post: (last.post + 1) % built.posts.size,
-    run: last.run,
-    mark: built.runs[last.run].length,
-  }
-
-  sites + [end]
+  last = posts.last() else return posts
+  end = Site { run: last.site.run, mark: built.runs[last.site.run].length }
+  posts + [DrawnPost { index: (last.index + 1) % built.posts.size, site: end }]
 }
 
 // Says for each post whether its name is clear of its neighbors'. A corner is always named.
-pub fn Sheet.names_that_fit(self, built: Fence, sites: [Site]) -> List<Bool> {
+pub fn Sheet.names_that_fit(self, built: Fence, posts: [DrawnPost]) -> List<Bool> {
   var named = List<Bool>(), last_named = 0
-  for site in sites {
-    end = built.runs[site.run].length
-    room = F64(min(site.mark - last_named, end - site.mark)) * @across
-    fits = site.mark == 0 or site.mark == end or room >= room_for_name
-    if fits { last_named = site.mark }
+  for post in posts {
+    (mark, end) = (post.site.mark, built.runs[post.site.run].length)
+    room = F64(min(mark - last_named, end - mark)) * @across
+    fits = mark == 0 or mark == end or room >= room_for_name
+    if fits { last_named = mark }
     named.push(fits)
   }
 
@@ -106,10 +104,10 @@ pub fn Sheet.place(self, run: Int, reading: Reading) -> Place {
   Place { x: @x(run, reading.mark), y: @y(reading.height) }
 }
 
-// Returns the run and the mark that are drawn at `x`, or nearest to it.
-pub fn Sheet.site_at(self, built: Fence, x: F64) -> (Int, Int) {
+// Returns the site that's drawn at `x`, or nearest to it.
+pub fn Sheet.site_at(self, built: Fence, x: F64) -> Site {
   run = @runs.last_where(it => @starts[it] <= x) else @runs[0]
-  (run, ((x - @starts[run]) / @across).to_int_clamped(0, built.runs[run].length))
+  Site { run, mark: ((x - @starts[run]) / @across).to_int_clamped(0, built.runs[run].length) }
 }
 
 // The ground is carried on level to both edges of the sheet.

@@ -10,7 +10,7 @@ test "the ground and the gap beneath a panel are drawn to scale" {
 }
 
 test "the last run of a closed fence ends at the first post" {
-  expect post_sites(Fence.build(pen()), [3]).map(it => (it.post, it.mark))
+  expect drawn_posts(Fence.build(pen()), [3]).map(it => (it.index, it.site.mark))
     == [(8, 0), (9, 1900), (0, 3800)]
 }
 

@@ -1,7 +1,7 @@
 // The fence that a plan describes: every post, panel and gate, with its place and its height.
 import json
 import ./geometry { Place, Point, nearest_int }
-import ./plan { Plan, Spot, pin_mark }
+import ./plan { Plan, Site, Spot, pin_mark }
 import ./profile { Reading }
 import ./refusal { Refusal }
 import ./run_layout { Opening }
@@ -148,11 +148,15 @@ fn hang_span(draft: Plan, index: Int, run: Run, opening: Opening) -> Span {
 
 fn stand_posts(draft: Plan, laid_out: [Run], spans: [Span]) -> List<Post> {
   last = spans.last() else return []
-  var sites = spans.map(span => (span.run, span.opening.from))
-  if not draft.is_closed { sites.push((last.run, last.opening.to)) }
-  grounds = sites.map(((run, mark)) => laid_out[run].ground.height_at(mark))
+  var sites = spans.map(span => Site { run: span.run, mark: span.opening.from })
+  if not draft.is_closed { sites.push(Site { run: last.run, mark: last.opening.to }) }
+  grounds = sites.map(site => laid_out[site.run].ground.height_at(site.mark))
   uprights = stepping.stand_all(grounds, spans.map(span => span.level), draft.settings.post_depth)
-  List.filled_by(sites.size, i => Post { run: sites[i].0, mark: sites[i].1, upright: uprights[i] })
+  List.filled_by(sites.size, i => Post {
+    run: sites[i].run,
+    mark: sites[i].mark,
+    upright: uprights[i],
+  })
 }
 
 pub fn Fence.place_at(self, run: Int, mark: Int) -> Place { @runs[run].line.place_at(F64(mark)) }
@@ -168,10 +172,10 @@ pub fn Fence.ground_at(self, point: Point) -> Int {
 }
 
 // Returns the run and the mark at which a height is part of the fence's ground, if it is.
-pub fn Fence.site_of(self, spot: Spot) -> (Int, Int)? {
+pub fn Fence.site_of(self, spot: Spot) -> Site? {
   for index, run in @runs {
     mark = runs.spot_mark(@plan, spot, run.line) else continue
-    if run.ground.height_at(mark) == spot.height { return (index, mark) }
+    if run.ground.height_at(mark) == spot.height { return Site { run: index, mark } }
   }
 
   none
@@ -179,13 +183,13 @@ pub fn Fence.site_of(self, spot: Spot) -> (Int, Int)? {
 
 // Returns where a height at this point would be part of the fence's ground, which takes a run
 // that's near, and no height abreast of it that's nearer.
-pub fn Fence.site_for(self, point: Point) -> (Int, Int)? {
+pub fn Fence.site_for(self, point: Point) -> Site? {
   spot = Spot { point, height: 0 }
   for index, run in @runs {
     mark = runs.spot_mark(@plan, spot, run.line) else continue
     abreast = @plan.spots.filter(it => runs.spot_mark(@plan, it, run.line) == mark)
     if abreast.all(it => runs.offset(it, run.line) >= runs.offset(spot, run.line)) {
-      return (index, mark)
+      return Site { run: index, mark }
     }
   }
 

@@ -3,7 +3,7 @@
 import ./fence { Fence }
 import ./geometry { Place, Point, nearest_multiple }
 import ./pieces { Piece }
-import ./plan { Plan, pin_mark }
+import ./plan { Plan, Site, pin_mark }
 import ./reshaping
 
 // Returns the middle of a piece, or none if it can't be moved.
@@ -62,16 +62,17 @@ pub fn squared_up(draft: Plan, index: Int, place: Place, reach: F64) -> Point {
   point
 }
 
-// Returns the nearest run, and the mark on it.
-pub fn site_near(draft: Plan, place: Place) -> (Int, Int) {
+// Returns the nearest site, to a whole hand.
+pub fn site_near(draft: Plan, place: Place) -> Site {
   run = draft.nearest_run(place) else panic("the plan has a line")
   line = draft.line(run)
-  (run, nearest_multiple(F64(line.mark_of(place)), draft.units.hand).clamp(0, line.length()))
+  mark = nearest_multiple(F64(line.mark_of(place)), draft.units.hand)
+  Site { run, mark: mark.clamp(0, line.length()) }
 }
 
 pub fn on_line(draft: Plan, place: Place) -> Point {
-  (run, mark) = site_near(draft, place)
-  draft.line(run).point_at(mark)
+  site = site_near(draft, place)
+  draft.line(site.run).point_at(site.mark)
 }
 
 pub fn is_near_line(draft: Plan, place: Place, reach: F64) -> Bool {
@@ -89,7 +90,7 @@ pub fn on_line_if_near(draft: Plan, place: Place, reach: F64) -> Point {
 // Centers a gate on the nearest run. If that would leave a sliver beside a fixed post, the gate
 // shares that post instead.
 pub fn move_gate(edit draft: Plan, index: Int, place: Place) {
-  (run, _) = site_near(draft, place)
+  run = site_near(draft, place).run
   line = draft.line(run)
   pitch = draft.gates[index].width + draft.settings.post_width
   centered = nearest_multiple(F64(line.mark_of(place) - pitch / 2), draft.units.hand)

@@ -45,8 +45,8 @@ fn after(built: Fence, step: Step) -> Plan {
     :set_length(n, hands) =>
       reshaping.set_length(edit draft, Int(n) % built.runs.size, Int(hands) * built.plan.units.hand)
     :split(x, y) => {
-      (run, mark) = moving.site_near(draft, place(draft, x, y))
-      reshaping.split_run(edit draft, run, mark)
+      site = moving.site_near(draft, place(draft, x, y))
+      reshaping.split_run(edit draft, site.run, site.mark)
     }
     :fix(n) => {
       offered = problems.find(built).filter_map(problem => fixes.fix_for(built, problem))

@@ -29,6 +29,9 @@ pub fn Gate.with_other_swing(self) -> Gate {
   Gate { ..self, swing: if @swing == :left { :right } else { :left } }
 }
 
+// A place on the fence line, which is `mark` along a run from its first corner.
+pub data Site { run: Int, mark: Int }
+
 // Run i goes from corner i to the next. A pin is a point in the yard, and not a distance along a
 // run, so that reshaping the line can't carry it off.
 pub data Plan {

@@ -4,7 +4,7 @@ import ../rules/geometry { Place, Point }
 import ../rules/moving
 import ../rules/picking
 import ../rules/pieces { Piece }
-import ../rules/plan { Corner, Gate, Tree }
+import ../rules/plan { Corner, Gate, Site, Tree }
 import ../rules/reshaping
 import ./workspace { change }
 
@@ -101,7 +101,7 @@ fn draw_line(place: Place, reach: F64) {
     if @draft.corners.size == 1 { return }
     if index != 0 or change(it => it.is_closed = true) { finish_with(:corner(0)) }
   } else if moving.is_near_line(@draft, place, reach) {
-    (run, mark) = moving.site_near(@draft, place)
+    Site { run, mark } = moving.site_near(@draft, place)
     if change(it => reshaping.split_run(edit it, run, mark)) { finish_with(:corner(run + 1)) }
   } else if @draft.is_closed {
     toasts.show("This fence is closed, so a new corner has to be on its line.")

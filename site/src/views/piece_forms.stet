@@ -3,7 +3,7 @@ import widgets/toasts
 import ../rules/fence { Fence }
 import ../rules/geometry { Point }
 import ../rules/pieces { Piece }
-import ../rules/plan { Spot, corner_name }
+import ../rules/plan { Site, Spot, corner_name }
 import ../rules/reshaping
 import ../rules/runs
 import ../rules/schedules
@@ -130,7 +130,7 @@ pub view TreeForm(built: Fence, index: Int) {
 }
 
 pub view SpotForm(built: Fence, piece: Piece) {
-  (point, height, site): (Point, Int?, (Int, Int)?) = match piece {
+  (point, height, site): (Point, Int?, Site?) = match piece {
     :spot(index) => {
       spot = built.plan.spots[index]
       (spot.point, spot.height, built.site_of(spot))
@@ -157,8 +157,8 @@ fn set_height(piece: Piece, height: Int) {
   }
 }
 
-fn whereabouts(built: Fence, site: (Int, Int)?) -> Text {
-  if site is some((run, mark)) {
+fn whereabouts(built: Fence, site: Site?) -> Text {
+  if site is some(Site { run, mark }) {
     return "It's on the fence line, {built.plan.units.long(mark)} from {corner_name(run)}."
   }
 

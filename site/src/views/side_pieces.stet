@@ -1,6 +1,6 @@
 // The posts, panels, gates and warnings of the side view.
 import ../drawing/svg
-import ../drawing/unrolled { Sheet, Site }
+import ../drawing/unrolled { DrawnPost, Sheet }
 import ../rules/boards
 import ../rules/fence { Fence, Span }
 import ../rules/pieces
@@ -43,9 +43,9 @@ pub view SideSpan(built: Fence, sheet: Sheet, index: Int) {
   </Handle>
 }
 
-pub view SidePost(built: Fence, sheet: Sheet, site: Site, is_named: Bool) {
-  post = built.posts[site.post]
-  x = sheet.x(site.run, site.mark)
+pub view SidePost(built: Fence, sheet: Sheet, drawn: DrawnPost, is_named: Bool) {
+  post = built.posts[drawn.index]
+  x = sheet.x(drawn.site.run, drawn.site.mark)
   width = max(F64(built.plan.settings.post_width) * sheet.across, 3.0)
   hole = F64(built.plan.settings.hole_width) * sheet.across
   (top, ground, foot) =
@@ -53,7 +53,7 @@ pub view SidePost(built: Fence, sheet: Sheet, site: Site, is_named: Bool) {
 
   <Handle
     built={built}
-    piece={pieces.of_post(built, site.post)}
+    piece={pieces.of_post(built, drawn.index)}
     class="post"
     class.corner={built.corner_at(post) is not none}
     class.in-roots={built.is_in_roots(post)}
@@ -62,7 +62,7 @@ pub view SidePost(built: Fence, sheet: Sheet, site: Site, is_named: Bool) {
     <rect class="timber" x={x - width / 2.0} y={top} width={width} height={foot - top}/>
     if built.pin_at(post) is not none { <circle class="pin-head" cx={x} cy={top - 4.0} r="4"/> }
     if is_named {
-      <text x={x} y={foot + 13.0}>{built.post_name(site.post)}</text>
+      <text x={x} y={foot + 13.0}>{built.post_name(drawn.index)}</text>
     }
   </Handle>
 }

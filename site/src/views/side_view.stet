@@ -62,8 +62,8 @@ view Drawing(built: Fence, sheet: Sheet) {
   fn follow(pointer: PointerEvent) {
     if @pointers.move(pointer) is none { return }
     if workspace.drag?.piece is not some(:gate(_) | :pin(_) | :free_post(_)) { return }
-    (run, mark) = sheet.site_at(built, pointer.x * sheet.width / pointer.width)
-    workspace.drag_to(built.place_at(run, mark), 0.0)
+    site = sheet.site_at(built, pointer.x * sheet.width / pointer.width)
+    workspace.drag_to(built.place_at(site.run, site.mark), 0.0)
   }
 
   <div class="scroller">
@@ -91,10 +91,10 @@ view Drawing(built: Fence, sheet: Sheet) {
       for index, span in built.spans key index {
         if sheet.runs.has(span.run) { <SideSpan built={built} sheet={sheet} index={index}/> }
       }
-      sites = unrolled.post_sites(built, sheet.runs)
-      named = sheet.names_that_fit(built, sites)
-      for i, site in sites key i {
-        <SidePost built={built} sheet={sheet} site={site} is_named={named[i]}/>
+      posts = unrolled.drawn_posts(built, sheet.runs)
+      named = sheet.names_that_fit(built, posts)
+      for i, post in posts key i {
+        <SidePost built={built} sheet={sheet} drawn={post} is_named={named[i]}/>
       }
       for i, problem in workspace.found key i {
         <Warning built={built} sheet={sheet} problem={problem}/>
