@@ -1,5 +1,6 @@
 // Finds where a low height beside a run hints at a gap that the run's own heights don't show.
 import ./fence { Fence }
+import ./heights
 import ./plan { Plan, Spot }
 import ./runs
 
@@ -32,14 +33,16 @@ pub fn find(built: Fence) -> List<Doubt> {
 fn mark_in_doubt(built: Fence, spot: Spot, index: Int) -> Int? {
   (draft, run) = (built.plan, built.runs[index])
   mark = run.line.mark_of(spot.point.place())
-  if mark < 0 or mark > run.length or runs.offset(spot, run.line) > draft.units.pace { return none }
+  if mark < 0 or mark > run.length { return none }
+  if runs.offset(spot.point, run.line) > draft.units.pace { return none }
   if run.ground.height_at(mark) - spot.height <= draft.settings.safe_gap { return none }
-  if built.site_of(spot) is not none or is_measured_near(draft, index, mark) { none } else { mark }
+  if heights.site_in_ground(built, spot) is not none { return none }
+  if is_measured_near(draft, index, mark) { none } else { mark }
 }
 
 fn is_measured_near(draft: Plan, run: Int, mark: Int) -> Bool {
   line = draft.line(run)
-  var measured = draft.spots.filter_map(spot => runs.spot_mark(draft, spot, line))
+  var measured = draft.spots.filter_map(spot => runs.mark_in_reach(draft, spot.point, line))
   if draft.corners[run].height is not none { measured.push(0) }
   if draft.corners[draft.end_of(run)].height is not none { measured.push(line.length()) }
   measured.any(it => (it - mark).abs() <= reach_of_a_measurement * draft.units.hand)

@@ -1,7 +1,7 @@
 // The fence that a plan describes: every post, panel and gate, with its place and its height.
 import json
 import ./geometry { Place, Point, nearest_int }
-import ./plan { Plan, Site, Spot, pin_mark }
+import ./plan { Plan, Site, pin_mark }
 import ./profile { Reading }
 import ./refusal { Refusal }
 import ./run_layout { Opening }
@@ -169,31 +169,6 @@ pub fn Fence.ground_at(self, point: Point) -> Int {
   }
 
   nearest_int(@terrain.height_at(point.place()))
-}
-
-// Returns the run and the mark at which a height is part of the fence's ground, if it is.
-pub fn Fence.site_of(self, spot: Spot) -> Site? {
-  for index, run in @runs {
-    mark = runs.spot_mark(@plan, spot, run.line) else continue
-    if run.ground.height_at(mark) == spot.height { return Site { run: index, mark } }
-  }
-
-  none
-}
-
-// Returns where a height at this point would be part of the fence's ground, which takes a run
-// that's near, and no height abreast of it that's nearer.
-pub fn Fence.site_for(self, point: Point) -> Site? {
-  spot = Spot { point, height: 0 }
-  for index, run in @runs {
-    mark = runs.spot_mark(@plan, spot, run.line) else continue
-    abreast = @plan.spots.filter(it => runs.spot_mark(@plan, it, run.line) == mark)
-    if abreast.all(it => runs.offset(it, run.line) >= runs.offset(spot, run.line)) {
-      return Site { run: index, mark }
-    }
-  }
-
-  none
 }
 
 pub fn Fence.length(self) -> Int { @start_of(@runs.size) }

@@ -1,9 +1,9 @@
 // Which height a click with the Height tool asks for.
 import ./fence { Fence }
 import ./geometry { Place }
+import ./heights
 import ./moving
 import ./pieces { Piece }
-import ./plan { Spot }
 
 // Returns a height that's within `reach` ticks, so as not to add a second beside it, or else a new
 // one.
@@ -12,21 +12,15 @@ pub fn height_for(built: Fence, place: Place, reach: F64) -> Piece {
 
   // What's measured on the line never replaces a height that's off it.
   claim if moving.is_near_line(built.plan, place, reach) and result is :spot(index) {
-    built.plan.spots.get(index) is some(spot) and built.site_of(spot) is not none
+    built.plan.spots.get(index) is some(spot) and heights.site_in_ground(built, spot) is not none
   }
 
   point = moving.on_line_if_near(built.plan, place, reach)
   is_on_line = moving.is_near_line(built.plan, place, reach)
   for index, spot in built.plan.spots {
-    if is_on_line and not counts(built, spot) { continue }
+    if is_on_line and not heights.is_nearest_in_ground(built, spot) { continue }
     if spot.point.place().distance_to(point.place()) <= reach { return :spot(index) }
   }
 
   :new_spot(point)
-}
-
-// A height with a nearer one abreast of it is only part of the ground while the two are equal, so a
-// new value for it would be lost.
-fn counts(built: Fence, spot: Spot) -> Bool {
-  built.site_of(spot) is not none and built.site_for(spot.point) is not none
 }

@@ -1,5 +1,5 @@
 import random
-import ./plan { Plan }
+import ./plan { Plan, Spot }
 import ./sample_plans { point, spot, straight_fence }
 
 // The fence runs along y = 0. Of the heights that are abreast, the nearest counts, or in a tie the

@@ -1,7 +1,7 @@
 // Gathers what a plan says about one of its runs, and lays that run out.
-import ./geometry { Line, nearest_int }
+import ./geometry { Line, Point, nearest_int }
 import ./narrowing { Hill }
-import ./plan { Corner, Gate, Plan, Spot, pin_mark }
+import ./plan { Corner, Gate, Plan, pin_mark }
 import ./profile { Profile, Reading }
 import ./refusal { Refusal }
 import ./run_layout { Gateway, Opening }
@@ -125,10 +125,11 @@ fn roots_along(draft: Plan, line: Line) -> List<Roots> {
   })
 }
 
-// Returns the mark at which a height shapes a run's ground, if it's near enough to.
-pub fn spot_mark(draft: Plan, spot: Spot, line: Line) -> Int? {
-  mark = line.mark_of(spot.point.place())
-  is_near = line.distance_to(spot.point.place()) <= F64(reach_of_a_height * draft.units.hand)
+// Returns the mark that's abreast of a point, if a height there is near enough to shape the run's
+// ground. Whether it does also depends on the other heights, so see heights.stet.
+pub fn mark_in_reach(draft: Plan, point: Point, line: Line) -> Int? {
+  mark = line.mark_of(point.place())
+  is_near = line.distance_to(point.place()) <= F64(reach_of_a_height * draft.units.hand)
   if is_near and 0 < mark < line.length() { mark } else { none }
 }
 
@@ -138,7 +139,7 @@ pub fn corner_height(corner: Corner, yard: Terrain) -> Int {
   corner.height else nearest_int(yard.height_at(corner.point.place()))
 }
 
-pub fn offset(spot: Spot, line: Line) -> Int { nearest_int(line.distance_to(spot.point.place())) }
+pub fn offset(point: Point, line: Line) -> Int { nearest_int(line.distance_to(point.place())) }
 
 // The ground goes from one corner's height to the other's, and bends at just the heights that were
 // measured along the run.
@@ -153,18 +154,18 @@ pub spec fn is_ground_of(ground: Profile, draft: Plan, index: Int, yard: Terrain
     and last.height == corner_height(draft.corners[(index + 1) % draft.corners.size], yard)
     and (every i in 1..ground.slopes.size { was_measured(ground.slopes[i].from, draft, line) })
     and every spot in draft.spots {
-      if spot_mark(draft, spot, line) is some(mark) { ground.bends_at(mark) }
+      if mark_in_reach(draft, spot.point, line) is some(mark) { ground.bends_at(mark) }
     }
 }
 
 // Of the heights that share a mark, the one nearest the line counts, or in a tie the lowest.
 pub spec fn was_measured(reading: Reading, draft: Plan, line: Line) -> Bool {
   any spot in draft.spots {
-    spot_mark(draft, spot, line) == reading.mark
+    mark_in_reach(draft, spot.point, line) == reading.mark
       and spot.height == reading.height
       and every other in draft.spots {
-        if spot_mark(draft, other, line) == reading.mark {
-          (offset(spot, line), spot.height) <= (offset(other, line), other.height)
+        if mark_in_reach(draft, other.point, line) == reading.mark {
+          (offset(spot.point, line), spot.height) <= (offset(other.point, line), other.height)
         }
       }
   }
@@ -201,17 +202,17 @@ fn readings_along(draft: Plan, line: Line) -> List<Reading> {
   }
 
   claim every spot in draft.spots {
-    if spot_mark(draft, spot, line) is some(mark) {
+    if mark_in_reach(draft, spot.point, line) is some(mark) {
       any it in result { it.mark == mark }
     }
   }
 
-  nearby = draft.spots.filter(spot => spot_mark(draft, spot, line) is not none)
-  nearest_first = nearby.sorted_by(spot => (offset(spot, line), spot.height))
+  nearby = draft.spots.filter(spot => mark_in_reach(draft, spot.point, line) is not none)
+  nearest_first = nearby.sorted_by(spot => (offset(spot.point, line), spot.height))
   var readings = List<Reading>()
   for at, spot in nearest_first {
     invariant every done in 0..at {
-      if spot_mark(draft, nearest_first[done], line) is some(mark) {
+      if mark_in_reach(draft, nearest_first[done].point, line) is some(mark) {
         any it in readings { it.mark == mark }
       }
     }
@@ -220,7 +221,7 @@ fn readings_along(draft: Plan, line: Line) -> List<Reading> {
       was_measured(it, draft, line) or any j in 0..i { readings[j].mark == it.mark }
     }
 
-    mark = spot_mark(draft, spot, line) else continue
+    mark = mark_in_reach(draft, spot.point, line) else continue
     readings.push(Reading { mark, height: spot.height })
   }
 

@@ -4,6 +4,7 @@ import ../rules/comparison
 import ../rules/example
 import ../rules/fence { Fence, Span }
 import ../rules/fixes { Fix }
+import ../rules/heights
 import ../rules/pieces { Piece }
 import ../rules/plan { Plan, corner_name }
 import ../rules/problems { Problem }
@@ -73,7 +74,8 @@ view AllClear(built: Fence, verdict: Verdict) {
 // Says where a gap could have been missed.
 view Caveats(built: Fence) {
   (spots, corners) = (built.plan.spots, built.plan.corners)
-  unused = List.filled_by(spots.size, i => i).filter(i => built.site_of(spots[i]) is none)
+  unused =
+    List.filled_by(spots.size, i => i).filter(i => heights.site_in_ground(built, spots[i]) is none)
   guessed = List.filled_by(corners.size, i => i).filter(i => corners[i].height is none)
 
   <Caveat

@@ -2,6 +2,7 @@
 import widgets/toasts
 import ../rules/fence { Fence }
 import ../rules/geometry { Point }
+import ../rules/heights
 import ../rules/pieces { Piece }
 import ../rules/plan { Site, Spot, corner_name }
 import ../rules/reshaping
@@ -133,9 +134,9 @@ pub view SpotForm(built: Fence, piece: Piece) {
   (point, height, site): (Point, Int?, Site?) = match piece {
     :spot(index) => {
       spot = built.plan.spots[index]
-      (spot.point, spot.height, built.site_of(spot))
+      (spot.point, spot.height, heights.site_in_ground(built, spot))
     }
-    :new_spot(at) => (at, none, built.site_for(at))
+    :new_spot(at) => (at, none, heights.site_if_measured(built, at))
     else => panic("this form is only for heights")
   }
 
