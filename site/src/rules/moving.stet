@@ -62,6 +62,10 @@ pub fn squared_up(draft: Plan, index: Int, place: Place, reach: F64) -> Point {
   point
 }
 
+pub fn corner_near(draft: Plan, place: Place, reach: F64) -> Int? {
+  draft.corners.find_last_where(corner => corner.point.place().distance_to(place) <= 1.5 * reach)
+}
+
 // Returns the nearest site, to a whole hand.
 pub fn site_near(draft: Plan, place: Place) -> Site {
   run = draft.nearest_run(place) else panic("the plan has a line")

@@ -18,6 +18,17 @@ pub type Piece =
   | free_post(Int)
   | panel(Int)
 
+// The two kinds of piece that are a height, for the code that's about no others.
+pub type Height = spot(Int) | new_spot(Point)
+
+pub fn Piece.as_height(self) -> Height? {
+  match self {
+    :spot(index) => :spot(index)
+    :new_spot(point) => :new_spot(point)
+    :corner(_) | :run(_) | :gate(_) | :pin(_) | :tree(_) | :free_post(_) | :panel(_) => none
+  }
+}
+
 pub fn of_post(built: Fence, index: Int) -> Piece {
   post = built.posts[index]
   if built.corner_at(post) is some(corner) { return :corner(corner) }

@@ -2,10 +2,10 @@
 import widgets/toasts
 import ../rules/geometry { Place, Point }
 import ../rules/moving
-import ../rules/picking
 import ../rules/pieces { Piece }
 import ../rules/plan { Corner, Gate, Site, Tree }
 import ../rules/reshaping
+import ./measuring
 import ./workspace { change }
 
 pub table Tool | label: Str | needs_a_line: Bool {
@@ -50,7 +50,7 @@ pub fn use_at(place: Place, reach: F64) {
   match @current {
     :select => workspace.select(none)
     :line => draw_line(place, reach)
-    :height => add_height(place, reach)
+    :height => measuring.ask_near(place, reach)
     :gate => add_gate(place)
     :tree => {
       tree = Tree { point: place.snapped(@draft.units.hand), root_radius: 7 * @draft.units.hand }
@@ -85,19 +85,15 @@ fn finish_with(piece: Piece) {
   workspace.select(piece)
 }
 
-fn corner_near(place: Place, reach: F64) -> Int? {
-  @draft.corners.find_last_where(corner => corner.point.place().distance_to(place) <= 1.5 * reach)
-}
-
 // Returns where a click would take the line next.
 pub fn next_corner(place: Place, reach: F64) -> Point {
-  index = corner_near(place, reach)
+  index = moving.corner_near(@draft, place, reach)
     else return moving.squared_up(@draft, @draft.corners.size, place, reach)
   @draft.corners[index].point
 }
 
 fn draw_line(place: Place, reach: F64) {
-  if corner_near(place, reach) is some(index) {
+  if moving.corner_near(@draft, place, reach) is some(index) {
     if @draft.corners.size == 1 { return }
     if index != 0 or change(it => it.is_closed = true) { finish_with(:corner(0)) }
   } else if moving.is_near_line(@draft, place, reach) {
@@ -109,17 +105,6 @@ fn draw_line(place: Place, reach: F64) {
     point = next_corner(place, reach)
     change(it => it.corners.push(Corner { point }))
   }
-}
-
-// A click on a corner or on another height asks for that one, and doesn't add a second beside it.
-fn add_height(place: Place, reach: F64) {
-  if corner_near(place, reach) is some(index) { return workspace.select_to_type(:corner(index)) }
-  workspace.select_to_type(picking.height_for(workspace.built, place, reach))
-}
-
-pub fn ask_height_at(point: Point) {
-  known = @draft.spots.find_where(spot => spot.point == point)
-  workspace.select_to_type(if known is some(index) { :spot(index) } else { :new_spot(point) })
 }
 
 fn add_gate(place: Place) {

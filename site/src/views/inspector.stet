@@ -27,7 +27,9 @@ pub view Inspector(built: Fence, piece: Piece) {
         :gate(index) => <GateForm built={built} index={index}/>
         :pin(index) => <PinForm built={built} index={index}/>
         :tree(index) => <TreeForm built={built} index={index}/>
-        :spot(_) | :new_spot(_) => <SpotForm built={built} piece={piece}/>
+        :spot(_) | :new_spot(_) => if piece.as_height() is some(asked) {
+          <SpotForm built={built} asked={asked}/>
+        }
         :free_post(index) => <FreePostForm built={built} index={index}/>
         :panel(index) => <PanelFacts built={built} index={index}/>
       }

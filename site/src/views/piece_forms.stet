@@ -3,13 +3,13 @@ import widgets/toasts
 import ../rules/fence { Fence }
 import ../rules/geometry { Point }
 import ../rules/heights
-import ../rules/pieces { Piece }
-import ../rules/plan { Site, Spot, corner_name }
+import ../rules/pieces { Height, Piece }
+import ../rules/plan { Site, corner_name }
 import ../rules/reshaping
 import ../rules/runs
 import ../rules/schedules
 import ../rules/swing
-import ../state/tools
+import ../state/measuring
 import ../state/workspace { change }
 import ./length_field { LengthField }
 
@@ -87,7 +87,7 @@ pub view GateForm(built: Fence, index: Int) {
     >
       "Hinge on other post"
     </button>
-    <button class="link" on.click={tools.ask_height_at(open_latch)}>
+    <button class="link" on.click={measuring.ask_at(open_latch)}>
       "Add a height where it opens to"
     </button>
   </div>
@@ -130,14 +130,13 @@ pub view TreeForm(built: Fence, index: Int) {
   <p>"Holes are kept this far from the trunk's center, wherever a panel can bridge the roots."</p>
 }
 
-pub view SpotForm(built: Fence, piece: Piece) {
-  (point, height, site): (Point, Int?, Site?) = match piece {
+pub view SpotForm(built: Fence, asked: Height) {
+  (point, height, site): (Point, Int?, Site?) = match asked {
     :spot(index) => {
       spot = built.plan.spots[index]
       (spot.point, spot.height, heights.site_in_ground(built, spot))
     }
     :new_spot(at) => (at, none, heights.site_if_measured(built, at))
-    else => panic("this form is only for heights")
   }
 
   <LengthField
@@ -145,17 +144,9 @@ pub view SpotForm(built: Fence, piece: Piece) {
     label="Ground height"
     length={height}
     placeholder="≈ {built.plan.units.long(built.ground_at(point))}"
-    on.enter={set_height(piece, value)}
+    on.enter={measuring.enter(asked, value)}
   />
   <p>{whereabouts(built, site)}</p>
-}
-
-fn set_height(piece: Piece, height: Int) {
-  added = piece.once_added(workspace.built.plan)
-  if piece is :spot(index) { change(it => it.spots[index].height = height) }
-  if piece is :new_spot(point) and change(it => it.spots.push(Spot { point, height })) {
-    workspace.select(added)
-  }
 }
 
 fn whereabouts(built: Fence, site: Site?) -> Text {
