@@ -6,6 +6,7 @@ import ./profile { Reading }
 import ./refusal { Refusal }
 import ./run_layout { Opening }
 import ./runs { Run }
+import ./spacing
 import ./stepping { Level, Upright }
 import ./terrain { Terrain }
 
@@ -200,7 +201,7 @@ pub fn Fence.is_free(self, index: Int) -> Bool {
 pub fn Fence.is_in_roots(self, post: Post) -> Bool {
   claim result == any zone in @runs[post.run].roots { zone.from < post.mark < zone.to }
 
-  @runs[post.run].roots.any(zone => zone.depth_at(post.mark) > 0)
+  spacing.is_in_roots(post.mark, @runs[post.run].roots)
 }
 
 // Each run is spaced by itself, so near a sharp corner, a post may meet the other run's posts or

@@ -8,6 +8,7 @@ import ./problems { Problem, is_unsafe }
 import ./refusal
 import ./runs
 import ./sills
+import ./spacing
 import ./swing
 
 pub type Fix = halve_bay(span: Int) | rehang(index: Int, gate: Gate)
@@ -57,7 +58,7 @@ fn halving_helps(built: Fence, index: Int) -> Bool {
     return false
   }
 
-  if run.roots.any(zone => zone.depth_at(middle) > 0) { return false }
+  if spacing.is_in_roots(middle, run.roots) { return false }
   halves = [run.hang(from, middle, chosen), run.hang(middle, to, chosen)]
   if halves.any(half => half.gap() > chosen.safe_gap) { return false }
 

@@ -1,32 +1,33 @@
 // Respaces the posts between two that are fixed, so that fewer panels have an unsafe gap.
 import ./profile { Profile }
 import ./sliding_least { SlidingLeast }
-import ./spacing { Roots, Sizes }
+import ./spacing { Bay, Roots, Sizes }
 
 // A panel's gap is unsafe if the ground beneath it varies by more than `safe_fall`.
 pub data Hill { ground: Profile, safe_fall: Int }
 
-pub fn Hill.leaves_gap(self, from: Int, to: Int, post: Int) -> Bool {
+pub fn Hill.leaves_gap(self, bay: Bay, post: Int) -> Bool {
   require post > 0
 
-  spec first_face = from + post / 2
-  spec second_face = first_face + (to - from - post)
+  spec first_face = bay.from + post / 2
+  spec second_face = first_face + (bay.to - bay.from - post)
   claim result == not any low: Int {
     @ground.stays_within(first_face, second_face, low, low + @safe_fall)
   }
 
-  (lowest, highest) = @ground.extremes(from + post / 2, to - post.ceil_div(2))
+  (from, to) = bay.faces(post)
+  (lowest, highest) = @ground.extremes(from, to)
   highest.height - lowest.height > @safe_fall
 }
 
 fn gaps(marks: [Int], sizes: Sizes, hill: Hill) -> Int {
   List
     .filled_by(marks.size - 1, i => i)
-    .count(i => hill.leaves_gap(marks[i], marks[i + 1], sizes.post))
+    .count(i => hill.leaves_gap(Bay { from: marks[i], to: marks[i + 1] }, sizes.post))
 }
 
 fn posts_in_roots(marks: [Int], roots: [Roots]) -> Int {
-  marks.count(mark => roots.any(zone => zone.from < mark < zone.to))
+  marks.count(mark => spacing.is_in_roots(mark, roots))
 }
 
 // Returns the marks to use in place of the usual ones, which are those from `spacing.space`.
@@ -130,6 +131,7 @@ fn costs_to_end(reaches: [Int], depths: [Int], sizes: Sizes) -> List<Cost?> {
 }
 
 // Returns the farthest that the next post can be without leaving a gap, from a post at each mark.
+// It goes from faces back to marks, and so is the inverse of `Bay.faces`.
 fn safe_reaches(from: Int, to: Int, post: Int, hill: Hill) -> List<Int> {
   heights = hill.ground.heights(from, to)
   var reaches = List.filled(heights.size, 0), second_face = heights.size - 1

@@ -1,7 +1,7 @@
 // Moves the posts between two that are fixed to marks that are easy to find on a tape. Round marks
 // are the multiples of `step`.
 import ./narrowing { Hill }
-import ./spacing { Roots, Sizes }
+import ./spacing { Bay, Roots, Sizes, is_in_roots }
 
 // Each post goes to its nearest round mark, unless a panel couldn't then fill a bay, or the post
 // would be pushed into roots. Then it takes the round mark on its other side, or else stays. Given
@@ -33,11 +33,12 @@ pub fn round(
     invariant i < marks.size or rounded[i - 1] == marks[i - 1]
     invariant if hill is some(it) {
       every done in 1..i {
-        stays_safe((marks[done - 1], marks[done]), (rounded[done - 1], rounded[done]), sizes, it)
+        stays_safe(bay_before(marks, done), bay_before(rounded, done), sizes, it)
       }
     }
 
-    next = best_after(rounded[i - 1], options[i], (marks[i - 1], marks[i]), sizes, hill)
+    was = Bay { from: marks[i - 1], to: marks[i] }
+    next = best_after(rounded[i - 1], options[i], was, sizes, hill)
       else panic("some bay led to this option")
     rounded.push(next.mark)
   }
@@ -76,19 +77,25 @@ pub spec fn enters_roots(from: Int, to: Int, roots: [Roots]) -> Bool {
 // No bay shrinks to a sliver, or gains an unsafe gap.
 pub spec fn keeps_bays_safe(after: [Int], before: [Int], sizes: Sizes, hill: Hill) -> Bool {
   after.size == before.size and every i in 1..before.size {
-    stays_safe((before[i - 1], before[i]), (after[i - 1], after[i]), sizes, hill)
+    stays_safe(bay_before(before, i), bay_before(after, i), sizes, hill)
   }
 }
 
-// A bay is given by the marks of its two posts, and `was` is this one before rounding.
-pub spec fn stays_safe(was: (Int, Int), bay: (Int, Int), sizes: Sizes, hill: Hill) -> Bool {
-  bay.1 - bay.0 >= min(sizes.post + sizes.sliver, was.1 - was.0)
+pub spec fn bay_before(marks: [Int], index: Int) -> Bay {
+  require 0 < index < marks.size
+
+  Bay { from: marks[index - 1], to: marks[index] }
+}
+
+// `was` is this bay before rounding.
+pub spec fn stays_safe(was: Bay, bay: Bay, sizes: Sizes, hill: Hill) -> Bool {
+  bay.to - bay.from >= min(sizes.post + sizes.sliver, was.to - was.from)
     and (is_safe(bay, sizes.post, hill) or not is_safe(was, sizes.post, hill))
 }
 
-pub spec fn is_safe(bay: (Int, Int), post: Int, hill: Hill) -> Bool {
-  first_face = bay.0 + post / 2
-  second_face = first_face + (bay.1 - bay.0 - post)
+pub spec fn is_safe(bay: Bay, post: Int, hill: Hill) -> Bool {
+  first_face = bay.from + post / 2
+  second_face = first_face + (bay.to - bay.from - post)
   any low: Int {
     hill.ground.stays_within(first_face, second_face, low, low + hill.safe_fall)
   }
@@ -129,8 +136,6 @@ fn choices_for(mark: Int, step: Int, roots: [Roots]) -> List<Int> {
   second = if first < mark { first + step } else { first - step }
   [first, second, mark].filter(it => is_in_roots(mark, roots) or not is_in_roots(it, roots))
 }
-
-fn is_in_roots(mark: Int, roots: [Roots]) -> Bool { roots.any(zone => zone.from < mark < zone.to) }
 
 // These count posts, and the first matters more.
 data Cost { not_round: Int = 0, not_nearest: Int = 0 }
@@ -191,7 +196,7 @@ fn options_for(
     has_free_option(result, goal(marks, index, step))
   }
 
-  was = (marks[index], marks[index + 1])
+  was = Bay { from: marks[index], to: marks[index + 1] }
   var options = List<Option>()
   for mark in choices_for(marks[index], step, roots) {
     next = best_after(mark, later, was, sizes, hill) else continue
@@ -224,19 +229,13 @@ spec fn has_free_option(options: [Option], mark: Int) -> Bool {
   any it in options { it.mark == mark and it.cost == Cost {} }
 }
 
-fn best_after(
-  from: Int,
-  options: [Option],
-  was: (Int, Int),
-  sizes: Sizes,
-  hill: read Hill?,
-) -> Option? {
+fn best_after(from: Int, options: [Option], was: Bay, sizes: Sizes, hill: read Hill?) -> Option? {
   claim if result is some(it) {
     options.has(it) and 0 < it.mark - from - sizes.post <= sizes.panel
   }
 
   claim if result is some(it) and hill is some(slope) {
-    stays_safe(was, (from, it.mark), sizes, slope)
+    stays_safe(was, Bay { from, to: it.mark }, sizes, slope)
   }
 
   claim every other in options {
@@ -245,14 +244,15 @@ fn best_after(
     }
   }
 
-  options.filter(it => may_become(was, (from, it.mark), sizes, hill)).min_by(it => it.cost)
+  options
+    .filter(it => may_become(was, Bay { from, to: it.mark }, sizes, hill))
+    .min_by(it => it.cost)
 }
 
-fn may_become(was: (Int, Int), bay: (Int, Int), sizes: Sizes, hill: read Hill?) -> Bool {
-  width = bay.1 - bay.0 - sizes.post
+fn may_become(was: Bay, bay: Bay, sizes: Sizes, hill: read Hill?) -> Bool {
+  width = bay.width(sizes.post)
   if width <= 0 or width > sizes.panel { return false }
   slope = hill else return true
-  width >= min(sizes.sliver, was.1 - was.0 - sizes.post)
-    and (slope.leaves_gap(was.0, was.1, sizes.post)
-      or not slope.leaves_gap(bay.0, bay.1, sizes.post))
+  width >= min(sizes.sliver, was.width(sizes.post))
+    and (slope.leaves_gap(was, sizes.post) or not slope.leaves_gap(bay, sizes.post))
 }

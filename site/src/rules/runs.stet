@@ -6,7 +6,7 @@ import ./profile { Profile, Reading }
 import ./refusal { Refusal }
 import ./run_layout { Gateway, Opening }
 import ./settings { Settings }
-import ./spacing { Roots, Sizes }
+import ./spacing { Bay, Roots, Sizes }
 import ./stepping { Level }
 import ./terrain { Terrain }
 
@@ -111,8 +111,7 @@ pub fn Run.hang(self, from: Int, to: Int, chosen: Settings) -> Level {
   require 0 <= from and to <= @length and chosen.post_width > 0
   claim @is_under(result, from, to, chosen)
 
-  first_face = from + chosen.post_width / 2
-  second_face = to - chosen.post_width.ceil_div(2)
+  (first_face, second_face) = Bay { from, to }.faces(chosen.post_width)
   stepping.hang(@ground, first_face, second_face, chosen.panel_height, chosen.clearance)
 }
 

@@ -9,13 +9,27 @@ pub table Style | label: Str {
 
 pub Style is Json
 
-// These are all widths. A bay that's narrower than `sliver` is avoided where it can be.
+// These are all widths. The usual spacing avoids a bay that's narrower than `sliver` where it can,
+// and a stretch with narrower bays never has one, even after rounding.
 pub data Sizes { panel: Int, post: Int, sliver: Int } where 0 < post < panel and 0 < sliver
+
+// The marks of two posts that are next to each other.
+pub data Bay { from: Int, to: Int }
+
+pub fn Bay.width(self, post: Int) -> Int { @to - @from - post }
+
+// Returns the marks of the posts' inner faces. They're just the bay's width apart, even if a post's
+// width is odd.
+pub fn Bay.faces(self, post: Int) -> (Int, Int) { (@from + post / 2, @to - post.ceil_div(2)) }
 
 // The hole for a post whose mark is strictly between these would cut into a tree's roots.
 pub data Roots { from: Int, to: Int }
 
 pub fn Roots.depth_at(self, mark: Int) -> Int { max(0, min(mark - @from, @to - mark)) }
+
+pub fn is_in_roots(mark: Int, roots: [Roots]) -> Bool {
+  roots.any(zone => zone.from < mark < zone.to)
+}
 
 // The marks lead from one fixed post to the other, and one panel can fill each bay between them.
 pub spec fn is_spaced(marks: [Int], from: Int, to: Int, sizes: Sizes) -> Bool {
