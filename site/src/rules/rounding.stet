@@ -1,45 +1,44 @@
-// Moves the posts between two that are fixed to marks that are easy to find on a tape. Round marks
-// are the multiples of `step`.
+// Moves the posts between two that are fixed to marks that are easy to find on a tape.
 import ./narrowing { Hill }
 import ./spacing { Bay, Roots, Sizes, is_in_roots }
 
+// How the stretch got its posts. Narrower bays are often only just safe on their hill, so their
+// nearest marks could undo what they were for.
+pub type Spaced = as_usual | narrowed(Hill)
+
+// All that a stretch's rounding goes by. Round marks are the multiples of `step`.
+pub data Rounding { step: Int, roots: [Roots], sizes: Sizes, spaced: Spaced } where step > 0
+
 // Each post goes to its nearest round mark, unless a panel couldn't then fill a bay, or the post
-// would be pushed into roots. Then it takes the round mark on its other side, or else stays. Given
-// a hill, it also makes no sliver and opens no gap.
-pub fn round(
-  marks: [Int],
-  step: Int,
-  roots: [Roots],
-  sizes: Sizes,
-  hill: read Hill? = none,
-) -> List<Int> {
-  require step > 0
-  proved require marks.size > 0 and spacing.is_spaced(marks, marks[0], marks[marks.size - 1], sizes)
-  claim does_no_harm(result, marks, step, roots, sizes)
-  claim if hill is some(it) { keeps_bays_safe(result, marks, sizes, it) }
-  claim if hill is none and can_all_go_nearest(marks, step, roots, sizes) {
-    every i in 0..marks.size { result[i] == goal(marks, i, step) }
+// would be pushed into roots. Then it takes the round mark on its other side, or else stays. In a
+// narrowed stretch, it also makes no sliver and opens no gap.
+pub fn Rounding.round(self, marks: [Int]) -> List<Int> {
+  proved require marks.size > 0
+    and spacing.is_spaced(marks, marks[0], marks[marks.size - 1], @sizes)
+  claim @does_no_harm(result, marks)
+  claim if @spaced is :narrowed(hill) { keeps_bays_safe(result, marks, @sizes, hill) }
+  claim if @spaced is :as_usual and @can_all_go_nearest(marks) {
+    every i in 0..marks.size { result[i] == @goal(marks, i) }
   }
 
-  options = options_to_end(marks, step, roots, sizes, hill)
+  options = @options_to_end(marks)
   var rounded: List<Int> = [marks[0]]
   for i in 1..marks.size {
     invariant rounded.size == i and rounded[0] == marks[0]
-    invariant every done in 0..i { may_move(marks[done], rounded[done], step, roots) }
+    invariant every done in 0..i { @may_move(marks[done], rounded[done]) }
     invariant every done in 1..i {
-      0 < rounded[done] - rounded[done - 1] - sizes.post <= sizes.panel
+      0 < rounded[done] - rounded[done - 1] - @sizes.post <= @sizes.panel
     }
 
     invariant i < marks.size or rounded[i - 1] == marks[i - 1]
-    invariant if hill is some(it) {
+    invariant if @spaced is :narrowed(hill) {
       every done in 1..i {
-        stays_safe(bay_before(marks, done), bay_before(rounded, done), sizes, it)
+        stays_safe(bay_before(marks, done), bay_before(rounded, done), @sizes, hill)
       }
     }
 
     was = Bay { from: marks[i - 1], to: marks[i] }
-    next = best_after(rounded[i - 1], options[i], was, sizes, hill)
-      else panic("some bay led to this option")
+    next = @best_after(rounded[i - 1], options[i], was) else panic("some bay led to this option")
     rounded.push(next.mark)
   }
 
@@ -48,30 +47,20 @@ pub fn round(
 
 // There are as many posts, between the same fixed ones, and a panel still fills each bay. A post
 // only moves to a round mark that's less than a step away, and never into roots.
-pub spec fn does_no_harm(
-  after: [Int],
-  before: [Int],
-  step: Int,
-  roots: [Roots],
-  sizes: Sizes,
-) -> Bool {
+pub spec fn Rounding.does_no_harm(self, after: [Int], before: [Int]) -> Bool {
   after.size == before.size
     and before.size > 0
-    and spacing.is_spaced(after, before[0], before[before.size - 1], sizes)
-    and every i in 0..before.size { may_move(before[i], after[i], step, roots) }
+    and spacing.is_spaced(after, before[0], before[before.size - 1], @sizes)
+    and every i in 0..before.size { @may_move(before[i], after[i]) }
 }
 
-pub spec fn may_move(from: Int, to: Int, step: Int, roots: [Roots]) -> Bool {
-  to == from
-    or (step > 0
-      and to % step == 0
-      and -step < to - from < step
-      and not enters_roots(from, to, roots))
+pub spec fn Rounding.may_move(self, from: Int, to: Int) -> Bool {
+  to == from or (to % @step == 0 and -@step < to - from < @step and not @enters_roots(from, to))
 }
 
-pub spec fn enters_roots(from: Int, to: Int, roots: [Roots]) -> Bool {
-  (every zone in roots { from <= zone.from or zone.to <= from })
-    and any zone in roots { zone.from < to < zone.to }
+pub spec fn Rounding.enters_roots(self, from: Int, to: Int) -> Bool {
+  (every zone in @roots { from <= zone.from or zone.to <= from })
+    and any zone in @roots { zone.from < to < zone.to }
 }
 
 // No bay shrinks to a sliver, or gains an unsafe gap.
@@ -102,18 +91,16 @@ pub spec fn is_safe(bay: Bay, post: Int, hill: Hill) -> Bool {
 }
 
 // The first post and the last are fixed.
-pub spec fn goal(marks: [Int], index: Int, step: Int) -> Int {
-  require 0 <= index < marks.size and step > 0
+pub spec fn Rounding.goal(self, marks: [Int], index: Int) -> Int {
+  require 0 <= index < marks.size
 
-  if 0 < index < marks.size - 1 { nearest(marks[index], step) } else { marks[index] }
+  if 0 < index < marks.size - 1 { nearest(marks[index], @step) } else { marks[index] }
 }
 
-pub spec fn can_all_go_nearest(marks: [Int], step: Int, roots: [Roots], sizes: Sizes) -> Bool {
-  require step > 0
-
+pub spec fn Rounding.can_all_go_nearest(self, marks: [Int]) -> Bool {
   every i in 1..marks.size {
-    0 < goal(marks, i, step) - goal(marks, i - 1, step) - sizes.post <= sizes.panel
-      and not enters_roots(marks[i], goal(marks, i, step), roots)
+    0 < @goal(marks, i) - @goal(marks, i - 1) - @sizes.post <= @sizes.panel
+      and not @enters_roots(marks[i], @goal(marks, i))
   }
 }
 
@@ -126,15 +113,14 @@ fn nearest(mark: Int, step: Int) -> Int {
 }
 
 // Returns where a post may stand, best first.
-fn choices_for(mark: Int, step: Int, roots: [Roots]) -> List<Int> {
-  require step > 0
-  claim every it in result { may_move(mark, it, step, roots) }
-  claim enters_roots(mark, nearest(mark, step), roots) or result.has(nearest(mark, step))
+fn Rounding.choices_for(self, mark: Int) -> List<Int> {
+  claim every it in result { @may_move(mark, it) }
+  claim @enters_roots(mark, nearest(mark, @step)) or result.has(nearest(mark, @step))
 
-  first = nearest(mark, step)
+  first = nearest(mark, @step)
   if first == mark { return [mark] }
-  second = if first < mark { first + step } else { first - step }
-  [first, second, mark].filter(it => is_in_roots(mark, roots) or not is_in_roots(it, roots))
+  second = if first < mark { first + @step } else { first - @step }
+  [first, second, mark].filter(it => is_in_roots(mark, @roots) or not is_in_roots(it, @roots))
 }
 
 // These count posts, and the first matters more.
@@ -153,75 +139,52 @@ fn Cost.with_post(self, mark: Int, spaced_at: Int, step: Int) -> Cost {
 data Option { mark: Int, cost: Cost }
 
 // Lists the marks for each post from which the rest can still be placed. The first post needs none.
-fn options_to_end(
-  marks: [Int],
-  step: Int,
-  roots: [Roots],
-  sizes: Sizes,
-  hill: read Hill?,
-) -> List<List<Option>> {
-  require step > 0 and marks.size > 0
+fn Rounding.options_to_end(self, marks: [Int]) -> List<List<Option>> {
+  require marks.size > 0
   claim result.size == marks.size
-  claim every i in 1..marks.size { are_options_for(result[i], marks, i, step, roots) }
-  claim if hill is none and can_all_go_nearest(marks, step, roots, sizes) {
-    every i in 1..marks.size { has_free_option(result[i], goal(marks, i, step)) }
+  claim every i in 1..marks.size { @are_options_for(result[i], marks, i) }
+  claim if @spaced is :as_usual and @can_all_go_nearest(marks) {
+    every i in 1..marks.size { has_free_option(result[i], @goal(marks, i)) }
   }
 
   last = marks.size - 1
   var options = List.filled(marks.size, List<Option>())
   options[last] = [Option { mark: marks[last], cost: Cost {} }]
-  for i in reverse 1..last {
-    options[i] = options_for(marks, i, options[i + 1], step, roots, sizes, hill)
-  }
+  for i in reverse 1..last { options[i] = @options_for(marks, i, options[i + 1]) }
 
   options
 }
 
 // `later` has the next post's options.
-fn options_for(
-  marks: [Int],
-  index: Int,
-  later: [Option],
-  step: Int,
-  roots: [Roots],
-  sizes: Sizes,
-  hill: read Hill?,
-) -> List<Option> {
-  require 0 < index < marks.size - 1 and step > 0
-  proved require are_options_for(later, marks, index + 1, step, roots)
-  claim are_options_for(result, marks, index, step, roots)
-  claim if hill is none
-      and can_all_go_nearest(marks, step, roots, sizes)
-      and has_free_option(later, goal(marks, index + 1, step)) {
-    has_free_option(result, goal(marks, index, step))
+fn Rounding.options_for(self, marks: [Int], index: Int, later: [Option]) -> List<Option> {
+  require 0 < index < marks.size - 1
+  proved require @are_options_for(later, marks, index + 1)
+  claim @are_options_for(result, marks, index)
+  claim if @spaced is :as_usual
+      and @can_all_go_nearest(marks)
+      and has_free_option(later, @goal(marks, index + 1)) {
+    has_free_option(result, @goal(marks, index))
   }
 
   was = Bay { from: marks[index], to: marks[index + 1] }
   var options = List<Option>()
-  for mark in choices_for(marks[index], step, roots) {
-    next = best_after(mark, later, was, sizes, hill) else continue
-    options.push(Option { mark, cost: next.cost.with_post(mark, marks[index], step) })
+  for mark in @choices_for(marks[index]) {
+    next = @best_after(mark, later, was) else continue
+    options.push(Option { mark, cost: next.cost.with_post(mark, marks[index], @step) })
   }
 
   options
 }
 
 // Only a post's goal can cost nothing.
-spec fn are_options_for(
-  options: [Option],
-  marks: [Int],
-  index: Int,
-  step: Int,
-  roots: [Roots],
-) -> Bool {
-  require 0 <= index < marks.size and step > 0
+spec fn Rounding.are_options_for(self, options: [Option], marks: [Int], index: Int) -> Bool {
+  require 0 <= index < marks.size
 
   every it in options {
-    may_move(marks[index], it.mark, step, roots)
+    @may_move(marks[index], it.mark)
       and it.cost.not_round >= 0
       and it.cost.not_nearest >= 0
-      and (it.mark == goal(marks, index, step)
-        or (index < marks.size - 1 and it.cost.not_nearest > 0))
+      and (it.mark == @goal(marks, index) or (index < marks.size - 1 and it.cost.not_nearest > 0))
   }
 }
 
@@ -229,30 +192,28 @@ spec fn has_free_option(options: [Option], mark: Int) -> Bool {
   any it in options { it.mark == mark and it.cost == Cost {} }
 }
 
-fn best_after(from: Int, options: [Option], was: Bay, sizes: Sizes, hill: read Hill?) -> Option? {
+fn Rounding.best_after(self, from: Int, options: [Option], was: Bay) -> Option? {
   claim if result is some(it) {
-    options.has(it) and 0 < it.mark - from - sizes.post <= sizes.panel
+    options.has(it) and 0 < it.mark - from - @sizes.post <= @sizes.panel
   }
 
-  claim if result is some(it) and hill is some(slope) {
-    stays_safe(was, Bay { from, to: it.mark }, sizes, slope)
+  claim if result is some(it) and @spaced is :narrowed(hill) {
+    stays_safe(was, Bay { from, to: it.mark }, @sizes, hill)
   }
 
   claim every other in options {
-    if hill is none and 0 < other.mark - from - sizes.post <= sizes.panel {
+    if @spaced is :as_usual and 0 < other.mark - from - @sizes.post <= @sizes.panel {
       result is some(it) and it.cost <= other.cost
     }
   }
 
-  options
-    .filter(it => may_become(was, Bay { from, to: it.mark }, sizes, hill))
-    .min_by(it => it.cost)
+  options.filter(it => @may_become(was, Bay { from, to: it.mark })).min_by(it => it.cost)
 }
 
-fn may_become(was: Bay, bay: Bay, sizes: Sizes, hill: read Hill?) -> Bool {
-  width = bay.width(sizes.post)
-  if width <= 0 or width > sizes.panel { return false }
-  slope = hill else return true
-  width >= min(sizes.sliver, was.width(sizes.post))
-    and (slope.leaves_gap(was, sizes.post) or not slope.leaves_gap(bay, sizes.post))
+fn Rounding.may_become(self, was: Bay, bay: Bay) -> Bool {
+  width = bay.width(@sizes.post)
+  if width <= 0 or width > @sizes.panel { return false }
+  :narrowed(hill) = @spaced else return true
+  width >= min(@sizes.sliver, was.width(@sizes.post))
+    and (hill.leaves_gap(was, @sizes.post) or not hill.leaves_gap(bay, @sizes.post))
 }

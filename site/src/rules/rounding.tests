@@ -4,32 +4,33 @@ import ./spacing { Style }
 
 const metric = Sizes { panel: 1830, post: 100, sliver: 400 }
 
+// Rounds a stretch with the usual spacing to whole centimeters.
+fn round(marks: [Int], roots: [Roots], sizes: Sizes) -> List<Int> {
+  Rounding { step: 10, roots, sizes, spaced: :as_usual }.round(marks)
+}
+
 test "a post goes to the nearest mark, or if it's halfway, to the farther" {
   (spaced_at, expected) = each((1500, 1500), (1504, 1500), (1505, 1510), (1509, 1510))
-  expect round([3, spaced_at, 3003], 10, [], metric) == [3, expected, 3003]
+  expect round([3, spaced_at, 3003], [], metric) == [3, expected, 3003]
 }
 
 test "a post takes the mark on its other side if the nearest would outgrow a panel" {
-  expect round([3205, 5135, 7065, 8000], 10, [], metric) == [3205, 5130, 7060, 8000]
-  expect round([0, 1004, 2934], 10, [], metric) == [0, 1010, 2934]
+  expect round([3205, 5135, 7065, 8000], [], metric) == [3205, 5130, 7060, 8000]
+  expect round([0, 1004, 2934], [], metric) == [0, 1010, 2934]
 }
 
 test "a post between two whole panels stays, and the others are still rounded" {
   sizes = Sizes { ..metric, panel: 1835 }
-  expect round([0, 1935, 3870, 5805, 6903, 8000], 10, [], sizes)
-    == [0, 1935, 3870, 5800, 6900, 8000]
+  expect round([0, 1935, 3870, 5805, 6903, 8000], [], sizes) == [0, 1935, 3870, 5800, 6900, 8000]
 }
 
-test "a tiny bay isn't closed up" {
-  expect round([0, 104, 1000], 10, [], metric) == [0, 110, 1000]
-}
+test "a tiny bay isn't closed up" { expect round([0, 104, 1000], [], metric) == [0, 110, 1000] }
 
 test "a post at the edge of roots goes away from them, or stays between two trees" {
   roots: List<Roots> = [Roots { from: 1506, to: 2000 }]
-  expect round([0, 1506, 3000], 10, roots, metric) == [0, 1500, 3000]
-  expect round([0, 1506, 3000], 10, roots + [Roots { from: 900, to: 1502 }], metric)
-    == [0, 1506, 3000]
-  expect round([0, 1706, 3000], 10, roots, metric) == [0, 1710, 3000]
+  expect round([0, 1506, 3000], roots, metric) == [0, 1500, 3000]
+  expect round([0, 1506, 3000], roots + [Roots { from: 900, to: 1502 }], metric) == [0, 1506, 3000]
+  expect round([0, 1706, 3000], roots, metric) == [0, 1710, 3000]
 }
 
 // The slow model tries every way of moving the posts, so its stretch has only a few.
@@ -102,7 +103,8 @@ test "as many posts as can be are on round marks, and then on their nearest" (se
   var rng = random.new(seed)
   for _ in 0..20 {
     it = random_stretch(edit rng)
-    expect round(it.marks, it.step, it.roots, it.sizes, it.hill)
+    spaced: Spaced = if it.hill is some(hill) { :narrowed(hill) } else { :as_usual }
+    expect Rounding { step: it.step, roots: it.roots, sizes: it.sizes, spaced }.round(it.marks)
       == it.ways().min_by(way => it.score(way))
   }
 }

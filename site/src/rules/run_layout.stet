@@ -1,7 +1,7 @@
 // Divides one straight run of fence, from the center of one corner post to the center of the next,
 // into bays and gates.
 import ./narrowing { Hill }
-import ./rounding
+import ./rounding { Rounding, Spaced }
 import ./spacing { Roots, Sizes, Style }
 
 // The marks of a gate's two posts.
@@ -187,9 +187,9 @@ fn place_posts(
   // In a stretch that's narrowed, a bay that's safe without round marks is safe with them, and none
   // is a sliver.
   claim if hill is some(it) {
-    spaced = spacing.space(from, to, roots, sizes, style)
-    unrounded = narrowing.respace(spaced, roots, sizes, it)
-    unrounded == spaced
+    unnarrowed = spacing.space(from, to, roots, sizes, style)
+    unrounded = narrowing.respace(unnarrowed, roots, sizes, it)
+    unrounded == unnarrowed
       or (rounding.keeps_bays_safe(result, unrounded, sizes, it)
         and every i in 1..result.size { result[i] - result[i - 1] - sizes.post >= sizes.sliver })
   }
@@ -197,10 +197,8 @@ fn place_posts(
   usual = spacing.space(from, to, roots, sizes, style)
   marks = if hill is some(it) { narrowing.respace(usual, roots, sizes, it) } else { usual }
   round_to = step else return marks
-  if marks == usual { return rounding.round(usual, round_to, roots, sizes) }
-
-  // Narrower bays are often only just safe, so their nearest marks could undo what they were for.
-  rounding.round(marks, round_to, roots, sizes, hill)
+  spaced: Spaced = if marks != usual and hill is some(it) { :narrowed(it) } else { :as_usual }
+  Rounding { step: round_to, roots, sizes, spaced }.round(marks)
 }
 
 fn bays(marks: [Int], sizes: Sizes) -> List<Opening> {
