@@ -12,22 +12,25 @@ pub data Opening { from: Int, to: Int, width: Int, is_gate: Bool }
 
 pub type Clash = off_the_run | posts_overlap | post_in_gateway
 
-// A gate may share a post with a corner, a pin or another gate. Given a hill, bays are narrowed to
-// close its gaps. Given a step, the posts that aren't fixed are then rounded to multiples of it.
-pub fn lay_out(
-  length: Int,
-  gateways: [Gateway],
-  pins: [Int],
+// All that decides where a run's posts go, between those that are fixed. The two switches say
+// whether bays are narrowed to close the hill's gaps, and whether marks are then rounded to
+// multiples of `step`.
+pub data Placing {
   roots: [Roots],
   sizes: Sizes,
   style: Style,
-  hill: Hill? = none,
-  step: Int? = none,
-) -> List<Opening> {
+  hill: Hill,
+  step: Int,
+  narrows_bays: Bool = false,
+  rounds_marks: Bool = false,
+}
+
+// A gate may share a post with a corner, a pin or another gate.
+pub fn lay_out(length: Int, gateways: [Gateway], pins: [Int], placing: Placing) -> List<Opening> {
   require length > 0
 
   // The openings follow each other from corner to corner, with one post between each two.
-  claim if succeeds { reaches(result, length, sizes) }
+  claim if succeeds { reaches(result, length, placing.sizes) }
   claim if succeeds {
     every opening in result {
       0 <= opening.from and opening.width > 0 and opening.to <= length
@@ -43,7 +46,7 @@ pub fn lay_out(
   // Bays, posts and gates add up to the run. Half of each corner post is in it, which makes as many
   // posts as there are openings.
   claim if succeeds {
-    result.sum(opening => opening.width) + result.size * sizes.post == length
+    result.sum(opening => opening.width) + result.size * placing.sizes.post == length
   }
 
   // No bay is wider than a panel.
@@ -52,7 +55,7 @@ pub fn lay_out(
       if opening.is_gate {
         gateways.has(Gateway { from: opening.from, to: opening.to })
       } else {
-        0 < opening.width <= sizes.panel
+        0 < opening.width <= placing.sizes.panel
       }
     }
   }
@@ -66,6 +69,7 @@ pub fn lay_out(
     every gateway in gateways { has_gate(result, gateway) }
   }
 
+  sizes = placing.sizes
   fixed = fixed_marks(length, gateways, pins, sizes)
   var openings = List<Opening>()
   for i in 1..fixed.size {
@@ -78,7 +82,7 @@ pub fn lay_out(
     if gateways.has(Gateway { from, to }) {
       openings.push(Opening { from, to, width: to - from - sizes.post, is_gate: true })
     } else {
-      openings.append(bays(place_posts(from, to, roots, sizes, style, hill, step), sizes))
+      openings.append(bays(placing.posts_between(from, to), sizes))
     }
   }
 
@@ -172,33 +176,25 @@ fn fixed_marks(length: Int, gateways: [Gateway], pins: [Int], sizes: Sizes) -> L
 }
 
 // Returns the marks of all the posts from one fixed post to the next.
-fn place_posts(
-  from: Int,
-  to: Int,
-  roots: [Roots],
-  sizes: Sizes,
-  style: Style,
-  hill: Hill?,
-  step: Int?,
-) -> List<Int> {
-  require to - from > sizes.post
-  claim spacing.is_spaced(result, from, to, sizes)
+fn Placing.posts_between(self, from: Int, to: Int) -> List<Int> {
+  require to - from > @sizes.post
+  claim spacing.is_spaced(result, from, to, @sizes)
 
   // In a stretch that's narrowed, a bay that's safe without round marks is safe with them, and none
   // is a sliver.
-  claim if hill is some(it) {
-    unnarrowed = spacing.space(from, to, roots, sizes, style)
-    unrounded = narrowing.respace(unnarrowed, roots, sizes, it)
+  claim if @narrows_bays {
+    unnarrowed = spacing.space(from, to, @roots, @sizes, @style)
+    unrounded = narrowing.respace(unnarrowed, @roots, @sizes, @hill)
     unrounded == unnarrowed
-      or (rounding.keeps_bays_safe(result, unrounded, sizes, it)
-        and every i in 1..result.size { result[i] - result[i - 1] - sizes.post >= sizes.sliver })
+      or (rounding.keeps_bays_safe(result, unrounded, @sizes, @hill)
+        and every i in 1..result.size { result[i] - result[i - 1] - @sizes.post >= @sizes.sliver })
   }
 
-  usual = spacing.space(from, to, roots, sizes, style)
-  marks = if hill is some(it) { narrowing.respace(usual, roots, sizes, it) } else { usual }
-  round_to = step else return marks
-  spaced: Spaced = if marks != usual and hill is some(it) { :narrowed(it) } else { :as_usual }
-  Rounding { step: round_to, roots, sizes, spaced }.round(marks)
+  usual = spacing.space(from, to, @roots, @sizes, @style)
+  marks = if @narrows_bays { narrowing.respace(usual, @roots, @sizes, @hill) } else { usual }
+  if not @rounds_marks { return marks }
+  spaced: Spaced = if marks == usual { :as_usual } else { :narrowed(@hill) }
+  Rounding { step: @step, roots: @roots, sizes: @sizes, spaced }.round(marks)
 }
 
 fn bays(marks: [Int], sizes: Sizes) -> List<Opening> {

@@ -1,8 +1,13 @@
+import ./profile { Profile, Reading }
+
 const usual = Sizes { panel: 1800, post: 100, sliver: 300 }
 
 fn widths(gates: [(Int, Int)], pins: [Int]) -> Text {
   gateways = gates.map(((from, to)) => Gateway { from, to })
-  openings = lay_out(8000, gateways, pins, [], usual, :even)
+  ground = Profile.through([0, 8000].map(mark => Reading { mark, height: 0 }))
+  hill = Hill { ground, safe_fall: 70 }
+  placing = Placing { roots: [], sizes: usual, style: :even, hill, step: 10 }
+  openings = lay_out(8000, gateways, pins, placing)
   openings.map(it => if it.is_gate { "gate:{it.width}" } else { "{it.width}" }).join(" ")
 }
 

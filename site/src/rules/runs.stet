@@ -4,7 +4,7 @@ import ./narrowing { Hill }
 import ./plan { Corner, Gate, Plan, pin_mark }
 import ./profile { Profile, Reading }
 import ./refusal { Refusal }
-import ./run_layout { Gateway, Opening }
+import ./run_layout { Gateway, Opening, Placing }
 import ./settings { Settings }
 import ./spacing { Bay, Roots, Sizes }
 import ./stepping { Level }
@@ -73,21 +73,22 @@ pub fn lay_out(draft: Plan, index: Int, yard: Terrain) -> Run fails Refusal {
   gateways = gates.map(gate => Gateway { from: gate.mark, to: draft.second_mark(gate) })
   pins = draft.pins.filter_map(pin => pin_mark(pin, line))
   roots = roots_along(draft, line)
-  sizes = Sizes { panel: chosen.panel_width, post: chosen.post_width, sliver: sliver(draft) }
   ground = ground_along(draft, index, yard)
-  hill = if chosen.narrows_bays { some(hill_of(ground, chosen)) } else { none }
-  step = if chosen.rounds_marks { some(draft.units.tape_step) } else { none }
-  openings = run_layout.lay_out(
-    length, gateways, pins, roots, sizes, chosen.style, hill, step,
-  ) catch clash {
+  placing = Placing {
+    roots,
+    sizes: Sizes { panel: chosen.panel_width, post: chosen.post_width, sliver: sliver(draft) },
+    style: chosen.style,
+    hill: Hill { ground, safe_fall: chosen.safe_gap - chosen.clearance },
+    step: draft.units.tape_step,
+    narrows_bays: chosen.narrows_bays,
+    rounds_marks: chosen.rounds_marks,
+  }
+
+  openings = run_layout.lay_out(length, gateways, pins, placing) catch clash {
     fail Refusal.clash(clash)
   }
 
   Run { line, length, ground, roots, openings }
-}
-
-fn hill_of(ground: Profile, chosen: Settings) -> Hill {
-  Hill { ground, safe_fall: chosen.safe_gap - chosen.clearance }
 }
 
 // A bay that's narrower than this looks like a mistake, so narrower bays stop there.
