@@ -1,5 +1,5 @@
 import test_tabs { css, open_tab }
-import ./pages { copied_list, findings, open_with, post_marks }
+import ./pages { copied_list, findings, open_wide, open_with, post_marks }
 import ./rules/plan { Gate, Plan }
 import ./rules/prices { Prices }
 import ./rules/sample_plans { new_yard, slope, tree }
@@ -57,8 +57,7 @@ const old_hill_yard = `{"units":"metric","settings":{"panel_width":1830,"panel_h
 
 test "an old plan opens as it was, with its offers in sight, and boards and a sill close it" {
   set_time_limit(120s)
-  tab = open_tab("/")
-  tab.resize(1400, 900)
+  tab = open_wide(Plan.empty(:metric))
   tab.store(:local, "plan", old_hill_yard)
   tab.reload()
   (offers, card) =

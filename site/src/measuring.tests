@@ -4,8 +4,8 @@ import test_tabs { BrowserTab, css }
 import ./pages {
   click_yard, enter, findings, in_yard, key_in, open_wide, open_with, pick, saved_plan, tap_yard,
 }
-import ./rules/plan { Gate, Plan }
-import ./rules/sample_plans { new_yard, pen, spot, straight_fence }
+import ./rules/plan { Plan }
+import ./rules/sample_plans { gated_pen, new_yard, spot, straight_fence }
 import ./state/tools { Tool }
 
 with test_tabs
@@ -63,24 +63,20 @@ test "a height that's abandoned leaves no dip when the corners are corrected" {
   expect findings(tab) == ["Your dog can't slip under"]
 }
 
-fn gated_pen() -> Plan {
-  Plan { ..pen(), gates: [Gate { run: 0, mark: 1000, width: 1000 }] }
-}
+const gated = gated_pen(1000)
 
 fn heights(draft: Plan) -> List<Int> { draft.heights().map(it => it.height) }
 
 test "no tool adds a height that wasn't typed, wherever it's used" {
   set_time_limit(120s)
-  tab = open_wide(gated_pen())
+  tab = open_wide(gated)
   var guesses = List<Text>()
   for tool in Tool.all {
     // These are the lawn, a run, a gate, a post and a corner.
     for (x, y) in [(4000, 2000), (2800, 3800), (1500, 0), (5700, 1900), (5700, 0)] {
       tab.click(tool.label)
-      click_yard(tab, gated_pen(), x, y)
-      if heights(saved_plan(tab)) != heights(gated_pen()) {
-        guesses.push("{tool.label} at {x}, {y}")
-      }
+      click_yard(tab, gated, x, y)
+      if heights(saved_plan(tab)) != heights(gated) { guesses.push("{tool.label} at {x}, {y}") }
 
       if tab.is_enabled("Undo") { tab.click("Undo") }
     }
@@ -95,9 +91,9 @@ type WayOut = escape | typed_escape | enter_alone | tab | blank | out_of_range |
 fn begin(tab: BrowserTab, way_in: WayIn) {
   tab.click(if way_in == :from_gate { "Select" } else { "Height" })
   match way_in {
-    :click_on_line => click_yard(tab, gated_pen(), 3000, 0)
-    :click_on_lawn => click_yard(tab, gated_pen(), 4000, 2000)
-    :tap => tap_yard(tab, gated_pen(), 3000, 3800)
+    :click_on_line => click_yard(tab, gated, 3000, 0)
+    :click_on_lawn => click_yard(tab, gated, 4000, 2000)
+    :tap => tap_yard(tab, gated, 3000, 3800)
     :enter_on_run => tab.press_in(in_yard("Run B–C"), "enter")
     :crosshair => tab.press_in(css("#yard"), "enter")
     :from_gate => {
@@ -123,19 +119,19 @@ fn leave(tab: BrowserTab, way_out: WayOut) {
 test "however a height is begun, it starts empty, and joins the plan only with its value" {
   set_time_limit(120s)
   way_in = WayIn.all[each(0..WayIn.all.size)]
-  tab = open_with(gated_pen(), has_touch: way_in == :tap)
+  tab = open_with(gated, has_touch: way_in == :tap)
   for way_out in WayOut.all {
     begin(tab, way_in)
     expect tab.is_focused("Ground height") and tab.value("Ground height") == ""
     leave(tab, way_out)
-    expect saved_plan(tab) == gated_pen() and tab.is_disabled("Undo")
+    expect saved_plan(tab) == gated and tab.is_disabled("Undo")
   }
 
   begin(tab, way_in)
   key_in(tab, "0.123")
-  expect heights(saved_plan(tab)) == heights(gated_pen()) + [123]
+  expect heights(saved_plan(tab)) == heights(gated) + [123]
   tab.click("Undo")
-  expect saved_plan(tab) == gated_pen() and tab.is_disabled("Undo")
+  expect saved_plan(tab) == gated and tab.is_disabled("Undo")
 }
 
 // Without zooming, its height is within a click's reach of the line.

@@ -4,19 +4,15 @@ import test_tabs { BrowserTab, css }
 import ./pages {
   click_yard, findings, in_yard, key_in, open_wide, open_with, pick, saved_plan, tap_yard,
 }
-import ./rules/plan { Corner, Gate, Plan }
-import ./rules/sample_plans { point, spot, straight_fence, tree }
+import ./rules/plan { Gate, Plan }
+import ./rules/sample_plans { new_yard_in_feet, point, spot, straight_fence, tree }
 import ./rules/units { foot }
 
 with test_tabs
 
 fn yard_in_feet() -> Plan {
-  corners = [(0, 0), (30, 0), (30, 20), (0, 20)].map(((x, y)) => Corner {
-    point: point(x * foot, y * foot),
-    height: 0,
-  })
-
-  Plan { ..Plan.empty(:imperial), corners, is_closed: true }
+  corners = [(0, 0, 0), (30 * foot, 0, 0), (30 * foot, 20 * foot, 0), (0, 20 * foot, 0)]
+  Plan { ..new_yard_in_feet(corners), is_closed: true }
 }
 
 test "a 2 ft hump that's keyed in is 2 ft high" {

@@ -1,9 +1,9 @@
 // What narrower bays do to a whole fence.
 import ./fence { Fence }
-import ./plan { Corner, Plan }
+import ./plan { Plan }
 import ./problems
 import ./random_yards { random_yard }
-import ./sample_plans { falling_fence, point, spot, tree }
+import ./sample_plans { falling_fence, new_yard_in_feet, point, spot, tree }
 import ./shopping
 import ./spacing { Style }
 import ./units { foot, inch }
@@ -59,11 +59,7 @@ test "a gap is left over roots, and a board closes it" {
 // A fall of 3" under a bay is safe, which on this slope takes a bay of 12". The posts are 3½".
 test "in feet, a bay may be as narrow as 12 inches, and no narrower" {
   for (length, expected) in [(62 * inch, (4, 0)), (62 * inch - 1, (1, 1))] {
-    corners: List<Corner> = [
-      Corner { point: point(0, 0), height: 62 * inch / 4 },
-      Corner { point: point(length, 0), height: 0 },
-    ]
-    built = narrowed(Plan { ..Plan.empty(:imperial), corners })
+    built = narrowed(new_yard_in_feet([(0, 0, 62 * inch / 4), (length, 0, 0)]))
     expect bays_and_gaps(built) == expected and built.spans.all(span => span.opening.width >= foot)
   }
 }

@@ -1,10 +1,10 @@
 // What round post marks do to a whole fence.
 import ./example
 import ./fence { Fence, Span }
-import ./plan { Corner, Gate, Plan }
+import ./plan { Gate, Plan }
 import ./problems
 import ./random_yards { random_yard }
-import ./sample_plans { falling_fence, new_yard, point, straight_fence }
+import ./sample_plans { falling_fence, new_yard, new_yard_in_feet, point, straight_fence }
 import ./units { Units, foot }
 import ./verdict { Verdict }
 
@@ -48,8 +48,7 @@ test "each run is measured from its own first corner" {
 }
 
 test "in feet, posts go to the nearest half inch" {
-  corners = [0, 31 * foot].map(x => Corner { point: point(x, 0), height: 0 })
-  built = rounded(Plan { ..Plan.empty(:imperial), corners })
+  built = rounded(new_yard_in_feet([(0, 0, 0), (31 * foot, 0, 0)]))
   expect marks(built).map(mark => Units.imperial.long(mark))
     == [`6' 2½"`, `12' 5"`, `18' 7"`, `24' 9½"`]
   expect widths(built).map(width => Units.imperial.long(width))

@@ -18,6 +18,15 @@ pub fn new_yard(corners: [(Int, Int, Int)]) -> Plan {
   draft
 }
 
+// The same in feet and inches, where each number is in eighths of an inch.
+pub fn new_yard_in_feet(corners: [(Int, Int, Int)]) -> Plan {
+  Plan { ..Plan.empty(:imperial), corners: new_yard(corners).corners }
+}
+
+pub fn without_heights(draft: Plan) -> Plan {
+  Plan { ..draft, corners: draft.corners.map(corner => Corner { point: corner.point }) }
+}
+
 pub fn straight_fence() -> Plan { new_yard([(0, 0, 0), (10_000, 0, 0)]) }
 
 // The straight fence, on ground that falls to 0 at its end.
@@ -64,4 +73,9 @@ pub fn slope() -> Plan { line_through([(0, 0, 570), (5700, 0, 0)]) }
 pub fn pen() -> Plan {
   corners = [(0, 0, 570), (5700, 0, 0), (5700, 3800, 0), (0, 3800, 570)]
   Plan { ..line_through(corners), is_closed: true }
+}
+
+// The pen, with a gate whose first post is 1000 along the first run.
+pub fn gated_pen(width: Int) -> Plan {
+  Plan { ..pen(), gates: [Gate { run: 0, mark: 1000, width }] }
 }

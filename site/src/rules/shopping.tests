@@ -1,5 +1,5 @@
-import ./plan { Corner, Gate }
-import ./sample_plans { line_through, pen, point, slope }
+import ./plan { Gate }
+import ./sample_plans { line_through, new_yard_in_feet, pen, slope, without_heights }
 import ./settings { Bag }
 
 fn lines_for(draft: Plan) -> List<Text> { as_text(Fence.build(draft)).lines().map(it => "{it}") }
@@ -27,8 +27,7 @@ test "a gate takes a panel's place, and leaves others to trim" {
 // Each hole is 24.5 inches deep, with 78.54 - 12.25 square inches to fill, which is 0.94 cubic
 // feet.
 test "an imperial fence is bought in imperial sizes" {
-  corners: List<Corner> = [Corner { point: point(0, 0) }, Corner { point: point(10 * foot, 0) }]
-  expect lines_for(Plan { ..Plan.empty(:imperial), corners }) == [
+  expect lines_for(without_heights(new_yard_in_feet([(0, 0, 0), (10 * foot, 0, 0)]))) == [
     `3 × Post, 8' long, 3½" square. For A, A1, B.`,
     `2 × Panel, 6' wide, 4' high. Trim 2 of them, to 4' 8½" (×2).`,
     "7 × Concrete, 60 lb bag. 2.8 cu ft for 3 holes.",
@@ -54,11 +53,7 @@ test "gates are bought by their widths, and a panel that's a tick too wide is tr
 
 // The ground falls by nearly 5 inches under the one panel, which hangs an inch above it.
 test "one six-inch board is bought for a gap that it covers" {
-  corners: List<Corner> = [
-    Corner { point: point(0, 0), height: 5 * units.inch },
-    Corner { point: point(6 * foot, 0), height: 0 },
-  ]
-  var draft = Plan { ..Plan.empty(:imperial), corners }
+  var draft = new_yard_in_feet([(0, 0, 5 * units.inch), (6 * foot, 0, 0)])
   draft.settings.uses_boards = true
   expect lines_for(draft)
     .has(`1 × Gravel board, 6' long, 6" high. To dig in under the panels with gaps.`)
@@ -72,8 +67,7 @@ test "every bag makes about 470 milliliters for each kilogram on its label" (bag
 }
 
 test "in feet, posts are priced by the foot as bought" {
-  corners: List<Corner> = [Corner { point: point(0, 0) }, Corner { point: point(20 * foot, 0) }]
-  var draft = Plan { ..Plan.empty(:imperial), corners }
+  var draft = without_heights(new_yard_in_feet([(0, 0, 0), (20 * foot, 0, 0)]))
   draft.settings.prices.post = 1.25
   lines = lines_for(draft)
   expect lines[0] == `5 × Post, 8' long, 3½" square. For A, A1, A2, A3, B. Cost: 50.00`

@@ -1,9 +1,9 @@
 import ./fence { Fence }
 import ./fixes
-import ./plan { Corner, Gate }
+import ./plan { Gate }
 import ./problems
 import ./random_yards { random_yard }
-import ./sample_plans { falling_fence, point, spot, straight_fence }
+import ./sample_plans { falling_fence, new_yard_in_feet, spot, straight_fence }
 import ./shopping
 import ./units { foot }
 
@@ -31,15 +31,12 @@ test "a sill goes from a hump down to a dip that are both inside the gateway" {
 }
 
 test "an imperial timber is six inches high" {
-  corners: List<Corner> = [
-    Corner { point: point(0, 0), height: 20 * inch },
-    Corner { point: point(10 * foot, 0), height: 0 },
-  ]
+  bank = new_yard_in_feet([(0, 0, 20 * inch), (10 * foot, 0, 0)])
   gates: List<Gate> = [
     Gate { run: 0, mark: 0, width: 3 * foot },
     Gate { run: 0, mark: 5 * foot, width: 3 * foot + inch },
   ]
-  expect timbers_listed(Plan { ..Plan.empty(:imperial), corners, gates }) == [
+  expect timbers_listed(Plan { ..bank, gates }) == [
     `1 × Sill timber, 3' long, 6" high. For gate A–A1`,
     `2 × Sill timber, 3' 1" long, 6" high. For gate A2–A3 (×2)`,
   ]

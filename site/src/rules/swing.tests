@@ -1,5 +1,5 @@
 import ./plan { Hinge, Side }
-import ./sample_plans { alley, line_through, new_yard, point, slope, spot, straight_fence, tree }
+import ./sample_plans { alley, level_run, new_yard, point, slope, spot, straight_fence, tree }
 
 test "a leaf swings from the face of whichever post it's hinged on" {
   gate = Gate { run: 0, mark: 1000, width: 1000, hinge: :second_post, swing: :left }
@@ -10,7 +10,7 @@ test "a leaf swings from the face of whichever post it's hinged on" {
 // The gateway is level, from x = 1000 to 4000, and the gate hangs 30 above it.
 fn jam_among(spots: List<Spot>, hinge: Hinge = :first_post, side: Side = :right) -> Jam? {
   gate = Gate { run: 0, mark: 950, width: 3000, hinge, swing: side }
-  built = Fence.build(Plan { ..line_through([(0, 0, 0), (5700, 0, 0)]), gates: [gate], spots })
+  built = Fence.build(Plan { ..level_run(), gates: [gate], spots })
   jam(built, built.spans[1], gate)
 }
 

@@ -2,7 +2,8 @@ import test_tabs { BrowserTab, css, open_tab }
 import ../pages { copied_list, enter, findings, open_with, pick }
 import ../rules/plan { Gate, Plan, Spot }
 import ../rules/sample_plans {
-  alley, falling_fence, level_yard, line_through, pen, point, slope, spot, straight_fence, tree,
+  alley, falling_fence, level_run, level_yard, line_through, pen, point, slope, spot,
+  straight_fence, tree,
 }
 
 with test_tabs
@@ -33,8 +34,7 @@ test "gravel boards close every panel's gap" {
 }
 
 test "a pinned post stays in the roots, and is reported" {
-  flat = line_through([(0, 0, 0), (5700, 0, 0)])
-  tab = open_with(Plan { ..flat, trees: [tree(1900, 0, 400)], pins: [point(1900, 0)] })
+  tab = open_with(Plan { ..level_run(), trees: [tree(1900, 0, 400)], pins: [point(1900, 0)] })
   expect findings(tab) == ["Your dog can't slip under", "Post A1 is in tree roots"]
 }
 

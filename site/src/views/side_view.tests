@@ -1,7 +1,7 @@
 import test_tabs { BrowserTab, css }
-import ../pages { are_apart, open_with, saved_plan }
+import ../pages { are_apart, open_wide, open_with, saved_plan }
 import ../rules/plan { Gate, Plan }
-import ../rules/sample_plans { hill_yard, level_yard, pen, slope }
+import ../rules/sample_plans { gated_pen, hill_yard, level_yard, pen, slope }
 
 with test_tabs
 
@@ -21,7 +21,7 @@ test "panels and posts are drawn at their real heights" {
 }
 
 test "a gate is dragged along the unrolled fence to another run" {
-  tab = open_with(Plan { ..pen(), gates: [Gate { run: 0, mark: 1000, width: 1000 }] })
+  tab = open_with(gated_pen(1000))
   tab.drag(css("#side .gate"), css("#side [aria-label='Panel C1–C2']"))
   expect saved_plan(tab).gates == [Gate { run: 2, mark: 2300, width: 1000 }]
 }
@@ -53,17 +53,15 @@ fn measure(tab: BrowserTab, target: Str, attribute: Str) -> F64 {
 }
 
 test "the whole of a 70 m fence is in view, or else there's a sign that it scrolls" {
-  tab = open_with(hill_yard())
+  tab = open_wide(hill_yard())
   sign = "Scroll sideways to see all 70 m →"
-  tab.resize(1400, 900)
   expect not tab.overflows_horizontally(css(".side-view .scroller")) and not tab.is_visible(sign)
   tab.resize(600, 900)
   expect tab.overflows_horizontally(css(".side-view .scroller")) and tab.is_visible(sign)
 }
 
 test "flags and posts' names don't cover each other in narrow bays" {
-  tab = open_with(hill_yard())
-  tab.resize(1400, 900)
+  tab = open_wide(hill_yard())
   expect tab.count(css("#side .flag")) == 17 and are_apart(tab, "#side :is(.flag, .post text)")
   tab.click("Close gaps with narrower bays")
   expect tab.texts(css("#side .corner text")) == ["A", "B", "C", "D", "A"]
@@ -71,8 +69,7 @@ test "flags and posts' names don't cover each other in narrow bays" {
 }
 
 test "the caption is clear of the posts" {
-  tab = open_with(level_yard())
-  tab.resize(1400, 900)
+  tab = open_wide(level_yard())
   expect tab.texts(css(".captions")) == ["Heights stretched × 2.5"]
   expect are_apart(tab, ".captions, #side")
 }

@@ -4,7 +4,7 @@ import ../pages {
   tap_yard,
 }
 import ../rules/plan { Gate, Plan }
-import ../rules/sample_plans { level_yard, line_through, pen, point, spot, tree }
+import ../rules/sample_plans { level_run, level_yard, pen, point, spot, tree }
 
 with test_tabs
 
@@ -72,8 +72,7 @@ test "a new height hints at the ground that's there, and a second click edits th
 }
 
 test "a height measured under the open gate shows that it jams" {
-  flat = line_through([(0, 0, 0), (5700, 0, 0)])
-  tab = open_with(Plan { ..flat, gates: [Gate { run: 0, mark: 1900, width: 1000 }] })
+  tab = open_with(Plan { ..level_run(), gates: [Gate { run: 0, mark: 1900, width: 1000 }] })
   pick(tab, "Gate A1–A2")
   tab.click("Add a height where it opens to")
   enter(tab, "Ground height", "0.2")

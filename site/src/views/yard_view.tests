@@ -1,38 +1,38 @@
 import test_tabs { BrowserTab, css }
-import ../pages { are_apart, in_yard, open_with, pick, point_at_yard, saved_plan, tap_yard }
+import ../pages {
+  are_apart, in_yard, open_wide, open_with, pick, point_at_yard, saved_plan, tap_yard,
+}
 import ../rules/fence { Fence }
 import ../rules/geometry { nearest_multiple }
 import ../rules/moving
 import ../rules/pieces { Piece }
 import ../rules/plan { Gate, Plan }
-import ../rules/sample_plans { hill_yard, pen, point, slope, spot, tree }
+import ../rules/sample_plans { gated_pen, hill_yard, pen, point, slope, spot, tree }
 
 with test_tabs
 
-fn gated_pen() -> Plan {
-  Plan { ..pen(), gates: [Gate { run: 0, mark: 1000, width: 1100 }] }
-}
+const gated = gated_pen(1100)
 
 fn run_lengths(tab: BrowserTab) -> List<Text> { tab.texts(css("#yard .run text")) }
 
 fn pull(tab: BrowserTab, from: (Int, Int), to: (Int, Int)) {
-  point_at_yard(tab, gated_pen(), from.0, from.1)
+  point_at_yard(tab, gated, from.0, from.1)
   tab.pointer_down()
-  point_at_yard(tab, gated_pen(), (from.0 + to.0) / 2, (from.1 + to.1) / 2)
-  point_at_yard(tab, gated_pen(), to.0, to.1)
+  point_at_yard(tab, gated, (from.0 + to.0) / 2, (from.1 + to.1) / 2)
+  point_at_yard(tab, gated, to.0, to.1)
 }
 
 test "a gate is dragged round a corner, as one step" {
-  tab = open_with(gated_pen())
+  tab = open_with(gated)
   pull(tab, (1600, 0), (5800, 2000))
   tab.pointer_up()
   expect saved_plan(tab).gates == [Gate { run: 1, mark: 1400, width: 1100 }]
   tab.click("Undo")
-  expect saved_plan(tab) == gated_pen() and tab.is_disabled("Undo")
+  expect saved_plan(tab) == gated and tab.is_disabled("Undo")
 }
 
 test "dragging a post pins it, but clicking it doesn't" {
-  tab = open_with(gated_pen())
+  tab = open_with(gated)
   tab.click(in_yard("Post B1"))
   expect tab.is_disabled("Undo") and tab.texts(css(".inspector h2")) == ["Post B1"]
   pull(tab, (5700, 1900), (5400, 2500))
@@ -42,7 +42,7 @@ test "dragging a post pins it, but clicking it doesn't" {
 }
 
 test "a corner that would pull a pinned post aside stays put, and says why" {
-  tab = open_with(Plan { ..gated_pen(), pins: [point(5700, 2500)] })
+  tab = open_with(Plan { ..gated, pins: [point(5700, 2500)] })
   pull(tab, (5700, 3800), (7000, 3800))
   expect tab.is_visible("That would take the fence away from a pinned post. Unpin it first.")
   tab.pointer_up()
@@ -50,18 +50,18 @@ test "a corner that would pull a pinned post aside stays put, and says why" {
 }
 
 test "Escape or Undo abandons a drag, and the rest of it does nothing" {
-  tab = open_with(gated_pen())
+  tab = open_with(gated)
   before = tab.attribute(in_yard("Corner C"), "transform")
   pull(tab, (5700, 3800), (7000, 3800))
   expect run_lengths(tab) == ["5.7 m", "4.016 m", "7 m", "3.8 m"]
   tab.press(each("escape", "ctrl+z"))
-  point_at_yard(tab, gated_pen(), 7500, 3000)
+  point_at_yard(tab, gated, 7500, 3000)
   tab.pointer_up()
   expect tab.attribute(in_yard("Corner C"), "transform") == before and tab.is_disabled("Undo")
 }
 
 test "dragging the lawn pans the view, and Fit brings it back" {
-  tab = open_with(gated_pen())
+  tab = open_with(gated)
   before = tab.attribute(in_yard("Corner A"), "transform")
   pull(tab, (3000, 2000), (4000, 2000))
   tab.pointer_up()
@@ -115,7 +115,7 @@ test "an arrow key moves a piece the way that it points, or changes nothing" {
 }
 
 test "a finger on another corner keeps the height that was being typed" {
-  tab = open_with(gated_pen(), has_touch: true)
+  tab = open_with(gated, has_touch: true)
   tab.tap(in_yard("Corner A"))
   tab.type("Ground height", "0.3")
   tab.tap(in_yard("Corner B"))
@@ -125,7 +125,7 @@ test "a finger on another corner keeps the height that was being typed" {
 
 test "what's being typed is kept wherever a finger lands in either drawing" {
   set_time_limit(120s)
-  tab = open_with(gated_pen(), has_touch: true)
+  tab = open_with(gated, has_touch: true)
   var height = 0, losses = List<Text>()
   for tool in ["Select", "Height"] {
     tab.tap(tool)
@@ -133,7 +133,7 @@ test "what's being typed is kept wherever a finger lands in either drawing" {
     // These are the lawn, a run, a gate, a post and a corner.
     for (x, y) in [(4000, 2000), (2800, 3800), (1600, 0), (5700, 1900), (5700, 0)] {
       height += 10
-      if not is_kept(tab, height, () => tap_yard(tab, gated_pen(), x, y)) {
+      if not is_kept(tab, height, () => tap_yard(tab, gated, x, y)) {
         losses.push("{tool} at {x}, {y}")
       }
     }
@@ -148,15 +148,15 @@ test "what's being typed is kept wherever a finger lands in either drawing" {
 }
 
 fn is_kept(tab: BrowserTab, height: Int, touch: fn()) -> Bool {
-  tap_yard(tab, gated_pen(), 0, 0)
+  tap_yard(tab, gated, 0, 0)
   tab.type("Ground height", "{height} mm")
   touch()
   saved_plan(tab).corners[0].height == height
 }
 
 test "a second finger or a canceled touch puts a dragged corner back" {
-  tab = open_with(gated_pen(), has_touch: true)
-  corner = pages.yard_pixel(tab, gated_pen(), 5700, 3800)
+  tab = open_with(gated, has_touch: true)
+  corner = pages.yard_pixel(tab, gated, 5700, 3800)
   tab.finger_down(css("#yard"), corner.x, corner.y)
   tab.finger_move(css("#yard"), corner.x + 80.0, corner.y)
   expect run_lengths(tab)[2] != "5.7 m"
@@ -191,7 +191,6 @@ test "posts, gaps and a gate's swing are drawn where they are" {
 }
 
 test "neither the hint nor the caption covers a corner's height" {
-  tab = open_with(hill_yard())
-  tab.resize(1400, 900)
+  tab = open_wide(hill_yard())
   expect are_apart(tab, ".hint, #yard .caption, #yard .height-tag")
 }
