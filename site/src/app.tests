@@ -117,7 +117,9 @@ test "the page fits a phone" {
   expect not tab.overflows_horizontally(css("html"))
 }
 
-test "a printout has every post and panel, whichever list is open" {
+// A real printout may lack rows that these styles show, so test/printout.mjs checks that it's
+// whole.
+test "the print styles show the example's Posts and Panels tables, though neither is open" {
   tab = open_tab("/")
   tab.set_printing(true)
   expect tab.texts(css(".topic-posts tbody td:first-child")).count(name => not name.is_empty())

@@ -148,7 +148,7 @@ test "measuring where a doubt says to keeps the height that raised it" {
   expect findings(tab)[1..].map(it => it.cut_text(" gap").0) == ["129 mm", "129 mm"]
 }
 
-test "so does a tap there on a phone" {
+test "on a phone, a tap where a doubt says to measure keeps the height that raised it" {
   tab = open_with(wide_yard(), has_touch: true)
   tab.resize(390, 800)
   tab.tap("Height")

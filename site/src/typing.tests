@@ -91,7 +91,7 @@ test "Enter on any piece that has a field lets keys replace its value" {
   expect joined == []
 }
 
-test "so does each button that leads to a field" {
+test "each button that leads to a field lets keys replace its value" {
   (piece, button) = each(
     ("Corner A", "Next corner"),
     ("Run A–B", "Next run"),
@@ -105,10 +105,12 @@ test "so does each button that leads to a field" {
   })
 }
 
-test "so does a click or a tap with Height, on a corner, a height, the line or the lawn" {
+test "a click or a tap with Height, wherever it lands, lets keys replace the field's value" {
   set_time_limit(120s)
   has_touch = each(false, true)
   tab = open_with(furnished(), has_touch)
+
+  // These are a corner, a height, the line and the lawn.
   for (x, y) in [(0, 0), (20, 10), (20, 0), (5, 15)] {
     expect starts_afresh(tab, "4", () => {
       tab.click("Height")

@@ -1,4 +1,4 @@
-import ../rules/sample_plans { line_through, pen, slope }
+import ../rules/sample_plans { pen, slope, yard_with_own_sizes }
 import ./svg
 
 // The posts span the heights from -708 to 1795, so this sheet has a pixel to ten millimeters.
@@ -15,6 +15,7 @@ test "the last run of a closed fence ends at the first post" {
 }
 
 test "a long fence scrolls, and a tall hill is never squashed" {
-  sheet = Sheet(Fence.build(line_through([(0, 0, 20_000), (100_000, 0, 0)])), none, 900.0, 240.0)
+  sheet =
+    Sheet(Fence.build(yard_with_own_sizes([(0, 0, 20_000), (100_000, 0, 0)])), none, 900.0, 240.0)
   expect sheet.width == 3056.0 and sheet.height > 660.0 and sheet.up == sheet.across
 }

@@ -1,7 +1,7 @@
 import ./fixes { would_boards_help }
 import ./plan { Gate }
 import ./random_yards { random_yard }
-import ./sample_plans { found_in, line_through, slope }
+import ./sample_plans { found_in, slope, yard_with_own_sizes }
 
 fn boards_in(draft: Plan) -> List<Int> {
   built = Fence.build(draft)
@@ -21,7 +21,7 @@ test "boards have to fit on the shallower of their posts, whichever that is" {
   is_uphill = each(true, false)
   for (drop, boards) in [(600, 4), (610, 0)] {
     (from, to) = if is_uphill { (0, drop) } else { (drop, 0) }
-    var draft = line_through([(0, 0, from), (1900, 0, to)])
+    var draft = yard_with_own_sizes([(0, 0, from), (1900, 0, to)])
     expect would_boards_help(Fence.build(draft)) == (boards > 0)
     draft.settings.uses_boards = true
     expect boards_in(draft) == [boards] and found_in(draft).has(:gap(0)) == (boards == 0)

@@ -1,5 +1,5 @@
 import ./plan { Gate }
-import ./sample_plans { line_through, pen, point, slope, spot, tree }
+import ./sample_plans { pen, point, slope, spot, tree, yard_with_own_sizes }
 
 fn names(built: Fence) -> Text {
   List.filled_by(built.posts.size, i => built.post_name(i)).join(" ")
@@ -17,7 +17,7 @@ test "panels step down an even slope" {
 test "a corner has one post, whether the fence is closed or open" {
   expect names(Fence.build(pen())) == "A A1 A2 B B1 C C1 C2 D D1"
   expect names(Fence.build(Plan { ..pen(), is_closed: false })) == "A A1 A2 B B1 C C1 C2 D"
-  expect names(Fence.build(line_through([(0, 0, 0)]))) == ""
+  expect names(Fence.build(yard_with_own_sizes([(0, 0, 0)]))) == ""
 }
 
 test "a corner post is as tall as the higher of its two runs' panels" {
@@ -27,7 +27,7 @@ test "a corner post is as tall as the higher of its two runs' panels" {
 }
 
 test "a tree moves the free posts, with room for their holes, but not a pinned one" {
-  shaded = Plan { ..line_through([(0, 0, 0), (6000, 0, 0)]), trees: [tree(3100, 0, 275)] }
+  shaded = Plan { ..yard_with_own_sizes([(0, 0, 0), (6000, 0, 0)]), trees: [tree(3100, 0, 275)] }
   expect marks(shaded) == [0, 1350, 2700, 4350, 6000]
   expect marks(Plan { ..shaded, pins: [point(3000, 0)] }) == [0, 1500, 3000, 4500, 6000]
 }
@@ -63,8 +63,8 @@ test "a file with a wild number anywhere in it is refused" {
   wild = each(Int.min_value(), -2_000_000, 2_000_000, Int.max_value())
   gate = Gate { run: 0, mark: 1000, width: 1000 }
   for draft in [
-    line_through([(0, 0, 0), (wild, 0, 0)]),
-    line_through([(0, 0, 0), (5000, 0, wild)]),
+    yard_with_own_sizes([(0, 0, 0), (wild, 0, 0)]),
+    yard_with_own_sizes([(0, 0, 0), (5000, 0, wild)]),
     Plan { ..slope(), gates: [Gate { ..gate, run: wild }] },
     Plan { ..slope(), gates: [Gate { ..gate, mark: wild }] },
     Plan { ..slope(), gates: [Gate { ..gate, width: wild }] },
@@ -106,7 +106,7 @@ test "posts are spaced around every tree on a run" {
 }
 
 test "whole panels never leave a bay under 400 mm" {
-  var draft = line_through([(0, 0, 0), (2400, 0, 0)])
+  var draft = yard_with_own_sizes([(0, 0, 0), (2400, 0, 0)])
   draft.settings.style = :whole_panels
   expect marks(draft) == [0, 1900, 2400]
   draft.corners[1].point.x = 2398

@@ -1,6 +1,6 @@
 import ./plan { Hinge }
 import ./problems { find }
-import ./sample_plans { found_in, level_run, line_through, pen, point, slope, spot, tree }
+import ./sample_plans { found_in, level_run, pen, point, slope, spot, tree, yard_with_own_sizes }
 import ./swing { Jam }
 
 fn after_first_fix(draft: Plan) -> Plan {
@@ -47,19 +47,19 @@ test "halving a bay pins those of its posts that are free, and keeps the other p
 test "halving isn't offered for a gate, into roots, or if it would leave slivers" {
   gated = Plan { ..slope(), gates: [Gate { run: 0, mark: 0, width: 1800 }] }
   shaded = Plan { ..slope(), trees: [tree(950, 0, 100)] }
-  short = line_through([(0, 0, 200), (998, 0, 0)])
+  short = yard_with_own_sizes([(0, 0, 200), (998, 0, 0)])
   built = Fence.build(each(gated, shaded, short))
   expect find(built).has(:gap(0)) and fix_for(built, :gap(0)) is none
 }
 
 test "halving isn't offered if it would only mend one half" {
-  bank = line_through([(0, 0, 200), (1900, 0, 0)])
+  bank = yard_with_own_sizes([(0, 0, 200), (1900, 0, 0)])
   built = Fence.build(Plan { ..bank, spots: [spot(950, 0, each(0, 200))] })
   expect find(built) == [:gap(0)] and fix_for(built, :gap(0)) is none
 }
 
 test "halving isn't offered if a pin on the far side of a sharp corner is in the way" {
-  hairpin = line_through([(0, 0, 570), (5700, 0, 0), (0, 480, 570)])
+  hairpin = yard_with_own_sizes([(0, 0, 570), (5700, 0, 0), (0, 480, 570)])
   expect fix_for(Fence.build(hairpin), :gap(2)) == :halve_bay(2)
   expect fix_for(Fence.build(Plan { ..hairpin, pins: [point(4750, 80)] }), :gap(2)) is none
 }

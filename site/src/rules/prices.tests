@@ -3,7 +3,7 @@ test "a price is from 0 to 99999.99, with two decimals at most" {
   expect typed.map(text => read(text)?.units else -1) == [0, 835, 3000, 650, 50, 700, 9_999_999]
 }
 
-test "anything else is refused" {
+test "a price with a sign, a currency, a comma or too many digits is refused, as nonsense is" {
   refused = [
     "-1", "−1", "-0", "+1", "30.005", "30.000", "100000", "99999999999999999999999", "1e2", "$5",
     "5 €", "1,000", "8,35", "1 000", "1.2.3", "1..", ".", "five", "NaN",

@@ -1,5 +1,5 @@
 import ./plan { Gate, Plan, Spot }
-import ./sample_plans { found_in, level_run, line_through, point, slope, spot, tree }
+import ./sample_plans { found_in, level_run, point, slope, spot, tree, yard_with_own_sizes }
 
 test "a gap is reported once it's larger than the safe one" {
   var draft = slope()
@@ -41,13 +41,13 @@ test "a gate jams on the slope across a dog run, however long that is" {
   length = each(20_000, 40_000, 200_000)
   corners = [(0, 0, 0), (length, 0, 0), (length, 2000, 400), (0, 2000, 400)]
   gate = Gate { run: 0, mark: length / 2, width: 1000 }
-  built = Fence.build(Plan { ..line_through(corners), is_closed: true, gates: [gate] })
+  built = Fence.build(Plan { ..yard_with_own_sizes(corners), is_closed: true, gates: [gate] })
   expect jam_of(built, find(built), 0) == Jam { degrees: 5, obstacle: :ground(170) }
 }
 
 // The pin is at (3800, 0), and the way back has a post at (3800, 67).
 test "a fence isn't called sound if another run's post overlaps a pinned one" {
-  hairpin = line_through([(-1900, 0, 0), (5700, 0, 0), (4, 200, 0)])
+  hairpin = yard_with_own_sizes([(-1900, 0, 0), (5700, 0, 0), (4, 200, 0)])
   expect found_in(Plan { ..hairpin, pins: [point(3800, 0)] })
     == [:crowded_post(3), :crowded_post(5)]
 }

@@ -1,5 +1,5 @@
 import ./plan { Gate }
-import ./sample_plans { line_through, pen, point, slope, spot, tree }
+import ./sample_plans { pen, point, slope, spot, tree, yard_with_own_sizes }
 
 test "ordinary plans pass, and so do empty ones" {
   check(pen())
@@ -8,7 +8,7 @@ test "ordinary plans pass, and so do empty ones" {
 
 test "the line can't cross itself, double back, or end on its own first corner" {
   ending = each((2000, -1000, 0), (4000, 1000, 0), (0, 0, 0))
-  draft = line_through([(0, 0, 0), (4000, 0, 0), (4000, 4000, 0), ending])
+  draft = yard_with_own_sizes([(0, 0, 0), (4000, 0, 0), (4000, 4000, 0), ending])
   expect check(draft) fails Refusal.crosses_itself
 }
 
@@ -31,7 +31,7 @@ test "a setting that's out of range is told its limits in the plan's units" {
 }
 
 test "a pin can't be on two runs at once" {
-  hairpin = line_through([(0, 0, 0), (30_000, 0, 0), (0, 200, 0)])
+  hairpin = yard_with_own_sizes([(0, 0, 0), (30_000, 0, 0), (0, 200, 0)])
   check(Plan { ..hairpin, pins: [point(1000, 0)] })
   expect check(Plan { ..hairpin, pins: [point(29_800, 0)] }) fails Refusal.crosses_itself
 }
@@ -43,8 +43,8 @@ test "a pin may be two ticks off the line, but not on a corner or another pin" {
 }
 
 test "a corner has to be more than a post's width from any other run" {
-  check(line_through([(0, 0, 0), (4000, 0, 0), (4000, 4000, 0), (2000, 101, 0)]))
-  touching = line_through([(0, 0, 0), (4000, 0, 0), (4000, 4000, 0), (2000, 100, 0)])
+  check(yard_with_own_sizes([(0, 0, 0), (4000, 0, 0), (4000, 4000, 0), (2000, 101, 0)]))
+  touching = yard_with_own_sizes([(0, 0, 0), (4000, 0, 0), (4000, 4000, 0), (2000, 100, 0)])
   expect check(touching) fails Refusal.crosses_itself
 }
 
@@ -73,7 +73,7 @@ test "a hole needs room for concrete around its post" {
 }
 
 test "a plan holds a kilometer of fence and a hundred of each thing" {
-  longest = line_through([(-500_000, 0, 0), (500_000, 0, 0)])
+  longest = yard_with_own_sizes([(-500_000, 0, 0), (500_000, 0, 0)])
   trees = List.filled_by(101, i => tree(1000 * i, 5000, 500))
   spots = List.filled_by(101, i => spot(1000 * i, 5000, 0))
   gates = List.filled_by(101, i => Gate { run: 0, mark: 2000 * i, width: 1000 })
@@ -82,9 +82,9 @@ test "a plan holds a kilometer of fence and a hundred of each thing" {
     Plan { ..longest, trees },
     Plan { ..longest, spots },
     Plan { ..longest, gates },
-    line_through(List.filled_by(101, i => (1000 * i, 0, 0))),
-    line_through([(-500_000, 0, 0), (500_000, 0, 0), (500_000, 1000, 0)]),
-    line_through([(0, 0, 0), (0, 500_001, 0)]),
+    yard_with_own_sizes(List.filled_by(101, i => (1000 * i, 0, 0))),
+    yard_with_own_sizes([(-500_000, 0, 0), (500_000, 0, 0), (500_000, 1000, 0)]),
+    yard_with_own_sizes([(0, 0, 0), (0, 500_001, 0)]),
   ] {
     expect check(draft) fails Refusal.too_large
   }

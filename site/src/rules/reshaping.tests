@@ -1,7 +1,7 @@
 import ./fence { Fence }
 import ./random_yards { random_yard }
 import ./refusal { Refusal }
-import ./sample_plans { line_through, pen, point, slope }
+import ./sample_plans { pen, point, slope, yard_with_own_sizes }
 import ./swing
 
 fn lengths(draft: Plan) -> List<Int> { draft.lines().map(line => line.length()) }
@@ -16,7 +16,7 @@ test "typing a length keeps a rectangle square, and an open line's shape" {
   set_length(edit closed, each(1, 3), 5000)
   expect lengths(closed) == [5700, 5000, 5700, 5000]
 
-  var open = line_through([(0, 0, 0), (3000, 1700, 0), (3000, 6000, 0)])
+  var open = yard_with_own_sizes([(0, 0, 0), (3000, 1700, 0), (3000, 6000, 0)])
   set_length(edit open, 0, 7777)
   expect lengths(open) == [7777, 4300]
 }
@@ -74,7 +74,11 @@ test "a corner can be added at a gate's first post" {
 }
 
 test "a gate stays where it is when a triangle loses the corner across from it" {
-  triangle = Plan { ..line_through([(0, 0, 0), (3000, 4000, 0), (6000, 0, 0)]), is_closed: true }
+  triangle = Plan {
+    ..yard_with_own_sizes([(0, 0, 0), (3000, 4000, 0), (6000, 0, 0)]),
+    is_closed: true,
+  }
+
   var draft = with_gates(triangle, [(2, 2000)])
   remove_corner(edit draft, 1)
   expect draft.gates
@@ -83,7 +87,7 @@ test "a gate stays where it is when a triangle loses the corner across from it" 
 
 test "a corner can be added to a slanted run that has a gate at its far end" {
   for hands in 5..45 {
-    var draft = with_gates(line_through([(0, 0, 0), (7300, 3100, 0)]), [(0, 6831)])
+    var draft = with_gates(yard_with_own_sizes([(0, 0, 0), (7300, 3100, 0)]), [(0, 6831)])
     split_run(edit draft, 0, 100 * hands)
     expect Fence.build(draft).spans.last()?.gate == 0
   }

@@ -55,8 +55,9 @@ pub fn alley(width: Int) -> Plan {
   new_yard([(0, 0, 0), (10_000, 0, 0), (10_000, width, 0), (0, width, 0)])
 }
 
-// Panels are 1800 by 1200, on posts 100 wide, and 30 off the ground.
-pub fn line_through(corners: [(Int, Int, Int)]) -> Plan {
+// Unlike a new yard, this has panels 1800 wide, for easy sums, and gaps of up to 150 are safe. The
+// panels are still 1200 high, on posts 100 wide, and 30 off the ground. The plans below use it too.
+pub fn yard_with_own_sizes(corners: [(Int, Int, Int)]) -> Plan {
   var draft = new_yard(corners)
   draft.settings.panel_width = 1800
   draft.settings.safe_gap = 150
@@ -64,15 +65,15 @@ pub fn line_through(corners: [(Int, Int, Int)]) -> Plan {
 }
 
 // One run of three whole panels, on level ground.
-pub fn level_run() -> Plan { line_through([(0, 0, 0), (5700, 0, 0)]) }
+pub fn level_run() -> Plan { yard_with_own_sizes([(0, 0, 0), (5700, 0, 0)]) }
 
 // One run of three whole panels, which falls by 1 in 10.
-pub fn slope() -> Plan { line_through([(0, 0, 570), (5700, 0, 0)]) }
+pub fn slope() -> Plan { yard_with_own_sizes([(0, 0, 570), (5700, 0, 0)]) }
 
 // A closed pen of three panels by two, which falls by 1 in 10 from left to right.
 pub fn pen() -> Plan {
   corners = [(0, 0, 570), (5700, 0, 0), (5700, 3800, 0), (0, 3800, 570)]
-  Plan { ..line_through(corners), is_closed: true }
+  Plan { ..yard_with_own_sizes(corners), is_closed: true }
 }
 
 // The pen, with a gate whose first post is 1000 along the first run.

@@ -1,5 +1,5 @@
 import ./plan { Gate }
-import ./sample_plans { line_through, new_yard_in_feet, pen, slope, without_heights }
+import ./sample_plans { new_yard_in_feet, pen, slope, without_heights, yard_with_own_sizes }
 import ./settings { Bag }
 
 fn lines_for(draft: Plan) -> List<Text> { as_text(Fence.build(draft)).lines().map(it => "{it}") }
@@ -35,7 +35,7 @@ test "an imperial fence is bought in imperial sizes" {
 }
 
 test "a post that's longer than any in stock is a special order" {
-  expect lines_for(line_through([(0, 0, 1900), (1900, 0, 0)]))[1]
+  expect lines_for(yard_with_own_sizes([(0, 0, 1900), (1900, 0, 0)]))[1]
     == "1 × Post, 4.62 m long, 100 mm square. A special order, for B."
 }
 

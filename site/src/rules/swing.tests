@@ -30,7 +30,7 @@ test "a hump under the middle of the leaf jams it, though the latch is clear" {
   expect jam_among(hump(1000, 1500, 80)) == Jam { degrees: 80, obstacle: :ground(50) }
 }
 
-test "so does the side of a hump whose top is outside the sweep" {
+test "the side of a hump jams a gate, though its top is outside the sweep" {
   expect jam_among(hump(900, each(600, 1500, 2400), 60)) is some(Jam { degrees: 80 | 85, .. })
 }
 

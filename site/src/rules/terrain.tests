@@ -22,7 +22,7 @@ test "heights that are nearly in a row don't invent a cliff beside it" {
   expect 0 < estimate([(0, 0, 0), (5000, 50, 400), (10_000, 0, 0)], 5000, 1000) <= 400
 }
 
-test "nor does a hump at a slight bend, or a ditch beside the row" {
+test "a hump at a slight bend, or a ditch beside a row of heights, doesn't invent a cliff" {
   expect 0 < estimate([(0, 0, 0), (20_000, 1000, 500), (40_000, 0, 0)], 20_000, 3000) <= 500
   ditch = [(0, 0, 0), (5000, 0, 0), (5000, 300, -300), (20_000, 0, 0), (40_000, 0, 0)]
   expect estimate(ditch, 20_000, -1000).abs() < 30

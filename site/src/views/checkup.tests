@@ -2,8 +2,8 @@ import test_tabs { BrowserTab, css, open_tab }
 import ../pages { copied_list, enter, findings, open_with, pick }
 import ../rules/plan { Gate, Plan, Spot }
 import ../rules/sample_plans {
-  alley, falling_fence, level_run, level_yard, line_through, pen, point, slope, spot,
-  straight_fence, tree,
+  alley, falling_fence, level_run, level_yard, pen, point, slope, spot, straight_fence, tree,
+  yard_with_own_sizes,
 }
 
 with test_tabs
@@ -62,7 +62,7 @@ test "the gates aren't called clear while one jams" {
 }
 
 test "the posts that meet at a sharp corner are named" {
-  tab = open_with(line_through([(0, 0, 0), (5700, 0, 0), (4, 200, 0)]))
+  tab = open_with(yard_with_own_sizes([(0, 0, 0), (5700, 0, 0), (4, 200, 0)]))
   expect findings(tab)[1..]
     == ["Post A2 is too near another run", "Post B1 is too near another run"]
 }
@@ -70,7 +70,7 @@ test "the posts that meet at a sharp corner are named" {
 test "a dip that a typed length leaves behind isn't passed over in silence" {
   corners = [(0, 0, 0), (5700, 0, 0), (5700, 3800, 0), (0, 3800, 0)]
   tab = open_with(Plan {
-    ..line_through(corners),
+    ..yard_with_own_sizes(corners),
     is_closed: true,
     spots: [spot(5700, 1000, -400)],
   })
@@ -258,7 +258,7 @@ test "a dip just off the line leaves the verdict in doubt" {
   expect tab.texts(css(".checkup .caveat")) == ["Off the line, so not checked for gaps: Height 1."]
 }
 
-test "a dip that's shallow enough or far enough away doesn't" {
+test "a dip that's shallow enough or far enough from the line raises no doubt" {
   spots: List<Spot> = [each(spot(4000, 1000, -100), spot(4000, 1100, -600))]
   expect is_green(open_with(Plan { ..straight_fence(), spots }))
 }

@@ -2,7 +2,7 @@ import test_tabs { css }
 import ../pages { enter, findings, in_yard, open_with, pick, saved_plan }
 import ../rules/plan { Gate, Plan }
 import ../rules/sample_plans {
-  line_through, new_yard, pen, point, slope, spot, straight_fence, tree,
+  new_yard, pen, point, slope, spot, straight_fence, tree, yard_with_own_sizes,
 }
 
 with test_tabs
@@ -150,7 +150,7 @@ test "Enter on any piece in the yard goes to its first control" {
 
 fn skewed() -> Plan {
   corners = [(0, 0, 0), (10_000, 500, 0), (9000, 7000, 0), (1000, 6000, 0)]
-  Plan { ..line_through(corners), is_closed: true }
+  Plan { ..yard_with_own_sizes(corners), is_closed: true }
 }
 
 test "typing the last side of a skewed yard says that the first has changed" {

@@ -1,7 +1,7 @@
 import json
 import test_tabs { BrowserTab, css, open_tab }
 import ../pages { enter, findings, open_with, pick, saved_plan }
-import ../rules/sample_plans { line_through, pen, slope }
+import ../rules/sample_plans { pen, slope, yard_with_own_sizes }
 
 with test_tabs
 
@@ -91,7 +91,7 @@ test "the last ten yards are kept, newest first, but not an untouched example or
   tab = open_tab("/")
   choose(tab, "Empty yard in feet and inches")
   for meters in 1..=12 {
-    open_file(tab, line_through([(0, 0, 0), (1000 * meters, 0, 0)]))
+    open_file(tab, yard_with_own_sizes([(0, 0, 0), (1000 * meters, 0, 0)]))
     if meters == 1 { expect ways_back(tab) == [] }
   }
 

@@ -71,7 +71,7 @@ test "a narrowed slope stays green with round marks" {
     == [1150, 2310, 3460, 4610, 5760, 6910, 8070, 9220, 10_380, 11_530, 12_690, 13_840]
 }
 
-test "so does a narrowed yard, with all its posts on whole centimeters" {
+test "a narrowed yard stays green with round marks, and has all its posts on whole centimeters" {
   corners = [(0, 0, 1800), (20_000, 0, 1800), (20_000, 15_000, 0), (0, 15_000, 0)]
   var draft = Plan { ..new_yard(corners), is_closed: true }
   draft.settings.narrows_bays = true

@@ -1,6 +1,8 @@
+// What narrower bays do between two fixed posts.
 import random
-import ./profile { Reading }
-import ./spacing { Style }
+import ./narrowing { Hill, respace }
+import ./profile { Profile, Reading }
+import ./spacing { Roots, Sizes, Style }
 
 // The slow model tries every bay from every mark, so its stretch is a tiny one.
 data Stretch { from: Int, to: Int, roots: List<Roots>, sizes: Sizes, hill: Hill }

@@ -1,6 +1,9 @@
+// What round post marks do between two fixed posts.
 import random
+import ./narrowing { Hill }
 import ./profile { Profile, Reading }
-import ./spacing { Style }
+import ./rounding { Rounding, Spaced }
+import ./spacing { Roots, Sizes, Style }
 
 const metric = Sizes { panel: 1830, post: 100, sliver: 400 }
 
