@@ -1,6 +1,7 @@
 import widgets/toasts
 import widgets/tooltips
 import ./state/commands
+import ./state/focus
 import ./state/workspace
 import ./views/checkup { Checkup }
 import ./views/inspector { Inspector }
@@ -23,9 +24,8 @@ view Page() {
       <YardView/>
       <aside class="sheet sidebar">
         if workspace.selected is some(piece) {
-          // A new height keeps its field, and so the focus, as it joins the plan.
           <Inspector
-            key={piece.once_added(workspace.built.plan)}
+            key={focus.form_key(piece, workspace.built.plan)}
             built={workspace.built}
             piece={piece}
           />

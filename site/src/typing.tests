@@ -7,6 +7,7 @@ import ./pages {
 import ./rules/plan { Gate, Plan }
 import ./rules/sample_plans { new_yard_in_feet, point, spot, straight_fence, tree }
 import ./rules/units { foot }
+import ./state/focus
 
 with test_tabs
 
@@ -58,7 +59,7 @@ fn furnished() -> Plan {
   }
 }
 
-const field = "#first-field"
+const field = "#{focus.first_field}"
 
 // Wherever `arrive` leaves the focus, Enter alone changes nothing, and keys give just what they
 // say.

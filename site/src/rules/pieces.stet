@@ -54,11 +54,6 @@ pub fn Piece.is_in(self, built: Fence) -> Bool {
   }
 }
 
-// Returns what a new spot will be once it has its height. Any other piece is itself.
-pub fn Piece.once_added(self, draft: Plan) -> Piece {
-  if self is :new_spot(_) { :spot(draft.spots.size) } else { self }
-}
-
 // Returns the position of the post that the piece is, if it's one.
 pub fn Piece.post(self, built: Fence) -> Int? {
   match self {

@@ -10,7 +10,7 @@ import ../rules/moving
 import ../rules/pieces { Piece }
 import ../rules/plan { Plan }
 import ../rules/problems
-import ./typing
+import ./focus
 
 // While a piece is held, `built` shows where it would land, and `start` is what's saved. Each move
 // is worked out afresh from `start`. `refusal` says why the piece has stopped following the
@@ -63,7 +63,7 @@ pub fn select(piece: Piece?) {
 
 pub fn select_to_type(piece: Piece) {
   select(piece)
-  typing.go_to_first_field()
+  focus.go_to_first_field()
 }
 
 pub fn remove_selected() {

@@ -27,6 +27,7 @@ pub view Inspector(built: Fence, piece: Piece) {
         :gate(index) => <GateForm built={built} index={index}/>
         :pin(index) => <PinForm built={built} index={index}/>
         :tree(index) => <TreeForm built={built} index={index}/>
+        // One form draws both, so that a new height keeps its field as it joins the plan.
         :spot(_) | :new_spot(_) => if piece.as_height() is some(asked) {
           <SpotForm built={built} asked={asked}/>
         }

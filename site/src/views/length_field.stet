@@ -1,7 +1,6 @@
-import browser
 import widgets/toasts
 import ../rules/units { Scale }
-import ../state/typing
+import ../state/focus
 import ../state/workspace
 
 // A field for a length in the plan's units. It goes back to `length` if what's typed is turned
@@ -23,8 +22,7 @@ pub view LengthField(
       toasts.show(workspace.system.complaint(typed, scale), kind: :warning)
     }
 
-    // After Enter the focus is still here, and a second try has to start afresh.
-    if typing.focused_field() is not none { typing.select_text() }
+    focus.start_afresh()
   }
 
   text: Text = if length is some(ticks) { workspace.system.write(ticks, scale) } else { "" }
@@ -32,11 +30,4 @@ pub view LengthField(
     {label}
     <input autocomplete="off" spellcheck="false" value={text} on.change={enter(value)} .../>
   </label>
-}
-
-// Unlike a mouse, a finger presses and lifts before the focus moves. A tap that changes the
-// selection would take the field away with its entry unsent, so each drawing calls this as a finger
-// arrives.
-pub fn leave_field() {
-  if typing.focused_field() is some(field) { field.blur() }
 }

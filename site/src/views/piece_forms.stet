@@ -1,4 +1,4 @@
-// The inspector's fields for each kind of piece.
+// The inspector's fields for each kind of piece. state/focus.stet says what a new form has to do.
 import widgets/toasts
 import ../rules/fence { Fence }
 import ../rules/geometry { Point }
@@ -9,6 +9,7 @@ import ../rules/reshaping
 import ../rules/runs
 import ../rules/schedules
 import ../rules/swing
+import ../state/focus
 import ../state/measuring
 import ../state/workspace { change }
 import ./length_field { LengthField }
@@ -17,7 +18,7 @@ pub view CornerForm(built: Fence, index: Int) {
   corner = built.plan.corners[index]
 
   <LengthField
-    id="first-field"
+    id={focus.first_field}
     label="Ground height"
     length={corner.height}
     placeholder="≈ {built.plan.units.long(runs.corner_height(corner, built.terrain))}"
@@ -34,7 +35,7 @@ pub view RunForm(built: Fence, index: Int) {
   sum = schedules.runs(built)[index]
 
   <LengthField
-    id="first-field"
+    id={focus.first_field}
     label="Run length"
     length={sum.length}
     on.enter={set_length(index, value)}
@@ -64,7 +65,7 @@ pub view GateForm(built: Fence, index: Int) {
   open_latch = swing.leaf_at(built.plan, gate, swing.fully_open).snapped(1)
 
   <LengthField
-    id="first-field"
+    id={focus.first_field}
     label="Opening"
     length={gate.width}
     on.enter={change(draft => reshaping.resize(edit draft, it => it.gates[index].width = value))}
@@ -97,7 +98,7 @@ pub view PinForm(built: Fence, index: Int) {
   post = built.posts[Piece.pin(index).post(built) else return]
 
   <LengthField
-    id="first-field"
+    id={focus.first_field}
     label="Distance from {corner_name(post.run)}"
     length={post.mark}
     on.enter={change(it => it.pins[index] = it.line(post.run).point_at(value))}
@@ -115,14 +116,14 @@ pub view FreePostForm(built: Fence, index: Int) {
   <p>
     "It's {built.plan.units.long(post.mark)} from {corner_name(post.run)}, and may move as the plan changes."
   </p>
-  <button id="first-field" on.click={pin(built.runs[post.run].line.point_at(post.mark))}>
+  <button id={focus.first_field} on.click={pin(built.runs[post.run].line.point_at(post.mark))}>
     "Pin it here"
   </button>
 }
 
 pub view TreeForm(built: Fence, index: Int) {
   <LengthField
-    id="first-field"
+    id={focus.first_field}
     label="Roots reach"
     length={built.plan.trees[index].root_radius}
     on.enter={change(it => it.trees[index].root_radius = value)}
@@ -140,7 +141,7 @@ pub view SpotForm(built: Fence, asked: Height) {
   }
 
   <LengthField
-    id="first-field"
+    id={focus.first_field}
     label="Ground height"
     length={height}
     placeholder="≈ {built.plan.units.long(built.ground_at(point))}"

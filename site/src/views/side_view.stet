@@ -4,9 +4,9 @@ import ../drawing/svg
 import ../drawing/unrolled { Sheet }
 import ../rules/fence { Fence }
 import ../state/commands
+import ../state/focus
 import ../state/screen
 import ../state/workspace
-import ./length_field { leave_field }
 import ./side_pieces { SidePost, SideSpan, Warning }
 
 pub view SideView() {
@@ -73,7 +73,7 @@ view Drawing(built: Fence, sheet: Sheet) {
       style.width="{100.0 * sheet.width / screen.side.width}%"
       role="group"
       aria-label="The fence, unrolled"
-      on.pointerenter={if event.touch { leave_field() }}
+      on.pointerenter={focus.leave_field_for(event)}
       on.pointerdown={@pointers.press(event)}
       on.pointermove={follow(event)}
       on.pointerup={

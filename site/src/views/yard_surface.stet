@@ -4,11 +4,11 @@ import ../drawing/svg
 import ../rules/geometry { Line, Place }
 import ../rules/moving
 import ../state/commands
+import ../state/focus
 import ../state/screen
 import ../state/tools
 import ../state/viewport
 import ../state/workspace
-import ./length_field { leave_field }
 
 live middle = Place { x: screen.yard.width / 2.0, y: screen.yard.height / 2.0 }
 
@@ -55,7 +55,7 @@ pub view YardSurface(children: view()) {
     aria-label="The yard"
     tabindex="0"
     class.placing={tools.current != :select}
-    on.pointerenter={if event.touch { leave_field() }}
+    on.pointerenter={focus.leave_field_for(event)}
     on.pointerleave={@hovered = none}
     on.pointerdown={press(event)}
     on.pointermove={follow(event)}
@@ -64,8 +64,7 @@ pub view YardSurface(children: view()) {
       @pointers.cancel(event)
       workspace.cancel_drag()
     }
-    // A tap is followed by a pretend click, which would take the focus back from a height's field.
-    on.touchend={if tools.current == :height { event.prevent_default() }}
+    on.touchend={if tools.current == :height { focus.keep_after_tap(event) }}
     on.wheel={turn_wheel(event)}
     on.keydown={press_key(event)}
   >
