@@ -1,10 +1,35 @@
 import test_tabs { css, open_tab }
-import ./pages { copied_list, findings, open_wide, open_with, post_marks }
+import ./pages {
+  click_yard, copied_list, enter, findings, in_yard, key_in, open_wide, open_with, post_marks,
+}
 import ./rules/plan { Gate, Plan }
 import ./rules/prices { Prices }
 import ./rules/sample_plans { new_yard, slope, tree }
 
 with test_tabs
+
+test "the README's first fence comes out as it says" {
+  (tab, blank) = (open_tab("/"), Plan.empty(:metric))
+  tab.click("Yard")
+  tab.click("Empty yard in meters")
+  for x in [2000, 9000, 9000] { click_yard(tab, blank, x, 7000) }
+  tab.click(css("#yard .run text"))
+  enter(tab, "Run length", "10")
+  tab.click(in_yard("Corner A"))
+  enter(tab, "Ground height", "0.5")
+  tab.click("Next corner")
+  key_in(tab, "0")
+  expect findings(tab)[..2]
+    == ["Your dog could slip under in 6 places", "108 mm gap under panel A–A1"]
+  tab.click("Close gaps with gravel boards")
+  expect tab.texts(css(".checkup h2.success")) == ["Your dog can't slip under"]
+  expect copied_list(tab) == [
+    "7 × Post, 2.1 m long, 100 mm square. For A, A1, A2, A3, A4, A5, B.",
+    "6 × Panel, 1.83 m wide, 1.2 m high. Trim 6 of them, to 1.566 m (×2), 1.567 m (×4).",
+    "6 × Gravel board, 1.83 m long, 150 mm high. To dig in under the panels with gaps.",
+    "16 × Concrete, 25 kg bag. 178 liters for 7 holes.",
+  ]
+}
 
 test "the side view shows the whole example, or one run of it" {
   tab = open_tab("/")
