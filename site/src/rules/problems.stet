@@ -114,13 +114,6 @@ pub fn jam_of(built: Fence, found: [Problem], gate: Int) -> Jam? {
 pub fn lets_dog_out(built: Fence, index: Int) -> Bool {
   claim result == is_unsafe(built, index)
 
-  // A gap that's too large has boards or a sill, or else, as `find` claims, is reported.
-  claim if built.spans[index].daylight() > built.plan.settings.safe_gap {
-    (boards.boards_under(built, index) == 0
-        and sills.timbers_under(built.plan, built.spans[index]) == 0)
-      == is_unsafe(built, index)
-  }
-
   if sills.timbers_under(built.plan, built.spans[index]) > 0 { return false }
   covered = boards.boards_under(built, index) * boards.board_height(built.plan)
   built.spans[index].level.gap() - covered > built.plan.settings.safe_gap

@@ -3,8 +3,10 @@ import ./boards
 import ./fence { Fence, Post, Span }
 import ./geometry { Point }
 import ./plan { pin_mark }
+import ./problems
 import ./run_layout
 import ./runs
+import ./sills
 
 // A corner is both the start of one run and the end of another.
 spec fn is_corner(built: Fence, run: Int, mark: Int, corner: Int) -> Bool {
@@ -121,6 +123,16 @@ pub proof fn no_board_ends_below_its_posts(built: Fence, index: Int) {
   spec end = built.spans[index].level.bottom - count * boards.board_height(built.plan)
   claim built.posts[index].upright.foot <= end
   claim built.posts[(index + 1) % built.posts.size].upright.foot <= end
+}
+
+// One that has neither is unsafe, and `problems.find` claims to report it.
+pub proof fn a_large_gap_has_boards_or_a_sill_or_is_unsafe(built: Fence, index: Int) {
+  require 0 <= index < built.spans.size
+  require built.spans[index].daylight() > built.plan.settings.safe_gap
+
+  spec timbers = sills.timbers_under(built.plan, built.spans[index])
+  claim (boards.boards_under(built, index) == 0 and timbers == 0)
+    == problems.is_unsafe(built, index)
 }
 
 proof fn spans_are_in_order(built: Fence, count: Int) {

@@ -209,6 +209,11 @@ fn readings_along(draft: Plan, line: Line) -> List<Reading> {
 
   nearby = draft.spots.filter(spot => mark_in_reach(draft, spot.point, line) is not none)
   nearest_first = nearby.sorted_by(spot => (offset(spot.point, line), spot.height))
+  prove every spot in draft.spots {
+    mark_in_reach(draft, spot.point, line) is none or nearest_first.has(spot)
+  }
+
+  prove every spot in nearest_first { draft.spots.has(spot) }
   var readings = List<Reading>()
   for at, spot in nearest_first {
     invariant every done in 0..at {
